@@ -1,0 +1,55 @@
+// The two kinds of address that the package maps between.
+import addr
+
+// An IPv4 address, whose first byte is the number's highest.
+pub type Ip = distinct u32
+
+// An Ethernet address, whose first byte is the highest of the number's six.
+pub type Mac = distinct u64 where u64(it) < 1 << 48
+
+pub fn Ip.of_bytes(a: u8, b: u8, c: u8, d: u8) -> Ip {
+  Ip((u32(a) << 24) | (u32(b) << 16) | (u32(c) << 8) | u32(d))
+}
+
+// Reads an address such as "10.0.0.1".
+pub fn Ip.parse(text: Str) -> Ip? {
+  :v4(number) = try addr.parse(text) else return none
+  Ip(number)
+}
+
+Ip is Shown {
+  fn text(self) -> Text { "{addr.Addr.v4(u32(self))}" }
+}
+
+// Whether one host could own this address. None can own 0.0.0.0, or a group's address.
+pub fn Ip.is_unicast(self) -> Bool { self != 0 and @group_mac() is none }
+
+// Returns where packets go for the broadcast address or a multicast one (RFC 1112, section 6.4).
+pub fn Ip.group_mac(self) -> Mac? {
+  if self == 0xffff_ffff { return Mac.broadcast() }
+  if (u32(self) >> 28) != 0xe { return none }
+  Mac(0x0100_5e00_0000 + u64(u32(self) & 0x7f_ffff))
+}
+
+pub fn Mac.broadcast() -> Mac { Mac(0xffff_ffff_ffff) }
+
+// Reads an address such as "02:00:5e:10:00:01".
+pub fn Mac.parse(text: Str) -> Mac? {
+  if text.size != 17 { return none }
+  var number: u64 = 0
+  for pair in text.split(':') {
+    if pair.size != 2 { return none }
+    number = (number << 8) | u64(try pair.parse_digits(16))
+  }
+
+  Mac(number)
+}
+
+Mac is Shown {
+  fn text(self) -> Text {
+    u64(self).be_bytes()[2..].map(byte => Int(byte).hex(2)).join(":")
+  }
+}
+
+// Whether one host could have this address. The low bit of the first byte marks a group's.
+pub fn Mac.is_unicast(self) -> Bool { self != 0 and ((u64(self) >> 40) & 1) == 0 }
