@@ -33,16 +33,23 @@ pub fn Ip.group_mac(self) -> Mac? {
 
 pub fn Mac.broadcast() -> Mac { Mac(0xffff_ffff_ffff) }
 
+// Reads six bytes in network order.
+internal fn Mac.load(bytes: [u8], at: Size) -> Mac {
+  require at + 6 <= bytes.size
+
+  Mac(u64(bytes.load_be16(at)) * (1 << 32) + u64(bytes.load_be32(at + 2)))
+}
+
 // Reads an address such as "02:00:5e:10:00:01".
 pub fn Mac.parse(text: Str) -> Mac? {
   if text.size != 17 { return none }
-  var number: u64 = 0
-  for pair in text.split(':') {
-    if pair.size != 2 { return none }
-    number = (number << 8) | u64(try pair.parse_digits(16))
+  var bytes = [u8(0); 6]
+  for index in 0..6 {
+    if index > 0 and text[3 * index - 1] != ':' { return none }
+    bytes[index] = try u8.of(try text.bytes[3 * index..3 * index + 2].parse_digits(16))
   }
 
-  Mac(number)
+  Mac.load(bytes, 0)
 }
 
 Mac is Shown {
