@@ -1,0 +1,19 @@
+// Addresses, times and messages that the tests share. Host n has the addresses ip(n) and mac(n).
+import ./addresses { Ip, Mac }
+import ./arp { Message }
+
+pub fn ip(n: Int) -> Ip { Ip(u32(0x0a00_0000 + n)) }
+pub fn mac(n: Int) -> Mac { Mac(u64(0x0200_0000_0000 + n)) }
+pub fn at(elapsed: Duration) -> MonotonicTime { MonotonicTime.distant_past() + 24h + elapsed }
+
+pub fn request(sender_mac: Mac, sender_ip: Ip, target_ip: Ip) -> Message {
+  Message { operation: :request, sender_mac, sender_ip, target_ip }
+}
+
+pub fn probe(sender: Mac, address: Ip) -> Message { request(sender, Ip(0), address) }
+pub fn announcement(sender: Mac, address: Ip) -> Message { request(sender, address, address) }
+
+// A reply to host 1.
+pub fn reply(sender_mac: Mac, sender_ip: Ip) -> Message {
+  Message { operation: :reply, sender_mac, sender_ip, target_mac: mac(1), target_ip: ip(1) }
+}

@@ -1,0 +1,86 @@
+import ./helpers { announcement, at, ip, mac, probe, reply, request }
+
+fn probing(host: Mac = mac(1)) -> Ownership {
+  var ownership = Ownership.new(host)
+  ownership.start_probing(ip(1), at(0s))
+  ownership
+}
+
+// Does every duty on time, and returns each with the wait that came before it.
+fn Ownership.finish(edit self) -> List<(Duty?, Duration)> {
+  var duties = List<(Duty?, Duration)>(), now = at(0s)
+  while @deadline is some(due) {
+    expect @tick(due - 1us) is none
+    duties.push((@tick(due), due - now))
+    now = due
+  }
+
+  duties
+}
+
+fn using() -> Ownership {
+  var ownership = probing()
+  _ = ownership.finish()
+  ownership
+}
+
+test "an address is won after three probes, on the standard schedule" (host: Mac) {
+  var ownership = probing(host)
+  [first, second, third, win, last] = ownership.finish() else panic("there are five duties")
+  expect [first, second, third].all(((duty, _)) => duty == :probe(ip(1)))
+  expect 0s <= first.1 <= 1s and 1s <= second.1 <= 2s and 1s <= third.1 <= 2s
+  expect win.0 == :start_using(ip(1)) and win.1 == 2s
+  expect last.0 == :announce(ip(1)) and last.1 == 2s
+  expect ownership.standing == :using(ip(1))
+}
+
+test "hosts that start together don't probe in step" {
+  expect probing(mac(1)).deadline != probing(mac(2)).deadline
+}
+
+test "a caller who falls behind still sends every probe, and waits for answers" {
+  var ownership = probing()
+  for hour in 1..=3 {
+    expect ownership.tick(at(hour * 1h)) == :probe(ip(1))
+    expect ownership.tick(at(hour * 1h + 999ms)) is none
+  }
+}
+
+test "a rival ends the probe at any stage" {
+  var ownership = probing()
+  for hour in 0..each(0..=3) { _ = ownership.tick(at((hour + 1) * 1h)) }
+  rival = each(reply(mac(2), ip(1)), request(mac(2), ip(1), ip(9)), probe(mac(2), ip(1)))
+  expect ownership.hear(rival, at(4h)) == :abandon_probe(ip(1))
+  expect ownership.tick(at(5h)) is none and ownership.standing is :no_address
+}
+
+test "an echo, a question or another address's probe isn't a rival" {
+  var ownership = probing()
+  message = each(probe(mac(1), ip(1)), request(mac(2), ip(2), ip(1)), probe(mac(2), ip(2)))
+  expect ownership.hear(message, at(0s)) is none
+  expect ownership.standing == :probing(ip(1))
+}
+
+test "an address is defended once in ten seconds, and then given up" {
+  var ownership = using()
+  rival = announcement(mac(2), ip(1))
+  expect ownership.hear(probe(mac(2), ip(1)), at(59s)) is none
+  expect ownership.hear(rival, at(60s)) == :defend(ip(1))
+  expect ownership.hear(rival, at(70s)) == :defend(ip(1))
+  expect ownership.hear(rival, at(80s - 1us)) == :give_up(ip(1))
+  expect ownership.standing is :no_address
+}
+
+test "after ten conflicts each probe waits a minute, until an address is won" {
+  var ownership = Ownership.new(mac(1))
+  for conflicts in 0..12 {
+    ownership.start_probing(ip(1), at(0s))
+    expect (ownership.deadline == at(60s)) == (conflicts >= 10)
+    _ = ownership.hear(reply(mac(2), ip(1)), at(0s))
+  }
+
+  ownership.start_probing(ip(2), at(0s))
+  _ = ownership.finish()
+  ownership.start_probing(ip(3), at(0s))
+  expect ownership.deadline is some(due) and due <= at(1s)
+}
