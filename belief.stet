@@ -1,0 +1,57 @@
+// What a host believes about one neighbor, and how a message from that neighbor changes it.
+import ./addresses { Mac }
+
+// A belief that lapses holds its own end, so that it needs no timer.
+pub type Belief =
+  | asking                        // Everyone is being asked, and packets wait.
+  | answered(Mac, MonotonicTime)  // This is confirmed until that time, and stale from then on.
+  | overheard(Mac)                // It came from a message that didn't answer an open question.
+  | rechecking(Mac)               // The old owner is being asked, and packets still go to it.
+  | silent(MonotonicTime)         // Nobody answered, and nobody is asked again until that time.
+
+// A belief as the package's users see it.
+pub type Status = unresolved | confirmed(Mac) | stale(Mac) | failed
+
+pub fn Belief.status(self, now: MonotonicTime) -> Status? {
+  match self {
+    :asking => :unresolved
+    :answered(mac, until) if now < until => :confirmed(mac)
+    :answered(mac, _) | :overheard(mac) | :rechecking(mac) => :stale(mac)
+    :silent(until) => if now < until { :failed } else { none }
+  }
+}
+
+pub fn Belief.is_confirmed(self, now: MonotonicTime) -> Bool {
+  self is :answered(_, until) and now < until
+}
+
+// What to make of a host's claim to own the neighbor's address.
+pub type Verdict =
+  | ignore
+  | confirm
+  | note          // Use the claimant, but as stale.
+  | replace(Mac)  // The same, in place of this old owner.
+  | dispute(Mac)  // Keep this known owner, for as long as it answers.
+
+// An answer is a reply that's addressed to this host. ARP doesn't number its questions, so one that
+// comes while no question is open may be of any age.
+pub fn Belief.judge(self, claimant: Mac, is_answer: Bool, now: MonotonicTime) -> Verdict {
+  // Only an answer to an open question confirms a neighbor.
+  claim (result is :confirm) == (is_answer and (self is :asking or self == :rechecking(claimant)))
+
+  // No message takes a confirmed neighbor's traffic away, and no rival for it goes unnoticed.
+  claim if @status(now) is some(:confirmed(owner)) {
+    result == if claimant == owner { :ignore } else { :dispute(owner) }
+  }
+
+  match self {
+    :asking => if is_answer { :confirm } else { :note }
+    :silent(_) => :note
+    :rechecking(owner) if owner == claimant => if is_answer { :confirm } else { :ignore }
+    :rechecking(owner) => :dispute(owner)
+    :answered(owner, _) | :overheard(owner) => {
+      if owner == claimant { return :ignore }
+      if is_answer or @is_confirmed(now) { :dispute(owner) } else { :replace(owner) }
+    }
+  }
+}
