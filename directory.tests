@@ -1,0 +1,69 @@
+import random
+import ./helpers { at, ip, mac }
+
+fn directory_of(beliefs: [Belief]) -> Directory {
+  var directory = Directory.new(beliefs.size)
+  for index, belief in beliefs { _ = directory.add(ip(index), belief, at(0s)) }
+  directory
+}
+
+test "a full directory forgets the failed, the lapsed, the overheard and then the confirmed" {
+  var directory = directory_of([
+    :rechecking(mac(0)),
+    :answered(mac(1), at(1s)),
+    :answered(mac(2), at(9s)),
+    :overheard(mac(3)),
+    :silent(at(9s)),
+  ])
+
+  for victim in [4, 1, 3, 2] {
+    expect directory.get(ip(victim)) is not none
+    expect directory.add(ip(10 + victim), :asking, at(5s)) is not none
+    expect directory.get(ip(victim)) is none
+  }
+
+  expect directory.add(ip(20), :asking, at(5s)) is none
+}
+
+test "hearsay doesn't push out a confirmed neighbor" {
+  var directory = directory_of([:answered(mac(0), at(9s))])
+  expect directory.add(ip(1), :overheard(mac(1)), at(8s)) is none
+  expect directory.add(ip(1), :overheard(mac(1)), at(9s)) is not none
+}
+
+test "inquiries come up in the order that they were last set" {
+  var directory = directory_of([:asking, :overheard(mac(1)), :asking])
+  directory.set(ip(1), :rechecking(mac(1)))
+  directory.set(ip(0), :asking)
+  for n in [2, 1, 0] {
+    expect directory.oldest_inquiry() is some(id) and directory.entry_with_id(id).ip == ip(n)
+    directory.set(ip(n), :silent(at(0s)))
+  }
+
+  expect directory.oldest_inquiry() is none
+}
+
+test "colliding addresses are all found as they come and go" (seed: u32) {
+  var directory = Directory.new(8), model = Map<Ip, u32>(), rng = random.new(seed)
+
+  // These all start in the last two buckets or the first two, so their runs wrap around.
+  crowd = List.filled_by(128, ip).filter(address => directory.wrap(directory.home(address) + 2) < 4)
+  expect crowd.size > 8
+
+  for _ in 0..100 {
+    address = crowd[rng.below(crowd.size)]
+    if model.swap_remove(address) is not none {
+      directory.remove(address)
+    } else if directory.add(address, :asking, at(0s)) is some(id) {
+      expect id < 8 and not model.values().has(id)
+      model[address] = id
+    } else {
+      expect model.size == 8
+    }
+
+    expect crowd.all(other => directory.get(other)?.id == model.get(other))
+  }
+
+  directory.clear()
+  expect directory.buckets.all(entry => entry == empty)
+}
