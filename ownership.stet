@@ -27,7 +27,6 @@ pub type Duty =
 pub type Reaction = abandon_probe(Ip) | defend(Ip) | give_up(Ip)
 
 pub type Ownership {
-  mac: Mac,
   rng: random.Rng,
   pub readonly standing: Standing = :no_address,
 
@@ -46,7 +45,7 @@ pub type Ownership {
 pub fn Ownership.new(mac: Mac) -> Ownership {
   claim result.standing is :no_address
 
-  Ownership { mac, rng: random.new(u64(mac)) }
+  Ownership { rng: random.new(u64(mac)) }
 }
 
 pub fn Ownership.start_probing(edit self, address: Ip, now: MonotonicTime) {
@@ -117,15 +116,14 @@ pub fn Ownership.tick(edit self, now: MonotonicTime) -> Duty? {
   }
 }
 
-// Returns what to do if the message shows that another host wants or uses this one's address.
+// Returns what to do if another host's message shows that it wants or uses this one's address.
 pub fn Ownership.hear(edit self, message: Message, now: MonotonicTime) -> Reaction? {
   claim @standing == old @standing or @standing is :no_address
 
   claim if old @standing is :probing(address) and message.sender_ip == address {
-    message.sender_mac == @mac or @standing is :no_address
+    @standing is :no_address
   }
 
-  if message.sender_mac == @mac { return none }
   match @standing {
     :probing(address) if message.sender_ip == address or is_probe_for(message, address) => {
       @concede()

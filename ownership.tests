@@ -54,9 +54,9 @@ test "a rival ends the probe at any stage" {
   expect ownership.tick(at(5h)) is none and ownership.standing is :no_address
 }
 
-test "an echo, a question or another address's probe isn't a rival" {
+test "a question or another address's probe isn't a rival" {
   var ownership = probing()
-  message = each(probe(mac(1), ip(1)), request(mac(2), ip(2), ip(1)), probe(mac(2), ip(2)))
+  message = each(request(mac(2), ip(2), ip(1)), probe(mac(2), ip(2)))
   expect ownership.hear(message, at(0s)) is none
   expect ownership.standing == :probing(ip(1))
 }
