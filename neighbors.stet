@@ -8,15 +8,25 @@ pub module
 
 import ./addresses
 import ./arp
+import ./belief
 import ./output
 import ./ownership { Ownership }
+import ./resolver { Resolver, Station }
+import ./chains
+
+pub type Period = resolver.Period
+
+pub type Capacity = chains.Capacity
 
 pub type Ip = addresses.Ip
 pub type Mac = addresses.Mac
 pub type BadMessage = arp.BadMessage
+pub type DropReason = output.DropReason
 pub type Notice = output.Notice
 pub type Output<Packet: Any + Owned> = output.Output<Packet>
+pub type Settings = resolver.Settings
 pub type Standing = ownership.Standing
+pub type Status = belief.Status
 
 // A zero address, or a group's, was given as the host's own.
 pub data NotUnicast {}
@@ -28,15 +38,20 @@ NotUnicast is Shown {
 }
 
 // One network interface. A Packet is any type of the caller's, which the host never looks inside.
-pub unique type Host<Packet: Any + Owned> { pub readonly mac: Mac, ownership: Ownership }
+pub unique type Host<Packet: Any + Owned> {
+  pub readonly mac: Mac,
+  ownership: Ownership,
+  resolver: Resolver<Packet>,  // This is empty unless the host is using an address.
+}
 
-// The host starts with no network address.
-pub fn Host.new<Packet: Any + Owned>(mac: Mac) -> Host<Packet> fails NotUnicast {
+// The host starts with no network address. This allocates all the memory that it will ever use.
+pub fn Host.new<Packet: Any + Owned>(mac: Mac, settings: Settings = Settings {}) -> Host<Packet>
+    fails NotUnicast {
   claim fails == not mac.is_unicast()
   claim if succeeds { result.standing() is :no_address }
 
   if not mac.is_unicast() { fail NotUnicast {} }
-  Host { mac, ownership: Ownership.new(mac) }
+  Host { mac, ownership: Ownership.new(mac), resolver: Resolver<Packet>.new(settings) }
 }
 
 // Says whether the host has an address, or is probing for one.
@@ -44,21 +59,57 @@ pub fn Host.standing<Packet: Any + Owned>(self) -> Standing { @ownership.standin
 
 // Gives up any address that the host has, and starts to probe for this one. That takes 4 to 7
 // seconds of ticks, and ends with the notice `address_won` or `address_refused`.
-pub fn Host.claim_address<Packet: Any + Owned>(edit self, address: Ip, now: MonotonicTime)
-    fails NotUnicast {
+pub fn Host.claim_address<Packet: Any + Owned>(
+  edit self,
+  address: Ip,
+  now: MonotonicTime,
+  emit: fn(take Output<Packet>),
+) fails NotUnicast {
   claim fails == not address.is_unicast()
   claim @standing() == if succeeds { :probing(address) } else { (old self).standing() }
 
   if not address.is_unicast() { fail NotUnicast {} }
+  @resolver.reset(emit)
   @ownership.start_probing(address, now)
 }
 
-// Stops using or probing for an address.
-pub fn Host.release_address<Packet: Any + Owned>(edit self) {
+// Stops using or probing for an address, forgets every neighbor and drops the parked packets.
+pub fn Host.release_address<Packet: Any + Owned>(edit self, emit: fn(take Output<Packet>)) {
   claim @standing() is :no_address
 
+  @resolver.reset(emit)
   @ownership.release()
 }
+
+// Ends the host, and reports the packets that were still parked as dropped.
+pub fn Host.close<Packet: Any + Owned>(take self, emit: fn(take Output<Packet>)) {
+  var remaining = take @resolver
+  remaining.reset(emit)
+  remaining.close()
+}
+
+// Sends a packet to a neighbor, or parks it while the host asks who that is. The packet comes back
+// through `emit` exactly once, in this call or a later one, as `:packet` or as `:dropped`.
+pub inline fn Host.send<Packet: Any + Owned>(
+  edit self,
+  to: Ip,
+  take packet: Packet,
+  now: MonotonicTime,
+  emit: fn(take Output<Packet>),
+) {
+  claim @standing() == (old self).standing()
+
+  if @resolver.confirmed_mac(to, now) is some(mac) { return emit(:packet(mac, packet)) }
+  station = @station() else return emit(:dropped(to, packet, :no_address))
+  @resolver.send(station, to, packet, now, emit)
+}
+
+// Returns none for a neighbor that the host knows nothing about.
+pub fn Host.status<Packet: Any + Owned>(self, neighbor: Ip, now: MonotonicTime) -> Status? {
+  @resolver.status(neighbor, now)
+}
+
+pub fn Host.parked_count<Packet: Any + Owned>(self) -> Size { @resolver.parked_count() }
 
 // Handles the payload of a frame whose EtherType is 0x0806. A failure changes nothing.
 pub fn Host.receive<Packet: Any + Owned>(
@@ -84,12 +135,17 @@ pub fn Host.receive<Packet: Any + Owned>(
       emit(@announcement(address))
       emit(:notice(:address_defended(address, sender)))
     }
-    some(:give_up(address)) => emit(:notice(:address_lost(address, sender)))
+    some(:give_up(address)) => {
+      @resolver.reset(emit)
+      emit(:notice(:address_lost(address, sender)))
+    }
     none => {
-      :using(address) = @standing() else return
-      if message.operation is :request and message.target_ip == address {
+      station = @station() else return
+      if message.operation is :request and message.target_ip == station.ip {
         emit(output.reply(@mac, message))
       }
+
+      @resolver.hear(station, message, now, emit)
     }
   }
 }
@@ -113,10 +169,21 @@ pub fn Host.tick<Packet: Any + Owned>(
     some(:announce(address)) => emit(@announcement(address))
     none => {}
   }
+
+  if @station() is some(station) { @resolver.tick(station, now, emit) }
 }
 
 // Returns when `tick` next has work to do. Any other call may bring that forward.
-pub fn Host.next_deadline<Packet: Any + Owned>(self) -> MonotonicTime? { @ownership.deadline }
+pub fn Host.next_deadline<Packet: Any + Owned>(self) -> MonotonicTime? {
+  match (@ownership.deadline, @resolver.next_deadline()) {
+    (some(own), some(inquiry)) => min(own, inquiry)
+    (own, inquiry) => own else inquiry
+  }
+}
+
+fn Host.station<Packet: Any + Owned>(self) -> Station? {
+  if @standing() is :using(ip) { Station { mac: @mac, ip } } else { none }
+}
 
 fn Host.announcement<Packet: Any + Owned>(self, address: Ip) -> Output<Packet> {
   output.request(Mac.broadcast(), @mac, address, address)

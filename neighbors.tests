@@ -5,14 +5,14 @@ import ./helpers { announcement, at, ip, mac, probe, reply, request }
 type Rig { host: Host<Int>, now: Duration = 0s }
 type Outputs = List<Output<Int>>
 
-fn Rig.probing() -> Rig {
-  var rig = Rig { host: Host<Int>.new(mac(1)) }
-  rig.host.claim_address(ip(1), at(0s))
+fn Rig.probing(settings: Settings = Settings {}) -> Rig {
+  var rig = Rig { host: Host<Int>.new(mac(1), settings) }
+  rig.host.claim_address(ip(1), at(0s), _ => {})
   rig
 }
 
-fn Rig.ready() -> Rig {
-  var rig = Rig.probing()
+fn Rig.ready(settings: Settings = Settings {}) -> Rig {
+  var rig = Rig.probing(settings)
   _ = rig.wait(10s)
   rig
 }
@@ -33,6 +33,15 @@ fn Rig.hear(edit self, message: Message) -> Outputs {
   outputs
 }
 
+fn Rig.send(edit self, to: Ip, packet: Int) -> Outputs {
+  var outputs = Outputs()
+  @host.send(to, packet, at(@now), (take out) => outputs.push(out))
+  outputs
+}
+
+fn Rig.status(self, n: Int) -> Status? { @host.status(ip(n), at(@now)) }
+
+fn who_has(n: Int) -> Output<Int> { broadcast(request(mac(1), ip(1), ip(n))) }
 fn unicast(to: Mac, message: Message) -> Output<Int> { :arp(to, message.encode()) }
 fn broadcast(message: Message) -> Output<Int> { unicast(Mac.broadcast(), message) }
 
@@ -67,7 +76,7 @@ test "a host answers questions and probes for its address, and only once it's wo
   expect rig.hear(request(mac(2), asker, ip(1))) == [unicast(mac(2), answer)]
   expect rig.hear(request(mac(2), asker, ip(3))) == []
 
-  rig.host.claim_address(ip(1), at(rig.now))
+  rig.host.claim_address(ip(1), at(rig.now), _ => {})
   expect rig.hear(request(mac(2), ip(2), ip(1))) == []
 }
 
@@ -83,11 +92,106 @@ test "a host defends its address once, and then gives it up" {
 test "a group's address can't be a host's own" {
   expect Host<Int>.new(Mac.broadcast()) fails NotUnicast {}
   var rig = Rig.ready()
-  expect rig.host.claim_address(Ip(each(0, 0xe000_0001)), at(0s)) fails NotUnicast {}
+  expect rig.host.claim_address(Ip(each(0, 0xe000_0001)), at(0s), _ => {}) fails NotUnicast {}
   expect rig.host.standing() == :using(ip(1))
 }
 
 test "a frame that can't be read is refused" {
   var rig = Rig.ready()
   expect rig.host.receive([1, 2, 3], at(0s), _ => {}) fails :too_short
+}
+
+test "packets share one inquiry, and go out in order when it's answered" {
+  var rig = Rig.ready()
+  expect rig.status(2) is none
+  expect rig.send(ip(2), 1) == [who_has(2)]
+  expect rig.send(ip(3), 2) == [who_has(3)]
+  expect rig.send(ip(2), 3) == [] and rig.status(2) == :unresolved
+  expect rig.hear(reply(mac(2), ip(2))) == [:packet(mac(2), 1), :packet(mac(2), 3)]
+  expect rig.status(2) == :confirmed(mac(2)) and rig.host.parked_count() == 1
+  expect rig.send(ip(2), 4) == [:packet(mac(2), 4)]
+}
+
+test "a neighbor that doesn't answer fails, and is left alone for a while" {
+  var rig = Rig.ready()
+  _ = rig.send(ip(2), 1)
+  expect rig.wait(3s - 1us) == [who_has(2), who_has(2)]
+  expect rig.wait(1us) == [:dropped(ip(2), 1, :unreachable), :notice(:neighbor_failed(ip(2)))]
+  expect rig.wait(5s - 1us) == [] and rig.status(2) == :failed
+  expect rig.send(ip(2), 2) == [:dropped(ip(2), 2, :unreachable)]
+  _ = rig.wait(1us)
+  expect rig.send(ip(2), 3) == [who_has(2)]
+}
+
+test "a neighbor's own message releases its packets, but doesn't confirm it" {
+  var rig = Rig.ready()
+  _ = rig.send(ip(2), 1)
+  expect rig.hear(announcement(mac(2), ip(2))) == [:packet(mac(2), 1)]
+  expect rig.status(2) == :stale(mac(2))
+}
+
+test "a stranger only gets an entry by asking for this host" {
+  var rig = Rig.ready()
+  _ = rig.hear(each(reply(mac(2), ip(2)), announcement(mac(2), ip(2)), probe(mac(2), ip(1))))
+  expect rig.status(2) is none
+  _ = rig.hear(request(mac(2), ip(2), ip(1)))
+  expect rig.status(2) == :stale(mac(2))
+}
+
+test "a packet that there's no room for is reported" {
+  var rig = Rig.ready(Settings { max_neighbors: 1, max_parked: 1 })
+  _ = rig.send(ip(2), 1)
+  expect rig.send(ip(2), 2) == [:dropped(ip(2), 1, :store_full)]
+  expect rig.send(ip(3), 3) == [:dropped(ip(3), 3, :too_many_inquiries)]
+}
+
+test "only a neighbor's address is asked about" {
+  var rig = Rig.ready()
+  expect rig.send(Ip(0xffff_ffff), 1) == [:packet(Mac.broadcast(), 1)]
+  to = each(Ip(0), ip(1))
+  expect rig.send(to, 2) == [:dropped(to, 2, :not_a_neighbor)]
+}
+
+test "a host that loses its address drops its packets, and sends no more" {
+  var rig = Rig.ready()
+  _ = rig.send(ip(2), 1)
+  _ = rig.send(ip(3), 2)
+  _ = rig.hear(reply(mac(3), ip(3)))
+  _ = rig.hear(announcement(mac(9), ip(1)))
+  expect rig.hear(announcement(mac(9), ip(1)))
+    == [:dropped(ip(2), 1, :no_address), :notice(:address_lost(ip(1), mac(9)))]
+
+  expect rig.send(ip(3), 3) == [:dropped(ip(3), 3, :no_address)]
+  expect rig.host.next_deadline() is none
+}
+
+unique type Buffer { number: Int } must finish
+
+fn finish(take out: Output<Buffer>, edit finished: List<Int>) {
+  match take out {
+    :packet(_, buffer) | :dropped(_, buffer, _) => {
+      Buffer { number } = take buffer
+      finished.push(number)
+    }
+    :arp(_, _) | :notice(_) => {}
+  }
+}
+
+test "packets that can't be copied or discarded come back when the host is closed" {
+  var host = Host<Buffer>.new(mac(1)), finished = List<Int>()
+  host.claim_address(ip(1), at(0s), (take out) => finish(out, edit finished)) catch e {
+    panic("{e}")
+  }
+
+  while host.next_deadline() is some(due) {
+    host.tick(due, (take out) => finish(out, edit finished))
+  }
+
+  for number in [2, 3] {
+    host.send(ip(number), Buffer { number }, at(10s), (take out) => finish(out, edit finished))
+  }
+
+  expect finished == []
+  host.close((take out) => finish(out, edit finished))
+  expect finished == [2, 3]
 }

@@ -3,8 +3,17 @@ import ./addresses { Ip, Mac }
 import ./arp { Message, message_size }
 
 pub type Output<Packet: Any + Owned> =
+  | packet(Mac, Packet)           // Send the caller's packet to this address.
   | arp(Mac, [u8; message_size])  // Send these bytes to this address, with the EtherType 0x0806.
+  | dropped(Ip, Packet, DropReason)
   | notice(Notice)
+
+pub type DropReason =
+  | unreachable         // The neighbor didn't answer.
+  | store_full          // A newer packet pushed it out. See `max_parked`.
+  | too_many_inquiries  // Every entry is waiting for an answer. See `max_neighbors`.
+  | no_address          // The host has no address, or gave it up while the packet waited.
+  | not_a_neighbor      // It was for 0.0.0.0, or for the host itself.
 
 // News that the caller may want to act on or log.
 pub type Notice =
@@ -12,6 +21,7 @@ pub type Notice =
   | address_refused(Ip, Mac)   // This rival has or wants the address that was being probed.
   | address_defended(Ip, Mac)  // This rival used the host's address, and was told so.
   | address_lost(Ip, Mac)      // A rival used it again within ten seconds, so the host gave it up.
+  | neighbor_failed(Ip)        // An inquiry went unanswered.
 
 Notice is Shown {
   fn text(self) -> Text {
@@ -20,6 +30,7 @@ Notice is Shown {
       :address_refused(ip, rival) => "can't use {ip}, which {rival} claims"
       :address_defended(ip, rival) => "defended {ip} against {rival}"
       :address_lost(ip, rival) => "gave {ip} up to {rival}"
+      :neighbor_failed(ip) => "nobody answers for {ip}"
     }
   }
 }

@@ -1,0 +1,209 @@
+// Sends packets to neighbors, and asks for the hardware addresses that it lacks.
+//
+// Packets are only parked for a neighbor whose belief is `asking`, and every way out of that belief
+// empties its queue. So a new packet can never overtake a parked one.
+import ./addresses { Ip, Mac }
+import ./arp { Message }
+import ./belief { Belief, Status }
+import ./chains { Capacity }
+import ./directory { Directory, Entry }
+import ./output { DropReason, Output }
+import ./parking { Parked, Parking }
+
+pub type Period = Duration where it > 0s
+
+pub data Settings {
+  max_neighbors: Capacity = 256,
+  max_parked: Capacity = 64,     // All of the neighbors share these slots.
+  tries: Int where it >= 1 = 3,  // The questions in an inquiry.
+  retry_interval: Period = 1s,   // How long each question is given.
+  confirmed_for: Period = 30s,   // How long an answer is trusted.
+  failed_for: Period = 5s,       // How long a neighbor that didn't answer is left alone.
+}
+
+// The host's own addresses.
+pub data Station { mac: Mac, ip: Ip }
+
+type Inquiry { tries: Int, deadline: MonotonicTime }
+
+pub type Resolver<Packet: Any + Owned> {
+  settings: Settings,
+  directory: Directory,
+
+  // An entry's id picks its queue and its inquiry.
+  parking: Parking<Packet>,
+  inquiries: List<Inquiry>,
+}
+
+pub fn Resolver.new<Packet: Any + Owned>(settings: Settings) -> Resolver<Packet> {
+  unused = Inquiry { tries: 0, deadline: MonotonicTime.distant_future() }
+  Resolver {
+    settings,
+    directory: Directory.new(settings.max_neighbors),
+    parking: Parking<Packet>.new(settings.max_parked, settings.max_neighbors),
+    inquiries: List.filled(settings.max_neighbors, unused),
+  }
+}
+
+pub fn Resolver.status<Packet: Any + Owned>(self, ip: Ip, now: MonotonicTime) -> Status? {
+  (try @directory.get(ip)).belief.status(now)
+}
+
+pub fn Resolver.parked_count<Packet: Any + Owned>(self) -> Size { @parking.size }
+
+// This is all that a packet for a confirmed neighbor needs.
+pub inline fn Resolver.confirmed_mac<Packet: Any + Owned>(
+  self,
+  ip: Ip,
+  now: MonotonicTime,
+) -> Mac? {
+  if (try @directory.get(ip)).belief is :answered(mac, until) and now < until { mac } else { none }
+}
+
+pub fn Resolver.send<Packet: Any + Owned>(
+  edit self,
+  station: Station,
+  to: Ip,
+  take packet: Packet,
+  now: MonotonicTime,
+  emit: fn(take Output<Packet>),
+) {
+  if to.group_mac() is some(group) { return emit(:packet(group, packet)) }
+  if to == 0 or to == station.ip { return emit(:dropped(to, packet, :not_a_neighbor)) }
+
+  entry: Entry = @directory.get(to) else {
+    id = @directory.add(to, :asking, now)
+      else return emit(:dropped(to, packet, :too_many_inquiries))
+    added = Entry { ip: to, id, belief: :asking }
+    @ask(station, added, 1, now, emit)
+    added
+  }
+
+  match entry.belief {
+    :asking => @park(entry, packet, emit)
+    :answered(mac, _) | :overheard(mac) | :rechecking(mac) => emit(:packet(mac, packet))
+    :silent(until) if now < until => emit(:dropped(to, packet, :unreachable))
+    :silent(_) => {
+      @ask(station, Entry { ..entry, belief: :asking }, 1, now, emit)
+      @park(entry, packet, emit)
+    }
+  }
+}
+
+// Learns from another host's message.
+pub fn Resolver.hear<Packet: Any + Owned>(
+  edit self,
+  station: Station,
+  message: Message,
+  now: MonotonicTime,
+  emit: fn(take Output<Packet>),
+) {
+  (ip, mac) = (message.sender_ip, message.sender_mac)
+  if ip == 0 { return }  // A probe claims nothing.
+  is_for_us = message.target_ip == station.ip
+
+  entry: Entry = @directory.get(ip) else {
+    // A host that asks for this one is about to talk to it. Other strangers aren't worth an entry.
+    if is_for_us and message.operation is :request { _ = @directory.add(ip, :overheard(mac), now) }
+    return
+  }
+
+  match entry.belief.judge(mac, is_for_us and message.operation is :reply, now) {
+    :ignore | :dispute(_) => {}
+    :confirm => {
+      @directory.set(ip, :answered(mac, now + @settings.confirmed_for))
+      @send_parked(entry, mac, emit)
+    }
+    :note | :replace(_) => {
+      @directory.set(ip, :overheard(mac))
+      @send_parked(entry, mac, emit)
+    }
+  }
+}
+
+// Every question waits equally long, so the oldest is always the next to come due.
+pub fn Resolver.next_deadline<Packet: Any + Owned>(self) -> MonotonicTime? {
+  @inquiries[try @directory.oldest_inquiry()].deadline
+}
+
+// Repeats or ends each inquiry whose last question has gone unanswered.
+pub fn Resolver.tick<Packet: Any + Owned>(
+  edit self,
+  station: Station,
+  now: MonotonicTime,
+  emit: fn(take Output<Packet>),
+) {
+  while @directory.oldest_inquiry() is some(id) and @inquiries[id].deadline <= now {
+    entry = @directory.entry_with_id(id)
+    tries = @inquiries[id].tries
+    if tries < @settings.tries {
+      @ask(station, entry, tries + 1, now, emit)
+    } else {
+      @give_up(entry, now, emit)
+    }
+  }
+}
+
+// Forgets every neighbor, and drops every parked packet.
+pub fn Resolver.reset<Packet: Any + Owned>(edit self, emit: fn(take Output<Packet>)) {
+  while @parking.pop_oldest() is some(parked) { report(parked, :no_address, emit) }
+  @directory.clear()
+}
+
+pub fn Resolver.close<Packet: Any + Owned>(take self) {
+  Resolver { parking, .. } = take self
+  parking.close()
+}
+
+// Stores the entry's belief, and sends its inquiry's question for the nth time.
+fn Resolver.ask<Packet: Any + Owned>(
+  edit self,
+  station: Station,
+  entry: Entry,
+  nth: Int,
+  now: MonotonicTime,
+  emit: fn(take Output<Packet>),
+) {
+  @directory.set(entry.ip, entry.belief)
+  @inquiries[entry.id] = Inquiry { tries: nth, deadline: now + @settings.retry_interval }
+  emit(output.request(Mac.broadcast(), station.mac, station.ip, entry.ip))
+}
+
+fn Resolver.give_up<Packet: Any + Owned>(
+  edit self,
+  entry: Entry,
+  now: MonotonicTime,
+  emit: fn(take Output<Packet>),
+) {
+  @directory.set(entry.ip, :silent(now + @settings.failed_for))
+  while @parking.pop(entry.id) is some(parked) { report(parked, :unreachable, emit) }
+  emit(:notice(:neighbor_failed(entry.ip)))
+}
+
+fn Resolver.park<Packet: Any + Owned>(
+  edit self,
+  entry: Entry,
+  take packet: Packet,
+  emit: fn(take Output<Packet>),
+) {
+  if @parking.park(Parked { to: entry.ip, queue: entry.id, packet }) is some(pushed_out) {
+    report(pushed_out, :store_full, emit)
+  }
+}
+
+fn Resolver.send_parked<Packet: Any + Owned>(
+  edit self,
+  entry: Entry,
+  mac: Mac,
+  emit: fn(take Output<Packet>),
+) {
+  while @parking.pop(entry.id) is some(parked) { emit(:packet(mac, take parked.packet)) }
+}
+
+fn report<Packet: Any + Owned>(
+  take parked: Parked<Packet>,
+  reason: DropReason,
+  emit: fn(take Output<Packet>),
+) {
+  emit(:dropped(parked.to, take parked.packet, reason))
+}
