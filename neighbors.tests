@@ -165,6 +165,59 @@ test "a host that loses its address drops its packets, and sends no more" {
   expect rig.host.next_deadline() is none
 }
 
+fn Rig.knowing(n: Int) -> Rig {
+  var rig = Rig.ready()
+  _ = rig.send(ip(n), 0)
+  _ = rig.hear(reply(mac(n), ip(n)))
+  rig
+}
+
+fn recheck(n: Int) -> Output<Int> { unicast(mac(n), request(mac(1), ip(1), ip(n))) }
+
+test "a stale neighbor is rechecked with no broadcast, and no packet waits" {
+  var rig = Rig.knowing(2)
+  expect rig.wait(30s - 1us) == [] and rig.send(ip(2), 1) == [:packet(mac(2), 1)]
+  expect rig.wait(1us) == [] and rig.status(2) == :stale(mac(2))
+  expect rig.send(ip(2), 2) == [:packet(mac(2), 2), recheck(2)]
+  expect rig.send(ip(2), 3) == [:packet(mac(2), 3)]
+  expect rig.hear(reply(mac(2), ip(2))) == [] and rig.status(2) == :confirmed(mac(2))
+  expect rig.wait(1h) == []
+}
+
+test "when the old owner is gone, everyone is asked" {
+  var rig = Rig.knowing(2)
+  _ = rig.wait(30s)
+  _ = rig.send(ip(2), 1)
+  expect rig.wait(3s) == [recheck(2), recheck(2), who_has(2)]
+  expect rig.send(ip(2), 2) == []
+  expect rig.hear(reply(mac(7), ip(2))) == [:packet(mac(7), 2)]
+}
+
+test "a late answer doesn't refresh an entry" {
+  var rig = Rig.knowing(2)
+  _ = rig.wait(29s)
+  expect rig.hear(reply(mac(2), ip(2))) == []
+  _ = rig.wait(1s)
+  expect rig.hear(reply(mac(2), ip(2))) == [] and rig.status(2) == :stale(mac(2))
+}
+
+test "a second claim on a confirmed neighbor is reported, and the owner keeps its traffic" {
+  var rig = Rig.knowing(2)
+  rival = each(reply(mac(7), ip(2)), announcement(mac(7), ip(2)))
+  duplicate = Output<Int>.notice(:duplicate_claim(ip(2), mac(2), mac(7)))
+  expect rig.hear(rival) == [duplicate, recheck(2)]
+  expect rig.hear(rival) == [duplicate]
+  expect rig.send(ip(2), 1) == [:packet(mac(2), 1)]
+  expect rig.hear(reply(mac(2), ip(2))) == [] and rig.status(2) == :confirmed(mac(2))
+}
+
+test "a stale entry follows its address to a new owner" {
+  var rig = Rig.knowing(2)
+  _ = rig.wait(30s)
+  expect rig.hear(announcement(mac(7), ip(2))) == [:notice(:neighbor_moved(ip(2), mac(2), mac(7)))]
+  expect rig.status(2) == :stale(mac(7))
+}
+
 unique type Buffer { number: Int } must finish
 
 fn finish(take out: Output<Buffer>, edit finished: List<Int>) {

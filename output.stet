@@ -17,11 +17,14 @@ pub type DropReason =
 
 // News that the caller may want to act on or log.
 pub type Notice =
-  | address_won(Ip)            // Nobody objected to the probe, so the host can now send.
-  | address_refused(Ip, Mac)   // This rival has or wants the address that was being probed.
+  | address_won(Ip)  // Nobody objected to the probe, so the host can now send.
+  | address_refused(Ip, Mac)  // This rival has or wants the address that was being probed.
   | address_defended(Ip, Mac)  // This rival used the host's address, and was told so.
-  | address_lost(Ip, Mac)      // A rival used it again within ten seconds, so the host gave it up.
-  | neighbor_failed(Ip)        // An inquiry went unanswered.
+  | address_lost(Ip, Mac)  // A rival used it again within ten seconds, so the host gave it up.
+  | neighbor_failed(Ip)  // An inquiry went unanswered.
+  | neighbor_moved(Ip, Mac, Mac)  // A stale entry changed from the first owner to the second.
+  // The second claimed what the first, which is kept, is known to own.
+  | duplicate_claim(Ip, Mac, Mac)
 
 Notice is Shown {
   fn text(self) -> Text {
@@ -31,6 +34,8 @@ Notice is Shown {
       :address_defended(ip, rival) => "defended {ip} against {rival}"
       :address_lost(ip, rival) => "gave {ip} up to {rival}"
       :neighbor_failed(ip) => "nobody answers for {ip}"
+      :neighbor_moved(ip, before, after) => "{ip} moved from {before} to {after}"
+      :duplicate_claim(ip, owner, rival) => "{ip} is claimed by both {owner} and {rival}"
     }
   }
 }

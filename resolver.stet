@@ -81,7 +81,11 @@ pub fn Resolver.send<Packet: Any + Owned>(
 
   match entry.belief {
     :asking => @park(entry, packet, emit)
-    :answered(mac, _) | :overheard(mac) | :rechecking(mac) => emit(:packet(mac, packet))
+    :rechecking(mac) => emit(:packet(mac, packet))
+    :answered(mac, _) | :overheard(mac) => {
+      emit(:packet(mac, packet))
+      if not entry.belief.is_confirmed(now) { @recheck(station, entry, mac, now, emit) }
+    }
     :silent(until) if now < until => emit(:dropped(to, packet, :unreachable))
     :silent(_) => {
       @ask(station, Entry { ..entry, belief: :asking }, 1, now, emit)
@@ -109,14 +113,22 @@ pub fn Resolver.hear<Packet: Any + Owned>(
   }
 
   match entry.belief.judge(mac, is_for_us and message.operation is :reply, now) {
-    :ignore | :dispute(_) => {}
+    :ignore => {}
     :confirm => {
       @directory.set(ip, :answered(mac, now + @settings.confirmed_for))
       @send_parked(entry, mac, emit)
     }
-    :note | :replace(_) => {
+    :note => {
       @directory.set(ip, :overheard(mac))
       @send_parked(entry, mac, emit)
+    }
+    :replace(owner) => {
+      @directory.set(ip, :overheard(mac))
+      emit(:notice(:neighbor_moved(ip, owner, mac)))
+    }
+    :dispute(owner) => {
+      emit(:notice(:duplicate_claim(ip, owner, mac)))
+      if entry.belief is not :rechecking(_) { @recheck(station, entry, owner, now, emit) }
     }
   }
 }
@@ -138,6 +150,9 @@ pub fn Resolver.tick<Packet: Any + Owned>(
     tries = @inquiries[id].tries
     if tries < @settings.tries {
       @ask(station, entry, tries + 1, now, emit)
+    } else if entry.belief is :rechecking(_) {
+      // The old owner is gone, but the address may have a new one.
+      @ask(station, Entry { ..entry, belief: :asking }, 1, now, emit)
     } else {
       @give_up(entry, now, emit)
     }
@@ -166,7 +181,19 @@ fn Resolver.ask<Packet: Any + Owned>(
 ) {
   @directory.set(entry.ip, entry.belief)
   @inquiries[entry.id] = Inquiry { tries: nth, deadline: now + @settings.retry_interval }
-  emit(output.request(Mac.broadcast(), station.mac, station.ip, entry.ip))
+  to = if entry.belief is :rechecking(owner) { owner } else { Mac.broadcast() }
+  emit(output.request(to, station.mac, station.ip, entry.ip))
+}
+
+fn Resolver.recheck<Packet: Any + Owned>(
+  edit self,
+  station: Station,
+  entry: Entry,
+  owner: Mac,
+  now: MonotonicTime,
+  emit: fn(take Output<Packet>),
+) {
+  @ask(station, Entry { ..entry, belief: :rechecking(owner) }, 1, now, emit)
 }
 
 fn Resolver.give_up<Packet: Any + Owned>(
