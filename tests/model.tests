@@ -1,0 +1,206 @@
+// Compares a Host with a plain version, which has two lists that it searches from the start. The
+// plain version shares no logic with the package.
+import random
+import ../arp { Message }
+import ../helpers { at, ip, mac, reply, request }
+import ../neighbors { Host, Mac, Output, Settings, Status }
+
+type Outputs = List<Output<Int>>
+
+// A question is open while `tries` is above 0. `until` is when that question, a confirmation or a
+// failure runs out.
+type Neighbor {
+  n: Int,
+  owner: Int? = none,
+  was_answered: Bool = false,
+  tries: Int = 0,
+  until: Duration = 0s,
+}
+
+// The neighbors are in the order that they last changed, and the packets in order of arrival.
+type Model {
+  settings: Settings,
+  now: Duration = 10s,
+  neighbors: List<Neighbor> = [],
+  parked: List<(Int, Int)> = [],
+  outputs: Outputs = [],
+}
+
+fn Model.find(self, n: Int) -> Neighbor? { try @neighbors.first_where(neighbor => neighbor.n == n) }
+
+fn Model.status(self, n: Int) -> Status? {
+  neighbor = try @find(n)
+  if neighbor.owner is some(owner) {
+    return if neighbor.was_answered and @now < neighbor.until {
+      :confirmed(mac(owner))
+    } else {
+      :stale(mac(owner))
+    }
+  }
+
+  if neighbor.tries > 0 { :unresolved } else if @now < neighbor.until { :failed } else { none }
+}
+
+fn Model.put(edit self, neighbor: Neighbor) {
+  @neighbors.retain(other => other.n != neighbor.n)
+  @neighbors.push(neighbor)
+}
+
+fn Model.make_room(edit self, may_forget_confirmed: Bool) -> Bool {
+  if @neighbors.size < @settings.max_neighbors { return true }
+  idle = @neighbors.filter(neighbor => neighbor.tries == 0)
+  victims = idle.filter(it => it.owner is none)
+    + idle.filter(it => it.was_answered and it.until <= @now)
+    + idle.filter(it => not it.was_answered)
+    + idle.filter(_ => may_forget_confirmed)
+
+  victim = victims.first() else return false
+  @neighbors.retain(other => other.n != victim.n)
+  true
+}
+
+fn Model.ask(edit self, n: Int, owner: Int?, tries: Int) {
+  @put(Neighbor { n, owner, tries, until: @now + @settings.retry_interval })
+  to = owner.map(mac) else Mac(0xffff_ffff_ffff)
+  @outputs.push(:arp(to, request(mac(1), ip(1), ip(n)).encode()))
+}
+
+fn Model.unpark(edit self, n: Int) -> List<Int> {
+  packets = @parked.filter(((to, _)) => to == n).map(((_, packet)) => packet)
+  @parked.retain(((to, _)) => to != n)
+  packets
+}
+
+fn Model.send(edit self, n: Int, packet: Int) {
+  if @find(n) is none and not @make_room(true) {
+    return @outputs.push(:dropped(ip(n), packet, :too_many_inquiries))
+  }
+
+  if @status(n) is none { @ask(n, none, 1) }
+  neighbor = @find(n) else panic("it was just added")
+  if neighbor.owner is some(owner) {
+    @outputs.push(:packet(mac(owner), packet))
+    if @status(n) is some(:stale(_)) and neighbor.tries == 0 { @ask(n, owner, 1) }
+  } else if neighbor.tries == 0 {
+    @outputs.push(:dropped(ip(n), packet, :unreachable))
+  } else {
+    if @parked.size == @settings.max_parked {
+      is_greedy = 2 * @parked.count(((to, _)) => to == n) >= @parked.size
+      oldest = @parked.find_where(((to, _)) => to == n or not is_greedy) else panic("it's full")
+      (to, pushed_out) = @parked.remove(oldest)
+      @outputs.push(:dropped(ip(to), pushed_out, :store_full))
+    }
+
+    @parked.push((n, packet))
+  }
+}
+
+type Kind = answer | question | other_reply | other_question
+
+fn Model.hear(edit self, n: Int, claimant: Int, kind: Kind) {
+  if kind is :question {
+    answer = Message { ..reply(mac(1), ip(1)), target_mac: mac(claimant), target_ip: ip(n) }
+    @outputs.push(:arp(mac(claimant), answer.encode()))
+  }
+
+  noted = Neighbor { n, owner: claimant }
+  neighbor = @find(n) else {
+    if kind is :question and @make_room(false) { @put(noted) }
+    return
+  }
+
+  if neighbor.owner is some(owner) and owner != claimant {
+    if neighbor.tries == 0 and kind is not :answer and @status(n) is some(:stale(_)) {
+      @put(noted)
+      return @outputs.push(:notice(:neighbor_moved(ip(n), mac(owner), mac(claimant))))
+    }
+
+    @outputs.push(:notice(:duplicate_claim(ip(n), mac(owner), mac(claimant))))
+    if neighbor.tries == 0 { @ask(n, owner, 1) }
+    return
+  }
+
+  if kind is :answer and neighbor.tries > 0 {
+    @put(Neighbor { ..noted, was_answered: true, until: @now + @settings.confirmed_for })
+  } else if neighbor.owner is none {
+    @put(noted)
+  }
+
+  for packet in @unpark(n) { @outputs.push(:packet(mac(claimant), packet)) }
+}
+
+fn Model.tick(edit self) {
+  for neighbor in @neighbors.filter(it => it.tries > 0 and it.until <= @now) {
+    n = neighbor.n
+    if neighbor.tries < @settings.tries {
+      @ask(n, neighbor.owner, neighbor.tries + 1)
+    } else if neighbor.owner is not none {
+      @ask(n, none, 1)
+    } else {
+      @put(Neighbor { n, until: @now + @settings.failed_for })
+      for packet in @unpark(n) { @outputs.push(:dropped(ip(n), packet, :unreachable)) }
+      @outputs.push(:notice(:neighbor_failed(ip(n))))
+    }
+  }
+}
+
+fn message(n: Int, claimant: Int, kind: Kind) -> Message {
+  match kind {
+    :answer => reply(mac(claimant), ip(n))
+    :question => request(mac(claimant), ip(n), ip(1))
+    :other_reply => Message { ..reply(mac(claimant), ip(n)), target_ip: ip(99) }
+    :other_question => request(mac(claimant), ip(n), ip(99))
+  }
+}
+
+type Small = Int where 1 <= it <= 6
+type Tries = Int where 1 <= it <= 3
+
+test "a host agrees with the plain version" (
+  seed: u32,
+  max_neighbors: Small,
+  max_parked: Small,
+  tries: Tries,
+) {
+  settings = Settings { max_neighbors, max_parked, tries, confirmed_for: 4s, failed_for: 2s }
+  var host = Host<Int>.new(mac(1), settings), model = Model { settings }, rng = random.new(seed)
+  host.claim_address(ip(1), at(0s), _ => {})
+  while host.next_deadline() is some(due) {
+    host.tick(due, _ => {})
+  }
+
+  for step in 0..300 {
+    var outputs = Outputs()
+    n = 2 + rng.below(5)
+    match rng.below(10) {
+      0..=4 => {
+        host.send(ip(n), step, at(model.now), (take out) => outputs.push(out))
+        model.send(n, step)
+      }
+      5..=6 => {
+        claimant = if rng.chance(0.8) { n } else { 20 }
+        kind = if rng.chance(0.5) { Kind.answer } else { Kind.all[rng.below(4)] }
+        host.receive(
+          message(n, claimant, kind).encode(),
+          at(model.now),
+          (take out) => outputs.push(out),
+        )
+        model.hear(n, claimant, kind)
+      }
+      7 => model.now += rng.below(4) * 500ms  // The caller is late to tick.
+      else => {
+        model.now += rng.below(3) * 500ms
+        host.tick(at(model.now), (take out) => outputs.push(out))
+        model.tick()
+      }
+    }
+
+    expect outputs == replace(edit model.outputs, [])
+    expect host.parked_count() == model.parked.size
+    expect host.next_deadline()
+      == model.neighbors.filter(it => it.tries > 0).map(it => at(it.until)).min()
+    for other in 2..7 {
+      expect host.status(ip(other), at(model.now)) == model.status(other)
+    }
+  }
+}
