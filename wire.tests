@@ -1,0 +1,69 @@
+import ./helpers { ip, mac }
+
+// Host n is at position n - 1, and has won its address.
+fn settled(host_count: Int) -> Wire<Int> {
+  var wire = Wire<Int>.new()
+  for n in 1..=host_count { wire.claim_address(wire.attach(mac(n)), ip(n)) }
+  _ = wire.run_for(10s)
+  wire
+}
+
+fn arrivals(events: [Event<Int>], host: Size) -> List<Int> {
+  events.filter_map(event => {
+    if event.host == host and event.action is :received(:packet(packet)) { packet } else { none }
+  })
+}
+
+test "packets reach only their neighbor, in order" {
+  var wire = settled(3)
+  for packet in 0..5 { wire.send(0, ip(2), packet) }
+  events = wire.run_for(3ms)
+  expect arrivals(events, 1) == [0, 1, 2, 3, 4] and arrivals(events, 2) == []
+}
+
+test "a wire can lose and repeat frames" {
+  var wire = settled(2)
+  wire.conditions = Conditions { repetition: 1.0 }
+  wire.send(0, Ip(0xffff_ffff), 7)
+  expect arrivals(wire.run_for(1s), 1) == [7, 7]
+  wire.conditions = Conditions { loss: 1.0 }
+  wire.send(0, Ip(0xffff_ffff), 8)
+  expect arrivals(wire.run_for(1s), 1) == []
+}
+
+test "of several hosts that want one address, at most one gets it" (seed: u32, stagger: u8) {
+  var wire = Wire<Int>.new(Conditions { jitter: 500ms }, seed)
+  for n in 1..=3 {
+    wire.claim_address(wire.attach(mac(3 * Int(seed) + n)), ip(1))
+    _ = wire.run_for(Int(stagger) * 40ms)
+  }
+
+  losses = wire.run_for(1m).count(event => event.action is :emitted(:notice(:address_lost(_, _))))
+  expect losses == 0
+  expect wire.hosts.count(host => host.standing() is :using(_)) <= 1
+}
+
+test "when two halves of a wire are joined, only one keeps a shared address" {
+  var wire = settled(2)
+  twin = wire.attach(mac(9))
+  wire.set_plugged(twin, false)
+  wire.claim_address(twin, ip(1))
+  _ = wire.run_for(10s)
+  wire.set_plugged(twin, true)
+  wire.send(twin, ip(2), 0)
+  _ = wire.run_for(1s)
+  expect wire.hosts[0].standing() is :no_address
+  expect wire.hosts[twin].standing() == :using(ip(1))
+}
+
+test "traffic follows an address to the host that takes it over" {
+  var wire = settled(2)
+  wire.send(0, ip(2), 0)
+  _ = wire.run_for(1s)
+  wire.set_plugged(1, false)
+  heir = wire.attach(mac(9))
+  wire.claim_address(heir, ip(2))
+  _ = wire.run_for(11s)
+  wire.send(0, ip(2), 1)
+  expect arrivals(wire.run_for(1s), heir) == [1]
+}
