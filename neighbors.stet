@@ -120,14 +120,17 @@ pub fn Host.receive<Packet: Any + Owned>(
 ) fails BadMessage {
   claim @standing() == (old self).standing() or @standing() is :no_address
 
-  // Any word from another host that it has the address ends the probe.
-  claim if (old self).standing() is :probing(address) and is_claim_on(address, payload, @mac) {
+  // Any word from a host that it has the address ends the probe.
+  claim if (old self).standing() is :probing(address) and is_claim_on(address, payload) {
     @standing() is :no_address
   }
 
   message = arp.decode(payload)
   sender = message.sender_mac
-  if sender == @mac { return }  // Some wires echo a host's own broadcasts.
+
+  // Some wires echo a host's own broadcasts. But a probe doesn't name the address as its sender's,
+  // so a message that does may be from a clone that has the same hardware address.
+  if sender == @mac and @standing() != :probing(message.sender_ip) { return }
 
   match @ownership.hear(message, now) {
     some(:abandon_probe(address)) => emit(:notice(:address_refused(address, sender)))
@@ -189,8 +192,8 @@ fn Host.announcement<Packet: Any + Owned>(self, address: Ip) -> Output<Packet> {
   output.request(Mac.broadcast(), @mac, address, address)
 }
 
-// Whether these bytes are a readable message in which another host gives the address as its own.
-spec fn is_claim_on(address: Ip, payload: [u8], own_mac: Mac) -> Bool {
+// Whether these bytes are a readable message whose sender gives the address as its own.
+internal spec fn is_claim_on(address: Ip, payload: [u8]) -> Bool {
   message = arp.decode(payload) catch _ { return false }
-  message.sender_ip == address and message.sender_mac != own_mac
+  message.sender_ip == address
 }

@@ -57,7 +57,8 @@ test "a host probes three times, and then announces its address twice" {
 test "a host never uses an address that was defended" {
   var rig = Rig.probing()
   _ = rig.wait(each(0s, 1s, 4s - 1us))
-  expect rig.hear(announcement(mac(2), ip(1))) == [:notice(:address_refused(ip(1), mac(2)))]
+  rival = mac(each(2, 1))  // The second is a clone of this host.
+  expect rig.hear(announcement(rival, ip(1))) == [:notice(:address_refused(ip(1), rival))]
   expect rig.wait(1h) == [] and rig.host.standing() is :no_address
 }
 
