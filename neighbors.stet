@@ -9,6 +9,7 @@ pub module
 import ./addresses
 import ./arp
 import ./belief
+import ./directory
 import ./output
 import ./ownership { Ownership }
 import ./resolver { Resolver, Station }
@@ -98,6 +99,9 @@ pub inline fn Host.send<Packet: Any + Owned>(
   emit: fn(take Output<Packet>),
 ) {
   claim @standing() == (old self).standing()
+  claim if (old self).status(to, now) is some(:confirmed(_)) {
+    directory.Directory.get.calls.size == 1 and Resolver.send never called
+  }
 
   if @resolver.confirmed_mac(to, now) is some(mac) { return emit(:packet(mac, packet)) }
   station = @station() else return emit(:dropped(to, packet, :no_address))

@@ -27,3 +27,16 @@ pub fn defend_then_carry_on(
     }
   }
 }
+
+// A host that has been made needs no more memory, if its caller's `emit` doesn't.
+pub fn make_every_call(edit host: Host<Int>, address: Ip, payload: [u8], now: MonotonicTime) {
+  claim never allocates
+
+  host.claim_address(address, now, _ => {}) catch _ {}
+  host.send(address, 0, now, _ => {})
+  host.receive(payload, now, _ => {}) catch _ {}
+  host.tick(now, _ => {})
+  host.release_address(_ => {})
+  _ = host.status(address, now)
+  _ = host.next_deadline()
+}
