@@ -1,0 +1,79 @@
+// Times the built package, with a small directory and with a whole /16 network's worth. It panics
+// if a packet goes missing.
+import neighbors { Host, Ip, Mac, Output, Settings }
+import random
+
+const own_ip = Ip(0x0b00_0001)
+const first_neighbor = 0x0a00_0000
+const rounds = 1 << 22
+
+type Tally { sent: Int = 0, dropped: Int = 0, checksum: u64 = 0 }
+
+fn Tally.count(edit self, out: Output<Int>) {
+  match out {
+    :packet(to, _) => {
+      @sent += 1
+      @checksum = @checksum +% u64(to)
+    }
+    :dropped(_, _, _) => @dropped += 1
+    :arp(_, _) | :notice(_) => {}
+  }
+}
+
+// A neighbor's reply, from a hardware address that ends with its network address.
+fn reply_from(neighbor: Ip) -> [u8; 28] {
+  var bytes = [u8(0); 28]
+  bytes.store_be64(0, 0x0001_0800_0604_0002)
+  bytes.store_be16(8, 0x0200)
+  bytes.store_be32(10, u32(neighbor))
+  bytes.store_be32(14, u32(neighbor))
+  bytes.store_be32(24, u32(own_ip))
+  bytes
+}
+
+fn report(title: Str, start: MonotonicTime) {
+  nanoseconds = (Clock.monotonic() - start).float_seconds() * 1e9 / F64(rounds)
+  Console.print("{nanoseconds.to_fixed(1).pad_start(8)} ns  {title}")
+}
+
+fn measure(size: Int) {
+  var host = Host<Int>.new(Mac(0x0200_0000_0001), Settings { max_neighbors: size })
+  var now = Clock.monotonic(), tally = Tally {}, rng = random.new(1)
+  host.claim_address(own_ip, now, _ => {})
+  while host.next_deadline() is some(due) {
+    now = due
+    host.tick(now, _ => {})
+  }
+
+  Console.print("{size} neighbors")
+  var start = Clock.monotonic()
+  for n in 0..rounds {
+    neighbor = Ip(u32(first_neighbor + n))
+    host.send(neighbor, n, now, out => tally.count(out))
+    host.receive(reply_from(neighbor), now, out => tally.count(out))
+  }
+
+  report("evict a neighbor, ask for a new one, park, hear the answer and send", start)
+
+  targets = List.filled_by(rounds, _ => Ip(u32(first_neighbor + rounds - 1 - rng.below(size))))
+  start = Clock.monotonic()
+  for n, neighbor in targets { host.send(neighbor, n, now, out => tally.count(out)) }
+  report("send to a confirmed neighbor, chosen at random", start)
+  if tally.sent != 2 * rounds { panic("only {tally.sent} packets were sent") }
+
+  start = Clock.monotonic()
+  for n in 0..rounds {
+    now += 4s / size
+    host.send(Ip(u32(first_neighbor + rounds + n)), n, now, out => tally.count(out))
+    host.tick(now, out => tally.count(out))
+  }
+
+  report("ask three times for a dead address, and drop its packet", start)
+  host.close(out => tally.count(out))
+  if tally.dropped != rounds { panic("only {tally.dropped} packets were dropped") }
+  Console.print("  every packet came back (checksum {tally.checksum})")
+}
+
+fn main() {
+  for size in [256, 65_536] { measure(size) }
+}
