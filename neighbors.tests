@@ -166,6 +166,35 @@ test "a host that loses its address drops its packets, and sends no more" {
   expect rig.host.next_deadline() is none
 }
 
+test "releasing or changing the address reports the parked packets, oldest first" {
+  var rig = Rig.ready(), outputs = Outputs()
+  for packet, n in [3, 2, 3] { _ = rig.send(ip(n), packet) }
+  if each(true, false) {
+    rig.host.release_address(out => outputs.push(out))
+  } else {
+    rig.host.claim_address(ip(5), at(rig.now), out => outputs.push(out))
+  }
+
+  expect outputs == [
+    :dropped(ip(3), 0, :no_address),
+    :dropped(ip(2), 1, :no_address),
+    :dropped(ip(3), 2, :no_address),
+  ]
+  expect rig.status(2) is none and rig.send(ip(2), 3) == [:dropped(ip(2), 3, :no_address)]
+}
+
+test "a clock that steps back or jumps to the end of time loses no packet" {
+  var rig = Rig.ready(), dropped = List<Int>()
+  _ = rig.send(ip(2), 1)
+  rig.now -= 1h
+  _ = rig.send(ip(3), 2)
+  rig.host.tick(MonotonicTime.distant_future(), out => {
+    if out is :dropped(_, packet, :unreachable) { dropped.push(packet) }
+  })
+
+  expect dropped == [1, 2] and rig.host.next_deadline() is none
+}
+
 fn Rig.knowing(n: Int) -> Rig {
   var rig = Rig.ready()
   _ = rig.send(ip(n), 0)
