@@ -19,3 +19,27 @@
 5. A packet only goes to a hardware address that claimed its destination.
 6. Sending to a confirmed neighbor costs a single lookup.
 7. Nothing that arrives on the wire crashes my host, or makes it use more memory.
+
+## Other rules
+- When the store is full, the packet that has waited longest is dropped. But if the new packet's
+  neighbor already has half of the store, it loses its own oldest.
+- When the directory is full, it forgets a failed neighbor, else a stale one, else the one that was
+  confirmed longest ago. It never forgets an open inquiry, and if all are open the packet is dropped.
+- A host that asks for this one gets a stale entry, unless that would push out a confirmed one. No
+  other stranger gets an entry.
+- Only a reply to an open question confirms a neighbor. Any other message from a neighbor that's
+  unresolved or failed makes it stale, and releases its packets.
+- A stale entry follows a new owner's request or announcement at once, with `neighbor_moved`. A rival
+  gets `duplicate_claim` if the entry is confirmed or being rechecked, or if it sent an unasked reply.
+- A packet that's sent while the host has no address, or is probing, is dropped and not parked.
+- Giving up or changing the address forgets every neighbor.
+- A packet for 255.255.255.255 or a multicast address goes out with no inquiry. The host knows no
+  netmask or routes, so the caller passes the next hop, and 255.255.255.255 for a subnet's broadcast.
+- Another host's probe for the same address also ends this host's probe.
+- A host defends its address once, and gives it up at a second conflict within ten seconds.
+- After ten conflicts with no address won, each probe first waits a minute.
+- A late tick delays the later probes and questions, and never shortens the wait for an answer.
+- A message from this host's own hardware address is ignored as an echo, unless its sender has the
+  address that's being probed.
+- A message whose sender has a zero or group hardware address, or a group's network address, is
+  refused.
