@@ -9,22 +9,20 @@ pub module
 import ./addresses
 import ./arp
 import ./belief
+import ./chains
 import ./directory
 import ./output
 import ./ownership { Ownership }
 import ./resolver { Resolver, Station }
-import ./chains
-
-pub type Period = resolver.Period
-
-pub type Capacity = chains.Capacity
 
 pub type Ip = addresses.Ip
 pub type Mac = addresses.Mac
 pub type BadMessage = arp.BadMessage
+pub type Capacity = chains.Capacity
 pub type DropReason = output.DropReason
 pub type Notice = output.Notice
 pub type Output<Packet: Any + Owned> = output.Output<Packet>
+pub type Period = resolver.Period
 pub type Settings = resolver.Settings
 pub type Standing = ownership.Standing
 pub type Status = belief.Status
