@@ -6,6 +6,7 @@
 
 pub module
 
+import hint
 import ./addresses
 import ./arp
 import ./belief
@@ -41,6 +42,9 @@ pub unique type Host<Packet: Any + Owned> {
   pub readonly mac: Mac,
   ownership: Ownership,
   resolver: Resolver<Packet>,  // This is empty unless the host is using an address.
+
+  // Callers ask for this after every packet, so each call that may change it works it out again.
+  deadline: MonotonicTime? = none,
 }
 
 // The host starts with no network address. This allocates all the memory that it will ever use.
@@ -71,6 +75,7 @@ pub fn Host.claim_address<Packet: Any + Owned>(
   if not address.is_unicast() { fail NotUnicast {} }
   @resolver.reset(emit)
   @ownership.start_probing(address, now)
+  @update_deadline()
 }
 
 // Stops using or probing for an address, forgets every neighbor and drops the parked packets.
@@ -79,6 +84,7 @@ pub fn Host.release_address<Packet: Any + Owned>(edit self, emit: fn(take Output
 
   @resolver.reset(emit)
   @ownership.release()
+  @update_deadline()
 }
 
 // Ends the host, and reports the packets that were still parked as dropped.
@@ -103,8 +109,24 @@ pub inline fn Host.send<Packet: Any + Owned>(
   }
 
   if @resolver.confirmed_mac(to, now) is some(mac) { return emit(:packet(mac, packet)) }
+  hint.cold_path()
+  @send_unconfirmed(to, packet, now, emit)
+}
+
+// This stays out of line, so that a caller's loop has only the few instructions above.
+fn Host.send_unconfirmed<Packet: Any + Owned>(
+  edit self,
+  to: Ip,
+  take packet: Packet,
+  now: MonotonicTime,
+  emit: fn(take Output<Packet>),
+) {
+  claim @standing() == (old self).standing()
+
+  hint.no_inline()
   station = @station() else return emit(:dropped(to, packet, :no_address))
   @resolver.send(station, to, packet, now, emit)
+  @update_deadline()
 }
 
 // Returns none for a neighbor that the host knows nothing about.
@@ -154,6 +176,8 @@ pub fn Host.receive<Packet: Any + Owned>(
       @resolver.hear(station, message, now, emit)
     }
   }
+
+  @update_deadline()
 }
 
 // Does whatever has come due. Pass every frame that has arrived to `receive` first, since a defense
@@ -177,11 +201,14 @@ pub fn Host.tick<Packet: Any + Owned>(
   }
 
   if @station() is some(station) { @resolver.tick(station, now, emit) }
+  @update_deadline()
 }
 
 // Returns when `tick` next has work to do. Any other call may bring that forward.
-pub fn Host.next_deadline<Packet: Any + Owned>(self) -> MonotonicTime? {
-  match (@ownership.deadline, @resolver.next_deadline()) {
+pub fn Host.next_deadline<Packet: Any + Owned>(self) -> MonotonicTime? { @deadline }
+
+fn Host.update_deadline<Packet: Any + Owned>(edit self) {
+  @deadline = match (@ownership.deadline, @resolver.next_deadline()) {
     (some(own), some(inquiry)) => min(own, inquiry)
     (own, inquiry) => own else inquiry
   }

@@ -195,6 +195,18 @@ test "a clock that steps back or jumps to the end of time loses no packet" {
   expect dropped == [1, 2] and rig.host.next_deadline() is none
 }
 
+test "a probe that's ended leaves no deadline" {
+  var rig = Rig.probing()
+  expect rig.host.next_deadline() is not none
+  if each(true, false) {
+    rig.host.release_address(_ => {})
+  } else {
+    _ = rig.hear(announcement(mac(2), ip(1)))
+  }
+
+  expect rig.host.next_deadline() is none
+}
+
 fn Rig.knowing(n: Int) -> Rig {
   var rig = Rig.ready()
   _ = rig.send(ip(n), 0)
