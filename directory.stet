@@ -1,55 +1,108 @@
 // The neighbors that a host knows of, in a hash table of fixed size.
-import ./addresses { Ip }
+import hint
+import ./addresses { Ip, Mac }
 import ./belief { Belief }
 import ./chains { Capacity, Chains }
 
 // An entry moves about the table, but keeps its id, which is below the directory's capacity.
 pub data Entry { ip: Ip, id: u32, belief: Belief }
 
-// No neighbor has the address 0.0.0.0, so it marks a bucket that's empty.
-const empty = Entry { ip: Ip(0), id: 0, belief: :asking }
+// The questions that an open inquiry has asked, and when the last one runs out.
+pub data Inquiry { tries: Int, deadline: MonotonicTime }
 
-// A table that's at most a quarter full is twice as fast to search as one that's half full.
-const buckets_per_entry = 4
+// The part of an entry that a send needs. Unless the neighbor has answered, `confirmed_until` is
+// `long_ago`, so that one comparison tests both the belief and the time.
+type Bucket { confirmed_until: MonotonicTime, owner: Mac, ip: Ip, id: u32 }
+
+// The rest of an entry. `tries` is 0 unless an inquiry is open, and `until` is when that inquiry's
+// question, or a silence, runs out.
+type Detail { until: MonotonicTime, tries: Int, ip: Ip }
+
+const long_ago = MonotonicTime.distant_past()
+
+// No neighbor has either of the zero addresses.
+const no_owner = Mac(0)
+const empty = Bucket { confirmed_until: long_ago, owner: no_owner, ip: Ip(0), id: 0 }
+
+// With this many, consecutive addresses don't collide, and others seldom do.
+const buckets_per_entry = 3
 
 // Each id is in one of these lists, in the order that its belief was last set.
 type Group = unused | inquiring | silent | overheard | answered
 
 pub type Directory {
-  // This uses linear probing, and its size is a power of two. The entries are inline, so that a
-  // lookup usually reads one cache line.
-  buckets: List<Entry>,
-  hash_shift: Int where 0 < it < 64,
-  ip_by_id: List<Ip>,
+  buckets: List<Bucket>,  // This uses linear probing.
+  details: List<Detail>,  // An entry's id picks its detail.
   groups: Chains,
 }
 
 pub fn Directory.new(capacity: Capacity) -> Directory {
-  bits = (buckets_per_entry * capacity - 1).bit_width()
   Directory {
-    buckets: List.filled(1 << bits, empty),
-    hash_shift: 64 - bits,
-    ip_by_id: List.filled(capacity, Ip(0)),
+    buckets: List.filled(buckets_per_entry * capacity, empty),
+    details: List.filled(capacity, Detail { until: long_ago, tries: 0, ip: empty.ip }),
     groups: Chains.new(capacity, Group.all.size),
   }
 }
 
-pub inline fn Directory.get(self, ip: Ip) -> read Entry? {
-  entry = @buckets[@find_bucket(ip)]
-  if entry.ip == empty.ip { none } else { entry }
+// This is all that a packet for a confirmed neighbor needs. An entry that's found further on is
+// moved to its home, so a busy neighbor is nearly always in the first bucket that's read.
+pub inline fn Directory.confirmed_mac(edit self, ip: Ip, now: MonotonicTime) -> Mac? {
+  home = @home(ip)
+  if @buckets[home].ip != ip {
+    hint.cold_path()
+    if not @bring_home(ip, home) { return none }
+  }
+
+  if now < @buckets[home].confirmed_until { @buckets[home].owner } else { none }
+}
+
+// Returns false if the address isn't here. The entry that's displaced can still be found, since
+// there's no gap between the two buckets.
+fn Directory.bring_home(edit self, ip: Ip, home: Int) -> Bool {
+  hint.no_inline()
+  bucket = @search_from(home, ip)
+  if @buckets[bucket].ip == empty.ip { return false }
+  @buckets.swap(home, bucket)
+  true
+}
+
+pub inline fn Directory.get(self, ip: Ip) -> Entry? {
+  bucket = @buckets[@find_bucket(ip)]
+  if bucket.ip == empty.ip { none } else { Entry { ip, id: bucket.id, belief: @belief_in(bucket) } }
+}
+
+inline fn Directory.belief_in(self, bucket: Bucket) -> Belief {
+  if bucket.confirmed_until > long_ago { return :answered(bucket.owner, bucket.confirmed_until) }
+  detail = @details[bucket.id]
+  if bucket.owner == no_owner {
+    if detail.tries > 0 { :asking } else { :silent(detail.until) }
+  } else {
+    if detail.tries > 0 { :rechecking(bucket.owner) } else { :overheard(bucket.owner) }
+  }
 }
 
 // Returns the bucket that has this address, or else the empty one where it belongs.
-inline fn Directory.find_bucket(self, ip: Ip) -> Int {
-  var bucket = @home(ip)
-  while @buckets[bucket].ip != ip and @buckets[bucket].ip != empty.ip { bucket = @wrap(bucket + 1) }
+inline fn Directory.find_bucket(self, ip: Ip) -> Int { @search_from(@home(ip), ip) }
+
+inline fn Directory.search_from(self, home: Int, ip: Ip) -> Int {
+  var bucket = home
+  while @buckets[bucket].ip != ip and @buckets[bucket].ip != empty.ip { bucket = @after(bucket) }
   bucket
 }
 
-// Fibonacci hashing spreads a subnet's consecutive addresses evenly, so they seldom collide.
-fn Directory.home(self, ip: Ip) -> Int { Int((u64(ip) *% 0x9e37_79b9_7f4a_7c15) >> @hash_shift) }
+// Fibonacci hashing spreads a subnet's consecutive addresses evenly.
+inline fn Directory.home(self, ip: Ip) -> Int {
+  Int((u64(ip) *% 0x9e37_79b9_7f4a_7c15).mul_high(u64(@buckets.size)))
+}
 
-fn Directory.wrap(self, bucket: Int) -> Int { bucket & (@buckets.size - 1) }
+fn Directory.after(self, bucket: Int) -> Int {
+  if bucket + 1 < @buckets.size { bucket + 1 } else { 0 }
+}
+
+// The steps that a search takes to get from one bucket to another.
+fn Directory.distance(self, from: Int, to: Int) -> Int {
+  if from <= to { to - from } else { to - from + @buckets.size }
+}
 
 // Adds an address that isn't here, and returns its id. If need be, this forgets the least useful
 // entry. It returns none if there's none to spare.
@@ -65,9 +118,7 @@ pub fn Directory.add(edit self, ip: Ip, belief: Belief, now: MonotonicTime) -> u
   }
 
   id = @groups.first(Int(Group.unused)) else panic("room was just made")
-  @ip_by_id[id] = ip
-  @buckets[@find_bucket(ip)] = Entry { ip, id, belief }
-  @groups.move_to_back(id, Int(group_of(belief)))
+  @store(@find_bucket(ip), Entry { ip, id, belief })
   id
 }
 
@@ -81,17 +132,48 @@ fn Directory.least_useful(self, now: MonotonicTime) -> Entry? {
 
 // Changes the belief about an address that's here, and makes it the newest of its group.
 pub fn Directory.set(edit self, ip: Ip, belief: Belief) {
-  edit entry = @buckets[@find_bucket(ip)]
-  if entry.ip != ip { panic("only a known neighbor is changed") }
-  entry.belief = belief
-  @groups.move_to_back(entry.id, Int(group_of(belief)))
+  bucket = @find_bucket(ip)
+  if @buckets[bucket].ip != ip { panic("only a known neighbor is changed") }
+  @store(bucket, Entry { ip, id: @buckets[bucket].id, belief })
+}
+
+// The opposite of `belief_in`.
+inline fn Directory.store(edit self, bucket: Int, entry: Entry) {
+  Entry { ip, id, belief } = entry
+  var confirmed_until = long_ago
+  var owner = no_owner
+  var until = MonotonicTime.distant_future()
+  var tries = 0
+  match belief {
+    :asking => tries = 1
+    :answered(mac, end) => (owner, confirmed_until) = (mac, end)
+    :overheard(mac) => owner = mac
+    :rechecking(mac) => (owner, tries) = (mac, 1)
+    :silent(end) => until = end
+  }
+
+  @buckets[bucket] = Bucket { confirmed_until, owner, ip, id }
+  @details[id] = Detail { until, tries, ip }
+  @groups.move_to_back(id, Int(group_of(belief)))
+}
+
+// These two are for an entry whose belief is `asking` or `rechecking`.
+pub fn Directory.inquiry(self, id: u32) -> Inquiry {
+  Inquiry { tries: @details[id].tries, deadline: @details[id].until }
+}
+
+pub fn Directory.set_inquiry(edit self, id: u32, inquiry: Inquiry) {
+  require inquiry.tries > 0
+
+  edit detail = @details[id]
+  (detail.tries, detail.until) = (inquiry.tries, inquiry.deadline)
 }
 
 // Returns the id of the open inquiry that was set longest ago.
 pub fn Directory.oldest_inquiry(self) -> u32? { @groups.first(Int(Group.inquiring)) }
 
 pub fn Directory.entry_with_id(self, id: u32) -> Entry {
-  @get(@ip_by_id[id]) else panic("an id that's in use has an entry")
+  @get(@details[id].ip) else panic("an id that's in use has an entry")
 }
 
 fn Directory.oldest(self, group: Group) -> Entry? { @entry_with_id(try @groups.first(Int(group))) }
@@ -108,15 +190,15 @@ fn Directory.remove(edit self, ip: Ip) {
   var gap = @find_bucket(ip)
   @groups.move_to_back(@buckets[gap].id, Int(Group.unused))
 
-  var bucket = @wrap(gap + 1)
+  var bucket = @after(gap)
   while @buckets[bucket].ip != empty.ip {
     // An entry can't move to before its home, where a search for it starts.
-    if @wrap(bucket - @home(@buckets[bucket].ip)) >= @wrap(bucket - gap) {
+    if @distance(@home(@buckets[bucket].ip), bucket) >= @distance(gap, bucket) {
       @buckets[gap] = @buckets[bucket]
       gap = bucket
     }
 
-    bucket = @wrap(bucket + 1)
+    bucket = @after(bucket)
   }
 
   @buckets[gap] = empty

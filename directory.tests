@@ -47,7 +47,8 @@ test "colliding addresses are all found as they come and go" (seed: u32) {
   var directory = Directory.new(8), model = Map<Ip, u32>(), rng = random.new(seed)
 
   // These all start in the last two buckets or the first two, so their runs wrap around.
-  crowd = List.filled_by(128, ip).filter(address => directory.wrap(directory.home(address) + 2) < 4)
+  crowd = List.filled_by(128, ip)
+    .filter(address => (directory.home(address) + 2) % directory.buckets.size < 4)
   expect crowd.size > 8
 
   for _ in 0..100 {
@@ -61,9 +62,49 @@ test "colliding addresses are all found as they come and go" (seed: u32) {
       expect model.size == 8
     }
 
+    // This moves the entry to its home, and another out of the way.
+    expect directory.confirmed_mac(crowd[rng.below(crowd.size)], at(0s)) is none
     expect crowd.all(other => directory.get(other)?.id == model.get(other))
   }
 
   directory.clear()
-  expect directory.buckets.all(entry => entry == empty)
+  expect directory.buckets.all(bucket => bucket == empty)
+}
+
+test "every belief reads back as it was set" {
+  beliefs = [
+    Belief.asking,
+    :answered(mac(1), each(at(9s), long_ago + 1us, MonotonicTime.distant_future())),
+    :overheard(mac(1)),
+    :rechecking(mac(1)),
+    :silent(at(9s)),
+  ]
+
+  (first, second) = (beliefs[each(0..5)], beliefs[each(0..5)])
+  var directory = directory_of([first])
+  expect directory.get(ip(0))?.belief == first
+  directory.set(ip(0), second)
+  expect directory.get(ip(0))?.belief == second
+  for now in [long_ago, at(9s - 1us), at(9s)] {
+    expect directory.confirmed_mac(ip(0), now)
+      == if second.is_confirmed(now) { some(mac(1)) } else { none }
+    expect directory.confirmed_mac(Ip(0), now) is none
+  }
+}
+
+test "neighbors that share a home each get their own packets" (turns: List<u8>) {
+  var directory = Directory.new(4)
+  crowd = List.filled_by(100, n => n).filter(n => directory.home(ip(n)) == 11)
+  for n in crowd[..4] { _ = directory.add(ip(n), :answered(mac(n), at(9s)), at(0s)) }
+  for turn in turns {
+    n = crowd[turn % 4]
+    expect directory.confirmed_mac(ip(n), at(0s)) == mac(n) and directory.buckets[11].ip == ip(n)
+    expect directory.confirmed_mac(ip(crowd[4]), at(0s)) is none
+  }
+}
+
+test "consecutive addresses don't collide" {
+  capacity = each(1, 2, 100, 256, 4096)
+  directory = Directory.new(capacity)
+  expect Set.of(List.filled_by(capacity, n => directory.home(ip(n)))).size == capacity
 }

@@ -104,8 +104,8 @@ pub inline fn Host.send<Packet: Any + Owned>(
   emit: fn(take Output<Packet>),
 ) {
   claim @standing() == (old self).standing()
-  claim if (old self).status(to, now) is some(:confirmed(_)) {
-    directory.Directory.get.calls.size == 1 and Resolver.send never called
+  tested claim if (old self).status(to, now) is some(:confirmed(_)) {
+    directory.Directory.home.calls.size == 1 and Resolver.send never called
   }
 
   if @resolver.confirmed_mac(to, now) is some(mac) { return emit(:packet(mac, packet)) }

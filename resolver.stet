@@ -6,7 +6,7 @@ import ./addresses { Ip, Mac }
 import ./arp { Message }
 import ./belief { Belief, Status }
 import ./chains { Capacity }
-import ./directory { Directory, Entry }
+import ./directory { Directory, Entry, Inquiry }
 import ./output { DropReason, Output }
 import ./parking { Parked, Parking }
 
@@ -24,24 +24,17 @@ pub data Settings {
 // The host's own addresses.
 pub data Station { mac: Mac, ip: Ip }
 
-type Inquiry { tries: Int, deadline: MonotonicTime }
-
 pub type Resolver<Packet: Any + Owned> {
   settings: Settings,
   directory: Directory,
-
-  // An entry's id picks its queue and its inquiry.
-  parking: Parking<Packet>,
-  inquiries: List<Inquiry>,
+  parking: Parking<Packet>,  // An entry's id picks its queue.
 }
 
 pub fn Resolver.new<Packet: Any + Owned>(settings: Settings) -> Resolver<Packet> {
-  unused = Inquiry { tries: 0, deadline: MonotonicTime.distant_future() }
   Resolver {
     settings,
     directory: Directory.new(settings.max_neighbors),
     parking: Parking<Packet>.new(settings.max_parked, settings.max_neighbors),
-    inquiries: List.filled(settings.max_neighbors, unused),
   }
 }
 
@@ -51,13 +44,12 @@ pub fn Resolver.status<Packet: Any + Owned>(self, ip: Ip, now: MonotonicTime) ->
 
 pub fn Resolver.parked_count<Packet: Any + Owned>(self) -> Size { @parking.size }
 
-// This is all that a packet for a confirmed neighbor needs.
 pub inline fn Resolver.confirmed_mac<Packet: Any + Owned>(
-  self,
+  edit self,
   ip: Ip,
   now: MonotonicTime,
 ) -> Mac? {
-  if (try @directory.get(ip)).belief is :answered(mac, until) and now < until { mac } else { none }
+  @directory.confirmed_mac(ip, now)
 }
 
 pub fn Resolver.send<Packet: Any + Owned>(
@@ -135,7 +127,7 @@ pub fn Resolver.hear<Packet: Any + Owned>(
 
 // Every question waits equally long, so the oldest is always the next to come due.
 pub fn Resolver.next_deadline<Packet: Any + Owned>(self) -> MonotonicTime? {
-  @inquiries[try @directory.oldest_inquiry()].deadline
+  @directory.inquiry(try @directory.oldest_inquiry()).deadline
 }
 
 // Repeats or ends each inquiry whose last question has gone unanswered.
@@ -145,9 +137,9 @@ pub fn Resolver.tick<Packet: Any + Owned>(
   now: MonotonicTime,
   emit: fn(take Output<Packet>),
 ) {
-  while @directory.oldest_inquiry() is some(id) and @inquiries[id].deadline <= now {
+  while @directory.oldest_inquiry() is some(id) and @directory.inquiry(id).deadline <= now {
     entry = @directory.entry_with_id(id)
-    tries = @inquiries[id].tries
+    tries = @directory.inquiry(id).tries
     if tries < @settings.tries {
       @ask(station, entry, tries + 1, now, emit)
     } else if entry.belief is :rechecking(_) {
@@ -180,7 +172,7 @@ fn Resolver.ask<Packet: Any + Owned>(
   emit: fn(take Output<Packet>),
 ) {
   @directory.set(entry.ip, entry.belief)
-  @inquiries[entry.id] = Inquiry { tries: nth, deadline: now + @settings.retry_interval }
+  @directory.set_inquiry(entry.id, Inquiry { tries: nth, deadline: now + @settings.retry_interval })
   to = if entry.belief is :rechecking(owner) { owner } else { Mac.broadcast() }
   emit(output.request(to, station.mac, station.ip, entry.ip))
 }
