@@ -24,7 +24,7 @@ const long_ago = MonotonicTime.distant_past()
 const no_owner = Mac(0)
 const empty = Bucket { confirmed_until: long_ago, owner: no_owner, ip: Ip(0), id: 0 }
 
-// With this many, consecutive addresses don't collide, and others seldom do.
+// With this many, consecutive addresses hardly ever collide, and others seldom do.
 const buckets_per_entry = 3
 
 // Each id is in one of these lists, in the order that its belief was last set.
@@ -34,7 +34,7 @@ pub type Directory {
   buckets: List<Bucket>,  // This uses linear probing.
   details: List<Detail>,  // An entry's id picks its detail.
   groups: Chains,
-}
+} where 0 < buckets.size < 1 << 32
 
 pub fn Directory.new(capacity: Capacity) -> Directory {
   Directory {
@@ -48,11 +48,10 @@ pub fn Directory.new(capacity: Capacity) -> Directory {
 // moved to its home, so a busy neighbor is nearly always in the first bucket that's read.
 pub inline fn Directory.confirmed_mac(edit self, ip: Ip, now: MonotonicTime) -> Mac? {
   home = @home(ip)
-  if @buckets[home].ip != ip {
-    hint.cold_path()
-    if not @bring_home(ip, home) { return none }
-  }
-
+  bucket = @buckets[home]
+  if bucket.ip == ip and now < bucket.confirmed_until { return bucket.owner }
+  hint.cold_path()
+  if not @bring_home(ip, home) { return none }
   if now < @buckets[home].confirmed_until { @buckets[home].owner } else { none }
 }
 
@@ -90,9 +89,11 @@ inline fn Directory.search_from(self, home: Int, ip: Ip) -> Int {
   bucket
 }
 
-// Fibonacci hashing spreads a subnet's consecutive addresses evenly.
+// The multiplier spreads a subnet's consecutive addresses evenly. Of all odd u32s, its multiples
+// keep furthest apart at their worst, while the usual 0x9e3779b9 clumps at a million addresses.
 inline fn Directory.home(self, ip: Ip) -> Int {
-  Int((u64(ip) *% 0x9e37_79b9_7f4a_7c15).mul_high(u64(@buckets.size)))
+  hash = u32(ip) *% 0x93f8_769b
+  Int(u64(hash) * u64(@buckets.size) / (1 << 32))
 }
 
 fn Directory.after(self, bucket: Int) -> Int {

@@ -104,7 +104,7 @@ test "neighbors that share a home each get their own packets" (turns: List<u8>) 
 }
 
 test "consecutive addresses don't collide" {
-  capacity = each(1, 2, 100, 256, 4096)
+  capacity = each(1, 2, 100, 256, 4096, 16_384)
   directory = Directory.new(capacity)
   expect Set.of(List.filled_by(capacity, n => directory.home(ip(n)))).size == capacity
 }

@@ -182,7 +182,7 @@ pub fn Host.receive<Packet: Any + Owned>(
 
 // Does whatever has come due. Pass every frame that has arrived to `receive` first, since a defense
 // that's still in the caller's queue can't stop a probe.
-pub fn Host.tick<Packet: Any + Owned>(
+pub inline fn Host.tick<Packet: Any + Owned>(
   edit self,
   now: MonotonicTime,
   emit: fn(take Output<Packet>),
@@ -190,6 +190,18 @@ pub fn Host.tick<Packet: Any + Owned>(
   claim @standing() == (old self).standing()
     or ((old self).standing() is :probing(address) and @standing() == :using(address))
 
+  if @deadline is some(due) and due <= now { @catch_up(now, emit) }
+}
+
+fn Host.catch_up<Packet: Any + Owned>(
+  edit self,
+  now: MonotonicTime,
+  emit: fn(take Output<Packet>),
+) {
+  claim @standing() == (old self).standing()
+    or ((old self).standing() is :probing(address) and @standing() == :using(address))
+
+  hint.no_inline()
   match @ownership.tick(now) {
     some(:probe(address)) => emit(output.request(Mac.broadcast(), @mac, Ip(0), address))
     some(:start_using(address)) => {
