@@ -5,6 +5,7 @@ pub module
 
 import random
 import ./neighbors { Host, Ip, Mac, NotUnicast, Output, Settings }
+import ./timers { Timers }
 
 pub type Chance = F64 where 0.0 <= it <= 1.0
 pub type Delay = Duration where it >= 0s
@@ -30,10 +31,9 @@ type Frame<Packet: Copy + Owned> {
   payload: Payload<Packet>,
 }
 
-pub unique type Wire<Packet: Copy + Owned> {
-  pub conditions: Conditions,
-  pub readonly hosts: List<Host<Packet>> = [],
-  pub readonly elapsed: Duration = 0s,
+// Where the hosts' outputs go. It's apart from the hosts, so that it can change while one of them
+// is being called.
+type Medium<Packet: Copy + Owned> {
   unplugged: Set<Size> = Set(),
   in_flight: Heap<Frame<Packet>> = Heap(),
   frame_count: Int = 0,
@@ -41,8 +41,20 @@ pub unique type Wire<Packet: Copy + Owned> {
   rng: random.Rng,
 }
 
+pub unique type Wire<Packet: Copy + Owned> {
+  pub conditions: Conditions,
+  pub readonly hosts: List<Host<Packet>> = [],
+  pub readonly elapsed: Duration = 0s,
+  medium: Medium<Packet>,
+  timers: Timers,  // Each host's next deadline, as a time since the start.
+
+  // A frame for one address goes to the first host that has it, and then to each clone in turn.
+  first_with_mac: Map<Mac, Size> = Map(),
+  next_clone: Map<Size, Size> = Map(),
+}
+
 pub fn Wire.new(conditions: Conditions = Conditions {}, seed: Int = 0) -> Wire<Packet> {
-  Wire { conditions, rng: random.new(seed) }
+  Wire { conditions, medium: Medium { rng: random.new(seed) }, timers: Timers.new() }
 }
 
 // The time on the hosts' clock.
@@ -51,102 +63,140 @@ pub fn Wire.now(self) -> MonotonicTime { MonotonicTime.distant_past() + @elapsed
 // Adds a host, and returns its position in `hosts`.
 pub fn Wire.attach(edit self, mac: Mac, settings: Settings = Settings {}) -> Size fails NotUnicast {
   @hosts.push(Host<Packet>.new(mac, settings))
-  @hosts.size - 1
+  host = @hosts.size - 1
+  var last = copy @first_with_mac.get_or_insert(mac, host)
+  while @next_clone.get(last) is some(clone) { last = clone }
+  if last != host { @next_clone[last] = host }
+  host
 }
 
 // A host that's unplugged keeps running, but no frame gets to it or from it.
 pub fn Wire.set_plugged(edit self, host: Size, is_plugged: Bool) {
   require host < @hosts.size
 
-  if is_plugged { _ = @unplugged.swap_remove(host) } else { @unplugged.add(host) }
+  if is_plugged { _ = @medium.unplugged.swap_remove(host) } else { @medium.unplugged.add(host) }
 }
 
 pub fn Wire.claim_address(edit self, host: Size, address: Ip) fails NotUnicast {
   require host < @hosts.size
 
-  var outputs = List<Output<Packet>>()
   now = @now()
-  @hosts[host].claim_address(address, now, (take out) => outputs.push(out))
-  @carry(host, outputs)
+  @hosts[host].claim_address(
+    address,
+    now,
+    (take out) => @medium.carry(host, out, @elapsed, @conditions),
+  )
+  @update_timer(host)
 }
 
 pub fn Wire.send(edit self, host: Size, to: Ip, take packet: Packet) {
   require host < @hosts.size
 
-  var outputs = List<Output<Packet>>()
   now = @now()
-  @hosts[host].send(to, packet, now, (take out) => outputs.push(out))
-  @carry(host, outputs)
+  @hosts[host].send(to, packet, now, (take out) => @medium.carry(host, out, @elapsed, @conditions))
+  @update_timer(host)
 }
 
 // Lets time pass, and returns everything that has happened since the last call.
 pub fn Wire.run_for(edit self, time: Delay) -> List<Event<Packet>> {
   end = @elapsed + time
-  while @next_moment() is some(moment) and moment <= end {
-    @elapsed = moment
+  loop {
+    deadline = @timers.earliest()
+    limit = min(deadline else end, end)
 
     // A host has to hear what has arrived before it acts on a deadline.
-    if @in_flight.peek()?.arrival == moment { @deliver_next() } else { @tick_hosts() }
+    if @medium.in_flight.peek() is some(frame) and frame.arrival <= limit {
+      @deliver_next()
+    } else if deadline == limit {
+      @elapsed = limit
+      @tick_hosts()
+    } else {
+      break
+    }
   }
 
   @elapsed = end
-  replace(edit @events, [])
+  replace(edit @medium.events, [])
 }
 
-fn Wire.next_moment(self) -> Duration? {
-  var moments = @hosts.filter_map(host => (try host.next_deadline()) - MonotonicTime.distant_past())
-  if @in_flight.peek() is some(frame) { moments.push(frame.arrival) }
-  moments.min()
+fn Wire.update_timer(edit self, host: Size) {
+  @timers.set(host, @hosts[host].next_deadline().map(due => due - MonotonicTime.distant_past()))
 }
 
 fn Wire.tick_hosts(edit self) {
   now = @now()
-  for host in 0..@hosts.size {
-    var outputs = List<Output<Packet>>()
-    @hosts[host].tick(now, (take out) => outputs.push(out))
-    @carry(host, outputs)
+  var start: Size = 0
+  while @timers.next_due(start, @elapsed) is some(host) {
+    @hosts[host].tick(now, (take out) => @medium.carry(host, out, @elapsed, @conditions))
+    @update_timer(host)
+    start = host + 1
   }
 }
 
 fn Wire.deliver_next(edit self) {
-  frame = @in_flight.pop(arrives_before) else panic("a frame is due")
+  frame = @medium.in_flight.pop(arrives_before) else panic("a frame is due")
+  @elapsed = frame.arrival
+  if not frame.to.is_unicast() {
+    for host in 0..@hosts.size { @deliver(frame, host) }
+    return
+  }
+
+  var next: Size? = @first_with_mac.get(frame.to)
+  while next is some(host) {
+    @deliver(frame, host)
+    next = @next_clone.get(host)
+  }
+}
+
+fn Wire.deliver(edit self, frame: Frame<Packet>, host: Size) {
+  if host == frame.from or @medium.unplugged.has(host) { return }
+  if @medium.rng.chance(@conditions.loss) { return }
+
+  @medium.events.push(Event { time: @elapsed, host, action: :received(frame.payload) })
+  :arp(bytes) = frame.payload else return
   now = @now()
-  for host in 0..@hosts.size {
-    is_addressed = frame.to == @hosts[host].mac or not frame.to.is_unicast()
-    if host == frame.from or not is_addressed or @unplugged.has(host) { continue }
-    if @rng.chance(@conditions.loss) { continue }
-
-    @events.push(Event { time: @elapsed, host, action: :received(frame.payload) })
-    :arp(bytes) = frame.payload else continue
-    var outputs = List<Output<Packet>>()
-    @hosts[host].receive(bytes, now, (take out) => outputs.push(out)) catch e {
-      panic("one host can't read another's message: {e}")
-    }
-
-    @carry(host, outputs)
+  @hosts[host].receive(
+    bytes,
+    now,
+    (take out) => @medium.carry(host, out, @elapsed, @conditions),
+  ) catch e {
+    panic("one host can't read another's message: {e}")
   }
+
+  @update_timer(host)
 }
 
-// Records a host's outputs, and puts its frames on the wire.
-fn Wire.carry(edit self, host: Size, take outputs: List<Output<Packet>>) {
-  for out in take outputs {
-    match out {
-      :packet(to, packet) => @launch(host, to, :packet(packet))
-      :arp(to, bytes) => @launch(host, to, :arp(bytes))
-      :dropped(_, _, _) | :notice(_) => {}
-    }
-
-    @events.push(Event { time: @elapsed, host, action: :emitted(out) })
+// Records a host's output, and puts it on the wire if it's a frame.
+fn Medium.carry(
+  edit self,
+  host: Size,
+  take out: Output<Packet>,
+  time: Duration,
+  conditions: Conditions,
+) {
+  match out {
+    :packet(to, packet) => @launch(host, to, :packet(packet), time, conditions)
+    :arp(to, bytes) => @launch(host, to, :arp(bytes), time, conditions)
+    :dropped(_, _, _) | :notice(_) => {}
   }
+
+  @events.push(Event { time, host, action: :emitted(out) })
 }
 
-fn Wire.launch(edit self, from: Size, to: Mac, payload: Payload<Packet>) {
+fn Medium.launch(
+  edit self,
+  from: Size,
+  to: Mac,
+  payload: Payload<Packet>,
+  time: Duration,
+  conditions: Conditions,
+) {
   if @unplugged.has(from) { return }
-  copies = if @rng.chance(@conditions.repetition) { 2 } else { 1 }
+  copies = if @rng.chance(conditions.repetition) { 2 } else { 1 }
   for _ in 0..copies {
-    delay = @conditions.latency + @rng.between(0, @conditions.jitter.micros()) * 1us
+    delay = conditions.latency + @rng.between(0, conditions.jitter.micros()) * 1us
     @in_flight.push(
-      Frame { arrival: @elapsed + delay, serial: @frame_count, from, to, payload },
+      Frame { arrival: time + delay, serial: @frame_count, from, to, payload },
       arrives_before,
     )
     @frame_count += 1
