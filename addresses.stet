@@ -31,6 +31,11 @@ pub fn Ip.group_mac(self) -> Mac? {
   Mac(0x0100_5e00_0000 + u64(u32(self) & 0x7f_ffff))
 }
 
+// A subnet's consecutive addresses get hashes whose high bits are spread evenly. Of all odd u32s,
+// this one's multiples keep furthest apart at their worst. The usual 0x9e3779b9 clumps at a
+// million.
+internal inline fn Ip.hash(self) -> u32 { u32(self) *% 0x93f8_769b }
+
 pub fn Mac.broadcast() -> Mac { Mac(0xffff_ffff_ffff) }
 
 // Reads six bytes in network order.

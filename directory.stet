@@ -89,11 +89,8 @@ inline fn Directory.search_from(self, home: Int, ip: Ip) -> Int {
   bucket
 }
 
-// The multiplier spreads a subnet's consecutive addresses evenly. Of all odd u32s, its multiples
-// keep furthest apart at their worst, while the usual 0x9e3779b9 clumps at a million addresses.
 inline fn Directory.home(self, ip: Ip) -> Int {
-  hash = u32(ip) *% 0x93f8_769b
-  Int(u64(hash) * u64(@buckets.size) / (1 << 32))
+  Int(u64(ip.hash()) * u64(@buckets.size) / (1 << 32))
 }
 
 fn Directory.after(self, bucket: Int) -> Int {

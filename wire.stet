@@ -4,6 +4,8 @@
 pub module
 
 import random
+import ./arp
+import ./audience { Audience, block_size }
 import ./neighbors { Host, Ip, Mac, NotUnicast, Output, Settings }
 import ./timers { Timers }
 
@@ -34,7 +36,7 @@ type Frame<Packet: Copy + Owned> {
 // Where the hosts' outputs go. It's apart from the hosts, so that it can change while one of them
 // is being called.
 type Medium<Packet: Copy + Owned> {
-  unplugged: Set<Size> = Set(),
+  audience: Audience,
   in_flight: Heap<Frame<Packet>> = Heap(),
   frame_count: Int = 0,
   events: List<Event<Packet>> = [],
@@ -54,7 +56,11 @@ pub unique type Wire<Packet: Copy + Owned> {
 }
 
 pub fn Wire.new(conditions: Conditions = Conditions {}, seed: Int = 0) -> Wire<Packet> {
-  Wire { conditions, medium: Medium { rng: random.new(seed) }, timers: Timers.new() }
+  Wire {
+    conditions,
+    medium: Medium { audience: Audience.new(), rng: random.new(seed) },
+    timers: Timers.new(),
+  }
 }
 
 // The time on the hosts' clock.
@@ -64,6 +70,7 @@ pub fn Wire.now(self) -> MonotonicTime { MonotonicTime.distant_past() + @elapsed
 pub fn Wire.attach(edit self, mac: Mac, settings: Settings = Settings {}) -> Size fails NotUnicast {
   @hosts.push(Host<Packet>.new(mac, settings))
   host = @hosts.size - 1
+  @medium.audience.add(host)
   var last = copy @first_with_mac.get_or_insert(mac, host)
   while @next_clone.get(last) is some(clone) { last = clone }
   if last != host { @next_clone[last] = host }
@@ -74,7 +81,7 @@ pub fn Wire.attach(edit self, mac: Mac, settings: Settings = Settings {}) -> Siz
 pub fn Wire.set_plugged(edit self, host: Size, is_plugged: Bool) {
   require host < @hosts.size
 
-  if is_plugged { _ = @medium.unplugged.swap_remove(host) } else { @medium.unplugged.add(host) }
+  @medium.audience.set_plugged(host, is_plugged)
 }
 
 pub fn Wire.claim_address(edit self, host: Size, address: Ip) fails NotUnicast {
@@ -86,6 +93,7 @@ pub fn Wire.claim_address(edit self, host: Size, address: Ip) fails NotUnicast {
     now,
     (take out) => @medium.carry(host, out, @elapsed, @conditions),
   )
+  @medium.audience.note_owner(host, address)
   @update_timer(host)
 }
 
@@ -93,6 +101,7 @@ pub fn Wire.send(edit self, host: Size, to: Ip, take packet: Packet) {
   require host < @hosts.size
 
   now = @now()
+  @medium.audience.note_knower(host, to)
   @hosts[host].send(to, packet, now, (take out) => @medium.carry(host, out, @elapsed, @conditions))
   @update_timer(host)
 }
@@ -136,25 +145,43 @@ fn Wire.tick_hosts(edit self) {
 fn Wire.deliver_next(edit self) {
   frame = @medium.in_flight.pop(arrives_before) else panic("a frame is due")
   @elapsed = frame.arrival
-  if not frame.to.is_unicast() {
-    for host in 0..@hosts.size { @deliver(frame, host) }
-    return
-  }
+  if not frame.to.is_unicast() { return @broadcast(frame) }
 
   var next: Size? = @first_with_mac.get(frame.to)
   while next is some(host) {
-    @deliver(frame, host)
+    if host != frame.from and @medium.audience.is_plugged(host) { @deliver(frame, host) }
     next = @next_clone.get(host)
   }
 }
 
+// Most hosts would ignore the frame, so they only get their event. The others are called in their
+// turn, since what they send comes between the events, and draws from the same random numbers.
+fn Wire.broadcast(edit self, frame: Frame<Packet>) {
+  message = if frame.payload is :arp(bytes) { some(read_message(bytes)) } else { none }
+  @medium.events.reserve(@hosts.size + 2)
+  for block in 0..@medium.audience.block_count() {
+    var listeners = @medium.audience.listeners(block, frame.from)
+    concerned = if message is some(known) { @medium.audience.concerned(block, known) } else { 0 }
+    while listeners != 0 {
+      called = listeners & concerned
+
+      // These come before the first that's called.
+      bystanders = listeners & ~called & (called -% 1)
+      @medium.reach(block * block_size, bystanders, frame.payload, @elapsed, @conditions.loss)
+      if called == 0 { break }
+      @deliver(frame, block * block_size + called.trailing_zeros())
+      listeners &= ~(called ^ (called - 1))
+    }
+  }
+}
+
 fn Wire.deliver(edit self, frame: Frame<Packet>, host: Size) {
-  if host == frame.from or @medium.unplugged.has(host) { return }
   if @medium.rng.chance(@conditions.loss) { return }
 
   @medium.events.push(Event { time: @elapsed, host, action: :received(frame.payload) })
   :arp(bytes) = frame.payload else return
   now = @now()
+  @medium.audience.note_knower(host, read_message(bytes).sender_ip)
   @hosts[host].receive(
     bytes,
     now,
@@ -164,6 +191,31 @@ fn Wire.deliver(edit self, frame: Frame<Packet>, host: Size) {
   }
 
   @update_timer(host)
+}
+
+fn read_message(bytes: [u8]) -> arp.Message {
+  arp.decode(bytes) catch e { panic("one host can't read another's message: {e}") }
+}
+
+// Records that a frame reached these hosts of the block that starts at `first`, unless it's lost.
+simd fn Medium.reach(
+  edit self,
+  first: Size,
+  hosts: u64,
+  payload: Payload<Packet>,
+  time: Duration,
+  loss: Chance,
+) {
+  var rng = @rng, left = hosts
+  while left != 0 {
+    host = first + left.trailing_zeros()
+    left &= left - 1
+    if not rng.chance(loss) {
+      @events.push(Event { time, host, action: :received(payload) })
+    }
+  }
+
+  @rng = rng
 }
 
 // Records a host's output, and puts it on the wire if it's a frame.
@@ -191,7 +243,7 @@ fn Medium.launch(
   time: Duration,
   conditions: Conditions,
 ) {
-  if @unplugged.has(from) { return }
+  if not @audience.is_plugged(from) { return }
   copies = if @rng.chance(conditions.repetition) { 2 } else { 1 }
   for _ in 0..copies {
     delay = conditions.latency + @rng.between(0, conditions.jitter.micros()) * 1us
