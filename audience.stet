@@ -7,7 +7,7 @@ import ./addresses { Ip }
 import ./arp { Message }
 
 // A block has this many hosts, so that a set of them is a u64.
-pub const block_size = 64
+const block_size = 64
 
 const row_bits = 10
 
@@ -15,31 +15,27 @@ const row_bits = 10
 type Row { owners: u64 = 0, knowers: u64 = 0 }
 
 pub type Audience {
-  plugged: List<u64> = [],
+  unplugged: List<u64> = [],
   rows: List<Row> = [],  // Each block has 2^row_bits of these.
 }
 
 pub fn Audience.new() -> Audience { Audience {} }
 
-pub fn Audience.block_count(self) -> Size { @plugged.size }
-
 // The hosts are added in order, and start out plugged in.
 pub fn Audience.add(edit self, host: Size) {
-  if host / block_size == @plugged.size {
-    @plugged.push(0)
+  if host / block_size == @unplugged.size {
+    @unplugged.push(0)
     @rows.grow_by(1 << row_bits, Row {})
   }
-
-  @set_plugged(host, true)
 }
 
 pub fn Audience.set_plugged(edit self, host: Size, is_plugged: Bool) {
-  edit plugged = @plugged[host / block_size]
-  plugged = if is_plugged { plugged | bit(host) } else { plugged & ~bit(host) }
+  edit unplugged = @unplugged[host / block_size]
+  unplugged = if is_plugged { unplugged & ~bit(host) } else { unplugged | bit(host) }
 }
 
 pub fn Audience.is_plugged(self, host: Size) -> Bool {
-  (@plugged[host / block_size] & bit(host)) != 0
+  (@unplugged[host / block_size] & bit(host)) == 0
 }
 
 pub fn Audience.note_owner(edit self, host: Size, address: Ip) {
@@ -50,13 +46,20 @@ pub fn Audience.note_knower(edit self, host: Size, neighbor: Ip) {
   @rows[row(host / block_size, neighbor)].knowers |= bit(host)
 }
 
-// Returns the hosts of a block that a broadcast from this host reaches.
-pub fn Audience.listeners(self, block: Size, from: Size) -> u64 {
-  @plugged[block] & ~(if from / block_size == block { bit(from) } else { 0 })
+// Visits, in order, the hosts that aren't mere bystanders to a broadcast: the one that it's from,
+// those that are unplugged, and those that may react to its message, if it has one.
+pub fn Audience.each_exception(self, from: Size, message: Message?, visit: fn(Size)) {
+  for block, unplugged in @unplugged {
+    var hosts = unplugged | if from / block_size == block { bit(from) } else { 0 }
+    if message is some(known) { hosts |= @concerned(block, known) }
+    while hosts != 0 {
+      visit(block * block_size + hosts.trailing_zeros())
+      hosts &= hosts - 1
+    }
+  }
 }
 
-// Returns the hosts of a block that may react to the message.
-pub fn Audience.concerned(self, block: Size, message: Message) -> u64 {
+inline fn Audience.concerned(self, block: Size, message: Message) -> u64 {
   // A probe's sender is 0.0.0.0, which is nobody's address and has no entry.
   sender = if message.sender_ip == 0 { Row {} } else { @rows[row(block, message.sender_ip)] }
   sender.owners | sender.knowers | @rows[row(block, message.target_ip)].owners

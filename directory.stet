@@ -65,6 +65,8 @@ fn Directory.bring_home(edit self, ip: Ip, home: Int) -> Bool {
   true
 }
 
+pub inline fn Directory.prefetch(self, ip: Ip) { @buckets.prefetch(@home(ip)) }
+
 pub inline fn Directory.get(self, ip: Ip) -> Entry? {
   bucket = @buckets[@find_bucket(ip)]
   if bucket.ip == empty.ip { none } else { Entry { ip, id: bucket.id, belief: @belief_in(bucket) } }

@@ -226,6 +226,11 @@ fn Host.update_deadline<Packet: Any + Owned>(edit self) {
   }
 }
 
+// Starts to fetch a neighbor's entry from memory, for a call that's about to need it.
+internal inline fn Host.prefetch<Packet: Any + Owned>(self, neighbor: Ip) {
+  @resolver.prefetch(neighbor)
+}
+
 fn Host.station<Packet: Any + Owned>(self) -> Station? {
   if @standing() is :using(ip) { Station { mac: @mac, ip } } else { none }
 }

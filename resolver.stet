@@ -52,6 +52,8 @@ pub inline fn Resolver.confirmed_mac<Packet: Any + Owned>(
   @directory.confirmed_mac(ip, now)
 }
 
+pub inline fn Resolver.prefetch<Packet: Any + Owned>(self, ip: Ip) { @directory.prefetch(ip) }
+
 pub fn Resolver.send<Packet: Any + Owned>(
   edit self,
   station: Station,

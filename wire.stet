@@ -5,7 +5,7 @@ pub module
 
 import random
 import ./arp
-import ./audience { Audience, block_size }
+import ./audience { Audience }
 import ./neighbors { Host, Ip, Mac, NotUnicast, Output, Settings }
 import ./timers { Timers }
 
@@ -53,6 +53,7 @@ pub unique type Wire<Packet: Copy + Owned> {
   // A frame for one address goes to the first host that has it, and then to each clone in turn.
   first_with_mac: Map<Mac, Size> = Map(),
   next_clone: Map<Size, Size> = Map(),
+  exceptions: List<Size> = [],  // This is scratch space for a broadcast.
 }
 
 pub fn Wire.new(conditions: Conditions = Conditions {}, seed: Int = 0) -> Wire<Packet> {
@@ -149,7 +150,7 @@ fn Wire.deliver_next(edit self) {
 
   var next: Size? = @first_with_mac.get(frame.to)
   while next is some(host) {
-    if host != frame.from and @medium.audience.is_plugged(host) { @deliver(frame, host) }
+    @deliver(frame, host)
     next = @next_clone.get(host)
   }
 }
@@ -158,24 +159,32 @@ fn Wire.deliver_next(edit self) {
 // turn, since what they send comes between the events, and draws from the same random numbers.
 fn Wire.broadcast(edit self, frame: Frame<Packet>) {
   message = if frame.payload is :arp(bytes) { some(read_message(bytes)) } else { none }
-  @medium.events.reserve(@hosts.size + 2)
-  for block in 0..@medium.audience.block_count() {
-    var listeners = @medium.audience.listeners(block, frame.from)
-    concerned = if message is some(known) { @medium.audience.concerned(block, known) } else { 0 }
-    while listeners != 0 {
-      called = listeners & concerned
+  @exceptions.clear()
+  @medium.audience.each_exception(frame.from, message, host => {
+    @exceptions.push(host)
+    if message is some(known) { @hosts[host].prefetch(known.sender_ip) }
+  })
 
-      // These come before the first that's called.
-      bystanders = listeners & ~called & (called -% 1)
-      @medium.reach(block * block_size, bystanders, frame.payload, @elapsed, @conditions.loss)
-      if called == 0 { break }
-      @deliver(frame, block * block_size + called.trailing_zeros())
-      listeners &= ~(called ^ (called - 1))
-    }
+  @medium.events.reserve(@hosts.size + 2)
+  threshold = loss_threshold(@conditions.loss)
+  var start: Size = 0
+  for index in 0..@exceptions.size {
+    host = @exceptions[index]
+    @medium.reach(start, host, frame.payload, @elapsed, threshold)
+    @deliver(frame, host)
+    start = host + 1
   }
+
+  @medium.reach(start, @hosts.size, frame.payload, @elapsed, threshold)
+}
+
+// `Rng.chance(loss)` is true when a draw's high 53 bits are below this.
+fn loss_threshold(loss: Chance) -> u64 {
+  u64((loss * F64(1 << 53)).ceil().to_int() else panic("a chance is at most 1"))
 }
 
 fn Wire.deliver(edit self, frame: Frame<Packet>, host: Size) {
+  if host == frame.from or not @medium.audience.is_plugged(host) { return }
   if @medium.rng.chance(@conditions.loss) { return }
 
   @medium.events.push(Event { time: @elapsed, host, action: :received(frame.payload) })
@@ -197,22 +206,19 @@ fn read_message(bytes: [u8]) -> arp.Message {
   arp.decode(bytes) catch e { panic("one host can't read another's message: {e}") }
 }
 
-// Records that a frame reached these hosts of the block that starts at `first`, unless it's lost.
+// Records that a frame reached each of these hosts, unless it's lost on the way.
 simd fn Medium.reach(
   edit self,
-  first: Size,
-  hosts: u64,
+  start: Size,
+  end: Size,
   payload: Payload<Packet>,
   time: Duration,
-  loss: Chance,
+  threshold: u64,
 ) {
-  var rng = @rng, left = hosts
-  while left != 0 {
-    host = first + left.trailing_zeros()
-    left &= left - 1
-    if not rng.chance(loss) {
-      @events.push(Event { time, host, action: :received(payload) })
-    }
+  var rng = @rng
+  action = Action<Packet>.received(payload)
+  for host in start..end {
+    if (rng.next() >> 11) >= threshold { @events.push(Event { time, host, action }) }
   }
 
   @rng = rng
