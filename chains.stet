@@ -13,11 +13,16 @@ pub type Chains { item_count: Capacity, links: List<Link> }
 pub fn Chains.new(item_count: Capacity, list_count: Size) -> Chains {
   require 1 <= list_count <= 1 << 31
 
-  links =
-    List.filled_by(item_count + list_count, node => Link { previous: u32(node), next: u32(node) })
-  var chains = Chains { item_count, links }
-  for item in 0..item_count { chains.move_to_back(u32(item), 0) }
-  chains
+  // List 0's marker is next to the last item, so its ring is the nodes up to that marker.
+  links = List.filled_by(item_count + list_count, node => {
+    if node > item_count { return Link { previous: u32(node), next: u32(node) } }
+    Link {
+      previous: u32(if node == 0 { item_count } else { node - 1 }),
+      next: u32(if node == item_count { 0 } else { node + 1 }),
+    }
+  })
+
+  Chains { item_count, links }
 }
 
 pub fn Chains.first(self, list: Size) -> u32? {

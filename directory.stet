@@ -16,7 +16,7 @@ type Bucket { confirmed_until: MonotonicTime, owner: Mac, ip: Ip, id: u32 }
 
 // The rest of an entry. `tries` is 0 unless an inquiry is open, and `until` is when that inquiry's
 // question, or a silence, runs out.
-type Detail { until: MonotonicTime, tries: Int, ip: Ip }
+type Detail { until: MonotonicTime, tries: Int }
 
 const long_ago = MonotonicTime.distant_past()
 
@@ -33,13 +33,15 @@ type Group = unused | inquiring | silent | overheard | answered
 pub type Directory {
   buckets: List<Bucket>,  // This uses linear probing.
   details: List<Detail>,  // An entry's id picks its detail.
+  ip_by_id: List<Ip>,
   groups: Chains,
 } where 0 < buckets.size < 1 << 32
 
 pub fn Directory.new(capacity: Capacity) -> Directory {
   Directory {
     buckets: List.filled(buckets_per_entry * capacity, empty),
-    details: List.filled(capacity, Detail { until: long_ago, tries: 0, ip: empty.ip }),
+    details: List.filled(capacity, Detail { until: long_ago, tries: 0 }),
+    ip_by_id: List.filled(capacity, empty.ip),
     groups: Chains.new(capacity, Group.all.size),
   }
 }
@@ -118,6 +120,7 @@ pub fn Directory.add(edit self, ip: Ip, belief: Belief, now: MonotonicTime) -> u
   }
 
   id = @groups.first(Int(Group.unused)) else panic("room was just made")
+  @ip_by_id[id] = ip
   @store(@find_bucket(ip), Entry { ip, id, belief })
   id
 }
@@ -153,7 +156,7 @@ inline fn Directory.store(edit self, bucket: Int, entry: Entry) {
   }
 
   @buckets[bucket] = Bucket { confirmed_until, owner, ip, id }
-  @details[id] = Detail { until, tries, ip }
+  @details[id] = Detail { until, tries }
   @groups.move_to_back(id, Int(group_of(belief)))
 }
 
@@ -173,7 +176,7 @@ pub fn Directory.set_inquiry(edit self, id: u32, inquiry: Inquiry) {
 pub fn Directory.oldest_inquiry(self) -> u32? { @groups.first(Int(Group.inquiring)) }
 
 pub fn Directory.entry_with_id(self, id: u32) -> Entry {
-  @get(@details[id].ip) else panic("an id that's in use has an entry")
+  @get(@ip_by_id[id]) else panic("an id that's in use has an entry")
 }
 
 fn Directory.oldest(self, group: Group) -> Entry? { @entry_with_id(try @groups.first(Int(group))) }

@@ -218,6 +218,7 @@ fn Resolver.send_parked<Packet: Any + Owned>(
   mac: Mac,
   emit: fn(take Output<Packet>),
 ) {
+  if entry.belief is not :asking { return }  // This saves reading a queue that has to be empty.
   while @parking.pop(entry.id) is some(parked) { emit(:packet(mac, take parked.packet)) }
 }
 
