@@ -1,5 +1,4 @@
 // The neighbors that a host knows of, in a hash table of fixed size.
-import hint
 import ./addresses { Ip, Mac }
 import ./belief { Belief }
 import ./chains { Capacity, Chains }
@@ -46,32 +45,34 @@ pub fn Directory.new(capacity: Capacity) -> Directory {
   }
 }
 
-// This is all that a packet for a confirmed neighbor needs. An entry that's found further on is
-// moved to its home, so a busy neighbor is nearly always in the first bucket that's read.
-pub inline fn Directory.confirmed_mac(edit self, ip: Ip, now: MonotonicTime) -> Mac? {
-  home = @home(ip)
-  bucket = @buckets[home]
-  if bucket.ip == ip and now < bucket.confirmed_until { return bucket.owner }
-  hint.cold_path()
-  if not @bring_home(ip, home) { return none }
-  if now < @buckets[home].confirmed_until { @buckets[home].owner } else { none }
+// A lookup that has been started. It's at the address's home, which is the first bucket to read.
+pub type Lookup { pub readonly ip: Ip, home: Int }
+
+pub inline fn Directory.start_lookup(self, ip: Ip) -> Lookup { Lookup { ip, home: @home(ip) } }
+
+// This is all that most packets need. It returns none if the lookup has to be finished.
+pub inline fn Directory.confirmed_at_home(self, lookup: Lookup, now: MonotonicTime) -> Mac? {
+  bucket = @buckets[lookup.home]
+  if bucket.ip == lookup.ip and now < bucket.confirmed_until { bucket.owner } else { none }
 }
 
-// Returns false if the address isn't here. The entry that's displaced can still be found, since
-// there's no gap between the two buckets.
-fn Directory.bring_home(edit self, ip: Ip, home: Int) -> Bool {
-  hint.no_inline()
-  bucket = @search_from(home, ip)
-  if @buckets[bucket].ip == empty.ip { return false }
-  @buckets.swap(home, bucket)
-  true
+// An entry that's found further on is moved to its home, so a busy neighbor is nearly always there.
+// The one that it displaces can still be found, since there's no gap between the two buckets.
+pub inline fn Directory.finish_lookup(edit self, lookup: Lookup) -> Entry? {
+  bucket = @search_from(lookup.home, lookup.ip)
+  entry = try @entry_in(bucket)
+  if bucket != lookup.home { @buckets.swap(lookup.home, bucket) }
+  entry
 }
 
 pub inline fn Directory.prefetch(self, ip: Ip) { @buckets.prefetch(@home(ip)) }
 
-pub inline fn Directory.get(self, ip: Ip) -> Entry? {
-  bucket = @buckets[@find_bucket(ip)]
-  if bucket.ip == empty.ip { none } else { Entry { ip, id: bucket.id, belief: @belief_in(bucket) } }
+pub inline fn Directory.get(self, ip: Ip) -> Entry? { @entry_in(@find_bucket(ip)) }
+
+inline fn Directory.entry_in(self, index: Int) -> Entry? {
+  bucket = @buckets[index]
+  if bucket.ip == empty.ip { return none }
+  Entry { ip: bucket.ip, id: bucket.id, belief: @belief_in(bucket) }
 }
 
 inline fn Directory.belief_in(self, bucket: Bucket) -> Belief {

@@ -63,7 +63,8 @@ test "colliding addresses are all found as they come and go" (seed: u32) {
     }
 
     // This moves the entry to its home, and another out of the way.
-    expect directory.confirmed_mac(crowd[rng.below(crowd.size)], at(0s)) is none
+    wanted = crowd[rng.below(crowd.size)]
+    expect directory.finish_lookup(directory.start_lookup(wanted))?.id == model.get(wanted)
     expect crowd.all(other => directory.get(other)?.id == model.get(other))
   }
 
@@ -86,9 +87,9 @@ test "every belief reads back as it was set" {
   directory.set(ip(0), second)
   expect directory.get(ip(0))?.belief == second
   for now in [long_ago, at(9s - 1us), at(9s)] {
-    expect directory.confirmed_mac(ip(0), now)
+    expect directory.confirmed_at_home(directory.start_lookup(ip(0)), now)
       == if second.is_confirmed(now) { some(mac(1)) } else { none }
-    expect directory.confirmed_mac(Ip(0), now) is none
+    expect directory.confirmed_at_home(directory.start_lookup(Ip(0)), now) is none
   }
 }
 
@@ -98,8 +99,11 @@ test "neighbors that share a home each get their own packets" (turns: List<u8>) 
   for n in crowd[..4] { _ = directory.add(ip(n), :answered(mac(n), at(9s)), at(0s)) }
   for turn in turns {
     n = crowd[turn % 4]
-    expect directory.confirmed_mac(ip(n), at(0s)) == mac(n) and directory.buckets[11].ip == ip(n)
-    expect directory.confirmed_mac(ip(crowd[4]), at(0s)) is none
+    (lookup, stranger) = (directory.start_lookup(ip(n)), directory.start_lookup(ip(crowd[4])))
+    expect directory.finish_lookup(lookup)?.belief == :answered(mac(n), at(9s))
+    expect directory.confirmed_at_home(lookup, at(0s)) == mac(n)
+    expect directory.confirmed_at_home(stranger, at(0s)) is none
+    expect directory.finish_lookup(stranger) is none
   }
 }
 

@@ -105,18 +105,22 @@ pub inline fn Host.send<Packet: Any + Owned>(
 ) {
   claim @standing() == (old self).standing()
   tested claim if (old self).status(to, now) is some(:confirmed(_)) {
-    directory.Directory.home.calls.size == 1 and Resolver.send never called
+    directory.Directory.home.calls.size == 1
   }
 
-  if @resolver.confirmed_mac(to, now) is some(mac) { return emit(:packet(mac, packet)) }
+  lookup = @resolver.directory.start_lookup(to)
+  if @resolver.directory.confirmed_at_home(lookup, now) is some(mac) {
+    return emit(:packet(mac, packet))
+  }
+
   hint.cold_path()
-  @send_unconfirmed(to, packet, now, emit)
+  @finish_send(lookup, packet, now, emit)
 }
 
 // This stays out of line, so that a caller's loop has only the few instructions above.
-fn Host.send_unconfirmed<Packet: Any + Owned>(
+fn Host.finish_send<Packet: Any + Owned>(
   edit self,
-  to: Ip,
+  lookup: directory.Lookup,
   take packet: Packet,
   now: MonotonicTime,
   emit: fn(take Output<Packet>),
@@ -124,9 +128,8 @@ fn Host.send_unconfirmed<Packet: Any + Owned>(
   claim @standing() == (old self).standing()
 
   hint.no_inline()
-  station = @station() else return emit(:dropped(to, packet, :no_address))
-  @resolver.send(station, to, packet, now, emit)
-  @update_deadline()
+  station = @station() else return emit(:dropped(lookup.ip, packet, :no_address))
+  if @resolver.send(station, lookup, packet, now, emit) { @update_deadline() }
 }
 
 // Returns none for a neighbor that the host knows nothing about.
@@ -228,7 +231,7 @@ fn Host.update_deadline<Packet: Any + Owned>(edit self) {
 
 // Starts to fetch a neighbor's entry from memory, for a call that's about to need it.
 internal inline fn Host.prefetch<Packet: Any + Owned>(self, neighbor: Ip) {
-  @resolver.prefetch(neighbor)
+  @resolver.directory.prefetch(neighbor)
 }
 
 fn Host.station<Packet: Any + Owned>(self) -> Station? {

@@ -6,7 +6,7 @@ import ./addresses { Ip, Mac }
 import ./arp { Message }
 import ./belief { Belief, Status }
 import ./chains { Capacity }
-import ./directory { Directory, Entry, Inquiry }
+import ./directory { Directory, Entry, Inquiry, Lookup }
 import ./output { DropReason, Output }
 import ./parking { Parked, Parking }
 
@@ -26,7 +26,7 @@ pub data Station { mac: Mac, ip: Ip }
 
 pub type Resolver<Packet: Any + Owned> {
   settings: Settings,
-  directory: Directory,
+  pub readonly directory: Directory,
   parking: Parking<Packet>,  // An entry's id picks its queue.
 }
 
@@ -44,33 +44,34 @@ pub fn Resolver.status<Packet: Any + Owned>(self, ip: Ip, now: MonotonicTime) ->
 
 pub fn Resolver.parked_count<Packet: Any + Owned>(self) -> Size { @parking.size }
 
-pub inline fn Resolver.confirmed_mac<Packet: Any + Owned>(
-  edit self,
-  ip: Ip,
-  now: MonotonicTime,
-) -> Mac? {
-  @directory.confirmed_mac(ip, now)
-}
-
-pub inline fn Resolver.prefetch<Packet: Any + Owned>(self, ip: Ip) { @directory.prefetch(ip) }
-
-pub fn Resolver.send<Packet: Any + Owned>(
+// Returns whether it opened an inquiry.
+pub inline fn Resolver.send<Packet: Any + Owned>(
   edit self,
   station: Station,
-  to: Ip,
+  lookup: Lookup,
   take packet: Packet,
   now: MonotonicTime,
   emit: fn(take Output<Packet>),
-) {
-  if to.group_mac() is some(group) { return emit(:packet(group, packet)) }
-  if to == 0 or to == station.ip { return emit(:dropped(to, packet, :not_a_neighbor)) }
+) -> Bool {
+  to = lookup.ip
+  if to.group_mac() is some(group) {
+    emit(:packet(group, packet))
+    return false
+  }
 
-  entry: Entry = @directory.get(to) else {
-    id = @directory.add(to, :asking, now)
-      else return emit(:dropped(to, packet, :too_many_inquiries))
-    added = Entry { ip: to, id, belief: :asking }
-    @ask(station, added, 1, now, emit)
-    added
+  if to == 0 or to == station.ip {
+    emit(:dropped(to, packet, :not_a_neighbor))
+    return false
+  }
+
+  entry: Entry = @directory.finish_lookup(lookup) else {
+    id = @directory.add(to, :asking, now) else {
+      emit(:dropped(to, packet, :too_many_inquiries))
+      return false
+    }
+
+    @ask_and_park(station, Entry { ip: to, id, belief: :asking }, packet, now, emit)
+    return true
   }
 
   match entry.belief {
@@ -78,14 +79,30 @@ pub fn Resolver.send<Packet: Any + Owned>(
     :rechecking(mac) => emit(:packet(mac, packet))
     :answered(mac, _) | :overheard(mac) => {
       emit(:packet(mac, packet))
-      if not entry.belief.is_confirmed(now) { @recheck(station, entry, mac, now, emit) }
+      if entry.belief.is_confirmed(now) { return false }
+      @recheck(station, entry, mac, now, emit)
+      return true
     }
     :silent(until) if now < until => emit(:dropped(to, packet, :unreachable))
     :silent(_) => {
-      @ask(station, Entry { ..entry, belief: :asking }, 1, now, emit)
-      @park(entry, packet, emit)
+      @ask_and_park(station, Entry { ..entry, belief: :asking }, packet, now, emit)
+      return true
     }
   }
+
+  false
+}
+
+fn Resolver.ask_and_park<Packet: Any + Owned>(
+  edit self,
+  station: Station,
+  entry: Entry,
+  take packet: Packet,
+  now: MonotonicTime,
+  emit: fn(take Output<Packet>),
+) {
+  @ask(station, entry, 1, now, emit)
+  @park(entry, packet, emit)
 }
 
 // Learns from another host's message.

@@ -33,6 +33,9 @@ type Frame<Packet: Copy + Owned> {
   payload: Payload<Packet>,
 }
 
+// The hosts that share a hardware address, of which there's usually just one.
+type Clones { first: Size, last: Size }
+
 // Where the hosts' outputs go. It's apart from the hosts, so that it can change while one of them
 // is being called.
 type Medium<Packet: Copy + Owned> {
@@ -51,7 +54,7 @@ pub unique type Wire<Packet: Copy + Owned> {
   timers: Timers,  // Each host's next deadline, as a time since the start.
 
   // A frame for one address goes to the first host that has it, and then to each clone in turn.
-  first_with_mac: Map<Mac, Size> = Map(),
+  with_mac: Map<Mac, Clones> = Map(),
   next_clone: Map<Size, Size> = Map(),
   exceptions: List<Size> = [],  // This is scratch space for a broadcast.
 }
@@ -72,9 +75,9 @@ pub fn Wire.attach(edit self, mac: Mac, settings: Settings = Settings {}) -> Siz
   @hosts.push(Host<Packet>.new(mac, settings))
   host = @hosts.size - 1
   @medium.audience.add(host)
-  var last = copy @first_with_mac.get_or_insert(mac, host)
-  while @next_clone.get(last) is some(clone) { last = clone }
-  if last != host { @next_clone[last] = host }
+  edit clones = @with_mac.get_or_insert(mac, Clones { first: host, last: host })
+  if clones.last != host { @next_clone[clones.last] = host }
+  clones.last = host
   host
 }
 
@@ -148,7 +151,7 @@ fn Wire.deliver_next(edit self) {
   @elapsed = frame.arrival
   if not frame.to.is_unicast() { return @broadcast(frame) }
 
-  var next: Size? = @first_with_mac.get(frame.to)
+  var next: Size? = @with_mac.get(frame.to)?.first
   while next is some(host) {
     @deliver(frame, host)
     next = @next_clone.get(host)
