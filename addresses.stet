@@ -34,7 +34,7 @@ pub fn Ip.group_mac(self) -> Mac? {
 // A subnet's consecutive addresses get hashes whose high bits are spread evenly. Of all odd u32s,
 // this one's multiples keep furthest apart at their worst. The usual 0x9e3779b9 clumps at a
 // million.
-internal inline fn Ip.hash(self) -> u32 { u32(self) *% 0x93f8_769b }
+internal inline fn Ip.spread(self) -> u32 { u32(self) *% 0x93f8_769b }
 
 pub fn Mac.broadcast() -> Mac { Mac(0xffff_ffff_ffff) }
 

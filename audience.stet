@@ -68,5 +68,5 @@ inline fn Audience.concerned(self, block: Size, message: Message) -> u64 {
 fn bit(host: Size) -> u64 { u64(1) << (host % block_size) }
 
 fn row(block: Size, address: Ip) -> Int {
-  (block << row_bits) + Int(address.hash() >> (32 - row_bits))
+  (block << row_bits) + Int(address.spread() >> (32 - row_bits))
 }

@@ -95,7 +95,7 @@ inline fn Directory.search_from(self, home: Int, ip: Ip) -> Int {
 }
 
 inline fn Directory.home(self, ip: Ip) -> Int {
-  Int(u64(ip.hash()) * u64(@buckets.size) / (1 << 32))
+  Int(u64(ip.spread()) * u64(@buckets.size) / (1 << 32))
 }
 
 fn Directory.after(self, bucket: Int) -> Int {

@@ -104,8 +104,8 @@ pub inline fn Host.send<Packet: Any + Owned>(
   emit: fn(take Output<Packet>),
 ) {
   claim @standing() == (old self).standing()
-  tested claim if (old self).status(to, now) is some(:confirmed(_)) {
-    directory.Directory.home.calls.size == 1
+  claim if (old self).status(to, now) is some(:confirmed(_)) {
+    directory.Directory.home.calls.size == 1 and directory.Directory.search_from.calls.size <= 1
   }
 
   lookup = @resolver.directory.start_lookup(to)
@@ -153,6 +153,7 @@ pub fn Host.receive<Packet: Any + Owned>(
     @standing() is :no_address
   }
 
+  // The wire skips hosts that a message can't concern, so audience.stet has to agree with this.
   message = arp.decode(payload)
   sender = message.sender_mac
 

@@ -181,7 +181,7 @@ fn Wire.broadcast(edit self, frame: Frame<Packet>) {
   @medium.reach(start, @hosts.size, frame.payload, @elapsed, threshold)
 }
 
-// `Rng.chance(loss)` is true when a draw's high 53 bits are below this.
+// `Rng.chance(loss)` is true when a draw's high 53 bits are below this. Integers compare faster.
 fn loss_threshold(loss: Chance) -> u64 {
   u64((loss * F64(1 << 53)).ceil().to_int() else panic("a chance is at most 1"))
 }
