@@ -71,7 +71,8 @@ fn main() {
 | `status` | Says whether a neighbor is unresolved, confirmed, stale or failed. |
 | `release_address`, `close` | Give up the address, or end the host, and report the parked packets as dropped. |
 
-`Host.new` also takes `Settings`, and allocates everything then: 170 to 300 bytes a neighbor.
+`Host.new` also takes `Settings`, and allocates everything then: 104 bytes a neighbor, and a slot
+for each packet that can be parked.
 
 | Setting | Default | What it is |
 |-|-|-|
@@ -86,12 +87,22 @@ everyone is. ARP has no authentication, so a host that lies is reported only if 
 known. NOTES.md has the finer rules.
 
 ## Speed
-test/load.stet measured these on one x86-64 core.
+These were measured on one x86-64 core, and the memory is the whole program's peak.
 
-| | 256 neighbors | 65,536 neighbors |
+| | Time | Memory |
 |-|-:|-:|
-| Send to a confirmed neighbor | 4 ns | 15 ns |
-| Evict a neighbor, ask for a new one, park, hear the answer and send | 90 ns | 370 ns |
+| test/router.stet: a host sends 600 million packets to 3,000 neighbors | 1.6 s | 1.2 MB |
+| The same, with random addresses in place of consecutive ones | 1.9 s | |
+| test/lan.stet: 1,000 hosts on a wire claim addresses, and send 200,000 packets | 0.17 s | 302 MB |
+
+Nearly all of the router's 1.6 s is the caller's own loop. A broadcast on a wire makes an event of 56
+bytes for every host, and 275 MB of that peak is the five million that one `run_for(10s)` returns
+while the hosts probe. To hold fewer at once, let the time pass in shorter calls.
+
+| test/load.stet | 256 neighbors | 65,536 neighbors |
+|-|-:|-:|
+| Send to a confirmed neighbor | 1.4 ns | 6 ns |
+| Evict a neighbor, ask for a new one, park, hear the answer and send | 65 ns | 250 ns |
 
 The hash isn't keyed, so addresses that are picked to collide can make a lookup read up to
 `max_neighbors` entries.
@@ -100,7 +111,8 @@ The hash isn't keyed, so addresses that are picked to collide can make a lookup 
 - Once a probing host has received a readable message from a sender with that address, it has no
   address until `claim_address` is called again (proved.stet). That a host with no address puts out
   nothing in that address's name is only tested.
-- A send to a confirmed neighbor makes one hash lookup. That the packet then goes out is only tested.
+- A send to a confirmed neighbor hashes its address once, and searches the table at most once. That
+  the packet then goes out is only tested.
 - `claim_address`, `send`, `receive`, `tick` and `release_address` allocate nothing, apart from what
   your closure does.
 - No bytes make the ARP decoder panic, and every message from a possible sender reads back as it was
@@ -115,4 +127,7 @@ the host has no code that copies or discards a packet, so a packet can be a `mus
 That each packet comes back exactly once and in order, that packets share one inquiry, and that they
 only go to a host that claimed their address. tests/model.tests compares every output with a plain
 version's, and tests/rules.tests watches five competing hosts on a bad wire. The hash table and the
-store keep their run-time checks, so a bug in them would panic.
+store keep their run-time checks, so an index that's out of range would panic.
+
+That the wire, which only calls the hosts that a frame or a deadline may concern, gives the same
+events as one that calls them all. tests/plain_wire.tests compares the two.
