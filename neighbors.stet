@@ -6,7 +6,6 @@
 
 pub module
 
-import hint
 import ./addresses
 import ./arp
 import ./belief
@@ -109,15 +108,12 @@ pub inline fn Host.send<Packet: Any + Owned>(
   }
 
   lookup = @resolver.directory.start_lookup(to)
-  if @resolver.directory.confirmed_at_home(lookup, now) is some(mac) {
-    return emit(:packet(mac, packet))
-  }
-
-  hint.cold_path()
-  @finish_send(lookup, packet, now, emit)
+  mac = @resolver.directory.confirmed_at_home(lookup, now)
+    else return @finish_send(lookup, packet, now, emit)
+  emit(:packet(mac, packet))
 }
 
-// This stays out of line, so that a caller's loop has only the few instructions above.
+// This is apart from `send`, so that a caller's loop has only the few instructions above.
 fn Host.finish_send<Packet: Any + Owned>(
   edit self,
   lookup: directory.Lookup,
@@ -127,7 +123,6 @@ fn Host.finish_send<Packet: Any + Owned>(
 ) {
   claim @standing() == (old self).standing()
 
-  hint.no_inline()
   station = @station() else return emit(:dropped(lookup.ip, packet, :no_address))
   if @resolver.send(station, lookup, packet, now, emit) { @update_deadline() }
 }
@@ -205,7 +200,6 @@ fn Host.catch_up<Packet: Any + Owned>(
   claim @standing() == (old self).standing()
     or ((old self).standing() is :probing(address) and @standing() == :using(address))
 
-  hint.no_inline()
   match @ownership.tick(now) {
     some(:probe(address)) => emit(output.request(Mac.broadcast(), @mac, Ip(0), address))
     some(:start_using(address)) => {
