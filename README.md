@@ -87,22 +87,25 @@ everyone is. ARP has no authentication, so a host that lies is reported only if 
 known. NOTES.md has the finer rules.
 
 ## Speed
-These were measured on one x86-64 core, and the memory is the whole program's peak.
+These were measured on one core of a shared x86-64 machine, whose speed varies by over two times.
+Each time is the best of 20 runs, and the memory is the whole program's peak.
 
 | | Time | Memory |
 |-|-:|-:|
-| test/router.stet: a host sends 600 million packets to 3,000 neighbors | 1.6 s | 1.2 MB |
-| The same, with random addresses in place of consecutive ones | 1.9 s | |
-| test/lan.stet: 1,000 hosts on a wire claim addresses, and send 200,000 packets | 0.17 s | 302 MB |
+| test/router.stet: a host sends 600 million packets to 3,000 neighbors | 2.1 s | 1.1 MB |
+| The same, with random addresses in place of consecutive ones | 2.5 s | |
+| test/lan.stet: 1,000 hosts on a wire claim addresses, and send 200,000 packets | 0.25 s | 302 MB |
 
-Nearly all of the router's 1.6 s is the caller's own loop. A broadcast on a wire makes an event of 56
+About 1.9 s of the router's time is the caller's own loop. A broadcast on a wire makes an event of 56
 bytes for every host, and 275 MB of that peak is the five million that one `run_for(10s)` returns
 while the hosts probe. To hold fewer at once, let the time pass in shorter calls.
 
-| test/load.stet | 256 neighbors | 65,536 neighbors |
+test/load.stet measured these while the machine was busy.
+
+| | 256 neighbors | 65,536 neighbors |
 |-|-:|-:|
-| Send to a confirmed neighbor | 1.4 ns | 6 ns |
-| Evict a neighbor, ask for a new one, park, hear the answer and send | 65 ns | 250 ns |
+| Send to a confirmed neighbor | 3 ns | 30 ns |
+| Evict a neighbor, ask for a new one, park, hear the answer and send | 115 ns | 460 ns |
 
 The hash isn't keyed, so addresses that are picked to collide can make a lookup read up to
 `max_neighbors` entries.
