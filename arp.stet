@@ -52,9 +52,38 @@ pub fn Message.encode(self) -> [u8; message_size] {
   bytes
 }
 
+// These say what a message means by RFC 826's layout, and share no code with the decoder.
+pub spec fn number_at(bytes: [u8], at: Int, size: Int) -> Int {
+  if 0 <= at <= at + size <= bytes.size { big_endian(bytes[at..at + size]) } else { 0 }
+}
+
+pub spec fn sender_mac_in(bytes: [u8]) -> Int { number_at(bytes, 8, 6) }
+pub spec fn sender_ip_in(bytes: [u8]) -> Int { number_at(bytes, 14, 4) }
+pub spec fn target_ip_in(bytes: [u8]) -> Int { number_at(bytes, 24, 4) }
+
+// Whether this is a request or a reply for IPv4 on Ethernet, from a sender that could be one host.
+pub spec fn is_readable(bytes: [u8]) -> Bool {
+  bytes.size >= 28
+    and number_at(bytes, 0, 2) is 1 | 6
+    and number_at(bytes, 2, 2) == 0x0800
+    and number_at(bytes, 4, 2) == 0x0604
+    and number_at(bytes, 6, 2) is 1 | 2
+    and sender_mac_in(bytes) != 0
+    and bytes[8] % 2 == 0
+    and sender_ip_in(bytes) != 0xffff_ffff
+    and not (224 <= bytes[14] < 240)
+}
+
 // Bytes after the message are ignored, since Ethernet pads short frames.
 pub fn decode(bytes: [u8]) -> Message fails BadMessage {
-  claim if succeeds { result.has_possible_sender() }
+  claim succeeds == is_readable(bytes)
+  claim if succeeds {
+    result.has_possible_sender()
+      and (result.operation is :request) == (number_at(bytes, 6, 2) == 1)
+      and u64(result.sender_mac) == sender_mac_in(bytes)
+      and u32(result.sender_ip) == sender_ip_in(bytes)
+      and u32(result.target_ip) == target_ip_in(bytes)
+  }
 
   if bytes.size < message_size { fail :too_short }
   hardware = bytes.load_be16(0)

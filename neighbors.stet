@@ -239,6 +239,5 @@ fn Host.announcement<Packet: Any + Owned>(self, address: Ip) -> Output<Packet> {
 
 // Whether these bytes are a readable message whose sender gives the address as its own.
 internal spec fn is_claim_on(address: Ip, payload: [u8]) -> Bool {
-  message = arp.decode(payload) catch _ { return false }
-  message.sender_ip == address
+  arp.is_readable(payload) and arp.sender_ip_in(payload) == u32(address)
 }
