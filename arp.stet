@@ -39,6 +39,21 @@ pub fn Message.has_possible_sender(self) -> Bool {
   @sender_mac.is_unicast() and (@sender_ip == 0 or @sender_ip.is_unicast())
 }
 
+pub fn Message.request(sender_mac: Mac, sender_ip: Ip, target_ip: Ip) -> Message {
+  Message { operation: :request, sender_mac, sender_ip, target_ip }
+}
+
+// The reply to this request, from the owner of the address that it asks for.
+pub fn Message.answer(self, owner: Mac) -> Message {
+  Message {
+    operation: :reply,
+    sender_mac: owner,
+    sender_ip: @target_ip,
+    target_mac: @sender_mac,
+    target_ip: @sender_ip,
+  }
+}
+
 pub fn Message.encode(self) -> [u8; message_size] {
   var bytes = [u8(0); message_size]
   bytes.store_be16(0, ethernet)

@@ -7,10 +7,11 @@
 pub module
 
 import ./addresses
-import ./arp
+import ./arp { Message }
 import ./belief
 import ./chains
 import ./directory
+import ./ledger { Parcel }
 import ./output
 import ./ownership { Ownership }
 import ./resolver { Resolver, Station }
@@ -107,24 +108,25 @@ pub inline fn Host.send<Packet: Any + Owned>(
     directory.Directory.home.calls.size == 1 and directory.Directory.search_from.calls.size <= 1
   }
 
+  parcel = @resolver.ledger.accept(to, packet)
   lookup = @resolver.directory.start_lookup(to)
   mac = @resolver.directory.confirmed_at_home(lookup, now)
-    else return @finish_send(lookup, packet, now, emit)
-  emit(:packet(mac, packet))
+    else return @finish_send(lookup, parcel, now, emit)
+  @resolver.ledger.send(mac, parcel, emit)
 }
 
 // This is apart from `send`, so that a caller's loop has only the few instructions above.
 fn Host.finish_send<Packet: Any + Owned>(
   edit self,
   lookup: directory.Lookup,
-  take packet: Packet,
+  take parcel: Parcel<Packet>,
   now: MonotonicTime,
   emit: fn(take Output<Packet>),
 ) {
   claim @standing() == (old self).standing()
 
-  station = @station() else return emit(:dropped(lookup.ip, packet, :no_address))
-  if @resolver.send(station, lookup, packet, now, emit) { @update_deadline() }
+  station = @station() else return @resolver.ledger.drop(lookup.ip, parcel, :no_address, emit)
+  if @resolver.send(station, lookup, parcel, now, emit) { @update_deadline() }
 }
 
 // Returns none for a neighbor that the host knows nothing about.
@@ -157,19 +159,20 @@ pub fn Host.receive<Packet: Any + Owned>(
   if sender == @mac and @standing() != :probing(message.sender_ip) { return }
 
   match @ownership.hear(message, now) {
-    some(:abandon_probe(address)) => emit(:notice(:address_refused(address, sender)))
+    some(:abandon_probe(address)) =>
+      @resolver.ledger.notify(:address_refused(address, sender), emit)
     some(:defend(address)) => {
-      emit(@announcement(address))
-      emit(:notice(:address_defended(address, sender)))
+      @broadcast(address, address, emit)
+      @resolver.ledger.notify(:address_defended(address, sender), emit)
     }
     some(:give_up(address)) => {
       @resolver.reset(emit)
-      emit(:notice(:address_lost(address, sender)))
+      @resolver.ledger.notify(:address_lost(address, sender), emit)
     }
     none => {
       station = @station() else return
       if message.operation is :request and message.target_ip == station.ip {
-        emit(output.reply(@mac, message))
+        @resolver.ledger.speak(sender, message.answer(@mac), emit)
       }
 
       @resolver.hear(station, message, now, emit)
@@ -201,12 +204,12 @@ fn Host.catch_up<Packet: Any + Owned>(
     or ((old self).standing() is :probing(address) and @standing() == :using(address))
 
   match @ownership.tick(now) {
-    some(:probe(address)) => emit(output.request(Mac.broadcast(), @mac, Ip(0), address))
+    some(:probe(address)) => @broadcast(Ip(0), address, emit)
     some(:start_using(address)) => {
-      emit(@announcement(address))
-      emit(:notice(:address_won(address)))
+      @broadcast(address, address, emit)
+      @resolver.ledger.notify(:address_won(address), emit)
     }
-    some(:announce(address)) => emit(@announcement(address))
+    some(:announce(address)) => @broadcast(address, address, emit)
     none => {}
   }
 
@@ -233,8 +236,14 @@ fn Host.station<Packet: Any + Owned>(self) -> Station? {
   if @standing() is :using(ip) { Station { mac: @mac, ip } } else { none }
 }
 
-fn Host.announcement<Packet: Any + Owned>(self, address: Ip) -> Output<Packet> {
-  output.request(Mac.broadcast(), @mac, address, address)
+// In a probe the sender is 0.0.0.0, and in an announcement it's the same as the target.
+fn Host.broadcast<Packet: Any + Owned>(
+  edit self,
+  sender: Ip,
+  target: Ip,
+  emit: fn(take Output<Packet>),
+) {
+  @resolver.ledger.speak(Mac.broadcast(), Message.request(@mac, sender, target), emit)
 }
 
 // Whether these bytes are a readable message whose sender gives the address as its own.

@@ -1,6 +1,6 @@
 // What a host hands back to its caller.
 import ./addresses { Ip, Mac }
-import ./arp { Message, message_size }
+import ./arp { message_size }
 
 pub type Output<Packet: Any + Owned> =
   | packet(Mac, Packet)           // Send the caller's packet to this address.
@@ -38,25 +38,4 @@ Notice is Shown {
       :duplicate_claim(ip, owner, rival) => "{ip} is claimed by both {owner} and {rival}"
     }
   }
-}
-
-pub fn request<Packet: Any + Owned>(
-  to: Mac,
-  sender_mac: Mac,
-  sender_ip: Ip,
-  target_ip: Ip,
-) -> Output<Packet> {
-  :arp(to, Message { operation: :request, sender_mac, sender_ip, target_ip }.encode())
-}
-
-pub fn reply<Packet: Any + Owned>(sender_mac: Mac, question: Message) -> Output<Packet> {
-  answer = Message {
-    operation: :reply,
-    sender_mac,
-    sender_ip: question.target_ip,
-    target_mac: question.sender_mac,
-    target_ip: question.sender_ip,
-  }
-
-  :arp(question.sender_mac, answer.encode())
 }

@@ -3,12 +3,13 @@
 // A Packet is only known to be `Any`, so the compiler refuses code that copies or discards one.
 import ./addresses { Ip }
 import ./chains { Capacity, Chains }
+import ./ledger { Parcel }
 
 // The lists of `by_age`.
 const free = 0
 const occupied = 1
 
-pub data Parked<Packet: Any + Owned> { to: Ip, queue: u32, packet: Packet }
+pub data Parked<Packet: Any + Owned> { to: Ip, queue: u32, parcel: Parcel<Packet> }
 
 // A queue is a ring of slots, in which the newest leads back to the oldest. Only the newest's
 // `queue_size` is kept up to date. So a queue that's empty, as most are, costs just one number.

@@ -1,37 +1,49 @@
 import ./helpers { ip }
+import ./ledger { Ledger }
 
-fn packet(queue: u32, number: Int) -> Parked<Int> {
-  Parked { to: ip(queue), queue, packet: number }
+// A Parked has a proof-only part, so tests compare the rest of it.
+data Seen { to: Ip, queue: u32, packet: Int }
+
+fn packet(queue: u32, number: Int) -> Seen { Seen { to: ip(queue), queue, packet: number } }
+
+fn see(parked: Parked<Int>?) -> Seen? {
+  parked.map(it => Seen { to: it.to, queue: it.queue, packet: it.parcel.packet })
+}
+
+fn park(edit parking: Parking<Int>, seen: Seen) -> Seen? {
+  var book = Ledger.new()
+  parcel = book.accept(seen.to, seen.packet)
+  see(parking.park(Parked { to: seen.to, queue: seen.queue, parcel }))
 }
 
 test "a full store pushes out the packet that has waited longest" {
   var parking = Parking<Int>.new(3, 4)
-  for queue in [u32(2), 0, 1] { expect parking.park(packet(queue, queue)) is none }
-  expect parking.park(packet(3, 3)) == packet(2, 2)
-  expect parking.park(packet(1, 4)) == packet(0, 0)
+  for queue in [u32(2), 0, 1] { expect park(edit parking, packet(queue, queue)) is none }
+  expect park(edit parking, packet(3, 3)) == packet(2, 2)
+  expect park(edit parking, packet(1, 4)) == packet(0, 0)
 }
 
 test "a flood for one neighbor only pushes out its own packets" {
   var parking = Parking<Int>.new(4, 2)
-  _ = parking.park(packet(0, 0))
+  _ = park(edit parking, packet(0, 0))
   for number in 1..100 {
-    expect parking.park(packet(1, number))?.packet
+    expect park(edit parking, packet(1, number))?.packet
       == if number > 3 { some(number - 3) } else { none }
   }
 
-  expect parking.pop(0) == packet(0, 0)
+  expect see(parking.pop(0)) == packet(0, 0)
 }
 
 type Queue = u32 where it < 4
 type Room = Int where 1 <= it <= 5
 type Step = park(Queue) | pop(Queue) | pop_oldest
 
-fn remove_first(edit model: List<Parked<Int>>, queue: u32?) -> Parked<Int>? {
+fn remove_first(edit model: List<Seen>, queue: u32?) -> Seen? {
   model.remove(try model.find_where(parked => queue is none or queue == parked.queue))
 }
 
 test "the store agrees with one plain list" (room: Room, steps: List<Step>) {
-  var parking = Parking<Int>.new(room, 4), model = List<Parked<Int>>()
+  var parking = Parking<Int>.new(room, 4), model = List<Seen>()
   for number, step in steps {
     match step {
       :park(queue) => {
@@ -39,15 +51,15 @@ test "the store agrees with one plain list" (room: Room, steps: List<Step>) {
         victim: u32? = if is_greedy { queue } else { none }
         pushed_out = if model.size == room { remove_first(edit model, victim) } else { none }
         model.push(packet(queue, number))
-        expect parking.park(packet(queue, number)) == pushed_out
+        expect park(edit parking, packet(queue, number)) == pushed_out
       }
-      :pop(queue) => expect parking.pop(queue) == remove_first(edit model, queue)
-      :pop_oldest => expect parking.pop_oldest() == remove_first(edit model, none)
+      :pop(queue) => expect see(parking.pop(queue)) == remove_first(edit model, queue)
+      :pop_oldest => expect see(parking.pop_oldest()) == remove_first(edit model, none)
     }
 
     expect parking.size == model.size
   }
 
-  for parked in model { expect parking.pop_oldest() == parked }
+  for parked in model { expect see(parking.pop_oldest()) == parked }
   parking.close()
 }

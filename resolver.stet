@@ -7,6 +7,7 @@ import ./arp { Message }
 import ./belief { Belief, Status }
 import ./chains { Capacity }
 import ./directory { Directory, Entry, Inquiry, Lookup }
+import ./ledger { Ledger, Parcel }
 import ./output { DropReason, Output }
 import ./parking { Parked, Parking }
 
@@ -28,6 +29,7 @@ pub type Resolver<Packet: Any + Owned> {
   settings: Settings,
   pub readonly directory: Directory,
   parking: Parking<Packet>,  // An entry's id picks its queue.
+  pub ledger: Ledger,        // The host's own messages and notices go through this too.
 }
 
 pub fn Resolver.new<Packet: Any + Owned>(settings: Settings) -> Resolver<Packet> {
@@ -35,6 +37,7 @@ pub fn Resolver.new<Packet: Any + Owned>(settings: Settings) -> Resolver<Packet>
     settings,
     directory: Directory.new(settings.max_neighbors),
     parking: Parking<Packet>.new(settings.max_parked, settings.max_neighbors),
+    ledger: Ledger.new(),
   }
 }
 
@@ -49,43 +52,43 @@ pub inline fn Resolver.send<Packet: Any + Owned>(
   edit self,
   station: Station,
   lookup: Lookup,
-  take packet: Packet,
+  take parcel: Parcel<Packet>,
   now: MonotonicTime,
   emit: fn(take Output<Packet>),
 ) -> Bool {
   to = lookup.ip
   if to.group_mac() is some(group) {
-    emit(:packet(group, packet))
+    @ledger.send(group, parcel, emit)
     return false
   }
 
   if to == 0 or to == station.ip {
-    emit(:dropped(to, packet, :not_a_neighbor))
+    @ledger.drop(to, parcel, :not_a_neighbor, emit)
     return false
   }
 
   entry: Entry = @directory.finish_lookup(lookup) else {
     id = @directory.add(to, :asking, now) else {
-      emit(:dropped(to, packet, :too_many_inquiries))
+      @ledger.drop(to, parcel, :too_many_inquiries, emit)
       return false
     }
 
-    @ask_and_park(station, Entry { ip: to, id, belief: :asking }, packet, now, emit)
+    @ask_and_park(station, Entry { ip: to, id, belief: :asking }, parcel, now, emit)
     return true
   }
 
   match entry.belief {
-    :asking => @park(entry, packet, emit)
-    :rechecking(mac) => emit(:packet(mac, packet))
+    :asking => @park(entry, parcel, emit)
+    :rechecking(mac) => @ledger.send(mac, parcel, emit)
     :answered(mac, _) | :overheard(mac) => {
-      emit(:packet(mac, packet))
+      @ledger.send(mac, parcel, emit)
       if entry.belief.is_confirmed(now) { return false }
       @recheck(station, entry, mac, now, emit)
       return true
     }
-    :silent(until) if now < until => emit(:dropped(to, packet, :unreachable))
+    :silent(until) if now < until => @ledger.drop(to, parcel, :unreachable, emit)
     :silent(_) => {
-      @ask_and_park(station, Entry { ..entry, belief: :asking }, packet, now, emit)
+      @ask_and_park(station, Entry { ..entry, belief: :asking }, parcel, now, emit)
       return true
     }
   }
@@ -97,12 +100,12 @@ fn Resolver.ask_and_park<Packet: Any + Owned>(
   edit self,
   station: Station,
   entry: Entry,
-  take packet: Packet,
+  take parcel: Parcel<Packet>,
   now: MonotonicTime,
   emit: fn(take Output<Packet>),
 ) {
   @ask(station, entry, 1, now, emit)
-  @park(entry, packet, emit)
+  @park(entry, parcel, emit)
 }
 
 // Learns from another host's message.
@@ -135,10 +138,10 @@ pub fn Resolver.hear<Packet: Any + Owned>(
     }
     :replace(owner) => {
       @directory.set(ip, :overheard(mac))
-      emit(:notice(:neighbor_moved(ip, owner, mac)))
+      @ledger.notify(:neighbor_moved(ip, owner, mac), emit)
     }
     :dispute(owner) => {
-      emit(:notice(:duplicate_claim(ip, owner, mac)))
+      @ledger.notify(:duplicate_claim(ip, owner, mac), emit)
       if entry.belief is not :rechecking(_) { @recheck(station, entry, owner, now, emit) }
     }
   }
@@ -172,7 +175,7 @@ pub fn Resolver.tick<Packet: Any + Owned>(
 
 // Forgets every neighbor, and drops every parked packet.
 pub fn Resolver.reset<Packet: Any + Owned>(edit self, emit: fn(take Output<Packet>)) {
-  while @parking.pop_oldest() is some(parked) { report(parked, :no_address, emit) }
+  while @parking.pop_oldest() is some(parked) { @report(parked, :no_address, emit) }
   @directory.clear()
 }
 
@@ -193,7 +196,7 @@ fn Resolver.ask<Packet: Any + Owned>(
   @directory.set(entry.ip, entry.belief)
   @directory.set_inquiry(entry.id, Inquiry { tries: nth, deadline: now + @settings.retry_interval })
   to = if entry.belief is :rechecking(owner) { owner } else { Mac.broadcast() }
-  emit(output.request(to, station.mac, station.ip, entry.ip))
+  @ledger.speak(to, Message.request(station.mac, station.ip, entry.ip), emit)
 }
 
 fn Resolver.recheck<Packet: Any + Owned>(
@@ -214,18 +217,18 @@ fn Resolver.give_up<Packet: Any + Owned>(
   emit: fn(take Output<Packet>),
 ) {
   @directory.set(entry.ip, :silent(now + @settings.failed_for))
-  while @parking.pop(entry.id) is some(parked) { report(parked, :unreachable, emit) }
-  emit(:notice(:neighbor_failed(entry.ip)))
+  while @parking.pop(entry.id) is some(parked) { @report(parked, :unreachable, emit) }
+  @ledger.notify(:neighbor_failed(entry.ip), emit)
 }
 
 fn Resolver.park<Packet: Any + Owned>(
   edit self,
   entry: Entry,
-  take packet: Packet,
+  take parcel: Parcel<Packet>,
   emit: fn(take Output<Packet>),
 ) {
-  if @parking.park(Parked { to: entry.ip, queue: entry.id, packet }) is some(pushed_out) {
-    report(pushed_out, :store_full, emit)
+  if @parking.park(Parked { to: entry.ip, queue: entry.id, parcel }) is some(pushed_out) {
+    @report(pushed_out, :store_full, emit)
   }
 }
 
@@ -236,13 +239,14 @@ fn Resolver.send_parked<Packet: Any + Owned>(
   emit: fn(take Output<Packet>),
 ) {
   if entry.belief is not :asking { return }  // This saves reading a queue that has to be empty.
-  while @parking.pop(entry.id) is some(parked) { emit(:packet(mac, take parked.packet)) }
+  while @parking.pop(entry.id) is some(parked) { @ledger.send(mac, take parked.parcel, emit) }
 }
 
-fn report<Packet: Any + Owned>(
+fn Resolver.report<Packet: Any + Owned>(
+  edit self,
   take parked: Parked<Packet>,
   reason: DropReason,
   emit: fn(take Output<Packet>),
 ) {
-  emit(:dropped(parked.to, take parked.packet, reason))
+  @ledger.drop(parked.to, take parked.parcel, reason, emit)
 }
