@@ -3,13 +3,20 @@
 // A Packet is only known to be `Any`, so the compiler refuses code that copies or discards one.
 import ./addresses { Ip }
 import ./chains { Capacity, Chains }
-import ./ledger { Parcel }
+import ./ledger { Parcel, Ticket }
 
 // The lists of `by_age`.
 const free = 0
 const occupied = 1
 
 pub data Parked<Packet: Any + Owned> { to: Ip, queue: u32, parcel: Parcel<Packet> }
+
+// What a proof keeps of a parked packet.
+pub spec data Stay { to: Ip, queue: u32, ticket: Ticket }
+
+pub spec fn Parked.stay<Packet: Any + Owned>(self) -> Stay {
+  Stay { to: @to, queue: @queue, ticket: @parcel.ticket }
+}
 
 // A queue is a ring of slots, in which the newest leads back to the oldest. Only the newest's
 // `queue_size` is kept up to date. So a queue that's empty, as most are, costs just one number.
@@ -23,12 +30,101 @@ pub type Parking<Packet: Any + Owned> {
   by_age: Chains,
   newest: List<u32>,  // Each queue's newest slot.
   pub readonly size: Size = 0,
+
+  // All of that stands for this one list of the packets, oldest first. `order` has their slots.
+  pub readonly waiting: ProofOnly<List<Stay>> = proof_only([]),
+  order: ProofOnly<List<u32>> = proof_only([]),
+}
+  claim @slots.size == @by_age.item_count == @links.size and @by_age.list_count() == 2
+  claim @size == @waiting.size == @order.size == @slots.count(held => held is not none)
+  // The slots hold the waiting packets and no others, and `by_age` has them in the same order.
+  claim every at, slot in @order {
+    slot < @slots.size and @slots[slot] is some(parked) and parked.stay() == @waiting[at]
+  }
+  claim every slot, held in @slots {
+    if held is none {
+      @by_age.list_of(slot) == free
+    } else {
+      @by_age.list_of(slot) == occupied and @order.has(u32(slot))
+    }
+  }
+  claim every later in 0..@order.size {
+    every earlier in 0..later { @turn_of(@order[earlier]) < @turn_of(@order[later]) }
+  }
+  // Each queue knows its newest slot, and that knows the queue's size.
+  claim every queue, last in @newest {
+    last == no_slot
+      or (@queue_in(last) == queue
+        and @links[last].queue_size == @waiting.count(stay => stay.queue == queue))
+  }
+  claim every slot, held in @slots {
+    if held is some(parked) {
+      parked.queue < @newest.size
+        and @newest[parked.queue] != no_slot
+        and @turn_of(slot) <= @turn_of(@newest[parked.queue])
+    }
+  }
+  // A queue's ring has its slots in order, and skips none.
+  claim every slot, held in @slots {
+    if held is some(parked) {
+      @queue_in(@links[slot].next) == parked.queue
+        and (slot == @newest[parked.queue] or @turn_of(slot) < @turn_of(@links[slot].next))
+    }
+  }
+  claim every slot, held in @slots {
+    every other in 0..@slots.size {
+      if held is some(parked)
+          and @queue_in(other) == parked.queue
+          and (slot == @newest[parked.queue] or @turn_of(slot) < @turn_of(other)) {
+        @turn_of(@links[slot].next) <= @turn_of(other)
+      }
+    }
+  }
+  claim every method {
+    @capacity() == (old self).capacity() and @queue_count() == (old self).queue_count()
+  }
+
+pub spec fn Parking.capacity<Packet: Any + Owned>(self) -> Int { @slots.size }
+pub spec fn Parking.queue_count<Packet: Any + Owned>(self) -> Int { @newest.size }
+
+spec fn Parking.turn_of<Packet: Any + Owned>(self, slot: Int) -> Int { @by_age.turn_of(slot) }
+
+spec fn Parking.queue_in<Packet: Any + Owned>(self, slot: Int) -> Int {
+  if 0 <= slot < @slots.size and @slots[slot] is some(parked) { parked.queue } else { -1 }
+}
+
+// The position of a queue's first packet, or the list's size if it has none.
+pub spec fn front_of(waiting: [Stay], queue: Int) -> Int {
+  opaque
+
+  claim 0 <= result <= waiting.size
+  claim result == waiting.size or waiting[result].queue == queue
+  claim every at in 0..result { waiting[at].queue != queue }
+
+  waiting.find_where(stay => stay.queue == queue) else waiting.size
+}
+
+// Whether the one change is that this packet, if any, has left the front of its queue.
+pub spec fn has_left<Packet: Any + Owned>(
+  parked: Parked<Packet>?,
+  before: [Stay],
+  after: [Stay],
+) -> Bool {
+  if parked is some(left) {
+    at = front_of(before, left.queue)
+    at < before.size and left.stay() == before[at] and after == before.without(at)
+  } else {
+    after == before
+  }
 }
 
 pub fn Parking.new<Packet: Any + Owned>(
   capacity: Capacity,
   queue_count: Capacity,
 ) -> Parking<Packet> {
+  claim result.waiting.is_empty()
+  claim result.capacity() == capacity and result.queue_count() == queue_count
+
   var slots = List<Parked<Packet>?>()
   slots.reserve_exact(capacity)
   for _ in 0..capacity { slots.push(none) }
@@ -46,9 +142,15 @@ pub fn Parking.park<Packet: Any + Owned>(
   edit self,
   take parked: Parked<Packet>,
 ) -> Parked<Packet>? {
+  claim (result is none) == (old @size < @capacity())
+  claim @waiting.size > 0 and @waiting[@waiting.size - 1] == parked.stay()
+  claim has_left(result, old @waiting, @waiting[..@waiting.size - 1])
+
   queue = parked.queue
   pushed_out = if @size == @slots.size { @push_out(queue) } else { none }
   slot = @by_age.first(free) else panic("room was just made")
+  @waiting = proof_only(@waiting + [parked.stay()])
+  @order = proof_only(@order + [slot])
   none = replace(edit @slots[slot], parked) else panic("a free slot is empty")
   last = replace(edit @newest[queue], slot)
   if last == no_slot {
@@ -66,6 +168,8 @@ pub fn Parking.park<Packet: Any + Owned>(
 // The packet that has waited longest goes, as its neighbor is the least likely to answer. But a
 // queue that has half of the store pays for itself, so that a flood can't push out all the others.
 fn Parking.push_out<Packet: Any + Owned>(edit self, queue: u32) -> Parked<Packet>? {
+  claim has_left(result, old @waiting, @waiting) and (result is none) == (old @size == 0)
+
   last = @newest[queue]
   if last != no_slot and 2 * Int(@links[last].queue_size) >= @slots.size {
     @pop(queue)
@@ -76,17 +180,37 @@ fn Parking.push_out<Packet: Any + Owned>(edit self, queue: u32) -> Parked<Packet
 
 // Removes the packet at the front of a queue.
 pub fn Parking.pop<Packet: Any + Owned>(edit self, queue: u32) -> Parked<Packet>? {
+  claim has_left(result, old @waiting, @waiting)
+  claim if result is some(parked) {
+    parked.queue == queue
+  } else {
+    every stay in @waiting { stay.queue != queue }
+  }
+
   last = @newest[queue]
   if last == no_slot { none } else { @vacate(@links[last].next) }
 }
 
 // Removes the packet that has waited longest of all, which is at the front of its queue too.
 pub fn Parking.pop_oldest<Packet: Any + Owned>(edit self) -> Parked<Packet>? {
+  claim has_left(result, old @waiting, @waiting)
+  claim if result is some(parked) { parked.stay() == (old @waiting)[0] } else { @size == 0 }
+
   @vacate(try @by_age.first(occupied))
 }
 
-// The slot has to be at the front of its queue.
 fn Parking.vacate<Packet: Any + Owned>(edit self, slot: u32) -> Parked<Packet> {
+  // The slot has to be at the front of its queue.
+  proved require @queue_in(slot) >= 0 and @links[@newest[@queue_in(slot)]].next == slot
+
+  claim result.queue == (old self).queue_in(slot)
+  claim has_left(some(result), old @waiting, @waiting)
+
+  spec at = front_of(@waiting, @queue_in(slot))
+  prove at < @order.size and @order[at] == slot
+  @waiting = proof_only(@waiting.without(at))
+  @order = proof_only(@order.without(at))
+
   parked = replace(edit @slots[slot], none) else panic("a queued slot holds a packet")
   last = @newest[parked.queue]
   @links[last] = Link { next: @links[slot].next, queue_size: @links[last].queue_size - 1 }
