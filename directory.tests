@@ -7,6 +7,8 @@ fn directory_of(beliefs: [Belief]) -> Directory {
   directory
 }
 
+fn Directory.home(self, address: Ip) -> Int { @start_lookup(address).home }
+
 test "a full directory forgets the failed, the lapsed, the overheard and then the confirmed" {
   var directory = directory_of([
     :rechecking(mac(0)),
@@ -45,10 +47,11 @@ test "inquiries come up in the order that they were last set" {
 
 test "colliding addresses are all found as they come and go" (seed: u32) {
   var directory = Directory.new(8), model = Map<Ip, u32>(), rng = random.new(seed)
+  bucket_count = 8 * buckets_per_entry
 
   // These all start in the last two buckets or the first two, so their runs wrap around.
-  crowd = List.filled_by(128, ip)
-    .filter(address => (directory.home(address) + 2) % directory.buckets.size < 4)
+  crowd =
+    List.filled_by(128, ip).filter(address => (directory.home(address) + 2) % bucket_count < 4)
   expect crowd.size > 8
 
   for _ in 0..100 {
@@ -69,7 +72,7 @@ test "colliding addresses are all found as they come and go" (seed: u32) {
   }
 
   directory.clear()
-  expect directory.buckets.all(bucket => bucket == empty)
+  expect every place in 0..bucket_count { directory.buckets.at(place) == empty }
 }
 
 test "every belief reads back as it was set" {

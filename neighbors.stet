@@ -9,8 +9,8 @@ pub module
 import ./addresses
 import ./arp { Message }
 import ./belief
+import ./buckets
 import ./chains
-import ./directory
 import ./ledger { Parcel }
 import ./output
 import ./ownership { Ownership }
@@ -105,7 +105,7 @@ pub inline fn Host.send<Packet: Any + Owned>(
 ) {
   claim @standing() == (old self).standing()
   claim if (old self).status(to, now) is some(:confirmed(_)) {
-    directory.Directory.home.calls.size == 1 and directory.Directory.search_from.calls.size <= 1
+    buckets.home.calls.size == 1 and buckets.Buckets.search_from.calls.size <= 1
   }
 
   parcel = @resolver.ledger.accept(to, packet)
@@ -118,7 +118,7 @@ pub inline fn Host.send<Packet: Any + Owned>(
 // This is apart from `send`, so that a caller's loop has only the few instructions above.
 fn Host.finish_send<Packet: Any + Owned>(
   edit self,
-  lookup: directory.Lookup,
+  lookup: buckets.Lookup,
   take parcel: Parcel<Packet>,
   now: MonotonicTime,
   emit: fn(take Output<Packet>),

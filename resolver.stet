@@ -5,8 +5,9 @@
 import ./addresses { Ip, Mac }
 import ./arp { Message }
 import ./belief { Belief, Status }
+import ./buckets { Lookup }
 import ./chains { Capacity }
-import ./directory { Directory, Entry, Inquiry, Lookup }
+import ./directory { Directory, Entry, Inquiry }
 import ./ledger { Ledger, Parcel }
 import ./output { DropReason, Output }
 import ./parking { Parked, Parking }
