@@ -25,6 +25,12 @@ pub fn Belief.is_confirmed(self, now: MonotonicTime) -> Bool {
   self is :answered(_, until) and now < until
 }
 
+pub spec fn Belief.owner(self) -> Mac? {
+  if self is :answered(mac, _) | :overheard(mac) | :rechecking(mac) { mac } else { none }
+}
+
+pub spec fn Belief.is_inquiring(self) -> Bool { self is :asking | :rechecking(_) }
+
 // What to make of a host's claim to own the neighbor's address.
 pub type Verdict =
   | ignore

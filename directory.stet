@@ -25,9 +25,78 @@ pub type Directory {
   details: List<Detail>,  // An entry's id picks its detail.
   ip_by_id: List<Ip>,
   groups: Chains,
+
+  // All of that stands for this map.
+  pub readonly entries: ProofOnly<SpecMap<Ip, Entry>> = proof_only(SpecMap<Ip, Entry>()),
+}
+  claim @details.size == @ip_by_id.size == @groups.item_count and @groups.list_count() == 5
+  claim @buckets.size() == buckets_per_entry * @capacity()
+  // Each entry is packed into a bucket and a detail, and reads back as it was set.
+  claim every ip, _ in @buckets.contents { @entries.has(ip) }
+  claim every ip, entry in @entries {
+    ip != 0
+      and entry.ip == ip
+      and entry.id < @capacity()
+      and @buckets.contents.get(ip) is some(bucket)
+      and bucket.id == entry.id
+      and is_packed(entry.belief, bucket, @details[entry.id])
+  }
+  // Each entry has an id of its own, which is in its belief's group. The other ids are unused.
+  claim every ip, entry in @entries {
+    @ip_by_id.get(entry.id) == ip and @groups.list_of(entry.id) == Int(group_of(entry.belief))
+  }
+  claim every id, ip in @ip_by_id {
+    @groups.list_of(id) == Int(Group.unused) or (@entries.get(ip) is some(entry) and entry.id == id)
+  }
+  claim every method { @capacity() == (old self).capacity() }
+
+spec fn is_packed(belief: Belief, bucket: Bucket, detail: Detail) -> Bool {
+  can_store(belief)
+    and bucket.owner == (belief.owner() else no_owner)
+    and bucket.confirmed_until == (if belief is :answered(_, until) { until } else { long_ago })
+    and (detail.tries > 0) == belief.is_inquiring()
+    and if belief is :silent(until) { detail.until == until }
+}
+
+// The packing gives these two values meanings of their own.
+pub spec fn can_store(belief: Belief) -> Bool {
+  belief.owner() != no_owner and if belief is :answered(_, until) { until > long_ago }
+}
+
+pub spec fn Directory.capacity(self) -> Int { @details.size }
+
+pub spec fn Directory.inquiry_of(self, id: Int) -> Inquiry {
+  detail = @details.get(id) else Detail { until: long_ago, tries: 0 }
+  Inquiry { tries: detail.tries, deadline: detail.until }
+}
+
+// Of two entries, the one whose belief was set later has the higher turn.
+pub spec fn Directory.turn_of(self, id: Int) -> Int { @groups.turn_of(id) }
+
+// Whether every id but this one has kept its inquiry and its turn, and this one's turn is the last.
+pub spec fn Directory.has_renewed(self, id: Int, before: Directory) -> Bool {
+  every other in 0..@capacity() {
+    other == id
+      or (@inquiry_of(other) == before.inquiry_of(other)
+        and @turn_of(other) == before.turn_of(other) < @turn_of(id))
+  }
+}
+
+// There are more buckets than ids, and each full bucket has a different id.
+proof fn has_spare_buckets(directory: Directory) {
+  claim directory.buckets.contents.size() + 1 < directory.buckets.size()
+
+  pigeonhole_in_range(
+    directory.buckets.contents.entry_list(),
+    pair => Int(pair.value.id),
+    0,
+    directory.capacity(),
+  )
 }
 
 pub fn Directory.new(capacity: Capacity) -> Directory {
+  claim result.capacity() == capacity and result.entries.is_empty()
+
   Directory {
     buckets: Buckets.new(buckets_per_entry * capacity),
     details: List.filled(capacity, Detail { until: long_ago, tries: 0 }),
@@ -36,22 +105,43 @@ pub fn Directory.new(capacity: Capacity) -> Directory {
   }
 }
 
-pub inline fn Directory.start_lookup(self, ip: Ip) -> Lookup { @buckets.start_lookup(ip) }
+pub spec fn Directory.can_finish(self, lookup: Lookup) -> Bool { lookup.is_for(@buckets.size()) }
+
+pub inline fn Directory.start_lookup(self, ip: Ip) -> Lookup {
+  claim result.ip == ip and @can_finish(result)
+
+  @buckets.start_lookup(ip)
+}
 
 // This is all that most packets need. It returns none if the lookup has to be finished.
 pub inline fn Directory.confirmed_at_home(self, lookup: Lookup, now: MonotonicTime) -> Mac? {
+  claim if result is some(mac) {
+    @entries.get(lookup.ip) is some(entry) and entry.belief.status(now) == :confirmed(mac)
+  }
+
   bucket = @buckets.at_home(lookup)
   if bucket.ip == lookup.ip and now < bucket.confirmed_until { bucket.owner } else { none }
 }
 
 pub inline fn Directory.finish_lookup(edit self, lookup: Lookup) -> Entry? {
+  proved require @can_finish(lookup)
+
+  claim result == @entries.get(lookup.ip) and identical(@entries, old @entries)
+  claim every id in 0..@capacity() {
+    @inquiry_of(id) == (old self).inquiry_of(id) and @turn_of(id) == (old self).turn_of(id)
+  }
+
   bucket = @buckets.finish_lookup(lookup)
   @entry_in(bucket)
 }
 
 pub inline fn Directory.prefetch(self, ip: Ip) { @buckets.prefetch(ip) }
 
-pub inline fn Directory.get(self, ip: Ip) -> Entry? { @entry_in(@buckets.at(@buckets.find(ip))) }
+pub inline fn Directory.get(self, ip: Ip) -> Entry? {
+  claim result == @entries.get(ip)
+
+  @entry_in(@buckets.at(@buckets.find(ip)))
+}
 
 inline fn Directory.entry_in(self, bucket: Bucket) -> Entry? {
   if bucket.ip == empty.ip { return none }
@@ -72,6 +162,23 @@ inline fn Directory.belief_in(self, bucket: Bucket) -> Belief {
 // entry. It returns none if there's none to spare.
 pub fn Directory.add(edit self, ip: Ip, belief: Belief, now: MonotonicTime) -> u32? {
   require ip != empty.ip
+  proved require not @entries.has(ip) and can_store(belief)
+
+  claim if result is some(id) {
+    @entries.get(ip) == Entry { ip, id, belief } and @has_renewed(id, old self)
+  } else {
+    identical(self, old self)
+  }
+
+  // Only open inquiries can leave no room for another, and none of them is ever forgotten.
+  claim if result is none and belief is :asking {
+    every _, entry in @entries { entry.belief.is_inquiring() }
+  }
+
+  claim every other, entry in @entries { other == ip or (old @entries).get(other) == entry }
+  claim every other, entry in old @entries {
+    @entries.has(other) or not entry.belief.is_inquiring()
+  }
 
   if @groups.first(Int(Group.unused)) is none {
     victim = try @least_useful(now)
@@ -89,6 +196,12 @@ pub fn Directory.add(edit self, ip: Ip, belief: Belief, now: MonotonicTime) -> u
 
 // An open inquiry is never forgotten, since packets may be waiting on it.
 fn Directory.least_useful(self, now: MonotonicTime) -> Entry? {
+  claim if result is some(entry) {
+    @entries.get(entry.ip) == entry and not entry.belief.is_inquiring()
+  } else {
+    every _, entry in @entries { entry.belief.is_inquiring() }
+  }
+
   if @oldest(:silent) is some(entry) { return entry }
   answered = @oldest(:answered)
   if answered is some(entry) and not entry.belief.is_confirmed(now) { return entry }
@@ -97,6 +210,12 @@ fn Directory.least_useful(self, now: MonotonicTime) -> Entry? {
 
 // Changes the belief about an address that's here, and makes it the newest of its group.
 pub fn Directory.set(edit self, ip: Ip, belief: Belief) {
+  proved require @entries.has(ip) and can_store(belief)
+
+  spec id = (old @entries)[ip].id
+  claim identical(@entries, (old @entries).with_entry(ip, Entry { ip, id, belief }))
+  claim @has_renewed(id, old self)
+
   place = @buckets.find(ip)
   bucket = @buckets.at(place)
   if bucket.ip != ip { panic("only a known neighbor is changed") }
@@ -105,6 +224,20 @@ pub fn Directory.set(edit self, ip: Ip, belief: Belief) {
 
 // The opposite of `belief_in`.
 inline fn Directory.store(edit self, place: Int, entry: Entry) {
+  proved require entry.ip != 0
+    and @buckets.is_place_for(entry.ip, place)
+    and can_store(entry.belief)
+  proved require @ip_by_id.get(entry.id) == entry.ip
+  proved require if @entries.get(entry.ip) is some(known) {
+    known.id == entry.id
+  } else {
+    @groups.list_of(entry.id) == Int(Group.unused)
+  }
+
+  claim identical(@entries, (old @entries).with_entry(entry.ip, entry))
+  claim @has_renewed(entry.id, old self)
+
+  proof has_spare_buckets(self)
   Entry { ip, id, belief } = entry
   var confirmed_until = long_ago
   var owner = no_owner
@@ -121,38 +254,93 @@ inline fn Directory.store(edit self, place: Int, entry: Entry) {
   @buckets.put(place, Bucket { confirmed_until, owner, ip, id })
   @details[id] = Detail { until, tries }
   @groups.move_to_back(id, Int(group_of(belief)))
+  @entries = proof_only(@entries.with_entry(ip, entry))
 }
 
 // These two are for an entry whose belief is `asking` or `rechecking`.
 pub fn Directory.inquiry(self, id: u32) -> Inquiry {
+  claim result == @inquiry_of(id)
+
   Inquiry { tries: @details[id].tries, deadline: @details[id].until }
 }
 
 pub fn Directory.set_inquiry(edit self, id: u32, inquiry: Inquiry) {
   require inquiry.tries > 0
+  proved require any _, entry in @entries { entry.id == id and entry.belief.is_inquiring() }
+
+  claim identical(@entries, old @entries) and @inquiry_of(id) == inquiry
+  claim every other in 0..@capacity() {
+    @turn_of(other) == (old self).turn_of(other)
+      and (other == id or @inquiry_of(other) == (old self).inquiry_of(other))
+  }
 
   edit detail = @details[id]
   (detail.tries, detail.until) = (inquiry.tries, inquiry.deadline)
 }
 
 // Returns the id of the open inquiry that was set longest ago.
-pub fn Directory.oldest_inquiry(self) -> u32? { @groups.first(Int(Group.inquiring)) }
+pub fn Directory.oldest_inquiry(self) -> u32? {
+  claim if result is some(id) { @entry_of(id) is some(entry) and entry.belief.is_inquiring() }
+  claim every _, entry in @entries {
+    if entry.belief.is_inquiring() { result is some(id) and @turn_of(id) <= @turn_of(entry.id) }
+  }
+
+  @groups.first(Int(Group.inquiring))
+}
+
+pub spec fn Directory.entry_of(self, id: Int) -> Entry? {
+  entry = try @entries.get(try @ip_by_id.get(id))
+  if entry.id == id { entry } else { none }
+}
 
 pub fn Directory.entry_with_id(self, id: u32) -> Entry {
+  proved require @entry_of(id) is not none
+
+  claim result == @entry_of(id)
+
   @get(@ip_by_id[id]) else panic("an id that's in use has an entry")
 }
 
-fn Directory.oldest(self, group: Group) -> Entry? { @entry_with_id(try @groups.first(Int(group))) }
+fn Directory.oldest(self, group: Group) -> Entry? {
+  proved require group is not :unused
+
+  claim if result is some(entry) {
+    @entries.get(entry.ip) == entry and group_of(entry.belief) == group
+  } else {
+    every _, entry in @entries { group_of(entry.belief) != group }
+  }
+
+  @entry_with_id(try @groups.first(Int(group)))
+}
 
 pub fn Directory.clear(edit self) {
-  for group in [Group.inquiring, :silent, :overheard, :answered] {
-    while @oldest(group) is some(entry) { @remove(entry.ip) }
+  claim every ip: Ip { not @entries.has(ip) }
+
+  for done, group in [Group.inquiring, :silent, :overheard, :answered] {
+    invariant @capacity() == (old self).capacity()
+    invariant every _, entry in @entries { Int(group_of(entry.belief)) > done }
+
+    while @oldest(group) is some(entry) {
+      invariant @capacity() == (old self).capacity()
+      invariant every _, other in @entries { Int(group_of(other.belief)) > done }
+
+      @remove(entry.ip)
+    }
   }
 }
 
 fn Directory.remove(edit self, ip: Ip) {
+  proved require @entries.has(ip)
+
+  spec freed = (old @entries)[ip].id
+  claim identical(@entries, (old @entries).without(ip)) and @has_renewed(freed, old self)
+  claim every other in 0..@capacity() {
+    @groups.list_of(other) == if other == freed { 0 } else { (old @groups).list_of(other) }
+  }
+
   id = @buckets.remove(ip)
   @groups.move_to_back(id, Int(Group.unused))
+  @entries = proof_only(@entries.without(ip))
 }
 
 table group_of(belief: Belief) -> Group {
