@@ -86,9 +86,10 @@ pub inline fn Buckets.at_home(self, lookup: Lookup) -> Bucket {
 
 // A bucket that's found further on is moved to its home, so a busy neighbor is nearly always there.
 // The one that it displaces can still be found, since there's no gap between the two buckets.
-pub inline fn Buckets.finish_lookup(edit self, lookup: Lookup) -> Bucket {
+internal inline fn Buckets.finish_lookup(edit self, lookup: Lookup) -> Bucket {
   proved require lookup.is_for(@size())
 
+  claim Buckets.search_from.calls.size == 1
   claim result == (@contents.get(lookup.ip) else empty)
   claim identical(@contents, old @contents) and @size() == (old self).size()
 
@@ -131,7 +132,7 @@ inline fn Buckets.search_from(self, start: Int, ip: Ip) -> Int {
   at
 }
 
-pub inline fn Buckets.put(edit self, place: Int, bucket: Bucket) {
+internal inline fn Buckets.put(edit self, place: Int, bucket: Bucket) {
   proved require bucket.ip != 0 and @is_place_for(bucket.ip, place)
   proved require @contents.size() + 1 < @size()
 
@@ -145,7 +146,7 @@ pub inline fn Buckets.put(edit self, place: Int, bucket: Bucket) {
 
 // Later buckets move back to close the gap, so that searches don't slow down as neighbors come and
 // go. This returns the id that the address had.
-pub inline fn Buckets.remove(edit self, ip: Ip) -> u32 {
+internal inline fn Buckets.remove(edit self, ip: Ip) -> u32 {
   proved require @contents.has(ip)
 
   claim result == (old @contents)[ip].id

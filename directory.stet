@@ -108,6 +108,7 @@ pub fn Directory.new(capacity: Capacity) -> Directory {
 pub spec fn Directory.can_finish(self, lookup: Lookup) -> Bool { lookup.is_for(@buckets.size()) }
 
 pub inline fn Directory.start_lookup(self, ip: Ip) -> Lookup {
+  claim buckets.home.calls.size == 1
   claim result.ip == ip and @can_finish(result)
 
   @buckets.start_lookup(ip)
@@ -123,9 +124,10 @@ pub inline fn Directory.confirmed_at_home(self, lookup: Lookup, now: MonotonicTi
   if bucket.ip == lookup.ip and now < bucket.confirmed_until { bucket.owner } else { none }
 }
 
-pub inline fn Directory.finish_lookup(edit self, lookup: Lookup) -> Entry? {
+internal inline fn Directory.finish_lookup(edit self, lookup: Lookup) -> Entry? {
   proved require @can_finish(lookup)
 
+  claim Buckets.search_from.calls.size == 1
   claim result == @entries.get(lookup.ip) and identical(@entries, old @entries)
   claim every id in 0..@capacity() {
     @inquiry_of(id) == (old self).inquiry_of(id) and @turn_of(id) == (old self).turn_of(id)
@@ -160,7 +162,7 @@ inline fn Directory.belief_in(self, bucket: Bucket) -> Belief {
 
 // Adds an address that isn't here, and returns its id. If need be, this forgets the least useful
 // entry. It returns none if there's none to spare.
-pub fn Directory.add(edit self, ip: Ip, belief: Belief, now: MonotonicTime) -> u32? {
+internal fn Directory.add(edit self, ip: Ip, belief: Belief, now: MonotonicTime) -> u32? {
   require ip != empty.ip
   proved require not @entries.has(ip) and can_store(belief)
 
@@ -175,9 +177,10 @@ pub fn Directory.add(edit self, ip: Ip, belief: Belief, now: MonotonicTime) -> u
     every _, entry in @entries { entry.belief.is_inquiring() }
   }
 
-  claim every other, entry in @entries { other == ip or (old @entries).get(other) == entry }
-  claim every other, entry in old @entries {
-    @entries.has(other) or not entry.belief.is_inquiring()
+  claim every other: Ip {
+    other == ip
+      or @entries.get(other) == (old @entries).get(other)
+      or (not @entries.has(other) and not (old @entries)[other].belief.is_inquiring())
   }
 
   if @groups.first(Int(Group.unused)) is none {
@@ -209,7 +212,7 @@ fn Directory.least_useful(self, now: MonotonicTime) -> Entry? {
 }
 
 // Changes the belief about an address that's here, and makes it the newest of its group.
-pub fn Directory.set(edit self, ip: Ip, belief: Belief) {
+internal fn Directory.set(edit self, ip: Ip, belief: Belief) {
   proved require @entries.has(ip) and can_store(belief)
 
   spec id = (old @entries)[ip].id
@@ -264,7 +267,7 @@ pub fn Directory.inquiry(self, id: u32) -> Inquiry {
   Inquiry { tries: @details[id].tries, deadline: @details[id].until }
 }
 
-pub fn Directory.set_inquiry(edit self, id: u32, inquiry: Inquiry) {
+internal fn Directory.set_inquiry(edit self, id: u32, inquiry: Inquiry) {
   require inquiry.tries > 0
   proved require any _, entry in @entries { entry.id == id and entry.belief.is_inquiring() }
 
@@ -293,7 +296,7 @@ pub spec fn Directory.entry_of(self, id: Int) -> Entry? {
   if entry.id == id { entry } else { none }
 }
 
-pub fn Directory.entry_with_id(self, id: u32) -> Entry {
+internal fn Directory.entry_with_id(self, id: u32) -> Entry {
   proved require @entry_of(id) is not none
 
   claim result == @entry_of(id)

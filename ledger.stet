@@ -1,5 +1,6 @@
 // Everything that a host puts out goes through its ledger, which keeps a record for the proofs.
-// The record is proof-only, so it takes no memory and no time.
+// The record is proof-only, so it takes no memory and no time. Each `proved require` here is a rule
+// that every output is proved to keep.
 //
 // No other module calls `emit`, which test/one_way_out.sh checks.
 import ./addresses { Ip, Mac }
@@ -21,12 +22,48 @@ pub spec type Line = sent(Ticket, Mac) | dropped(Ticket) | arp(Mac, Message) | n
 
 pub type Ledger {
   pub readonly issued: ProofOnly<List<Ticket>> = proof_only([]),
+  pub readonly owed: ProofOnly<List<Ticket>> = proof_only([]),
+  pub readonly returned: ProofOnly<List<Ticket>> = proof_only([]),
   pub readonly lines: ProofOnly<List<Line>> = proof_only([]),
+}
+  claim every number, ticket in @issued { ticket.number == number }
+  // Each packet has either come back once, or is still owed.
+  claim is_permutation(@returned + @owed, @issued)
+  // The packets for one address come back in the order that they were handed over.
+  claim every later in 0..@returned.size {
+    every earlier in 0..later { is_in_order(@returned[earlier], @returned[later]) }
+  }
+  claim every back in @returned {
+    back.number < @issued.size and every ticket in @owed { is_in_order(back, ticket) }
+  }
+  claim every later, ticket in @owed {
+    ticket.number < @issued.size
+      and every earlier in 0..later { @owed[earlier].number < ticket.number }
+  }
+
+spec fn is_in_order(first: Ticket, second: Ticket) -> Bool {
+  first.to != second.to or first.number < second.number
+}
+
+// The position of the first ticket for an address, or the list's size if there's none.
+pub spec fn first_for(tickets: [Ticket], to: Ip) -> Int {
+  opaque
+
+  claim 0 <= result <= tickets.size
+  claim result == tickets.size or tickets[result].to == to
+  claim every at in 0..result { tickets[at].to != to }
+
+  tickets.find_where(ticket => ticket.to == to) else tickets.size
 }
 
 pub fn Ledger.new() -> Ledger { Ledger {} }
 
 pub spec fn Ledger.next_ticket(self, to: Ip) -> Ticket { Ticket { number: @issued.size, to } }
+
+// A packet is only given back if it's owed, and no older one for its address is.
+pub spec fn Ledger.is_next(self, ticket: Ticket) -> Bool {
+  @owed.get(first_for(@owed, ticket.to)) == ticket
+}
 
 // Takes in a packet from the host's caller.
 pub inline fn Ledger.accept<Packet: Any + Owned>(
@@ -36,26 +73,40 @@ pub inline fn Ledger.accept<Packet: Any + Owned>(
 ) -> Parcel<Packet> {
   parcel = Parcel { packet, ticket: proof_only(@next_ticket(to)) }
   @issued = proof_only(@issued + [parcel.ticket])
+  @owed = proof_only(@owed + [parcel.ticket])
   parcel
 }
 
-pub inline fn Ledger.send<Packet: Any + Owned>(
+inline fn Ledger.settle(edit self, ticket: ProofOnly<Ticket>) {
+  proved require @is_next(ticket)
+
+  @owed = proof_only(@owed.without(first_for(@owed, ticket.to)))
+  @returned = proof_only(@returned + [ticket])
+}
+
+internal inline fn Ledger.send<Packet: Any + Owned>(
   edit self,
   mac: Mac,
   take parcel: Parcel<Packet>,
   emit: fn(take Output<Packet>),
 ) {
+  proved require @is_next(parcel.ticket)
+
+  @settle(parcel.ticket)
   @lines = proof_only(@lines + [Line.sent(parcel.ticket, mac)])
   emit(:packet(mac, take parcel.packet))
 }
 
-pub inline fn Ledger.drop<Packet: Any + Owned>(
+internal inline fn Ledger.drop<Packet: Any + Owned>(
   edit self,
   to: Ip,
   take parcel: Parcel<Packet>,
   reason: DropReason,
   emit: fn(take Output<Packet>),
 ) {
+  proved require @is_next(parcel.ticket) and to == parcel.ticket.to
+
+  @settle(parcel.ticket)
   @lines = proof_only(@lines + [Line.dropped(parcel.ticket)])
   emit(:dropped(to, take parcel.packet, reason))
 }
@@ -68,6 +119,14 @@ pub inline fn Ledger.speak<Packet: Any + Owned>(
 ) {
   @lines = proof_only(@lines + [Line.arp(to, message)])
   emit(:arp(to, message.encode()))
+}
+
+pub inline fn Ledger.broadcast<Packet: Any + Owned>(
+  edit self,
+  message: Message,
+  emit: fn(take Output<Packet>),
+) {
+  @speak(Mac.broadcast(), message, emit)
 }
 
 pub inline fn Ledger.notify<Packet: Any + Owned>(

@@ -11,7 +11,7 @@ import ./arp { Message }
 import ./belief
 import ./buckets
 import ./chains
-import ./ledger { Parcel }
+import ./directory { Directory }
 import ./output
 import ./ownership { Ownership }
 import ./resolver { Resolver, Station }
@@ -41,11 +41,18 @@ NotUnicast is Shown {
 pub unique type Host<Packet: Any + Owned> {
   pub readonly mac: Mac,
   ownership: Ownership,
-  resolver: Resolver<Packet>,  // This is empty unless the host is using an address.
+  resolver: Resolver<Packet>,
 
   // Callers ask for this after every packet, so each call that may change it works it out again.
   deadline: MonotonicTime? = none,
 }
+  // A host that isn't using an address knows no neighbors, which the quick path of `send` relies
+  // on.
+  claim if @ownership.standing is :using(own) {
+    @resolver.is_valid(own)
+  } else {
+    @resolver.is_empty()
+  }
 
 // The host starts with no network address. This allocates all the memory that it will ever use.
 pub fn Host.new<Packet: Any + Owned>(mac: Mac, settings: Settings = Settings {}) -> Host<Packet>
@@ -75,7 +82,7 @@ pub fn Host.claim_address<Packet: Any + Owned>(
   if not address.is_unicast() { fail NotUnicast {} }
   @resolver.reset(emit)
   @ownership.start_probing(address, now)
-  @update_deadline()
+  @deadline = earliest_deadline(@ownership, @resolver)
 }
 
 // Stops using or probing for an address, forgets every neighbor and drops the parked packets.
@@ -84,7 +91,7 @@ pub fn Host.release_address<Packet: Any + Owned>(edit self, emit: fn(take Output
 
   @resolver.reset(emit)
   @ownership.release()
-  @update_deadline()
+  @deadline = earliest_deadline(@ownership, @resolver)
 }
 
 // Ends the host, and reports the packets that were still parked as dropped.
@@ -104,14 +111,21 @@ pub inline fn Host.send<Packet: Any + Owned>(
   emit: fn(take Output<Packet>),
 ) {
   claim @standing() == (old self).standing()
-  claim if (old self).status(to, now) is some(:confirmed(_)) {
-    buckets.home.calls.size == 1 and buckets.Buckets.search_from.calls.size <= 1
-  }
 
-  parcel = @resolver.ledger.accept(to, packet)
+  // A send to a confirmed neighbor is one lookup, and never enters the code that parks and asks.
+  claim Directory.start_lookup.calls.size == 1 and Directory.finish_lookup.calls.size <= 1
+  claim if (old @resolver).is_confirmed(to, now) { Resolver.send_to_unconfirmed never called }
+  claim never uses buckets.home except [Directory.start_lookup, Resolver.send_to_unconfirmed, emit]
+  claim never uses buckets.Buckets.search_from except [
+    Directory.finish_lookup,
+    Resolver.send_to_unconfirmed,
+    emit,
+  ]
+
   lookup = @resolver.directory.start_lookup(to)
   mac = @resolver.directory.confirmed_at_home(lookup, now)
-    else return @finish_send(lookup, parcel, now, emit)
+    else return @finish_send(lookup, packet, now, emit)
+  parcel = @resolver.ledger.accept(to, packet)
   @resolver.ledger.send(mac, parcel, emit)
 }
 
@@ -119,18 +133,31 @@ pub inline fn Host.send<Packet: Any + Owned>(
 fn Host.finish_send<Packet: Any + Owned>(
   edit self,
   lookup: buckets.Lookup,
-  take parcel: Parcel<Packet>,
+  take packet: Packet,
   now: MonotonicTime,
   emit: fn(take Output<Packet>),
 ) {
-  claim @standing() == (old self).standing()
+  proved require @resolver.directory.can_finish(lookup)
 
-  station = @station() else return @resolver.ledger.drop(lookup.ip, parcel, :no_address, emit)
-  if @resolver.send(station, lookup, parcel, now, emit) { @update_deadline() }
+  claim @standing() == (old self).standing()
+  claim if (old @resolver).is_confirmed(lookup.ip, now) {
+    Resolver.send_to_unconfirmed never called
+  }
+
+  claim Directory.finish_lookup.calls.size <= 1
+
+  parcel = @resolver.ledger.accept(lookup.ip, packet)
+  station = station_of(@mac, @ownership)
+    else return @resolver.ledger.drop(lookup.ip, parcel, :no_address, emit)
+  if @resolver.send(station, lookup, parcel, now, emit) {
+    @deadline = earliest_deadline(@ownership, @resolver)
+  }
 }
 
 // Returns none for a neighbor that the host knows nothing about.
 pub fn Host.status<Packet: Any + Owned>(self, neighbor: Ip, now: MonotonicTime) -> Status? {
+  claim result == @resolver.status_of(neighbor, now)
+
   @resolver.status(neighbor, now)
 }
 
@@ -162,7 +189,7 @@ pub fn Host.receive<Packet: Any + Owned>(
     some(:abandon_probe(address)) =>
       @resolver.ledger.notify(:address_refused(address, sender), emit)
     some(:defend(address)) => {
-      @broadcast(address, address, emit)
+      @resolver.ledger.broadcast(Message.request(@mac, address, address), emit)
       @resolver.ledger.notify(:address_defended(address, sender), emit)
     }
     some(:give_up(address)) => {
@@ -170,7 +197,7 @@ pub fn Host.receive<Packet: Any + Owned>(
       @resolver.ledger.notify(:address_lost(address, sender), emit)
     }
     none => {
-      station = @station() else return
+      station = station_of(@mac, @ownership) else return
       if message.operation is :request and message.target_ip == station.ip {
         @resolver.ledger.speak(sender, message.answer(@mac), emit)
       }
@@ -179,7 +206,7 @@ pub fn Host.receive<Packet: Any + Owned>(
     }
   }
 
-  @update_deadline()
+  @deadline = earliest_deadline(@ownership, @resolver)
 }
 
 // Does whatever has come due. Pass every frame that has arrived to `receive` first, since a defense
@@ -204,46 +231,41 @@ fn Host.catch_up<Packet: Any + Owned>(
     or ((old self).standing() is :probing(address) and @standing() == :using(address))
 
   match @ownership.tick(now) {
-    some(:probe(address)) => @broadcast(Ip(0), address, emit)
+    some(:probe(address)) => @resolver.ledger.broadcast(Message.request(@mac, Ip(0), address), emit)
     some(:start_using(address)) => {
-      @broadcast(address, address, emit)
+      @resolver.ledger.broadcast(Message.request(@mac, address, address), emit)
       @resolver.ledger.notify(:address_won(address), emit)
     }
-    some(:announce(address)) => @broadcast(address, address, emit)
+    some(:announce(address)) =>
+      @resolver.ledger.broadcast(Message.request(@mac, address, address), emit)
     none => {}
   }
 
-  if @station() is some(station) { @resolver.tick(station, now, emit) }
-  @update_deadline()
+  if station_of(@mac, @ownership) is some(station) { @resolver.tick(station, now, emit) }
+  @deadline = earliest_deadline(@ownership, @resolver)
 }
 
 // Returns when `tick` next has work to do. Any other call may bring that forward.
 pub fn Host.next_deadline<Packet: Any + Owned>(self) -> MonotonicTime? { @deadline }
 
-fn Host.update_deadline<Packet: Any + Owned>(edit self) {
-  @deadline = match (@ownership.deadline, @resolver.next_deadline()) {
+// These two take a host's parts, since they're called while its claims are being restored.
+fn earliest_deadline<Packet: Any + Owned>(
+  ownership: Ownership,
+  resolver: Resolver<Packet>,
+) -> MonotonicTime? {
+  match (ownership.deadline, resolver.next_deadline()) {
     (some(own), some(inquiry)) => min(own, inquiry)
     (own, inquiry) => own else inquiry
   }
 }
 
+fn station_of(mac: Mac, ownership: Ownership) -> Station? {
+  if ownership.standing is :using(ip) { Station { mac, ip } } else { none }
+}
+
 // Starts to fetch a neighbor's entry from memory, for a call that's about to need it.
 internal inline fn Host.prefetch<Packet: Any + Owned>(self, neighbor: Ip) {
   @resolver.directory.prefetch(neighbor)
-}
-
-fn Host.station<Packet: Any + Owned>(self) -> Station? {
-  if @standing() is :using(ip) { Station { mac: @mac, ip } } else { none }
-}
-
-// In a probe the sender is 0.0.0.0, and in an announcement it's the same as the target.
-fn Host.broadcast<Packet: Any + Owned>(
-  edit self,
-  sender: Ip,
-  target: Ip,
-  emit: fn(take Output<Packet>),
-) {
-  @resolver.ledger.speak(Mac.broadcast(), Message.request(@mac, sender, target), emit)
 }
 
 // Whether these bytes are a readable message whose sender gives the address as its own.

@@ -7,8 +7,8 @@ import ./arp { Message }
 import ./belief { Belief, Status }
 import ./buckets { Lookup }
 import ./chains { Capacity }
-import ./directory { Directory, Entry, Inquiry }
-import ./ledger { Ledger, Parcel }
+import ./directory { Directory, Entry, Inquiry, can_store }
+import ./ledger { Ledger, Parcel, Ticket }
 import ./output { DropReason, Output }
 import ./parking { Parked, Parking }
 
@@ -32,8 +32,54 @@ pub type Resolver<Packet: Any + Owned> {
   parking: Parking<Packet>,  // An entry's id picks its queue.
   pub ledger: Ledger,        // The host's own messages and notices go through this too.
 }
+  claim @parking.queue_count() == @directory.capacity()
+
+// This holds between a host's calls, while it has the address `own`.
+pub spec fn Resolver.is_valid<Packet: Any + Owned>(self, own: Ip) -> Bool {
+  @owes([]) and @only_parks_for_asking(none) and @has_sound_entries(own)
+}
+
+// The packets that are owed are the parked ones, and then these.
+pub spec fn Resolver.owes<Packet: Any + Owned>(self, in_hand: [Ticket]) -> Bool {
+  @ledger.owed.size == @parking.waiting.size + in_hand.size
+    and (every at, stay in @parking.waiting { @ledger.owed[at] == stay.ticket })
+    and (every at, ticket in in_hand { @ledger.owed[@parking.waiting.size + at] == ticket })
+}
+
+// Each parked packet is in its own neighbor's queue, and that neighbor is being asked for, unless
+// it's the one whose queue is about to be emptied.
+pub spec fn Resolver.only_parks_for_asking<Packet: Any + Owned>(self, emptying: Ip?) -> Bool {
+  every stay in @parking.waiting {
+    stay.to == stay.ticket.to
+      and @directory.entries.get(stay.to) is some(entry)
+      and entry.id == stay.queue
+      and (entry.belief is :asking or emptying == stay.to)
+  }
+}
+
+pub spec fn Resolver.has_sound_entries<Packet: Any + Owned>(self, own: Ip) -> Bool {
+  every ip, _ in @directory.entries { ip != own and ip.is_unicast() }
+}
+
+spec fn Resolver.has_id<Packet: Any + Owned>(self, entry: Entry) -> Bool {
+  @directory.entries.get(entry.ip) is some(known) and known.id == entry.id
+}
+
+pub spec fn Resolver.is_empty<Packet: Any + Owned>(self) -> Bool {
+  @ledger.owed.is_empty() and @parking.size == 0 and every ip: Ip { not @directory.entries.has(ip) }
+}
+
+pub spec fn Resolver.status_of<Packet: Any + Owned>(self, ip: Ip, now: MonotonicTime) -> Status? {
+  (try @directory.entries.get(ip)).belief.status(now)
+}
+
+pub spec fn Resolver.is_confirmed<Packet: Any + Owned>(self, ip: Ip, now: MonotonicTime) -> Bool {
+  @status_of(ip, now) is some(:confirmed(_))
+}
 
 pub fn Resolver.new<Packet: Any + Owned>(settings: Settings) -> Resolver<Packet> {
+  claim result.is_empty()
+
   Resolver {
     settings,
     directory: Directory.new(settings.max_neighbors),
@@ -43,13 +89,15 @@ pub fn Resolver.new<Packet: Any + Owned>(settings: Settings) -> Resolver<Packet>
 }
 
 pub fn Resolver.status<Packet: Any + Owned>(self, ip: Ip, now: MonotonicTime) -> Status? {
+  claim result == @status_of(ip, now)
+
   (try @directory.get(ip)).belief.status(now)
 }
 
 pub fn Resolver.parked_count<Packet: Any + Owned>(self) -> Size { @parking.size }
 
 // Returns whether it opened an inquiry.
-pub inline fn Resolver.send<Packet: Any + Owned>(
+internal inline fn Resolver.send<Packet: Any + Owned>(
   edit self,
   station: Station,
   lookup: Lookup,
@@ -57,6 +105,14 @@ pub inline fn Resolver.send<Packet: Any + Owned>(
   now: MonotonicTime,
   emit: fn(take Output<Packet>),
 ) -> Bool {
+  proved require @owes([parcel.ticket]) and @only_parks_for_asking(none)
+  proved require @has_sound_entries(station.ip)
+  proved require @directory.can_finish(lookup) and parcel.ticket.to == lookup.ip
+
+  claim @is_valid(station.ip)
+  claim if (old self).is_confirmed(lookup.ip, now) { Resolver.send_to_unconfirmed never called }
+  claim Directory.finish_lookup.calls.size <= 1
+
   to = lookup.ip
   if to.group_mac() is some(group) {
     @ledger.send(group, parcel, emit)
@@ -68,7 +124,33 @@ pub inline fn Resolver.send<Packet: Any + Owned>(
     return false
   }
 
-  entry: Entry = @directory.finish_lookup(lookup) else {
+  entry = @directory.finish_lookup(lookup)
+  if entry?.belief is some(:answered(mac, until)) and now < until {
+    @ledger.send(mac, parcel, emit)
+    return false
+  }
+
+  prove not (old self).is_confirmed(to, now)
+  @send_to_unconfirmed(station, to, entry, parcel, now, emit)
+}
+
+// Returns whether it opened an inquiry.
+inline fn Resolver.send_to_unconfirmed<Packet: Any + Owned>(
+  edit self,
+  station: Station,
+  to: Ip,
+  known: Entry?,
+  take parcel: Parcel<Packet>,
+  now: MonotonicTime,
+  emit: fn(take Output<Packet>),
+) -> Bool {
+  proved require @owes([parcel.ticket]) and @only_parks_for_asking(none)
+  proved require @has_sound_entries(station.ip) and to.is_unicast() and to != station.ip
+  proved require known == @directory.entries.get(to) and parcel.ticket.to == to
+
+  claim @is_valid(station.ip)
+
+  entry: Entry = known else {
     id = @directory.add(to, :asking, now) else {
       @ledger.drop(to, parcel, :too_many_inquiries, emit)
       return false
@@ -83,7 +165,6 @@ pub inline fn Resolver.send<Packet: Any + Owned>(
     :rechecking(mac) => @ledger.send(mac, parcel, emit)
     :answered(mac, _) | :overheard(mac) => {
       @ledger.send(mac, parcel, emit)
-      if entry.belief.is_confirmed(now) { return false }
       @recheck(station, entry, mac, now, emit)
       return true
     }
@@ -105,18 +186,29 @@ fn Resolver.ask_and_park<Packet: Any + Owned>(
   now: MonotonicTime,
   emit: fn(take Output<Packet>),
 ) {
+  proved require @owes([parcel.ticket]) and @only_parks_for_asking(none)
+  proved require @has_sound_entries(station.ip)
+  proved require @has_id(entry) and entry.belief is :asking and parcel.ticket.to == entry.ip
+
+  claim @is_valid(station.ip)
+
   @ask(station, entry, 1, now, emit)
   @park(entry, parcel, emit)
 }
 
 // Learns from another host's message.
-pub fn Resolver.hear<Packet: Any + Owned>(
+internal fn Resolver.hear<Packet: Any + Owned>(
   edit self,
   station: Station,
   message: Message,
   now: MonotonicTime,
   emit: fn(take Output<Packet>),
 ) {
+  proved require @is_valid(station.ip)
+  proved require message.has_possible_sender() and message.sender_ip != station.ip
+
+  claim @is_valid(station.ip)
+
   (ip, mac) = (message.sender_ip, message.sender_mac)
   if ip == 0 { return }  // A probe claims nothing.
   is_for_us = message.target_ip == station.ip
@@ -131,14 +223,17 @@ pub fn Resolver.hear<Packet: Any + Owned>(
     :ignore => {}
     :confirm => {
       @directory.set(ip, :answered(mac, now + @settings.confirmed_for))
+      prove @has_sound_entries(station.ip)
       @send_parked(entry, mac, emit)
     }
     :note => {
       @directory.set(ip, :overheard(mac))
+      prove @has_sound_entries(station.ip)
       @send_parked(entry, mac, emit)
     }
     :replace(owner) => {
       @directory.set(ip, :overheard(mac))
+      prove @is_valid(station.ip)
       @ledger.notify(:neighbor_moved(ip, owner, mac), emit)
     }
     :dispute(owner) => {
@@ -154,13 +249,19 @@ pub fn Resolver.next_deadline<Packet: Any + Owned>(self) -> MonotonicTime? {
 }
 
 // Repeats or ends each inquiry whose last question has gone unanswered.
-pub fn Resolver.tick<Packet: Any + Owned>(
+internal fn Resolver.tick<Packet: Any + Owned>(
   edit self,
   station: Station,
   now: MonotonicTime,
   emit: fn(take Output<Packet>),
 ) {
+  proved require @is_valid(station.ip)
+
+  claim @is_valid(station.ip)
+
   while @directory.oldest_inquiry() is some(id) and @directory.inquiry(id).deadline <= now {
+    invariant @is_valid(station.ip)
+
     entry = @directory.entry_with_id(id)
     tries = @directory.inquiry(id).tries
     if tries < @settings.tries {
@@ -175,12 +276,24 @@ pub fn Resolver.tick<Packet: Any + Owned>(
 }
 
 // Forgets every neighbor, and drops every parked packet.
-pub fn Resolver.reset<Packet: Any + Owned>(edit self, emit: fn(take Output<Packet>)) {
-  while @parking.pop_oldest() is some(parked) { @report(parked, :no_address, emit) }
+internal fn Resolver.reset<Packet: Any + Owned>(edit self, emit: fn(take Output<Packet>)) {
+  proved require @owes([]) and @only_parks_for_asking(none)
+
+  claim @is_empty()
+
+  while @parking.pop_oldest() is some(parked) {
+    invariant @owes([]) and @only_parks_for_asking(none)
+
+    @report(parked, :no_address, emit)
+  }
+
   @directory.clear()
 }
 
-pub fn Resolver.close<Packet: Any + Owned>(take self) {
+internal fn Resolver.close<Packet: Any + Owned>(take self) {
+  // No packet is still owed when the host ends.
+  proved require @is_empty()
+
   Resolver { parking, .. } = take self
   parking.close()
 }
@@ -194,6 +307,11 @@ fn Resolver.ask<Packet: Any + Owned>(
   now: MonotonicTime,
   emit: fn(take Output<Packet>),
 ) {
+  proved require @has_id(entry) and entry.belief.is_inquiring() and can_store(entry.belief)
+
+  claim identical(@directory.entries, (old @directory.entries).with_entry(entry.ip, entry))
+  claim @ledger.owed == old @ledger.owed
+
   @directory.set(entry.ip, entry.belief)
   @directory.set_inquiry(entry.id, Inquiry { tries: nth, deadline: now + @settings.retry_interval })
   to = if entry.belief is :rechecking(owner) { owner } else { Mac.broadcast() }
@@ -208,6 +326,11 @@ fn Resolver.recheck<Packet: Any + Owned>(
   now: MonotonicTime,
   emit: fn(take Output<Packet>),
 ) {
+  proved require @is_valid(station.ip) and @directory.entries.get(entry.ip) == entry
+  proved require entry.belief.owner() == owner
+
+  claim @is_valid(station.ip)
+
   @ask(station, Entry { ..entry, belief: :rechecking(owner) }, 1, now, emit)
 }
 
@@ -217,8 +340,21 @@ fn Resolver.give_up<Packet: Any + Owned>(
   now: MonotonicTime,
   emit: fn(take Output<Packet>),
 ) {
+  proved require @owes([]) and @only_parks_for_asking(none) and @has_id(entry)
+
+  claim @owes([]) and @only_parks_for_asking(none)
+  claim identical(@directory.entries, (old @directory.entries).with_entry(entry.ip, Entry {
+    ..entry,
+    belief: :silent(now + @settings.failed_for),
+  }))
+
   @directory.set(entry.ip, :silent(now + @settings.failed_for))
-  while @parking.pop(entry.id) is some(parked) { @report(parked, :unreachable, emit) }
+  while @parking.pop(entry.id) is some(parked) {
+    invariant @owes([]) and @only_parks_for_asking(entry.ip)
+
+    @report(parked, :unreachable, emit)
+  }
+
   @ledger.notify(:neighbor_failed(entry.ip), emit)
 }
 
@@ -228,6 +364,12 @@ fn Resolver.park<Packet: Any + Owned>(
   take parcel: Parcel<Packet>,
   emit: fn(take Output<Packet>),
 ) {
+  proved require @owes([parcel.ticket]) and @only_parks_for_asking(none)
+  proved require @directory.entries.get(entry.ip) == entry and entry.belief is :asking
+  proved require parcel.ticket.to == entry.ip
+
+  claim @owes([]) and @only_parks_for_asking(none)
+
   if @parking.park(Parked { to: entry.ip, queue: entry.id, parcel }) is some(pushed_out) {
     @report(pushed_out, :store_full, emit)
   }
@@ -239,8 +381,17 @@ fn Resolver.send_parked<Packet: Any + Owned>(
   mac: Mac,
   emit: fn(take Output<Packet>),
 ) {
+  proved require @owes([]) and @has_id(entry)
+  proved require @only_parks_for_asking(if entry.belief is :asking { entry.ip } else { none })
+
+  claim @owes([]) and @only_parks_for_asking(none)
+
   if entry.belief is not :asking { return }  // This saves reading a queue that has to be empty.
-  while @parking.pop(entry.id) is some(parked) { @ledger.send(mac, take parked.parcel, emit) }
+  while @parking.pop(entry.id) is some(parked) {
+    invariant @owes([]) and @only_parks_for_asking(entry.ip)
+
+    @ledger.send(mac, take parked.parcel, emit)
+  }
 }
 
 fn Resolver.report<Packet: Any + Owned>(
@@ -249,5 +400,7 @@ fn Resolver.report<Packet: Any + Owned>(
   reason: DropReason,
   emit: fn(take Output<Packet>),
 ) {
+  proved require @ledger.is_next(parked.parcel.ticket) and parked.to == parked.parcel.ticket.to
+
   @ledger.drop(parked.to, take parked.parcel, reason, emit)
 }
