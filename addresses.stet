@@ -22,10 +22,20 @@ Ip is Shown {
 }
 
 // Whether one host could own this address. None can own 0.0.0.0, or a group's address.
-pub fn Ip.is_unicast(self) -> Bool { self != 0 and @group_mac() is none }
+pub fn Ip.is_unicast(self) -> Bool {
+  claim result == @is_for_one_host()
+
+  self != 0 and @group_mac() is none
+}
+
+internal spec fn Ip.is_for_one_host(self) -> Bool {
+  0 < u32(self) < 0xe000_0000 or 0xf000_0000 <= u32(self) < 0xffff_ffff
+}
 
 // Returns where packets go for the broadcast address or a multicast one (RFC 1112, section 6.4).
 pub fn Ip.group_mac(self) -> Mac? {
+  claim (result is none) == (self == 0 or @is_for_one_host())
+
   if self == 0xffff_ffff { return Mac.broadcast() }
   if (u32(self) >> 28) != 0xe { return none }
   Mac(0x0100_5e00_0000 + u64(u32(self) & 0x7f_ffff))

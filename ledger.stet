@@ -6,6 +6,7 @@
 import ./addresses { Ip, Mac }
 import ./arp { Message }
 import ./output { DropReason, Notice, Output }
+import ./ownership { Standing }
 
 // A proof can't keep a packet, which may be one that can't be copied. So each gets a ticket, whose
 // number is how many packets were handed over before it.
@@ -25,6 +26,12 @@ pub type Ledger {
   pub readonly owed: ProofOnly<List<Ticket>> = proof_only([]),
   pub readonly returned: ProofOnly<List<Ticket>> = proof_only([]),
   pub readonly lines: ProofOnly<List<Line>> = proof_only([]),
+
+  // This follows the host's own.
+  pub readonly standing: ProofOnly<Standing> = proof_only(:no_address),
+
+  // The addresses that each message which was received gave as its sender's.
+  pub readonly heard: ProofOnly<SpecSet<(Ip, Mac)>> = proof_only(SpecSet<(Ip, Mac)>()),
 }
   claim every number, ticket in @issued { ticket.number == number }
   // Each packet has either come back once, or is still owed.
@@ -65,6 +72,30 @@ pub spec fn Ledger.is_next(self, ticket: Ticket) -> Bool {
   @owed.get(first_for(@owed, ticket.to)) == ticket
 }
 
+// A packet only goes to a hardware address that claimed its destination, or to its group's.
+pub spec fn Ledger.may_send(self, to: Ip, mac: Mac) -> Bool {
+  @standing is :using(_) and (@heard.has((to, mac)) or to.group_mac() == mac)
+}
+
+// A message is in the name of the address that the host is using, or else is a probe. Its sender is
+// a possible one, so `arp.round_trip` shows that its bytes say the same.
+pub spec fn Ledger.may_say(self, message: Message) -> Bool {
+  message.has_possible_sender()
+    and if message.sender_ip == 0 {
+      @standing == :probing(message.target_ip)
+    } else {
+      @standing == :using(message.sender_ip)
+    }
+}
+
+pub inline fn Ledger.note_standing(edit self, standing: Standing) {
+  @standing = proof_only(standing)
+}
+
+pub inline fn Ledger.note_message(edit self, message: Message) {
+  @heard = proof_only(@heard.with_key((message.sender_ip, message.sender_mac)))
+}
+
 // Takes in a packet from the host's caller.
 pub inline fn Ledger.accept<Packet: Any + Owned>(
   edit self,
@@ -90,7 +121,7 @@ internal inline fn Ledger.send<Packet: Any + Owned>(
   take parcel: Parcel<Packet>,
   emit: fn(take Output<Packet>),
 ) {
-  proved require @is_next(parcel.ticket)
+  proved require @is_next(parcel.ticket) and @may_send(parcel.ticket.to, mac)
 
   @settle(parcel.ticket)
   @lines = proof_only(@lines + [Line.sent(parcel.ticket, mac)])
@@ -111,21 +142,25 @@ internal inline fn Ledger.drop<Packet: Any + Owned>(
   emit(:dropped(to, take parcel.packet, reason))
 }
 
-pub inline fn Ledger.speak<Packet: Any + Owned>(
+internal inline fn Ledger.speak<Packet: Any + Owned>(
   edit self,
   to: Mac,
   message: Message,
   emit: fn(take Output<Packet>),
 ) {
+  proved require @may_say(message)
+
   @lines = proof_only(@lines + [Line.arp(to, message)])
   emit(:arp(to, message.encode()))
 }
 
-pub inline fn Ledger.broadcast<Packet: Any + Owned>(
+internal inline fn Ledger.broadcast<Packet: Any + Owned>(
   edit self,
   message: Message,
   emit: fn(take Output<Packet>),
 ) {
+  proved require @may_say(message)
+
   @speak(Mac.broadcast(), message, emit)
 }
 

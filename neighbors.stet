@@ -48,10 +48,15 @@ pub unique type Host<Packet: Any + Owned> {
 }
   // A host that isn't using an address knows no neighbors, which the quick path of `send` relies
   // on.
-  claim if @ownership.standing is :using(own) {
-    @resolver.is_valid(own)
+  claim if @ownership.standing is :using(ip) {
+    @resolver.is_valid(Station { mac: @mac, ip })
   } else {
     @resolver.is_empty()
+  }
+  claim @mac.is_unicast() and if @ownership.standing is :probing(address) { address.is_unicast() }
+  claim @resolver.ledger.standing == @ownership.standing
+  claim every method except [receive] {
+    identical(@resolver.ledger.heard, old @resolver.ledger.heard)
   }
 
 // The host starts with no network address. This allocates all the memory that it will ever use.
@@ -82,6 +87,7 @@ pub fn Host.claim_address<Packet: Any + Owned>(
   if not address.is_unicast() { fail NotUnicast {} }
   @resolver.reset(emit)
   @ownership.start_probing(address, now)
+  @resolver.ledger.note_standing(@ownership.standing)
   @deadline = earliest_deadline(@ownership, @resolver)
 }
 
@@ -91,6 +97,7 @@ pub fn Host.release_address<Packet: Any + Owned>(edit self, emit: fn(take Output
 
   @resolver.reset(emit)
   @ownership.release()
+  @resolver.ledger.note_standing(@ownership.standing)
   @deadline = earliest_deadline(@ownership, @resolver)
 }
 
@@ -177,6 +184,15 @@ pub fn Host.receive<Packet: Any + Owned>(
     @standing() is :no_address
   }
 
+  // Only what the payload really says counts as a claim to an address.
+  claim every ip: Ip {
+    every mac: Mac {
+      if @resolver.ledger.heard.has((ip, mac)) and not (old @resolver.ledger.heard).has((ip, mac)) {
+        is_claim_on(ip, payload) and arp.sender_mac_in(payload) == u64(mac)
+      }
+    }
+  }
+
   // The wire skips hosts that a message can't concern, so audience.stet has to agree with this.
   message = arp.decode(payload)
   sender = message.sender_mac
@@ -185,7 +201,10 @@ pub fn Host.receive<Packet: Any + Owned>(
   // so a message that does may be from a clone that has the same hardware address.
   if sender == @mac and @standing() != :probing(message.sender_ip) { return }
 
-  match @ownership.hear(message, now) {
+  reaction = @ownership.hear(message, now)
+  @resolver.ledger.note_standing(@ownership.standing)
+  @resolver.ledger.note_message(message)
+  match reaction {
     some(:abandon_probe(address)) =>
       @resolver.ledger.notify(:address_refused(address, sender), emit)
     some(:defend(address)) => {
@@ -230,7 +249,9 @@ fn Host.catch_up<Packet: Any + Owned>(
   claim @standing() == (old self).standing()
     or ((old self).standing() is :probing(address) and @standing() == :using(address))
 
-  match @ownership.tick(now) {
+  duty = @ownership.tick(now)
+  @resolver.ledger.note_standing(@ownership.standing)
+  match duty {
     some(:probe(address)) => @resolver.ledger.broadcast(Message.request(@mac, Ip(0), address), emit)
     some(:start_using(address)) => {
       @resolver.ledger.broadcast(Message.request(@mac, address, address), emit)

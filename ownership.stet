@@ -90,6 +90,9 @@ pub fn Ownership.tick(edit self, now: MonotonicTime) -> Duty? {
     }
   }
 
+  claim if result is some(:probe(address)) { @standing == :probing(address) }
+  claim if result is some(:announce(address)) { @standing == :using(address) }
+
   if now < try @deadline { return none }
   match @standing {
     :no_address => none
@@ -122,6 +125,13 @@ pub fn Ownership.hear(edit self, message: Message, now: MonotonicTime) -> Reacti
 
   claim if old @standing is :probing(address) and message.sender_ip == address {
     @standing is :no_address
+  }
+
+  claim match result {
+    some(:abandon_probe(address)) => old @standing == :probing(address) and @standing is :no_address
+    some(:defend(address)) => @standing == :using(address) and message.sender_ip == address
+    some(:give_up(address)) => old @standing == :using(address) and @standing is :no_address
+    none => identical(self, old self) and @standing != :using(message.sender_ip)
   }
 
   match @standing {

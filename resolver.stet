@@ -34,9 +34,9 @@ pub type Resolver<Packet: Any + Owned> {
 }
   claim @parking.queue_count() == @directory.capacity()
 
-// This holds between a host's calls, while it has the address `own`.
-pub spec fn Resolver.is_valid<Packet: Any + Owned>(self, own: Ip) -> Bool {
-  @owes([]) and @only_parks_for_asking(none) and @has_sound_entries(own)
+// This holds between a host's calls, while it's using an address.
+pub spec fn Resolver.is_valid<Packet: Any + Owned>(self, station: Station) -> Bool {
+  @owes([]) and @only_parks_for_asking(none) and @has_sound_entries(station)
 }
 
 // The packets that are owed are the parked ones, and then these.
@@ -57,8 +57,19 @@ pub spec fn Resolver.only_parks_for_asking<Packet: Any + Owned>(self, emptying: 
   }
 }
 
-pub spec fn Resolver.has_sound_entries<Packet: Any + Owned>(self, own: Ip) -> Bool {
-  every ip, _ in @directory.entries { ip != own and ip.is_unicast() }
+// Each entry is for another host, and any owner that it names has claimed its address.
+pub spec fn Resolver.has_sound_entries<Packet: Any + Owned>(self, station: Station) -> Bool {
+  @speaks_for(station) and every ip, entry in @directory.entries {
+    ip != station.ip
+      and ip.is_for_one_host()
+      and if entry.belief.owner() is some(mac) { @ledger.heard.has((ip, mac)) }
+  }
+}
+
+spec fn Resolver.speaks_for<Packet: Any + Owned>(self, station: Station) -> Bool {
+  @ledger.standing == :using(station.ip)
+    and station.ip.is_for_one_host()
+    and station.mac.is_unicast()
 }
 
 spec fn Resolver.has_id<Packet: Any + Owned>(self, entry: Entry) -> Bool {
@@ -78,7 +89,7 @@ pub spec fn Resolver.is_confirmed<Packet: Any + Owned>(self, ip: Ip, now: Monoto
 }
 
 pub fn Resolver.new<Packet: Any + Owned>(settings: Settings) -> Resolver<Packet> {
-  claim result.is_empty()
+  claim result.is_empty() and result.ledger.standing is :no_address
 
   Resolver {
     settings,
@@ -106,10 +117,10 @@ internal inline fn Resolver.send<Packet: Any + Owned>(
   emit: fn(take Output<Packet>),
 ) -> Bool {
   proved require @owes([parcel.ticket]) and @only_parks_for_asking(none)
-  proved require @has_sound_entries(station.ip)
+  proved require @has_sound_entries(station)
   proved require @directory.can_finish(lookup) and parcel.ticket.to == lookup.ip
 
-  claim @is_valid(station.ip)
+  claim @is_valid(station)
   claim if (old self).is_confirmed(lookup.ip, now) { Resolver.send_to_unconfirmed never called }
   claim Directory.finish_lookup.calls.size <= 1
 
@@ -145,10 +156,10 @@ inline fn Resolver.send_to_unconfirmed<Packet: Any + Owned>(
   emit: fn(take Output<Packet>),
 ) -> Bool {
   proved require @owes([parcel.ticket]) and @only_parks_for_asking(none)
-  proved require @has_sound_entries(station.ip) and to.is_unicast() and to != station.ip
+  proved require @has_sound_entries(station) and to.is_for_one_host() and to != station.ip
   proved require known == @directory.entries.get(to) and parcel.ticket.to == to
 
-  claim @is_valid(station.ip)
+  claim @is_valid(station)
 
   entry: Entry = known else {
     id = @directory.add(to, :asking, now) else {
@@ -187,10 +198,10 @@ fn Resolver.ask_and_park<Packet: Any + Owned>(
   emit: fn(take Output<Packet>),
 ) {
   proved require @owes([parcel.ticket]) and @only_parks_for_asking(none)
-  proved require @has_sound_entries(station.ip)
+  proved require @has_sound_entries(station)
   proved require @has_id(entry) and entry.belief is :asking and parcel.ticket.to == entry.ip
 
-  claim @is_valid(station.ip)
+  claim @is_valid(station)
 
   @ask(station, entry, 1, now, emit)
   @park(entry, parcel, emit)
@@ -204,10 +215,11 @@ internal fn Resolver.hear<Packet: Any + Owned>(
   now: MonotonicTime,
   emit: fn(take Output<Packet>),
 ) {
-  proved require @is_valid(station.ip)
+  proved require @is_valid(station)
   proved require message.has_possible_sender() and message.sender_ip != station.ip
+  proved require @ledger.heard.has((message.sender_ip, message.sender_mac))
 
-  claim @is_valid(station.ip)
+  claim @is_valid(station)
 
   (ip, mac) = (message.sender_ip, message.sender_mac)
   if ip == 0 { return }  // A probe claims nothing.
@@ -221,19 +233,10 @@ internal fn Resolver.hear<Packet: Any + Owned>(
 
   match entry.belief.judge(mac, is_for_us and message.operation is :reply, now) {
     :ignore => {}
-    :confirm => {
-      @directory.set(ip, :answered(mac, now + @settings.confirmed_for))
-      prove @has_sound_entries(station.ip)
-      @send_parked(entry, mac, emit)
-    }
-    :note => {
-      @directory.set(ip, :overheard(mac))
-      prove @has_sound_entries(station.ip)
-      @send_parked(entry, mac, emit)
-    }
+    :confirm => @adopt(station, entry, mac, :answered(mac, now + @settings.confirmed_for), emit)
+    :note => @adopt(station, entry, mac, :overheard(mac), emit)
     :replace(owner) => {
-      @directory.set(ip, :overheard(mac))
-      prove @is_valid(station.ip)
+      @adopt(station, entry, mac, :overheard(mac), emit)
       @ledger.notify(:neighbor_moved(ip, owner, mac), emit)
     }
     :dispute(owner) => {
@@ -255,12 +258,12 @@ internal fn Resolver.tick<Packet: Any + Owned>(
   now: MonotonicTime,
   emit: fn(take Output<Packet>),
 ) {
-  proved require @is_valid(station.ip)
+  proved require @is_valid(station)
 
-  claim @is_valid(station.ip)
+  claim @is_valid(station)
 
   while @directory.oldest_inquiry() is some(id) and @directory.inquiry(id).deadline <= now {
-    invariant @is_valid(station.ip)
+    invariant @is_valid(station)
 
     entry = @directory.entry_with_id(id)
     tries = @directory.inquiry(id).tries
@@ -307,6 +310,7 @@ fn Resolver.ask<Packet: Any + Owned>(
   now: MonotonicTime,
   emit: fn(take Output<Packet>),
 ) {
+  proved require @speaks_for(station)
   proved require @has_id(entry) and entry.belief.is_inquiring() and can_store(entry.belief)
 
   claim identical(@directory.entries, (old @directory.entries).with_entry(entry.ip, entry))
@@ -326,10 +330,10 @@ fn Resolver.recheck<Packet: Any + Owned>(
   now: MonotonicTime,
   emit: fn(take Output<Packet>),
 ) {
-  proved require @is_valid(station.ip) and @directory.entries.get(entry.ip) == entry
+  proved require @is_valid(station) and @directory.entries.get(entry.ip) == entry
   proved require entry.belief.owner() == owner
 
-  claim @is_valid(station.ip)
+  claim @is_valid(station)
 
   @ask(station, Entry { ..entry, belief: :rechecking(owner) }, 1, now, emit)
 }
@@ -375,17 +379,23 @@ fn Resolver.park<Packet: Any + Owned>(
   }
 }
 
-fn Resolver.send_parked<Packet: Any + Owned>(
+// Believes that this is the neighbor's hardware address, and sends the packets that were waiting.
+fn Resolver.adopt<Packet: Any + Owned>(
   edit self,
+  _station: Station,
   entry: Entry,
   mac: Mac,
+  belief: Belief,
   emit: fn(take Output<Packet>),
 ) {
-  proved require @owes([]) and @has_id(entry)
-  proved require @only_parks_for_asking(if entry.belief is :asking { entry.ip } else { none })
+  proved require @is_valid(_station) and @directory.entries.get(entry.ip) == entry
+  proved require @ledger.heard.has((entry.ip, mac))
+  proved require belief.owner() == mac and not belief.is_inquiring() and can_store(belief)
 
-  claim @owes([]) and @only_parks_for_asking(none)
+  claim @is_valid(_station)
 
+  @directory.set(entry.ip, belief)
+  prove @has_sound_entries(_station)
   if entry.belief is not :asking { return }  // This saves reading a queue that has to be empty.
   while @parking.pop(entry.id) is some(parked) {
     invariant @owes([]) and @only_parks_for_asking(entry.ip)
