@@ -31,24 +31,39 @@ pub type Directory {
 }
   claim @details.size == @ip_by_id.size == @groups.item_count and @groups.list_count() == 5
   claim @buckets.size() == buckets_per_entry * @capacity()
-  // Each entry is packed into a bucket and a detail, and reads back as it was set.
-  claim every ip, _ in @buckets.contents { @entries.has(ip) }
+  // Each entry has an id of its own.
   claim every ip, entry in @entries {
-    ip != 0
-      and entry.ip == ip
-      and entry.id < @capacity()
-      and @buckets.contents.get(ip) is some(bucket)
-      and bucket.id == entry.id
-      and is_packed(entry.belief, bucket, @details[entry.id])
+    entry.ip == ip and @ip_by_id.get(entry.id) == ip and entry.belief.owner() != no_owner
   }
-  // Each entry has an id of its own, which is in its belief's group. The other ids are unused.
-  claim every ip, entry in @entries {
-    @ip_by_id.get(entry.id) == ip and @groups.list_of(entry.id) == Int(group_of(entry.belief))
-  }
-  claim every id, ip in @ip_by_id {
-    @groups.list_of(id) == Int(Group.unused) or (@entries.get(ip) is some(entry) and entry.id == id)
-  }
+  claim are_packed(@entries, @buckets.contents, @details)
+    and are_grouped(@entries, @ip_by_id, @groups)
   claim every method { @capacity() == (old self).capacity() }
+
+// Each entry is packed into a bucket and a detail, and so reads back as it was set.
+spec fn are_packed(
+  entries: SpecMap<Ip, Entry>,
+  contents: SpecMap<Ip, Bucket>,
+  details: [Detail],
+) -> Bool {
+  opaque
+
+  (every ip, _ in contents { entries.has(ip) }) and every ip, entry in entries {
+    contents.get(ip) is some(bucket)
+      and bucket.id == entry.id
+      and details.get(entry.id) is some(detail)
+      and is_packed(entry.belief, bucket, detail)
+  }
+}
+
+// Each entry's id is in its belief's group, and the other ids are unused.
+spec fn are_grouped(entries: SpecMap<Ip, Entry>, ip_by_id: [Ip], groups: Chains) -> Bool {
+  opaque
+
+  (every _, entry in entries { groups.list_of(entry.id) == Int(group_of(entry.belief)) })
+    and every id, ip in ip_by_id {
+      groups.list_of(id) == Int(Group.unused) or (entries.get(ip) is some(entry) and entry.id == id)
+    }
+}
 
 spec fn is_packed(belief: Belief, bucket: Bucket, detail: Detail) -> Bool {
   can_store(belief)
@@ -68,6 +83,12 @@ pub spec fn Directory.capacity(self) -> Int { @details.size }
 pub spec fn Directory.inquiry_of(self, id: Int) -> Inquiry {
   detail = @details.get(id) else Detail { until: long_ago, tries: 0 }
   Inquiry { tries: detail.tries, deadline: detail.until }
+}
+
+// This is none unless an inquiry is open for the address.
+pub spec fn Directory.deadline_for(self, ip: Ip) -> MonotonicTime? {
+  entry = try @entries.get(ip)
+  if entry.belief.is_inquiring() { @inquiry_of(entry.id).deadline } else { none }
 }
 
 // Of two entries, the one whose belief was set later has the higher turn.

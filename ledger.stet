@@ -32,6 +32,10 @@ pub type Ledger {
 
   // The addresses that each message which was received gave as its sender's.
   pub readonly heard: ProofOnly<SpecSet<(Ip, Mac)>> = proof_only(SpecSet<(Ip, Mac)>()),
+
+  // Each neighbor that has been asked for and not heard from, and when that question runs out.
+  pub readonly questions: ProofOnly<SpecMap<Ip, MonotonicTime>> =
+    proof_only(SpecMap<Ip, MonotonicTime>()),
 }
   claim every number, ticket in @issued { ticket.number == number }
   // Each packet has either come back once, or is still owed.
@@ -88,12 +92,33 @@ pub spec fn Ledger.may_say(self, message: Message) -> Bool {
     }
 }
 
+// Whether a message asks for a neighbor, as probes, announcements and replies don't.
+pub spec fn is_question(message: Message) -> Bool {
+  message.operation is :request
+    and message.sender_ip != 0
+    and message.target_ip != message.sender_ip
+}
+
+pub spec fn Ledger.is_awaiting(self, neighbor: Ip, now: MonotonicTime) -> Bool {
+  @questions.get(neighbor) is some(until) and now < until
+}
+
 pub inline fn Ledger.note_standing(edit self, standing: Standing) {
   @standing = proof_only(standing)
+  @questions =
+    proof_only(if standing is :using(_) { @questions } else { SpecMap<Ip, MonotonicTime>() })
 }
 
 pub inline fn Ledger.note_message(edit self, message: Message) {
   @heard = proof_only(@heard.with_key((message.sender_ip, message.sender_mac)))
+  @questions = proof_only(@questions.without(message.sender_ip))
+}
+
+internal inline fn Ledger.note_silence(edit self, neighbor: Ip, _now: MonotonicTime) {
+  // A neighbor is only given up once its question has run out.
+  proved require not @is_awaiting(neighbor, _now)
+
+  @questions = proof_only(@questions.without(neighbor))
 }
 
 // Takes in a packet from the host's caller.
@@ -142,13 +167,29 @@ internal inline fn Ledger.drop<Packet: Any + Owned>(
   emit(:dropped(to, take parcel.packet, reason))
 }
 
+internal inline fn Ledger.ask<Packet: Any + Owned>(
+  edit self,
+  to: Mac,
+  question: Message,
+  now: MonotonicTime,
+  patience: Duration,
+  emit: fn(take Output<Packet>),
+) {
+  // However many packets wait, a neighbor is only asked for again once the last question runs out.
+  proved require @may_say(question) and not @is_awaiting(question.target_ip, now)
+
+  @questions = proof_only(@questions.with_entry(question.target_ip, now + patience))
+  @lines = proof_only(@lines + [Line.arp(to, question)])
+  emit(:arp(to, question.encode()))
+}
+
 internal inline fn Ledger.speak<Packet: Any + Owned>(
   edit self,
   to: Mac,
   message: Message,
   emit: fn(take Output<Packet>),
 ) {
-  proved require @may_say(message)
+  proved require @may_say(message) and not is_question(message)
 
   @lines = proof_only(@lines + [Line.arp(to, message)])
   emit(:arp(to, message.encode()))
@@ -159,7 +200,7 @@ internal inline fn Ledger.broadcast<Packet: Any + Owned>(
   message: Message,
   emit: fn(take Output<Packet>),
 ) {
-  proved require @may_say(message)
+  proved require @may_say(message) and not is_question(message)
 
   @speak(Mac.broadcast(), message, emit)
 }

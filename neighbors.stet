@@ -51,7 +51,7 @@ pub unique type Host<Packet: Any + Owned> {
   claim if @ownership.standing is :using(ip) {
     @resolver.is_valid(Station { mac: @mac, ip })
   } else {
-    @resolver.is_empty()
+    @resolver.is_empty() and @resolver.ledger.questions.is_empty()
   }
   claim @mac.is_unicast() and if @ownership.standing is :probing(address) { address.is_unicast() }
   claim @resolver.ledger.standing == @ownership.standing

@@ -36,7 +36,11 @@ pub type Resolver<Packet: Any + Owned> {
 
 // This holds between a host's calls, while it's using an address.
 pub spec fn Resolver.is_valid<Packet: Any + Owned>(self, station: Station) -> Bool {
-  @owes([]) and @only_parks_for_asking(none) and @has_sound_entries(station)
+  @owes([]) and @is_consistent(station)
+}
+
+pub spec fn Resolver.is_consistent<Packet: Any + Owned>(self, station: Station) -> Bool {
+  @only_parks_for_asking(none) and @has_sound_entries(station) and @tracks_questions()
 }
 
 // The packets that are owed are the parked ones, and then these.
@@ -57,12 +61,23 @@ pub spec fn Resolver.only_parks_for_asking<Packet: Any + Owned>(self, emptying: 
   }
 }
 
-// Each entry is for another host, and any owner that it names has claimed its address.
 pub spec fn Resolver.has_sound_entries<Packet: Any + Owned>(self, station: Station) -> Bool {
-  @speaks_for(station) and every ip, entry in @directory.entries {
-    ip != station.ip
-      and ip.is_for_one_host()
-      and if entry.belief.owner() is some(mac) { @ledger.heard.has((ip, mac)) }
+  @speaks_for(station) and every ip: Ip {
+    if @directory.entries.get(ip) is some(entry) { is_sound(entry, @ledger.heard, station.ip) }
+  }
+}
+
+// An entry is for another host, and any owner that it names has claimed its address.
+spec fn is_sound(entry: Entry, heard: SpecSet<(Ip, Mac)>, own: Ip) -> Bool {
+  entry.ip != own
+    and entry.ip.is_for_one_host()
+    and if entry.belief.owner() is some(mac) { heard.has((entry.ip, mac)) }
+}
+
+// Each open question belongs to an inquiry, whose deadline is when it runs out.
+pub spec fn Resolver.tracks_questions<Packet: Any + Owned>(self) -> Bool {
+  every ip: Ip {
+    if @ledger.questions.get(ip) is some(until) { @directory.deadline_for(ip) == until }
   }
 }
 
@@ -90,6 +105,7 @@ pub spec fn Resolver.is_confirmed<Packet: Any + Owned>(self, ip: Ip, now: Monoto
 
 pub fn Resolver.new<Packet: Any + Owned>(settings: Settings) -> Resolver<Packet> {
   claim result.is_empty() and result.ledger.standing is :no_address
+  claim result.ledger.questions.is_empty()
 
   Resolver {
     settings,
@@ -116,8 +132,7 @@ internal inline fn Resolver.send<Packet: Any + Owned>(
   now: MonotonicTime,
   emit: fn(take Output<Packet>),
 ) -> Bool {
-  proved require @owes([parcel.ticket]) and @only_parks_for_asking(none)
-  proved require @has_sound_entries(station)
+  proved require @owes([parcel.ticket]) and @is_consistent(station)
   proved require @directory.can_finish(lookup) and parcel.ticket.to == lookup.ip
 
   claim @is_valid(station)
@@ -155,8 +170,8 @@ inline fn Resolver.send_to_unconfirmed<Packet: Any + Owned>(
   now: MonotonicTime,
   emit: fn(take Output<Packet>),
 ) -> Bool {
-  proved require @owes([parcel.ticket]) and @only_parks_for_asking(none)
-  proved require @has_sound_entries(station) and to.is_for_one_host() and to != station.ip
+  proved require @owes([parcel.ticket]) and @is_consistent(station)
+  proved require to.is_for_one_host() and to != station.ip
   proved require known == @directory.entries.get(to) and parcel.ticket.to == to
 
   claim @is_valid(station)
@@ -197,9 +212,9 @@ fn Resolver.ask_and_park<Packet: Any + Owned>(
   now: MonotonicTime,
   emit: fn(take Output<Packet>),
 ) {
-  proved require @owes([parcel.ticket]) and @only_parks_for_asking(none)
-  proved require @has_sound_entries(station)
+  proved require @owes([parcel.ticket]) and @is_consistent(station)
   proved require @has_id(entry) and entry.belief is :asking and parcel.ticket.to == entry.ip
+  proved require not @ledger.questions.has(entry.ip)
 
   claim @is_valid(station)
 
@@ -218,6 +233,7 @@ internal fn Resolver.hear<Packet: Any + Owned>(
   proved require @is_valid(station)
   proved require message.has_possible_sender() and message.sender_ip != station.ip
   proved require @ledger.heard.has((message.sender_ip, message.sender_mac))
+  proved require not @ledger.questions.has(message.sender_ip)
 
   claim @is_valid(station)
 
@@ -273,7 +289,7 @@ internal fn Resolver.tick<Packet: Any + Owned>(
       // The old owner is gone, but the address may have a new one.
       @ask(station, Entry { ..entry, belief: :asking }, 1, now, emit)
     } else {
-      @give_up(entry, now, emit)
+      @give_up(station, entry, now, emit)
     }
   }
 }
@@ -310,16 +326,20 @@ fn Resolver.ask<Packet: Any + Owned>(
   now: MonotonicTime,
   emit: fn(take Output<Packet>),
 ) {
-  proved require @speaks_for(station)
-  proved require @has_id(entry) and entry.belief.is_inquiring() and can_store(entry.belief)
+  proved require @is_consistent(station) and not @ledger.is_awaiting(entry.ip, now)
+  proved require @has_id(entry) and entry.belief.is_inquiring()
+  proved require if entry.belief is :rechecking(owner) {
+    @directory.entries[entry.ip].belief.owner() == owner
+  }
 
   claim identical(@directory.entries, (old @directory.entries).with_entry(entry.ip, entry))
-  claim @ledger.owed == old @ledger.owed
+  claim @ledger.owed == old @ledger.owed and @is_consistent(station)
 
   @directory.set(entry.ip, entry.belief)
   @directory.set_inquiry(entry.id, Inquiry { tries: nth, deadline: now + @settings.retry_interval })
   to = if entry.belief is :rechecking(owner) { owner } else { Mac.broadcast() }
-  @ledger.speak(to, Message.request(station.mac, station.ip, entry.ip), emit)
+  question = Message.request(station.mac, station.ip, entry.ip)
+  @ledger.ask(to, question, now, @settings.retry_interval, emit)
 }
 
 fn Resolver.recheck<Packet: Any + Owned>(
@@ -331,7 +351,7 @@ fn Resolver.recheck<Packet: Any + Owned>(
   emit: fn(take Output<Packet>),
 ) {
   proved require @is_valid(station) and @directory.entries.get(entry.ip) == entry
-  proved require entry.belief.owner() == owner
+  proved require entry.belief.owner() == owner and not entry.belief.is_inquiring()
 
   claim @is_valid(station)
 
@@ -340,19 +360,18 @@ fn Resolver.recheck<Packet: Any + Owned>(
 
 fn Resolver.give_up<Packet: Any + Owned>(
   edit self,
+  _station: Station,
   entry: Entry,
   now: MonotonicTime,
   emit: fn(take Output<Packet>),
 ) {
-  proved require @owes([]) and @only_parks_for_asking(none) and @has_id(entry)
+  proved require @is_valid(_station) and @has_id(entry) and not @ledger.is_awaiting(entry.ip, now)
 
-  claim @owes([]) and @only_parks_for_asking(none)
-  claim identical(@directory.entries, (old @directory.entries).with_entry(entry.ip, Entry {
-    ..entry,
-    belief: :silent(now + @settings.failed_for),
-  }))
+  claim @is_valid(_station)
 
   @directory.set(entry.ip, :silent(now + @settings.failed_for))
+  @ledger.note_silence(entry.ip, now)
+  prove @has_sound_entries(_station) and @tracks_questions()
   while @parking.pop(entry.id) is some(parked) {
     invariant @owes([]) and @only_parks_for_asking(entry.ip)
 
@@ -389,13 +408,13 @@ fn Resolver.adopt<Packet: Any + Owned>(
   emit: fn(take Output<Packet>),
 ) {
   proved require @is_valid(_station) and @directory.entries.get(entry.ip) == entry
-  proved require @ledger.heard.has((entry.ip, mac))
+  proved require @ledger.heard.has((entry.ip, mac)) and not @ledger.questions.has(entry.ip)
   proved require belief.owner() == mac and not belief.is_inquiring() and can_store(belief)
 
   claim @is_valid(_station)
 
   @directory.set(entry.ip, belief)
-  prove @has_sound_entries(_station)
+  prove @has_sound_entries(_station) and @tracks_questions()
   if entry.belief is not :asking { return }  // This saves reading a queue that has to be empty.
   while @parking.pop(entry.id) is some(parked) {
     invariant @owes([]) and @only_parks_for_asking(entry.ip)
