@@ -94,6 +94,10 @@ pub spec fn Directory.deadline_for(self, ip: Ip) -> MonotonicTime? {
 // Of two entries, the one whose belief was set later has the higher turn.
 pub spec fn Directory.turn_of(self, id: Int) -> Int { @groups.turn_of(id) }
 
+pub spec fn Directory.turn_for(self, ip: Ip) -> Int {
+  if @entries.get(ip) is some(entry) { @turn_of(entry.id) } else { -1 }
+}
+
 // Whether every id but this one has kept its inquiry and its turn, and this one's turn is the last.
 pub spec fn Directory.has_renewed(self, id: Int, before: Directory) -> Bool {
   every other in 0..@capacity() {

@@ -36,6 +36,11 @@ pub type Ledger {
   // Each neighbor that has been asked for and not heard from, and when that question runs out.
   pub readonly questions: ProofOnly<SpecMap<Ip, MonotonicTime>> =
     proof_only(SpecMap<Ip, MonotonicTime>()),
+
+  // When the last question was asked, and whether one was ever asked at an earlier time than the
+  // one before it. Only a caller whose clock isn't monotonic can cause that.
+  pub readonly last_asked: ProofOnly<MonotonicTime> = proof_only(MonotonicTime.distant_past()),
+  pub readonly has_clock_stepped_back: ProofOnly<Bool> = proof_only(false),
 }
   claim every number, ticket in @issued { ticket.number == number }
   // Each packet has either come back once, or is still owed.
@@ -179,6 +184,8 @@ internal inline fn Ledger.ask<Packet: Any + Owned>(
   proved require @may_say(question) and not @is_awaiting(question.target_ip, now)
 
   @questions = proof_only(@questions.with_entry(question.target_ip, now + patience))
+  @has_clock_stepped_back = proof_only(@has_clock_stepped_back or now < @last_asked)
+  @last_asked = proof_only(now)
   @lines = proof_only(@lines + [Line.arp(to, question)])
   emit(:arp(to, question.encode()))
 }

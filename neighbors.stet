@@ -55,6 +55,8 @@ pub unique type Host<Packet: Any + Owned> {
   }
   claim @mac.is_unicast() and if @ownership.standing is :probing(address) { address.is_unicast() }
   claim @resolver.ledger.standing == @ownership.standing
+  // The stored deadline, which `tick` trusts, is never out of date.
+  claim @deadline == earliest_deadline(@ownership, @resolver)
   claim every method except [receive] {
     identical(@resolver.ledger.heard, old @resolver.ledger.heard)
   }
@@ -238,6 +240,8 @@ pub inline fn Host.tick<Packet: Any + Owned>(
   claim @standing() == (old self).standing()
     or ((old self).standing() is :probing(address) and @standing() == :using(address))
 
+  claim if @resolver.next_deadline() is some(due) { now < due }
+
   if @deadline is some(due) and due <= now { @catch_up(now, emit) }
 }
 
@@ -248,6 +252,8 @@ fn Host.catch_up<Packet: Any + Owned>(
 ) {
   claim @standing() == (old self).standing()
     or ((old self).standing() is :probing(address) and @standing() == :using(address))
+
+  claim if @resolver.next_deadline() is some(due) { now < due }
 
   duty = @ownership.tick(now)
   @resolver.ledger.note_standing(@ownership.standing)
@@ -267,7 +273,14 @@ fn Host.catch_up<Packet: Any + Owned>(
 }
 
 // Returns when `tick` next has work to do. Any other call may bring that forward.
-pub fn Host.next_deadline<Packet: Any + Owned>(self) -> MonotonicTime? { @deadline }
+pub fn Host.next_deadline<Packet: Any + Owned>(self) -> MonotonicTime? {
+  // No parked packet is forgotten, and a caller who ticks at this time is late for nothing.
+  claim result is not none or @parked_count() == 0
+  claim @resolver.can_wait_until(result)
+  claim if @ownership.deadline is some(due) { result is some(tick) and tick <= due }
+
+  @deadline
+}
 
 // These two take a host's parts, since they're called while its claims are being restored.
 fn earliest_deadline<Packet: Any + Owned>(

@@ -36,11 +36,19 @@ pub type Resolver<Packet: Any + Owned> {
 
 // This holds between a host's calls, while it's using an address.
 pub spec fn Resolver.is_valid<Packet: Any + Owned>(self, station: Station) -> Bool {
-  @owes([]) and @is_consistent(station)
+  @owes([]) and @is_consistent(station, none)
 }
 
-pub spec fn Resolver.is_consistent<Packet: Any + Owned>(self, station: Station) -> Bool {
-  @only_parks_for_asking(none) and @has_sound_entries(station) and @tracks_questions()
+// The inquiry for `unasked` may have no deadline yet.
+pub spec fn Resolver.is_consistent<Packet: Any + Owned>(
+  self,
+  station: Station,
+  unasked: Ip?,
+) -> Bool {
+  @only_parks_for_asking(none)
+    and @has_sound_entries(station)
+    and @tracks_questions()
+    and @is_in_deadline_order(unasked)
 }
 
 // The packets that are owed are the parked ones, and then these.
@@ -81,6 +89,30 @@ pub spec fn Resolver.tracks_questions<Packet: Any + Owned>(self) -> Bool {
   }
 }
 
+// Every question waits equally long, so inquiries come due in the order of their turns.
+pub spec fn Resolver.is_in_deadline_order<Packet: Any + Owned>(self, unasked: Ip?) -> Bool {
+  @ledger.has_clock_stepped_back or every first: Ip {
+    if unasked != first and @directory.deadline_for(first) is some(due) {
+      due <= @ledger.last_asked + @settings.retry_interval and every second: Ip {
+        if unasked != second
+            and @directory.deadline_for(second) is some(later)
+            and @directory.turn_for(first) <= @directory.turn_for(second) {
+          due <= later
+        }
+      }
+    }
+  }
+}
+
+// Whether a tick at this time would come no later than any inquiry needs it.
+pub spec fn Resolver.can_wait_until<Packet: Any + Owned>(self, time: MonotonicTime?) -> Bool {
+  every ip: Ip {
+    if @directory.deadline_for(ip) is some(due) {
+      time is some(tick) and (tick <= due or @ledger.has_clock_stepped_back)
+    }
+  }
+}
+
 spec fn Resolver.speaks_for<Packet: Any + Owned>(self, station: Station) -> Bool {
   @ledger.standing == :using(station.ip)
     and station.ip.is_for_one_host()
@@ -104,6 +136,7 @@ pub spec fn Resolver.is_confirmed<Packet: Any + Owned>(self, ip: Ip, now: Monoto
 }
 
 pub fn Resolver.new<Packet: Any + Owned>(settings: Settings) -> Resolver<Packet> {
+  claim result.next_deadline() is none
   claim result.is_empty() and result.ledger.standing is :no_address
   claim result.ledger.questions.is_empty()
 
@@ -132,10 +165,11 @@ internal inline fn Resolver.send<Packet: Any + Owned>(
   now: MonotonicTime,
   emit: fn(take Output<Packet>),
 ) -> Bool {
-  proved require @owes([parcel.ticket]) and @is_consistent(station)
+  proved require @owes([parcel.ticket]) and @is_consistent(station, none)
   proved require @directory.can_finish(lookup) and parcel.ticket.to == lookup.ip
 
   claim @is_valid(station)
+  claim result or @next_deadline() == (old self).next_deadline()
   claim if (old self).is_confirmed(lookup.ip, now) { Resolver.send_to_unconfirmed never called }
   claim Directory.finish_lookup.calls.size <= 1
 
@@ -170,11 +204,12 @@ inline fn Resolver.send_to_unconfirmed<Packet: Any + Owned>(
   now: MonotonicTime,
   emit: fn(take Output<Packet>),
 ) -> Bool {
-  proved require @owes([parcel.ticket]) and @is_consistent(station)
+  proved require @owes([parcel.ticket]) and @is_consistent(station, none)
   proved require to.is_for_one_host() and to != station.ip
   proved require known == @directory.entries.get(to) and parcel.ticket.to == to
 
   claim @is_valid(station)
+  claim result or @next_deadline() == (old self).next_deadline()
 
   entry: Entry = known else {
     id = @directory.add(to, :asking, now) else {
@@ -212,7 +247,7 @@ fn Resolver.ask_and_park<Packet: Any + Owned>(
   now: MonotonicTime,
   emit: fn(take Output<Packet>),
 ) {
-  proved require @owes([parcel.ticket]) and @is_consistent(station)
+  proved require @owes([parcel.ticket]) and @is_consistent(station, entry.ip)
   proved require @has_id(entry) and entry.belief is :asking and parcel.ticket.to == entry.ip
   proved require not @ledger.questions.has(entry.ip)
 
@@ -264,6 +299,8 @@ internal fn Resolver.hear<Packet: Any + Owned>(
 
 // Every question waits equally long, so the oldest is always the next to come due.
 pub fn Resolver.next_deadline<Packet: Any + Owned>(self) -> MonotonicTime? {
+  claim if @is_in_deadline_order(none) { @can_wait_until(result) }
+
   @directory.inquiry(try @directory.oldest_inquiry()).deadline
 }
 
@@ -277,6 +314,7 @@ internal fn Resolver.tick<Packet: Any + Owned>(
   proved require @is_valid(station)
 
   claim @is_valid(station)
+  claim if @next_deadline() is some(due) { now < due }
 
   while @directory.oldest_inquiry() is some(id) and @directory.inquiry(id).deadline <= now {
     invariant @is_valid(station)
@@ -326,14 +364,14 @@ fn Resolver.ask<Packet: Any + Owned>(
   now: MonotonicTime,
   emit: fn(take Output<Packet>),
 ) {
-  proved require @is_consistent(station) and not @ledger.is_awaiting(entry.ip, now)
+  proved require @is_consistent(station, entry.ip) and not @ledger.is_awaiting(entry.ip, now)
   proved require @has_id(entry) and entry.belief.is_inquiring()
   proved require if entry.belief is :rechecking(owner) {
     @directory.entries[entry.ip].belief.owner() == owner
   }
 
   claim identical(@directory.entries, (old @directory.entries).with_entry(entry.ip, entry))
-  claim @ledger.owed == old @ledger.owed and @is_consistent(station)
+  claim @ledger.owed == old @ledger.owed and @is_consistent(station, none)
 
   @directory.set(entry.ip, entry.belief)
   @directory.set_inquiry(entry.id, Inquiry { tries: nth, deadline: now + @settings.retry_interval })
@@ -371,7 +409,7 @@ fn Resolver.give_up<Packet: Any + Owned>(
 
   @directory.set(entry.ip, :silent(now + @settings.failed_for))
   @ledger.note_silence(entry.ip, now)
-  prove @has_sound_entries(_station) and @tracks_questions()
+  prove @has_sound_entries(_station) and @tracks_questions() and @is_in_deadline_order(none)
   while @parking.pop(entry.id) is some(parked) {
     invariant @owes([]) and @only_parks_for_asking(entry.ip)
 
@@ -414,7 +452,7 @@ fn Resolver.adopt<Packet: Any + Owned>(
   claim @is_valid(_station)
 
   @directory.set(entry.ip, belief)
-  prove @has_sound_entries(_station) and @tracks_questions()
+  prove @has_sound_entries(_station) and @tracks_questions() and @is_in_deadline_order(none)
   if entry.belief is not :asking { return }  // This saves reading a queue that has to be empty.
   while @parking.pop(entry.id) is some(parked) {
     invariant @owes([]) and @only_parks_for_asking(entry.ip)
