@@ -198,9 +198,7 @@ internal fn Directory.add(edit self, ip: Ip, belief: Belief, now: MonotonicTime)
   }
 
   // Only open inquiries can leave no room for another, and none of them is ever forgotten.
-  claim if result is none and belief is :asking {
-    every _, entry in @entries { entry.belief.is_inquiring() }
-  }
+  claim if result is none and belief is :asking { @is_full_of_inquiries() }
 
   claim every other: Ip {
     other == ip
@@ -314,6 +312,10 @@ pub fn Directory.oldest_inquiry(self) -> u32? {
   }
 
   @groups.first(Int(Group.inquiring))
+}
+
+pub spec fn Directory.is_full_of_inquiries(self) -> Bool {
+  every id in 0..@capacity() { @entry_of(id) is some(entry) and entry.belief.is_inquiring() }
 }
 
 pub spec fn Directory.entry_of(self, id: Int) -> Entry? {

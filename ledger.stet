@@ -97,6 +97,20 @@ pub spec fn Ledger.may_say(self, message: Message) -> Bool {
     }
 }
 
+pub spec fn Ledger.frame_count(self) -> Int {
+  @lines.count(line => line is :sent(_, _) | :arp(_, _))
+}
+
+pub spec fn Ledger.drop_count(self) -> Int { @lines.count(line => line is :dropped(_)) }
+
+// Whether this packet has been kept, and all that has been put out since there were so many lines
+// is an older one that it pushed out, if any.
+pub spec fn Ledger.has_kept(self, ticket: Ticket, line_count: Int) -> Bool {
+  @owed.last() == ticket
+    and (@lines.size == line_count
+      or (@lines.size == line_count + 1 and @lines.get(line_count) is some(:dropped(_))))
+}
+
 // Whether a message asks for a neighbor, as probes, announcements and replies don't.
 pub spec fn is_question(message: Message) -> Bool {
   message.operation is :request

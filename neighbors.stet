@@ -12,6 +12,7 @@ import ./belief
 import ./buckets
 import ./chains
 import ./directory { Directory }
+import ./ledger { Ledger, Line }
 import ./output
 import ./ownership { Ownership }
 import ./resolver { Resolver, Station }
@@ -60,6 +61,33 @@ pub unique type Host<Packet: Any + Owned> {
   claim every method except [receive] {
     identical(@resolver.ledger.heard, old @resolver.ledger.heard)
   }
+  // A host with no address puts nothing on the wire, apart from the probes that `tick` sends.
+  claim every method except [tick, catch_up] {
+    if (old self).standing() is not :using(_) {
+      @record().frame_count() == (old self).record().frame_count()
+    }
+  }
+
+// All that has gone into the host and come out of it.
+internal spec fn Host.record<Packet: Any + Owned>(self) -> Ledger { @resolver.ledger }
+
+// Whether a packet has been taken in, and dealt with as it should be.
+spec fn Host.has_taken<Packet: Any + Owned>(
+  self,
+  to: Ip,
+  now: MonotonicTime,
+  before: Host<Packet>,
+) -> Bool {
+  (ticket, earlier) = (before.record().next_ticket(to), before.record().lines)
+  @record().issued == before.record().issued + [ticket]
+    and if before.standing() is :using(own) {
+      if to.is_for_one_host() and to != own {
+        @resolver.has_handled(ticket, before.resolver.status_of(to, now), earlier)
+      }
+    } else {
+      @record().lines == earlier + [Line.dropped(ticket)]
+    }
+}
 
 // The host starts with no network address. This allocates all the memory that it will ever use.
 pub fn Host.new<Packet: Any + Owned>(mac: Mac, settings: Settings = Settings {}) -> Host<Packet>
@@ -120,6 +148,7 @@ pub inline fn Host.send<Packet: Any + Owned>(
   emit: fn(take Output<Packet>),
 ) {
   claim @standing() == (old self).standing()
+  claim @has_taken(to, now, old self)
 
   // A send to a confirmed neighbor is one lookup, and never enters the code that parks and asks.
   claim Directory.start_lookup.calls.size == 1 and Directory.finish_lookup.calls.size <= 1
@@ -154,6 +183,7 @@ fn Host.finish_send<Packet: Any + Owned>(
   }
 
   claim Directory.finish_lookup.calls.size <= 1
+  claim @has_taken(lookup.ip, now, old self)
 
   parcel = @resolver.ledger.accept(lookup.ip, packet)
   station = station_of(@mac, @ownership)
@@ -179,11 +209,28 @@ pub fn Host.receive<Packet: Any + Owned>(
   now: MonotonicTime,
   emit: fn(take Output<Packet>),
 ) fails BadMessage {
+  claim fails == not arp.is_readable(payload)
   claim @standing() == (old self).standing() or @standing() is :no_address
 
   // Any word from a host that it has the address ends the probe.
   claim if (old self).standing() is :probing(address) and is_claim_on(address, payload) {
     @standing() is :no_address
+  }
+
+  // Any word from a neighbor sends all the packets that were waiting for it.
+  claim if (old self).is_from_another(payload) {
+    @record().drop_count() == (old self).record().drop_count()
+      and every ticket in @record().owed { u32(ticket.to) != arp.sender_ip_in(payload) }
+  }
+
+  // A request for the host's address is answered, which is how a rival's probe gets its defense.
+  claim if (old self).is_from_another(payload)
+      and @standing() is :using(own)
+      and is_request_for(own, payload) {
+    @record().lines.get((old self).record().lines.size) is some(:arp(to, answer))
+      and u64(to) == arp.sender_mac_in(payload)
+      and answer.operation is :reply
+      and (answer.sender_mac, answer.sender_ip) == (@mac, own)
   }
 
   // Only what the payload really says counts as a claim to an address.
@@ -241,6 +288,9 @@ pub inline fn Host.tick<Packet: Any + Owned>(
     or ((old self).standing() is :probing(address) and @standing() == :using(address))
 
   claim if @resolver.next_deadline() is some(due) { now < due }
+  claim if @standing() is :no_address {
+    @record().frame_count() == (old self).record().frame_count()
+  }
 
   if @deadline is some(due) and due <= now { @catch_up(now, emit) }
 }
@@ -254,6 +304,9 @@ fn Host.catch_up<Packet: Any + Owned>(
     or ((old self).standing() is :probing(address) and @standing() == :using(address))
 
   claim if @resolver.next_deadline() is some(due) { now < due }
+  claim if @standing() is :no_address {
+    @record().frame_count() == (old self).record().frame_count()
+  }
 
   duty = @ownership.tick(now)
   @resolver.ledger.note_standing(@ownership.standing)
@@ -305,4 +358,16 @@ internal inline fn Host.prefetch<Packet: Any + Owned>(self, neighbor: Ip) {
 // Whether these bytes are a readable message whose sender gives the address as its own.
 internal spec fn is_claim_on(address: Ip, payload: [u8]) -> Bool {
   arp.is_readable(payload) and arp.sender_ip_in(payload) == u32(address)
+}
+
+spec fn is_request_for(address: Ip, payload: [u8]) -> Bool {
+  arp.number_at(payload, 6, 2) == 1 and arp.target_ip_in(payload) == u32(address)
+}
+
+// Whether the host has an address, and this is a readable message that's from neither of its own.
+spec fn Host.is_from_another<Packet: Any + Owned>(self, payload: [u8]) -> Bool {
+  @standing() is :using(own)
+    and arp.is_readable(payload)
+    and arp.sender_mac_in(payload) != u64(@mac)
+    and arp.sender_ip_in(payload) != u32(own)
 }

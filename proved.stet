@@ -4,7 +4,8 @@ import ./neighbors { Host, Ip, is_claim_on }
 // Everything that can be done to a host, short of claiming an address again.
 pub type Call = send(Ip, Int) | receive(List<u8>) | tick | release_address
 
-// Once a probe has heard a defense, the host has no address, whatever follows and whenever it does.
+// Once a probe has heard a defense, the host has no address and puts nothing on the wire, whatever
+// follows and whenever it does.
 pub fn defend_then_carry_on(
   edit host: Host<Int>,
   defense: [u8],
@@ -14,9 +15,13 @@ pub fn defend_then_carry_on(
   proved require host.standing() is :probing(address) and is_claim_on(address, defense)
 
   claim host.standing() is :no_address
+  claim host.record().frame_count() == (old host).record().frame_count()
 
   host.receive(defense, heard_at, _ => {})
   for (call, now) in calls {
+    invariant host.standing() is :no_address
+    invariant host.record().frame_count() == (old host).record().frame_count()
+
     match call {
       :send(to, packet) => host.send(to, packet, now, _ => {})
       :receive(payload) => host.receive(payload, now, _ => {}) catch _ {}

@@ -8,7 +8,7 @@ import ./belief { Belief, Status }
 import ./buckets { Lookup }
 import ./chains { Capacity }
 import ./directory { Directory, Entry, Inquiry, can_store }
-import ./ledger { Ledger, Parcel, Ticket }
+import ./ledger { Ledger, Line, Parcel, Ticket }
 import ./output { DropReason, Output }
 import ./parking { Parked, Parking }
 
@@ -119,6 +119,10 @@ spec fn Resolver.speaks_for<Packet: Any + Owned>(self, station: Station) -> Bool
     and station.mac.is_unicast()
 }
 
+pub spec fn Resolver.is_waiting_for<Packet: Any + Owned>(self, ip: Ip) -> Bool {
+  @directory.entries.get(ip) is some(entry) and entry.belief is :asking
+}
+
 spec fn Resolver.has_id<Packet: Any + Owned>(self, entry: Entry) -> Bool {
   @directory.entries.get(entry.ip) is some(known) and known.id == entry.id
 }
@@ -133,6 +137,38 @@ pub spec fn Resolver.status_of<Packet: Any + Owned>(self, ip: Ip, now: Monotonic
 
 pub spec fn Resolver.is_confirmed<Packet: Any + Owned>(self, ip: Ip, now: MonotonicTime) -> Bool {
   @status_of(ip, now) is some(:confirmed(_))
+}
+
+// What has to have been put out for a packet to a neighbor, after these earlier lines.
+pub spec fn Resolver.has_handled<Packet: Any + Owned>(
+  self,
+  ticket: Ticket,
+  status: Status?,
+  earlier: [Line],
+) -> Bool {
+  (lines, at) = (@ledger.lines, earlier.size)
+  match status {
+    some(:confirmed(owner)) => lines == earlier + [Line.sent(ticket, owner)]
+    // The packet isn't held up, and nobody but the owner is asked.
+    some(:stale(owner)) => lines.get(at) == Line.sent(ticket, owner)
+      and (lines.size == at + 1 or (lines.size == at + 2 and @has_asked(at + 1, owner, ticket.to)))
+    // The packet shares the inquiry that's open.
+    some(:unresolved) => @ledger.has_kept(ticket, at)
+    some(:failed) => lines == earlier + [Line.dropped(ticket)]
+    none => (@has_asked(at, Mac.broadcast(), ticket.to) and @ledger.has_kept(ticket, at + 1))
+      or (@directory.is_full_of_inquiries() and lines == earlier + [Line.dropped(ticket)])
+  }
+}
+
+spec fn question_line(station: Station, to: Mac, neighbor: Ip) -> Line {
+  :arp(to, Message.request(station.mac, station.ip, neighbor))
+}
+
+spec fn Resolver.has_asked<Packet: Any + Owned>(self, line: Int, mac: Mac, ip: Ip) -> Bool {
+  @ledger.lines.get(line) is some(:arp(to, question))
+    and to == mac
+    and question.operation is :request
+    and question.target_ip == ip
 }
 
 pub fn Resolver.new<Packet: Any + Owned>(settings: Settings) -> Resolver<Packet> {
@@ -170,6 +206,10 @@ internal inline fn Resolver.send<Packet: Any + Owned>(
 
   claim @is_valid(station)
   claim result or @next_deadline() == (old self).next_deadline()
+  claim if lookup.ip.is_for_one_host() and lookup.ip != station.ip {
+    @has_handled(parcel.ticket, (old self).status_of(lookup.ip, now), old @ledger.lines)
+  }
+
   claim if (old self).is_confirmed(lookup.ip, now) { Resolver.send_to_unconfirmed never called }
   claim Directory.finish_lookup.calls.size <= 1
 
@@ -205,11 +245,12 @@ inline fn Resolver.send_to_unconfirmed<Packet: Any + Owned>(
   emit: fn(take Output<Packet>),
 ) -> Bool {
   proved require @owes([parcel.ticket]) and @is_consistent(station, none)
-  proved require to.is_for_one_host() and to != station.ip
+  proved require not @is_confirmed(to, now) and to.is_for_one_host() and to != station.ip
   proved require known == @directory.entries.get(to) and parcel.ticket.to == to
 
   claim @is_valid(station)
   claim result or @next_deadline() == (old self).next_deadline()
+  claim @has_handled(parcel.ticket, (old self).status_of(to, now), old @ledger.lines)
 
   entry: Entry = known else {
     id = @directory.add(to, :asking, now) else {
@@ -251,7 +292,9 @@ fn Resolver.ask_and_park<Packet: Any + Owned>(
   proved require @has_id(entry) and entry.belief is :asking and parcel.ticket.to == entry.ip
   proved require not @ledger.questions.has(entry.ip)
 
+  spec at = old @ledger.lines.size
   claim @is_valid(station)
+  claim @has_asked(at, Mac.broadcast(), entry.ip) and @ledger.has_kept(parcel.ticket, at + 1)
 
   @ask(station, entry, 1, now, emit)
   @park(entry, parcel, emit)
@@ -271,6 +314,9 @@ internal fn Resolver.hear<Packet: Any + Owned>(
   proved require not @ledger.questions.has(message.sender_ip)
 
   claim @is_valid(station)
+  claim (old @ledger.lines).is_prefix_of(@ledger.lines)
+  claim @ledger.drop_count() == (old @ledger).drop_count()
+  claim not @is_waiting_for(message.sender_ip)
 
   (ip, mac) = (message.sender_ip, message.sender_mac)
   if ip == 0 { return }  // A probe claims nothing.
@@ -336,10 +382,11 @@ internal fn Resolver.tick<Packet: Any + Owned>(
 internal fn Resolver.reset<Packet: Any + Owned>(edit self, emit: fn(take Output<Packet>)) {
   proved require @owes([]) and @only_parks_for_asking(none)
 
-  claim @is_empty()
+  claim @is_empty() and @ledger.frame_count() == (old @ledger).frame_count()
 
   while @parking.pop_oldest() is some(parked) {
     invariant @owes([]) and @only_parks_for_asking(none)
+    invariant @ledger.frame_count() == (old @ledger).frame_count()
 
     @report(parked, :no_address, emit)
   }
@@ -372,6 +419,9 @@ fn Resolver.ask<Packet: Any + Owned>(
 
   claim identical(@directory.entries, (old @directory.entries).with_entry(entry.ip, entry))
   claim @ledger.owed == old @ledger.owed and @is_consistent(station, none)
+  claim @ledger.lines
+    == old @ledger.lines
+      + [question_line(station, entry.belief.owner() else Mac.broadcast(), entry.ip)]
 
   @directory.set(entry.ip, entry.belief)
   @directory.set_inquiry(entry.id, Inquiry { tries: nth, deadline: now + @settings.retry_interval })
@@ -392,6 +442,12 @@ fn Resolver.recheck<Packet: Any + Owned>(
   proved require entry.belief.owner() == owner and not entry.belief.is_inquiring()
 
   claim @is_valid(station)
+  claim identical(@directory.entries, (old @directory.entries).with_entry(entry.ip, Entry {
+    ..entry,
+    belief: :rechecking(owner),
+  }))
+
+  claim @ledger.lines == old @ledger.lines + [question_line(station, owner, entry.ip)]
 
   @ask(station, Entry { ..entry, belief: :rechecking(owner) }, 1, now, emit)
 }
@@ -430,6 +486,8 @@ fn Resolver.park<Packet: Any + Owned>(
   proved require parcel.ticket.to == entry.ip
 
   claim @owes([]) and @only_parks_for_asking(none)
+  claim @ledger.has_kept(parcel.ticket, old @ledger.lines.size)
+  claim (old @ledger.lines).is_prefix_of(@ledger.lines)
 
   if @parking.park(Parked { to: entry.ip, queue: entry.id, parcel }) is some(pushed_out) {
     @report(pushed_out, :store_full, emit)
@@ -450,12 +508,21 @@ fn Resolver.adopt<Packet: Any + Owned>(
   proved require belief.owner() == mac and not belief.is_inquiring() and can_store(belief)
 
   claim @is_valid(_station)
+  claim identical(@directory.entries, (old @directory.entries).with_entry(entry.ip, Entry {
+    ..entry,
+    belief,
+  }))
+
+  claim (old @ledger.lines).is_prefix_of(@ledger.lines)
+  claim @ledger.drop_count() == (old @ledger).drop_count()
 
   @directory.set(entry.ip, belief)
   prove @has_sound_entries(_station) and @tracks_questions() and @is_in_deadline_order(none)
   if entry.belief is not :asking { return }  // This saves reading a queue that has to be empty.
   while @parking.pop(entry.id) is some(parked) {
     invariant @owes([]) and @only_parks_for_asking(entry.ip)
+    invariant (old @ledger.lines).is_prefix_of(@ledger.lines)
+    invariant @ledger.drop_count() == (old @ledger).drop_count()
 
     @ledger.send(mac, take parked.parcel, emit)
   }
