@@ -69,6 +69,8 @@ pub fn Message.encode(self) -> [u8; message_size] {
 
 // These say what a message means by RFC 826's layout, and share no code with the decoder.
 pub spec fn number_at(bytes: [u8], at: Int, size: Int) -> Int {
+  opaque
+
   if 0 <= at <= at + size <= bytes.size { big_endian(bytes[at..at + size]) } else { 0 }
 }
 
@@ -78,6 +80,8 @@ pub spec fn target_ip_in(bytes: [u8]) -> Int { number_at(bytes, 24, 4) }
 
 // Whether this is a request or a reply for IPv4 on Ethernet, from a sender that could be one host.
 pub spec fn is_readable(bytes: [u8]) -> Bool {
+  opaque
+
   bytes.size >= 28
     and number_at(bytes, 0, 2) is 1 | 6
     and number_at(bytes, 2, 2) == 0x0800

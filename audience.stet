@@ -18,6 +18,72 @@ pub type Audience {
   unplugged: List<u64> = [],
   rows: List<Row> = [],  // Each block has 2^row_bits of these.
 }
+  claim @rows.size == @unplugged.size << row_bits
+  // Nothing that has been noted is forgotten.
+  claim every method {
+    every host: Size {
+      every ip: Ip {
+        (@may_own(host, ip) or not (old self).may_own(host, ip))
+          and (@may_know(host, ip) or not (old self).may_know(host, ip))
+      }
+    }
+  }
+
+pub spec fn Audience.may_own(self, host: Int, address: Ip) -> Bool {
+  has_bit(@row_for(host / block_size, address).owners, host % block_size)
+}
+
+pub spec fn Audience.may_know(self, host: Int, neighbor: Ip) -> Bool {
+  has_bit(@row_for(host / block_size, neighbor).knowers, host % block_size)
+}
+
+pub spec fn Audience.may_concern(self, host: Int, message: Message) -> Bool {
+  @may_own(host, message.target_ip)
+    or (message.sender_ip != 0
+      and (@may_own(host, message.sender_ip) or @may_know(host, message.sender_ip)))
+}
+
+spec fn Audience.row_for(self, block: Int, address: Ip) -> Row {
+  @rows.get((block << row_bits) + hash_of(address)) else Row {}
+}
+
+// The proofs hold for any hash.
+spec fn hash_of(address: Ip) -> Int {
+  opaque
+
+  claim 0 <= result < 1 << row_bits
+
+  Int(address.spread() >> (32 - row_bits))
+}
+
+spec fn has_bit(hosts: u64, n: Int) -> Bool {
+  opaque
+
+  0 <= n < block_size and ((hosts >> n) & 1) == 1
+}
+
+proof fn zero_has_no_bits(n: Int) {
+  about has_bit(0, n)
+
+  claim not has_bit(0, n)
+}
+
+inline fn union(a: u64, b: u64) -> u64 {
+  claim every n in 0..block_size { has_bit(result, n) == (has_bit(a, n) or has_bit(b, n)) }
+
+  a | b
+}
+
+inline fn take_lowest(edit hosts: u64) -> Int {
+  require hosts != 0
+
+  claim 0 <= result < block_size
+  claim every n in 0..block_size { has_bit(old hosts, n) == (n == result or has_bit(hosts, n)) }
+
+  lowest = hosts.trailing_zeros()
+  hosts &= hosts - 1
+  lowest
+}
 
 pub fn Audience.new() -> Audience { Audience {} }
 
@@ -39,34 +105,69 @@ pub fn Audience.is_plugged(self, host: Size) -> Bool {
 }
 
 pub fn Audience.note_owner(edit self, host: Size, address: Ip) {
-  @rows[row(host / block_size, address)].owners |= bit(host)
+  claim @may_own(host, address)
+
+  edit owners = @rows[row(host / block_size, address)].owners
+  owners = union(owners, bit(host))
 }
 
 pub fn Audience.note_knower(edit self, host: Size, neighbor: Ip) {
-  @rows[row(host / block_size, neighbor)].knowers |= bit(host)
+  claim @may_know(host, neighbor)
+
+  edit knowers = @rows[row(host / block_size, neighbor)].knowers
+  knowers = union(knowers, bit(host))
 }
 
-// Visits, in order, the hosts that aren't mere bystanders to a broadcast: the one that it's from,
+// Lists, in order, the hosts that aren't mere bystanders to a broadcast: the one that it's from,
 // those that are unplugged, and those that may react to its message, if it has one.
-pub fn Audience.each_exception(self, from: Size, message: Message?, visit: fn(Size)) {
+pub fn Audience.list_exceptions(self, from: Size, message: Message?, edit list: List<Size>) {
+  claim every host: Size {
+    if message is some(known) and @may_concern(host, known) { list.has(host) }
+  }
+
+  list.clear()
   for block, unplugged in @unplugged {
+    invariant every host: Size {
+      if host / block_size < block and message is some(known) and @may_concern(host, known) {
+        list.has(host)
+      }
+    }
+
     var hosts = unplugged | if from / block_size == block { bit(from) } else { 0 }
-    if message is some(known) { hosts |= @concerned(block, known) }
+    if message is some(known) { hosts = union(hosts, @concerned(block, known)) }
     while hosts != 0 {
-      visit(block * block_size + hosts.trailing_zeros())
-      hosts &= hosts - 1
+      invariant every host: Size {
+        if host / block_size <= block and message is some(known) and @may_concern(host, known) {
+          list.has(host) or (host / block_size == block and has_bit(hosts, host % block_size))
+        }
+      }
+
+      lowest = take_lowest(edit hosts)
+      list.push(block * block_size + lowest)
     }
   }
 }
 
 inline fn Audience.concerned(self, block: Size, message: Message) -> u64 {
+  claim every host: Size {
+    if host / block_size == block and @may_concern(host, message) {
+      has_bit(result, host % block_size)
+    }
+  }
+
   // A probe's sender is 0.0.0.0, which is nobody's address and has no entry.
   sender = if message.sender_ip == 0 { Row {} } else { @rows[row(block, message.sender_ip)] }
-  sender.owners | sender.knowers | @rows[row(block, message.target_ip)].owners
+  union(union(sender.owners, sender.knowers), @rows[row(block, message.target_ip)].owners)
 }
 
-fn bit(host: Size) -> u64 { u64(1) << (host % block_size) }
+fn bit(host: Size) -> u64 {
+  claim has_bit(result, host % block_size)
+
+  u64(1) << (host % block_size)
+}
 
 fn row(block: Size, address: Ip) -> Int {
+  claim result == (block << row_bits) + hash_of(address)
+
   (block << row_bits) + Int(address.spread() >> (32 - row_bits))
 }

@@ -12,7 +12,7 @@ fn audience_of(host_count: Size) -> Audience {
 
 fn Audience.exceptions(self, from: Size, message: Message?) -> List<Size> {
   var hosts = List<Size>()
-  @each_exception(from, message, host => hosts.push(host))
+  @list_exceptions(from, message, edit hosts)
   hosts
 }
 

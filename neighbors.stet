@@ -71,6 +71,29 @@ pub unique type Host<Packet: Any + Owned> {
 // All that has gone into the host and come out of it.
 internal spec fn Host.record<Packet: Any + Owned>(self) -> Ledger { @resolver.ledger }
 
+internal spec fn Host.knows<Packet: Any + Owned>(self, ip: Ip) -> Bool {
+  @resolver.directory.entries.has(ip)
+}
+
+internal spec fn Host.wants<Packet: Any + Owned>(self, ip: Ip) -> Bool {
+  @standing() is :probing(address) | :using(address) and address == ip
+}
+
+// Whether a message names the host's own address, or comes from a neighbor that has an entry.
+internal spec fn Host.is_concerned_by<Packet: Any + Owned>(self, payload: [u8]) -> Bool {
+  any ip: Ip {
+    (u32(ip) == arp.sender_ip_in(payload) and (@wants(ip) or @knows(ip)))
+      or (u32(ip) == arp.target_ip_in(payload) and @wants(ip))
+  }
+}
+
+// Whether nothing has changed, and nothing has been put out.
+spec fn Host.is_same_as<Packet: Any + Owned>(self, before: Host<Packet>) -> Bool {
+  identical(@ownership, before.ownership)
+    and @deadline == before.deadline
+    and @resolver.is_same_as(before.resolver)
+}
+
 // Whether a packet has been taken in, and dealt with as it should be.
 spec fn Host.has_taken<Packet: Any + Owned>(
   self,
@@ -113,6 +136,7 @@ pub fn Host.claim_address<Packet: Any + Owned>(
 ) fails NotUnicast {
   claim fails == not address.is_unicast()
   claim @standing() == if succeeds { :probing(address) } else { (old self).standing() }
+  claim if fails { identical(self, old self) }
 
   if not address.is_unicast() { fail NotUnicast {} }
   @resolver.reset(emit)
@@ -148,7 +172,7 @@ pub inline fn Host.send<Packet: Any + Owned>(
   emit: fn(take Output<Packet>),
 ) {
   claim @standing() == (old self).standing()
-  claim @has_taken(to, now, old self)
+  claim @has_taken(to, now, old self) and @resolver.has_only_met(to, old @resolver)
 
   // A send to a confirmed neighbor is one lookup, and never enters the code that parks and asks.
   claim Directory.start_lookup.calls.size == 1 and Directory.finish_lookup.calls.size <= 1
@@ -183,7 +207,7 @@ fn Host.finish_send<Packet: Any + Owned>(
   }
 
   claim Directory.finish_lookup.calls.size <= 1
-  claim @has_taken(lookup.ip, now, old self)
+  claim @has_taken(lookup.ip, now, old self) and @resolver.has_only_met(lookup.ip, old @resolver)
 
   parcel = @resolver.ledger.accept(lookup.ip, packet)
   station = station_of(@mac, @ownership)
@@ -242,9 +266,16 @@ pub fn Host.receive<Packet: Any + Owned>(
     }
   }
 
-  // The wire skips hosts that a message can't concern, so audience.stet has to agree with this.
+  // The wire relies on these two, when it skips the hosts that a message doesn't concern.
+  claim if fails or not (old self).is_concerned_by(payload) { @is_same_as(old self) }
+  claim every ip: Ip {
+    (old self).knows(ip) or is_claim_on(ip, payload) or not @knows(ip)
+  }
+
   message = arp.decode(payload)
   sender = message.sender_mac
+  prove @is_concerned_by(payload)
+    == (@wants(message.sender_ip) or @knows(message.sender_ip) or @wants(message.target_ip))
 
   // Some wires echo a host's own broadcasts. But a probe doesn't name the address as its sender's,
   // so a message that does may be from a clone that has the same hardware address.
@@ -270,7 +301,9 @@ pub fn Host.receive<Packet: Any + Owned>(
         @resolver.ledger.speak(sender, message.answer(@mac), emit)
       }
 
+      prove @resolver.ledger.drop_count() == (old self).record().drop_count()
       @resolver.hear(station, message, now, emit)
+      prove every ticket in @resolver.ledger.owed { ticket.to != message.sender_ip }
     }
   }
 
@@ -287,6 +320,7 @@ pub inline fn Host.tick<Packet: Any + Owned>(
   claim @standing() == (old self).standing()
     or ((old self).standing() is :probing(address) and @standing() == :using(address))
 
+  claim @resolver.has_only_met(none, old @resolver)
   claim if @resolver.next_deadline() is some(due) { now < due }
   claim if @standing() is :no_address {
     @record().frame_count() == (old self).record().frame_count()
@@ -303,6 +337,7 @@ fn Host.catch_up<Packet: Any + Owned>(
   claim @standing() == (old self).standing()
     or ((old self).standing() is :probing(address) and @standing() == :using(address))
 
+  claim @resolver.has_only_met(none, old @resolver)
   claim if @resolver.next_deadline() is some(due) { now < due }
   claim if @standing() is :no_address {
     @record().frame_count() == (old self).record().frame_count()

@@ -123,6 +123,23 @@ pub spec fn Resolver.is_waiting_for<Packet: Any + Owned>(self, ip: Ip) -> Bool {
   @directory.entries.get(ip) is some(entry) and entry.belief is :asking
 }
 
+// Whether this is the only address that can have gained an entry.
+pub spec fn Resolver.has_only_met<Packet: Any + Owned>(
+  self,
+  stranger: Ip?,
+  before: Resolver<Packet>,
+) -> Bool {
+  every ip: Ip {
+    stranger == ip or before.directory.entries.has(ip) or not @directory.entries.has(ip)
+  }
+}
+
+pub spec fn Resolver.is_same_as<Packet: Any + Owned>(self, before: Resolver<Packet>) -> Bool {
+  identical(@directory, before.directory)
+    and identical(@parking, before.parking)
+    and @ledger.lines == before.ledger.lines
+}
+
 spec fn Resolver.has_id<Packet: Any + Owned>(self, entry: Entry) -> Bool {
   @directory.entries.get(entry.ip) is some(known) and known.id == entry.id
 }
@@ -206,6 +223,7 @@ internal inline fn Resolver.send<Packet: Any + Owned>(
 
   claim @is_valid(station)
   claim result or @next_deadline() == (old self).next_deadline()
+  claim @has_only_met(lookup.ip, old self)
   claim if lookup.ip.is_for_one_host() and lookup.ip != station.ip {
     @has_handled(parcel.ticket, (old self).status_of(lookup.ip, now), old @ledger.lines)
   }
@@ -250,6 +268,7 @@ inline fn Resolver.send_to_unconfirmed<Packet: Any + Owned>(
 
   claim @is_valid(station)
   claim result or @next_deadline() == (old self).next_deadline()
+  claim @has_only_met(to, old self)
   claim @has_handled(parcel.ticket, (old self).status_of(to, now), old @ledger.lines)
 
   entry: Entry = known else {
@@ -294,6 +313,7 @@ fn Resolver.ask_and_park<Packet: Any + Owned>(
 
   spec at = old @ledger.lines.size
   claim @is_valid(station)
+  claim @has_only_met(none, old self)
   claim @has_asked(at, Mac.broadcast(), entry.ip) and @ledger.has_kept(parcel.ticket, at + 1)
 
   @ask(station, entry, 1, now, emit)
@@ -316,7 +336,10 @@ internal fn Resolver.hear<Packet: Any + Owned>(
   claim @is_valid(station)
   claim (old @ledger.lines).is_prefix_of(@ledger.lines)
   claim @ledger.drop_count() == (old @ledger).drop_count()
-  claim not @is_waiting_for(message.sender_ip)
+  claim not @is_waiting_for(message.sender_ip) and @has_only_met(message.sender_ip, old self)
+  claim if message.target_ip != station.ip and not (old @directory.entries).has(message.sender_ip) {
+    identical(self, old self)
+  }
 
   (ip, mac) = (message.sender_ip, message.sender_mac)
   if ip == 0 { return }  // A probe claims nothing.
@@ -360,10 +383,11 @@ internal fn Resolver.tick<Packet: Any + Owned>(
   proved require @is_valid(station)
 
   claim @is_valid(station)
+  claim @has_only_met(none, old self)
   claim if @next_deadline() is some(due) { now < due }
 
   while @directory.oldest_inquiry() is some(id) and @directory.inquiry(id).deadline <= now {
-    invariant @is_valid(station)
+    invariant @is_valid(station) and @has_only_met(none, old self)
 
     entry = @directory.entry_with_id(id)
     tries = @directory.inquiry(id).tries
@@ -461,7 +485,7 @@ fn Resolver.give_up<Packet: Any + Owned>(
 ) {
   proved require @is_valid(_station) and @has_id(entry) and not @ledger.is_awaiting(entry.ip, now)
 
-  claim @is_valid(_station)
+  claim @is_valid(_station) and @has_only_met(none, old self)
 
   @directory.set(entry.ip, :silent(now + @settings.failed_for))
   @ledger.note_silence(entry.ip, now)

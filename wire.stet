@@ -58,6 +58,13 @@ pub unique type Wire<Packet: Copy + Owned> {
   next_clone: Map<Size, Size> = Map(),
   exceptions: List<Size> = [],  // This is scratch space for a broadcast.
 }
+  // The audience knows of each host's address, and of every neighbor that it has an entry for.
+  claim every n, host in @hosts {
+    every ip: Ip {
+      (@medium.audience.may_own(n, ip) or not host.wants(ip))
+        and (@medium.audience.may_know(n, ip) or not host.knows(ip))
+    }
+  }
 
 pub fn Wire.new(conditions: Conditions = Conditions {}, seed: Int = 0) -> Wire<Packet> {
   Wire {
@@ -161,17 +168,23 @@ fn Wire.deliver_next(edit self) {
 // Most hosts would ignore the frame, so they only get their event. The others are called in their
 // turn, since what they send comes between the events, and draws from the same random numbers.
 fn Wire.broadcast(edit self, frame: Frame<Packet>) {
+  // No host is skipped that the message could change, or make speak.
+  claim every n, host in old @hosts {
+    if frame.payload is :arp(bytes) and host.is_concerned_by(bytes) { Wire.deliver(host: n) called }
+  }
+
   message = if frame.payload is :arp(bytes) { some(read_message(bytes)) } else { none }
-  @exceptions.clear()
-  @medium.audience.each_exception(frame.from, message, host => {
-    @exceptions.push(host)
-    if message is some(known) { @hosts[host].prefetch(known.sender_ip) }
-  })
+  @medium.audience.list_exceptions(frame.from, message, edit @exceptions)
+  if message is some(known) {
+    for host in @exceptions { @hosts[host].prefetch(known.sender_ip) }
+  }
 
   @medium.events.reserve(@hosts.size + 2)
   threshold = loss_threshold(@conditions.loss)
   var start: Size = 0
   for index in 0..@exceptions.size {
+    invariant every done in 0..index { Wire.deliver(host: @exceptions[done]) called }
+
     host = @exceptions[index]
     @medium.reach(start, host, frame.payload, @elapsed, threshold)
     @deliver(frame, host)
