@@ -51,6 +51,10 @@ spec fn is_passed(bucket: Int, from: Int, to: Int) -> Bool {
   if from <= to { from <= bucket < to } else { from <= bucket or bucket < to }
 }
 
+spec fn steps(from: Int, to: Int, size: Int) -> Int {
+  if from <= to { to - from } else { to - from + size }
+}
+
 // Whether this bucket has the address, or else is the empty one where it belongs.
 pub spec fn Buckets.is_place_for(self, ip: Ip, at: Int) -> Bool {
   0 <= at < @items.size
@@ -78,7 +82,9 @@ pub inline fn Buckets.start_lookup(self, ip: Ip) -> Lookup {
 }
 
 // This may be another address's bucket.
-pub inline fn Buckets.at_home(self, lookup: Lookup) -> Bucket {
+internal inline fn Buckets.at_home(self, lookup: Lookup) -> Bucket {
+  proved require lookup.is_for(@size())
+
   claim result == empty or @contents.get(result.ip) == result
 
   @items[lookup.home]
@@ -89,6 +95,8 @@ pub inline fn Buckets.at_home(self, lookup: Lookup) -> Bucket {
 internal inline fn Buckets.finish_lookup(edit self, lookup: Lookup) -> Bucket {
   proved require lookup.is_for(@size())
 
+  claim never panics
+  claim terminates
   claim Buckets.search_from.calls.size == 1
   claim result == (@contents.get(lookup.ip) else empty)
   claim identical(@contents, old @contents) and @size() == (old self).size()
@@ -117,10 +125,14 @@ pub inline fn Buckets.at(self, place: Int) -> Bucket { @items[place] }
 inline fn Buckets.search_from(self, start: Int, ip: Ip) -> Int {
   proved require start == home_for(ip, @size())
 
+  claim never panics
+  claim terminates
   claim @is_place_for(ip, result)
 
+  spec end = @items.find_where(bucket => bucket.ip == 0) else -1
   var at = start
   while @items[at].ip != ip and @items[at].ip != empty.ip {
+    decreases steps(at, end, @items.size)
     invariant 0 <= at < @items.size
     invariant every passed, bucket in @items {
       if is_passed(passed, start, at) { bucket.ip != ip and bucket.ip != 0 }
@@ -149,6 +161,8 @@ internal inline fn Buckets.put(edit self, place: Int, bucket: Bucket) {
 internal inline fn Buckets.remove(edit self, ip: Ip) -> u32 {
   proved require @contents.has(ip)
 
+  claim never panics
+  claim terminates
   claim result == (old @contents)[ip].id
   claim identical(@contents, (old @contents).without(ip)) and @size() == (old self).size()
 
@@ -158,6 +172,8 @@ internal inline fn Buckets.remove(edit self, ip: Ip) -> u32 {
   spec end = @items.find_where(bucket => bucket.ip == 0) else -1
   @contents = proof_only(@contents.without(ip))
   while @items[at].ip != empty.ip {
+    decreases steps(at, end, size)
+
     // The table is whole apart from the gap, which no bucket between it and `at` depends on.
     invariant @items.size == size and 0 <= gap < size and 0 <= at < size and gap != at
     invariant @items[gap].ip != 0 and @items.get(end) == empty and not is_passed(end, gap, at)

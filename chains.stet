@@ -73,7 +73,10 @@ pub fn Chains.new(item_count: Capacity, list_count: Size) -> Chains {
   Chains { item_count, links, order: proof_only(Order { lists, turns, next_turn: item_count }) }
 }
 
-pub fn Chains.first(self, list: Size) -> u32? {
+internal fn Chains.first(self, list: Size) -> u32? {
+  proved require list < @list_count()
+
+  claim never panics
   claim if result is some(first) { first < @item_count and @list_of(first) == list }
   claim every item in 0..@item_count {
     if @list_of(item) == list { result is some(first) and @turn_of(first) <= @turn_of(item) }
@@ -84,9 +87,11 @@ pub fn Chains.first(self, list: Size) -> u32? {
 }
 
 // Takes an item out of whichever list it's in, and adds it to the back of this one.
-pub fn Chains.move_to_back(edit self, item: u32, list: Size) {
+internal fn Chains.move_to_back(edit self, item: u32, list: Size) {
   require item < @item_count
+  proved require list < @list_count()
 
+  claim never panics
   claim @item_count == old @item_count and @list_count() == (old self).list_count()
   claim @list_of(item) == list
   claim every other in 0..@item_count {

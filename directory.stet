@@ -140,7 +140,9 @@ pub inline fn Directory.start_lookup(self, ip: Ip) -> Lookup {
 }
 
 // This is all that most packets need. It returns none if the lookup has to be finished.
-pub inline fn Directory.confirmed_at_home(self, lookup: Lookup, now: MonotonicTime) -> Mac? {
+internal inline fn Directory.confirmed_at_home(self, lookup: Lookup, now: MonotonicTime) -> Mac? {
+  proved require @can_finish(lookup)
+
   claim if result is some(mac) {
     @entries.get(lookup.ip) is some(entry) and entry.belief.status(now) == :confirmed(mac)
   }
@@ -152,6 +154,7 @@ pub inline fn Directory.confirmed_at_home(self, lookup: Lookup, now: MonotonicTi
 internal inline fn Directory.finish_lookup(edit self, lookup: Lookup) -> Entry? {
   proved require @can_finish(lookup)
 
+  claim never panics
   claim Buckets.search_from.calls.size == 1
   claim result == @entries.get(lookup.ip) and identical(@entries, old @entries)
   claim every id in 0..@capacity() {
@@ -165,6 +168,7 @@ internal inline fn Directory.finish_lookup(edit self, lookup: Lookup) -> Entry? 
 pub inline fn Directory.prefetch(self, ip: Ip) { @buckets.prefetch(ip) }
 
 pub inline fn Directory.get(self, ip: Ip) -> Entry? {
+  claim never panics
   claim result == @entries.get(ip)
 
   @entry_in(@buckets.at(@buckets.find(ip)))
@@ -191,6 +195,7 @@ internal fn Directory.add(edit self, ip: Ip, belief: Belief, now: MonotonicTime)
   require ip != empty.ip
   proved require not @entries.has(ip) and can_store(belief)
 
+  claim never panics
   claim if result is some(id) {
     @entries.get(ip) == Entry { ip, id, belief } and @has_renewed(id, old self)
   } else {
@@ -222,6 +227,7 @@ internal fn Directory.add(edit self, ip: Ip, belief: Belief, now: MonotonicTime)
 
 // An open inquiry is never forgotten, since packets may be waiting on it.
 fn Directory.least_useful(self, now: MonotonicTime) -> Entry? {
+  claim never panics
   claim if result is some(entry) {
     @entries.get(entry.ip) == entry and not entry.belief.is_inquiring()
   } else {
@@ -239,6 +245,7 @@ internal fn Directory.set(edit self, ip: Ip, belief: Belief) {
   proved require @entries.has(ip) and can_store(belief)
 
   spec id = (old @entries)[ip].id
+  claim never panics
   claim identical(@entries, (old @entries).with_entry(ip, Entry { ip, id, belief }))
   claim @has_renewed(id, old self)
 
@@ -260,6 +267,7 @@ inline fn Directory.store(edit self, place: Int, entry: Entry) {
     @groups.list_of(entry.id) == Int(Group.unused)
   }
 
+  claim never panics
   claim identical(@entries, (old @entries).with_entry(entry.ip, entry))
   claim @has_renewed(entry.id, old self)
 
@@ -294,6 +302,7 @@ internal fn Directory.set_inquiry(edit self, id: u32, inquiry: Inquiry) {
   require inquiry.tries > 0
   proved require any _, entry in @entries { entry.id == id and entry.belief.is_inquiring() }
 
+  claim never panics
   claim identical(@entries, old @entries) and @inquiry_of(id) == inquiry
   claim every other in 0..@capacity() {
     @turn_of(other) == (old self).turn_of(other)
@@ -306,7 +315,10 @@ internal fn Directory.set_inquiry(edit self, id: u32, inquiry: Inquiry) {
 
 // Returns the id of the open inquiry that was set longest ago.
 pub fn Directory.oldest_inquiry(self) -> u32? {
-  claim if result is some(id) { @entry_of(id) is some(entry) and entry.belief.is_inquiring() }
+  claim if result is some(id) {
+    @entry_of(id) is some(entry) and entry.belief.is_inquiring() and @inquiry_of(id).tries > 0
+  }
+
   claim every _, entry in @entries {
     if entry.belief.is_inquiring() { result is some(id) and @turn_of(id) <= @turn_of(entry.id) }
   }
@@ -326,6 +338,7 @@ pub spec fn Directory.entry_of(self, id: Int) -> Entry? {
 internal fn Directory.entry_with_id(self, id: u32) -> Entry {
   proved require @entry_of(id) is not none
 
+  claim never panics
   claim result == @entry_of(id)
 
   @get(@ip_by_id[id]) else panic("an id that's in use has an entry")
@@ -334,6 +347,7 @@ internal fn Directory.entry_with_id(self, id: u32) -> Entry {
 fn Directory.oldest(self, group: Group) -> Entry? {
   proved require group is not :unused
 
+  claim never panics
   claim if result is some(entry) {
     @entries.get(entry.ip) == entry and group_of(entry.belief) == group
   } else {
@@ -344,6 +358,7 @@ fn Directory.oldest(self, group: Group) -> Entry? {
 }
 
 pub fn Directory.clear(edit self) {
+  claim never panics
   claim every ip: Ip { not @entries.has(ip) }
 
   for done, group in [Group.inquiring, :silent, :overheard, :answered] {
@@ -351,6 +366,7 @@ pub fn Directory.clear(edit self) {
     invariant every _, entry in @entries { Int(group_of(entry.belief)) > done }
 
     while @oldest(group) is some(entry) {
+      decreases @entries.size()
       invariant @capacity() == (old self).capacity()
       invariant every _, other in @entries { Int(group_of(other.belief)) > done }
 
@@ -363,6 +379,7 @@ fn Directory.remove(edit self, ip: Ip) {
   proved require @entries.has(ip)
 
   spec freed = (old @entries)[ip].id
+  claim never panics
   claim identical(@entries, (old @entries).without(ip)) and @has_renewed(freed, old self)
   claim every other in 0..@capacity() {
     @groups.list_of(other) == if other == freed { 0 } else { (old @groups).list_of(other) }

@@ -138,16 +138,20 @@ pub fn Parking.new<Packet: Any + Owned>(
 
 // Adds a packet to the back of its queue. If the store was full, this returns the packet that was
 // pushed out to make room.
-pub fn Parking.park<Packet: Any + Owned>(
+internal fn Parking.park<Packet: Any + Owned>(
   edit self,
   take parked: Parked<Packet>,
 ) -> Parked<Packet>? {
+  proved require parked.queue < @queue_count()
+
+  claim never panics
   claim (result is none) == (old @size < @capacity())
   claim @waiting.size > 0 and @waiting[@waiting.size - 1] == parked.stay()
   claim has_left(result, old @waiting, @waiting[..@waiting.size - 1])
 
   queue = parked.queue
   pushed_out = if @size == @slots.size { @push_out(queue) } else { none }
+  prove any held in @slots { held is none }
   slot = @by_age.first(free) else panic("room was just made")
   @waiting = proof_only(@waiting + [parked.stay()])
   @order = proof_only(@order + [slot])
@@ -168,6 +172,9 @@ pub fn Parking.park<Packet: Any + Owned>(
 // The packet that has waited longest goes, as its neighbor is the least likely to answer. But a
 // queue that has half of the store pays for itself, so that a flood can't push out all the others.
 fn Parking.push_out<Packet: Any + Owned>(edit self, queue: u32) -> Parked<Packet>? {
+  proved require queue < @queue_count()
+
+  claim never panics
   claim has_left(result, old @waiting, @waiting) and (result is none) == (old @size == 0)
 
   last = @newest[queue]
@@ -179,7 +186,10 @@ fn Parking.push_out<Packet: Any + Owned>(edit self, queue: u32) -> Parked<Packet
 }
 
 // Removes the packet at the front of a queue.
-pub fn Parking.pop<Packet: Any + Owned>(edit self, queue: u32) -> Parked<Packet>? {
+internal fn Parking.pop<Packet: Any + Owned>(edit self, queue: u32) -> Parked<Packet>? {
+  proved require queue < @queue_count()
+
+  claim never panics
   claim has_left(result, old @waiting, @waiting)
   claim if result is some(parked) {
     parked.queue == queue
@@ -193,6 +203,7 @@ pub fn Parking.pop<Packet: Any + Owned>(edit self, queue: u32) -> Parked<Packet>
 
 // Removes the packet that has waited longest of all, which is at the front of its queue too.
 pub fn Parking.pop_oldest<Packet: Any + Owned>(edit self) -> Parked<Packet>? {
+  claim never panics
   claim has_left(result, old @waiting, @waiting)
   claim if result is some(parked) { parked.stay() == (old @waiting)[0] } else { @size == 0 }
 
@@ -203,6 +214,7 @@ fn Parking.vacate<Packet: Any + Owned>(edit self, slot: u32) -> Parked<Packet> {
   // The slot has to be at the front of its queue.
   proved require @queue_in(slot) >= 0 and @links[@newest[@queue_in(slot)]].next == slot
 
+  claim never panics
   claim result.queue == (old self).queue_in(slot)
   claim has_left(some(result), old @waiting, @waiting)
 

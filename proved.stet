@@ -1,5 +1,5 @@
 // This file is only here for its proofs. A law about several calls is a function that makes them.
-import ./neighbors { Host, Ip, is_claim_on }
+import ./neighbors { Host, Ip, Output, is_claim_on }
 
 // Everything that can be done to a host, short of claiming an address again.
 pub type Call = send(Ip, Int) | receive(List<u8>) | tick | release_address
@@ -31,15 +31,56 @@ pub fn defend_then_carry_on(
   }
 }
 
-// A host that has been made needs no more memory, if its caller's `emit` doesn't.
-pub fn make_every_call(edit host: Host<Int>, address: Ip, payload: [u8], now: MonotonicTime) {
-  claim never allocates
+// A confirmed neighbor's packet reaches the caller's own closure at once, and nothing else does.
+pub fn send_to_confirmed(
+  edit host: Host<Int>,
+  to: Ip,
+  packet: Int,
+  now: MonotonicTime,
+) -> List<Output<Int>> {
+  claim if (old host).status(to, now) is some(:confirmed(owner)) {
+    result == [Output<Int>.packet(owner, packet)]
+  }
 
-  host.claim_address(address, now, _ => {}) catch _ {}
-  host.send(address, 0, now, _ => {})
+  var outputs = List<Output<Int>>()
+  host.send(to, packet, now, (take out) => outputs.push(out))
+  outputs
+}
+
+pub type Method = claim_address | send | receive | tick | release_address | status | next_deadline
+
+// A host that has been made needs no more memory, if its caller's `emit` doesn't. Nor does any call
+// panic, whatever state the host is in, and whatever bytes, address and time it's given.
+pub fn make_any_call(
+  edit host: Host<Int>,
+  method: Method,
+  address: Ip,
+  payload: [u8],
+  now: MonotonicTime,
+) {
+  claim never allocates
+  claim never panics
+
+  match method {
+    :claim_address => host.claim_address(address, now, _ => {}) catch _ {}
+    :send => host.send(address, 0, now, _ => {})
+    :receive => host.receive(payload, now, _ => {}) catch _ {}
+    :tick => host.tick(now, _ => {})
+    :release_address => host.release_address(_ => {})
+    :status => _ = host.status(address, now)
+    :next_deadline => _ = host.next_deadline()
+  }
+}
+
+pub fn close_any_host(take host: Host<Int>) {
+  claim never panics
+
+  host.close(_ => {})
+}
+
+// No frame makes a host hang.
+pub fn receive_any_bytes(edit host: Host<Int>, payload: [u8], now: MonotonicTime) {
+  claim terminates
+
   host.receive(payload, now, _ => {}) catch _ {}
-  host.tick(now, _ => {})
-  host.release_address(_ => {})
-  _ = host.status(address, now)
-  _ = host.next_deadline()
 }

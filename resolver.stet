@@ -409,6 +409,7 @@ internal fn Resolver.reset<Packet: Any + Owned>(edit self, emit: fn(take Output<
   claim @is_empty() and @ledger.frame_count() == (old @ledger).frame_count()
 
   while @parking.pop_oldest() is some(parked) {
+    decreases @parking.size
     invariant @owes([]) and @only_parks_for_asking(none)
     invariant @ledger.frame_count() == (old @ledger).frame_count()
 
@@ -436,7 +437,7 @@ fn Resolver.ask<Packet: Any + Owned>(
   emit: fn(take Output<Packet>),
 ) {
   proved require @is_consistent(station, entry.ip) and not @ledger.is_awaiting(entry.ip, now)
-  proved require @has_id(entry) and entry.belief.is_inquiring()
+  proved require @has_id(entry) and entry.belief.is_inquiring() and nth > 0
   proved require if entry.belief is :rechecking(owner) {
     @directory.entries[entry.ip].belief.owner() == owner
   }
@@ -544,6 +545,7 @@ fn Resolver.adopt<Packet: Any + Owned>(
   prove @has_sound_entries(_station) and @tracks_questions() and @is_in_deadline_order(none)
   if entry.belief is not :asking { return }  // This saves reading a queue that has to be empty.
   while @parking.pop(entry.id) is some(parked) {
+    decreases @parking.size
     invariant @owes([]) and @only_parks_for_asking(entry.ip)
     invariant (old @ledger.lines).is_prefix_of(@ledger.lines)
     invariant @ledger.drop_count() == (old @ledger).drop_count()
