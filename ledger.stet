@@ -226,11 +226,13 @@ internal inline fn Ledger.broadcast<Packet: Any + Owned>(
   @speak(Mac.broadcast(), message, emit)
 }
 
-pub inline fn Ledger.notify<Packet: Any + Owned>(
+internal inline fn Ledger.notify<Packet: Any + Owned>(
   edit self,
   notice: Notice,
   emit: fn(take Output<Packet>),
 ) {
+  proved require if notice is :address_won(address) { @standing == :using(address) }
+
   @lines = proof_only(@lines + [Line.notice(notice)])
   emit(:notice(notice))
 }

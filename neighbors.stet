@@ -257,6 +257,18 @@ pub fn Host.receive<Packet: Any + Owned>(
       and (answer.sender_mac, answer.sender_ip) == (@mac, own)
   }
 
+  // A rival for a confirmed neighbor's address is reported, and doesn't get its traffic.
+  claim every ip: Ip {
+    every rival: Mac {
+      if (old self).is_from_another(payload)
+          and is_claim_on(ip, payload)
+          and arp.sender_mac_in(payload) == u64(rival)
+          and (old @resolver).status_of(ip, now) is some(:confirmed(owner)) {
+        @resolver.has_upheld(ip, owner, rival)
+      }
+    }
+  }
+
   // Only what the payload really says counts as a claim to an address.
   claim every ip: Ip {
     every mac: Mac {

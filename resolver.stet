@@ -177,6 +177,21 @@ pub spec fn Resolver.has_handled<Packet: Any + Owned>(
   }
 }
 
+// Whether an address is still its owner's after a claim to it, and any rival has just been
+// reported. The last line is the question that then rechecks the owner.
+pub spec fn Resolver.has_upheld<Packet: Any + Owned>(
+  self,
+  ip: Ip,
+  owner: Mac,
+  claimant: Mac,
+) -> Bool {
+  @directory.entries.get(ip) is some(entry)
+    and entry.belief.owner() == owner
+    and (claimant == owner
+      or @ledger.lines.get(@ledger.lines.size - 2)
+        == Line.notice(:duplicate_claim(ip, owner, claimant)))
+}
+
 spec fn question_line(station: Station, to: Mac, neighbor: Ip) -> Line {
   :arp(to, Message.request(station.mac, station.ip, neighbor))
 }
@@ -337,6 +352,10 @@ internal fn Resolver.hear<Packet: Any + Owned>(
   claim (old @ledger.lines).is_prefix_of(@ledger.lines)
   claim @ledger.drop_count() == (old @ledger).drop_count()
   claim not @is_waiting_for(message.sender_ip) and @has_only_met(message.sender_ip, old self)
+  claim if (old self).status_of(message.sender_ip, now) is some(:confirmed(owner)) {
+    @has_upheld(message.sender_ip, owner, message.sender_mac)
+  }
+
   claim if message.target_ip != station.ip and not (old @directory.entries).has(message.sender_ip) {
     identical(self, old self)
   }
