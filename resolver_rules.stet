@@ -1,0 +1,171 @@
+// The terms that the resolver's claims are written in. None of this is compiled.
+part of resolver
+
+// This holds between a host's calls, while it's using an address.
+pub spec fn Resolver.is_valid<Packet: Any + Owned>(self, station: Station) -> Bool {
+  @owes([]) and @is_consistent(station, none)
+}
+
+// The inquiry for `unasked` may have no deadline yet.
+pub spec fn Resolver.is_consistent<Packet: Any + Owned>(
+  self,
+  station: Station,
+  unasked: Ip?,
+) -> Bool {
+  @only_parks_for_asking(none)
+    and @has_sound_entries(station)
+    and @tracks_questions()
+    and @is_in_deadline_order(unasked)
+}
+
+// The packets that are owed are the parked ones, and then these.
+pub spec fn Resolver.owes<Packet: Any + Owned>(self, in_hand: [Ticket]) -> Bool {
+  @ledger.owed.size == @parking.waiting.size + in_hand.size
+    and (every at, stay in @parking.waiting { @ledger.owed[at] == stay.ticket })
+    and (every at, ticket in in_hand { @ledger.owed[@parking.waiting.size + at] == ticket })
+}
+
+// Each parked packet is in its own neighbor's queue, and that neighbor is being asked for, unless
+// it's the one whose queue is about to be emptied.
+pub spec fn Resolver.only_parks_for_asking<Packet: Any + Owned>(self, emptying: Ip?) -> Bool {
+  every stay in @parking.waiting {
+    stay.to == stay.ticket.to
+      and @directory.entries.get(stay.to) is some(entry)
+      and entry.id == stay.queue
+      and (entry.belief is :asking or emptying == stay.to)
+  }
+}
+
+pub spec fn Resolver.has_sound_entries<Packet: Any + Owned>(self, station: Station) -> Bool {
+  @speaks_for(station) and every ip: Ip {
+    if @directory.entries.get(ip) is some(entry) { is_sound(entry, @ledger.heard, station.ip) }
+  }
+}
+
+// An entry is for another host, and any owner that it names has claimed its address.
+spec fn is_sound(entry: Entry, heard: SpecSet<(Ip, Mac)>, own: Ip) -> Bool {
+  entry.ip != own
+    and entry.ip.is_for_one_host()
+    and if entry.belief.owner() is some(mac) { heard.has((entry.ip, mac)) }
+}
+
+// Each open question belongs to an inquiry, whose deadline is when it runs out.
+pub spec fn Resolver.tracks_questions<Packet: Any + Owned>(self) -> Bool {
+  every ip: Ip {
+    if @ledger.questions.get(ip) is some(until) { @directory.deadline_for(ip) == until }
+  }
+}
+
+// Every question waits equally long, so inquiries come due in the order of their turns.
+pub spec fn Resolver.is_in_deadline_order<Packet: Any + Owned>(self, unasked: Ip?) -> Bool {
+  @ledger.has_clock_stepped_back or every first: Ip {
+    if unasked != first and @directory.deadline_for(first) is some(due) {
+      due <= @ledger.last_asked + @settings.retry_interval and every second: Ip {
+        if unasked != second
+            and @directory.deadline_for(second) is some(later)
+            and @directory.turn_for(first) <= @directory.turn_for(second) {
+          due <= later
+        }
+      }
+    }
+  }
+}
+
+// Whether a tick at this time would come no later than any inquiry needs it.
+pub spec fn Resolver.can_wait_until<Packet: Any + Owned>(self, time: MonotonicTime?) -> Bool {
+  every ip: Ip {
+    if @directory.deadline_for(ip) is some(due) {
+      time is some(tick) and (tick <= due or @ledger.has_clock_stepped_back)
+    }
+  }
+}
+
+spec fn Resolver.speaks_for<Packet: Any + Owned>(self, station: Station) -> Bool {
+  @ledger.standing == :using(station.ip)
+    and station.ip.is_for_one_host()
+    and station.mac.is_unicast()
+}
+
+pub spec fn Resolver.is_waiting_for<Packet: Any + Owned>(self, ip: Ip) -> Bool {
+  @directory.entries.get(ip) is some(entry) and entry.belief is :asking
+}
+
+// Whether this is the only address that can have gained an entry.
+pub spec fn Resolver.has_only_met<Packet: Any + Owned>(
+  self,
+  stranger: Ip?,
+  before: Resolver<Packet>,
+) -> Bool {
+  every ip: Ip {
+    stranger == ip or before.directory.entries.has(ip) or not @directory.entries.has(ip)
+  }
+}
+
+pub spec fn Resolver.is_same_as<Packet: Any + Owned>(self, before: Resolver<Packet>) -> Bool {
+  identical(@directory, before.directory)
+    and identical(@parking, before.parking)
+    and @ledger.lines == before.ledger.lines
+}
+
+spec fn Resolver.has_id<Packet: Any + Owned>(self, entry: Entry) -> Bool {
+  @directory.entries.get(entry.ip) is some(known) and known.id == entry.id
+}
+
+pub spec fn Resolver.is_empty<Packet: Any + Owned>(self) -> Bool {
+  @ledger.owed.is_empty() and @parking.size == 0 and every ip: Ip { not @directory.entries.has(ip) }
+}
+
+pub spec fn Resolver.status_of<Packet: Any + Owned>(self, ip: Ip, now: MonotonicTime) -> Status? {
+  (try @directory.entries.get(ip)).belief.status(now)
+}
+
+pub spec fn Resolver.is_confirmed<Packet: Any + Owned>(self, ip: Ip, now: MonotonicTime) -> Bool {
+  @status_of(ip, now) is some(:confirmed(_))
+}
+
+// What has to have been put out for a packet to a neighbor, after these earlier lines.
+pub spec fn Resolver.has_handled<Packet: Any + Owned>(
+  self,
+  ticket: Ticket,
+  status: Status?,
+  earlier: [Line],
+) -> Bool {
+  (lines, at) = (@ledger.lines, earlier.size)
+  match status {
+    some(:confirmed(owner)) => lines == earlier + [Line.sent(ticket, owner)]
+    // The packet isn't held up, and nobody but the owner is asked.
+    some(:stale(owner)) => lines.get(at) == Line.sent(ticket, owner)
+      and (lines.size == at + 1 or (lines.size == at + 2 and @has_asked(at + 1, owner, ticket.to)))
+    // The packet shares the inquiry that's open.
+    some(:unresolved) => @ledger.has_kept(ticket, at)
+    some(:failed) => lines == earlier + [Line.dropped(ticket)]
+    none => (@has_asked(at, Mac.broadcast(), ticket.to) and @ledger.has_kept(ticket, at + 1))
+      or (@directory.is_full_of_inquiries() and lines == earlier + [Line.dropped(ticket)])
+  }
+}
+
+// Whether an address is still its owner's after a claim to it, and any rival has just been
+// reported. The last line is the question that then rechecks the owner.
+pub spec fn Resolver.has_upheld<Packet: Any + Owned>(
+  self,
+  ip: Ip,
+  owner: Mac,
+  claimant: Mac,
+) -> Bool {
+  @directory.entries.get(ip) is some(entry)
+    and entry.belief.owner() == owner
+    and (claimant == owner
+      or @ledger.lines.get(@ledger.lines.size - 2)
+        == Line.notice(:duplicate_claim(ip, owner, claimant)))
+}
+
+spec fn question_line(station: Station, to: Mac, neighbor: Ip) -> Line {
+  :arp(to, Message.request(station.mac, station.ip, neighbor))
+}
+
+spec fn Resolver.has_asked<Packet: Any + Owned>(self, line: Int, mac: Mac, ip: Ip) -> Bool {
+  @ledger.lines.get(line) is some(:arp(to, question))
+    and to == mac
+    and question.operation is :request
+    and question.target_ip == ip
+}
