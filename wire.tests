@@ -67,3 +67,20 @@ test "traffic follows an address to the host that takes it over" {
   wire.send(0, ip(2), 1)
   expect arrivals(wire.run_for(1s), heir) == [1]
 }
+
+// The proofs stop at the hosts that a broadcast is delivered to. This follows the defense back.
+test "a probe meets its defense, wherever the owner is on a crowded wire" {
+  var wire = settled(130)
+  (owner, rival) = (each(0, 63, 64, 129), each(1, 65, 128))
+
+  // The owner has changed its address since it was attached.
+  wire.claim_address(owner, ip(500))
+  _ = wire.run_for(10s)
+  wire.claim_address(rival, ip(500))
+  notices = wire.run_for(1m).filter_map(event => {
+    if event.action is :emitted(:notice(notice)) { (event.host, notice) } else { none }
+  })
+
+  expect notices == [(rival, :address_refused(ip(500), mac(owner + 1)))]
+  expect wire.hosts[owner].standing() == :using(ip(500))
+}

@@ -1,0 +1,91 @@
+// The proofs read a host's ledger. This watches what its closure really gets, under any order of
+// calls: addresses come and go, clones speak, and the clock steps back.
+import random
+import ../arp { Message }
+import ../helpers { at, ip, mac }
+import ../neighbors { Host, Ip, Mac, Output, Settings, Standing }
+
+type Watch {
+  owed: List<(Ip, Int)> = [],  // The packets that haven't come back, oldest first.
+  claims_heard: Set<(Ip, Mac)> = Set(),
+}
+
+// `standing` is the host's after the call that put this out.
+fn Watch.see(edit self, out: Output<Int>, standing: Standing) {
+  match out {
+    :packet(to, packet) => {
+      destination = @settle(packet)
+      expect standing is :using(_) and @claims_heard.has((destination, to))
+    }
+    :dropped(to, packet, _) => expect @settle(packet) == to
+    :arp(_, bytes) => {
+      (sender, target) = (Ip(bytes.load_be32(14)), Ip(bytes.load_be32(24)))
+      expect standing == if sender == 0 { :probing(target) } else { :using(sender) }
+    }
+    :notice(_) => {}
+  }
+}
+
+// Returns the packet's destination.
+fn Watch.settle(edit self, packet: Int) -> Ip {
+  position = @owed.find_where(((_, other)) => other == packet) else panic("it came back twice")
+  (to, _) = @owed.remove(position)
+  expect @owed[..position].all(((other, _)) => other != to)
+  to
+}
+
+fn any_message(edit rng: random.Rng) -> Message {
+  Message {
+    operation: if rng.chance(0.6) { :reply } else { :request },
+    sender_mac: mac(1 + rng.below(4)),
+    sender_ip: if rng.chance(0.1) { Ip(0) } else { ip(1 + rng.below(12)) },
+    target_ip: ip(1 + rng.below(2)),
+  }
+}
+
+type Small = Int where 1 <= it <= 8
+
+test "a host's outputs keep the rules, whatever its caller does" (
+  seed: u32,
+  max_neighbors: Small,
+  max_parked: Small,
+) {
+  var host = Host<Int>.new(mac(1), Settings { max_neighbors, max_parked, confirmed_for: 5s })
+  var watch = Watch {}, rng = random.new(seed), now = at(0s)
+  for step in 0..600 {
+    var outputs = List<Output<Int>>()
+    choice = if host.standing() is :no_address and rng.chance(0.3) { 0 } else { rng.below(100) }
+    match choice {
+      0 => host.claim_address(ip(1 + rng.below(2)), now, out => outputs.push(out))
+      1 => host.release_address(out => outputs.push(out))
+      2..=4 => now -= rng.below(5) * 1s
+      5..=29 => {
+        now += rng.below(4) * 500ms
+        host.tick(now, out => outputs.push(out))
+      }
+      30..=49 => {
+        message = any_message(edit rng)
+        watch.claims_heard.add((message.sender_ip, message.sender_mac))
+        host.receive(message.encode(), now, out => outputs.push(out))
+      }
+      else => {
+        to = ip(1 + rng.below(12))
+        watch.owed.push((to, step))
+        host.send(to, step, now, out => outputs.push(out))
+      }
+    }
+
+    for out in outputs { watch.see(out, host.standing()) }
+    expect watch.owed.size == host.parked_count()
+  }
+
+  // No packet waits for ever.
+  for _ in 0..1000 {
+    due = host.next_deadline() else break
+    var outputs = List<Output<Int>>()
+    host.tick(due, out => outputs.push(out))
+    for out in outputs { watch.see(out, host.standing()) }
+  }
+
+  expect host.next_deadline() is none and watch.owed.is_empty()
+}
