@@ -39,6 +39,7 @@
 - A host defends its address once, and gives it up at a second conflict within ten seconds.
 - After ten conflicts with no address won, each probe first waits a minute.
 - A late tick delays the later probes and questions, and never shortens the wait for an answer.
+- If the caller's clock steps back, a question may be repeated or given up late. No packet is lost.
 - A message from this host's own hardware address is ignored as an echo, unless its sender has the
   address that's being probed.
 - A message whose sender has a zero or group hardware address, or a group's network address, is

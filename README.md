@@ -111,26 +111,65 @@ The hash isn't keyed, so addresses that are picked to collide can make a lookup 
 `max_neighbors` entries.
 
 ## What's proved
-- Once a probing host has received a readable message from a sender with that address, it has no
-  address until `claim_address` is called again (proved.stet). That a host with no address puts out
-  nothing in that address's name is only tested.
-- A send to a confirmed neighbor hashes its address once, and searches the table at most once. That
-  the packet then goes out is only tested.
-- `claim_address`, `send`, `receive`, `tick` and `release_address` allocate nothing, apart from what
-  your closure does.
-- No bytes make the ARP decoder panic, and every message from a possible sender reads back as it was
-  written.
-- The rule that judges a claim confirms a neighbor only on an answer to an open question, and treats
-  every rival for a confirmed one as a dispute. Acting on its verdict is only tested.
+These hold for a `Host` after any calls, with any bytes and any times.
+- **Each packet comes back exactly once,** as sent or as dropped. Between calls, the only ones that
+  haven't are the parked ones, and `close` leaves none.
+- **The packets for one address come back in the order that they were handed over.**
+- **Packets share one inquiry.** A packet for an unresolved neighbor is parked, with no new question.
+  While the host keeps its address, it asks for a neighbor again only once the last question has run
+  out, or it has heard from that address.
+- **A packet only goes to a hardware address that claimed its destination,** at some time, in a
+  message that was passed to `receive`. A packet for a group goes to `group_mac`.
+- **A defended address is never used.** Once a probing host has received a readable message from a
+  sender with that address, it has no address, and puts nothing on the wire, until `claim_address` is
+  called again. A host sends packets only while it has an address, and each of its messages is in that
+  address's name, or is a probe for the one that it wants.
+- **A send to a confirmed neighbor is a single lookup.** It hashes the address once, searches the
+  table at most once, and never enters the code that parks and asks. The packet goes out in that call,
+  to the confirmed owner, and nothing else comes out.
+- A packet for a stale neighbor goes out at once too, and that call asks nobody but the owner. One for
+  an unknown neighbor is parked behind a broadcast question, unless every entry is an open inquiry.
+- A host that has an address answers another host's request or probe for it. Any message from a
+  neighbor sends the packets that were waiting for it. A rival for a confirmed neighbor is reported,
+  and the entry keeps its owner.
+- `next_deadline` is never out of date, and there is one whenever a packet is parked. If the caller's
+  clock has never stepped back, it's no later than any open question runs out.
+- None of `claim_address`, `send`, `receive`, `tick`, `release_address`, `status` and `next_deadline`
+  panics or allocates, apart from what your closure does. `close` doesn't panic, and `receive` always
+  ends.
+- The decoder accepts just the messages that `is_readable` in arp.stet describes byte by byte, and
+  reads the sender and the target address from where RFC 826 puts them. Every message from a possible
+  sender reads back as it was written.
 
-The proofs about a Host are checked for packets of type Int. For any type, the compiler checks that
-the host has no code that copies or discards a packet, so a packet can be a `must finish` buffer.
+Those rest on proofs that the hash table and the directory behave as maps, that a belief reads back as
+it was packed, and that the store behaves as one list.
+
+On a `Wire`, a broadcast is passed on for delivery to every host that its message could change or make
+speak.
+
+### Where the proofs stop
+- A claim can't see a closure's calls, so the claims about outputs read a proof-only record, which
+  ledger.stet writes beside each call of `emit`. That those few lines agree is only tested, except
+  for a send to a confirmed neighbor, which proved.stet follows into the closure. A script,
+  test/one_way_out.sh, checks that no other module calls `emit`.
+- They're checked for packets of type Int, and most also for Text, with the closures that this
+  project passes. For any type, the compiler checks that the host has no code that copies or discards
+  a packet, so a packet can be a `must finish` buffer.
+- "Confirmed", "stale" and the rest mean what `status` returns. The rule that judges a claim is proved
+  to confirm a neighbor only on an answer to an open question. That the host confirms one just when
+  that rule says so, and for how long, is only tested.
+- A defense that's lost, or isn't passed to `receive` in time, can't stop a probe.
 
 ## What's only tested
-That each packet comes back exactly once and in order, that packets share one inquiry, and that they
-only go to a host that claimed their address. tests/model.tests compares every output with a plain
-version's, and tests/rules.tests watches five competing hosts on a bad wire. The hash table and the
-store keep their run-time checks, so an index that's out of range would panic.
+- How many questions an inquiry asks, that it ends, and that `tick` ends. So it's only tested that a
+  parked packet comes back in good time.
+- Which entry is forgotten and which packet is pushed out when there's no room, the reason that's
+  given for a drop, most notices, and the address that `group_mac` works out. tests/model.tests
+  compares the outputs for neighbors with a plain version's.
+- That a host sends three probes and wins its address on time, and what it does about a rival after
+  that. Only the steps of the probe's own schedule have claims, in ownership.stet.
+- The rest of the wire: that it delivers what it's passed, its unicast frames, losses and timers, and
+  that it doesn't panic. tests/plain_wire.tests compares it with a wire that calls every host.
 
-That the wire, which only calls the hosts that a frame or a deadline may concern, gives the same
-events as one that calls them all. tests/plain_wire.tests compares the two.
+tests/rules.tests watches five competing hosts on a bad wire, and tests/outputs.tests one host whose
+caller changes its address and steps its clock back.
