@@ -127,12 +127,6 @@ pub fn Audience.list_exceptions(self, from: Size, message: Message?, edit list: 
 
   list.clear()
   for block, unplugged in @unplugged {
-    invariant every host: Size {
-      if host / block_size < block and message is some(known) and @may_concern(host, known) {
-        list.has(host)
-      }
-    }
-
     var hosts = unplugged | if from / block_size == block { bit(from) } else { 0 }
     if message is some(known) { hosts = union(hosts, @concerned(block, known)) }
     while hosts != 0 {

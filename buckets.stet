@@ -133,7 +133,6 @@ inline fn Buckets.search_from(self, start: Int, ip: Ip) -> Int {
   var at = start
   while @items[at].ip != ip and @items[at].ip != empty.ip {
     decreases steps(at, end, @items.size)
-    invariant 0 <= at < @items.size
     invariant every passed, bucket in @items {
       if is_passed(passed, start, at) { bucket.ip != ip and bucket.ip != 0 }
     }

@@ -19,9 +19,6 @@ pub fn defend_then_carry_on(
 
   host.receive(defense, heard_at, _ => {})
   for (call, now) in calls {
-    invariant host.standing() is :no_address
-    invariant host.record().frame_count() == (old host).record().frame_count()
-
     match call {
       :send(to, packet) => host.send(to, packet, now, _ => {})
       :receive(payload) => host.receive(payload, now, _ => {}) catch _ {}

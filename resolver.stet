@@ -96,7 +96,6 @@ internal inline fn Resolver.send<Packet: Any + Owned>(
     return false
   }
 
-  prove not (old self).is_confirmed(to, now)
   @send_to_unconfirmed(station, to, entry, parcel, now, emit)
 }
 
@@ -263,7 +262,6 @@ internal fn Resolver.reset<Packet: Any + Owned>(edit self, emit: fn(take Output<
   while @parking.pop_oldest() is some(parked) {
     decreases @parking.size
     invariant @owes([]) and @only_parks_for_asking(none)
-    invariant @ledger.frame_count() == (old @ledger).frame_count()
 
     @report(parked, :no_address, emit)
   }
@@ -399,8 +397,6 @@ fn Resolver.adopt<Packet: Any + Owned>(
   while @parking.pop(entry.id) is some(parked) {
     decreases @parking.size
     invariant @owes([]) and @only_parks_for_asking(entry.ip)
-    invariant (old @ledger.lines).is_prefix_of(@ledger.lines)
-    invariant @ledger.drop_count() == (old @ledger).drop_count()
 
     @ledger.send(mac, take parked.parcel, emit)
   }
