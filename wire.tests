@@ -84,3 +84,12 @@ test "a probe meets its defense, wherever the owner is on a crowded wire" {
   expect notices == [(rival, :address_refused(ip(500), mac(owner + 1)))]
   expect wire.hosts[owner].standing() == :using(ip(500))
 }
+
+test "an owner defends its address against a host with the same hardware address" {
+  var wire = settled(2)
+  clone = wire.attach(mac(1))
+  wire.claim_address(clone, ip(1))
+  _ = wire.run_for(1m)
+  expect wire.hosts[clone].standing() is :no_address
+  expect wire.hosts[0].standing() == :using(ip(1))
+}
