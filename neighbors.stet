@@ -247,14 +247,16 @@ pub fn Host.receive<Packet: Any + Owned>(
       and every ticket in @record().owed { u32(ticket.to) != arp.sender_ip_in(payload) }
   }
 
-  // A request for the host's address is answered, which is how a rival's probe gets its defense.
-  claim if (old self).is_from_another(payload)
-      and @standing() is :using(own)
-      and is_request_for(own, payload) {
-    @record().lines.get((old self).record().lines.size) is some(:arp(to, answer))
+  // A request for the host's address is answered. A probe gets that defense whoever it's from.
+  claim if (old self).standing() is :using(own)
+      and is_request_for(own, payload)
+      and ((old self).is_from_another(payload) or is_claim_on(Ip(0), payload)) {
+    @standing() == :using(own)
+      and @record().lines.get((old self).record().lines.size) is some(:arp(to, answer))
       and u64(to) == arp.sender_mac_in(payload)
       and answer.operation is :reply
       and (answer.sender_mac, answer.sender_ip) == (@mac, own)
+      and u32(answer.target_ip) == arp.sender_ip_in(payload)
   }
 
   // A rival for a confirmed neighbor's address is reported, and doesn't get its traffic.
