@@ -41,6 +41,6 @@
 - A late tick delays the later probes and questions, and never shortens the wait for an answer.
 - If the caller's clock steps back, a question may be repeated or given up late. No packet is lost.
 - A message from this host's own hardware address is ignored as an echo, unless its sender has the
-  address that's being probed.
+  address that's being probed, or it's a probe for the address that this host is using.
 - A message whose sender has a zero or group hardware address, or a group's network address, is
   refused.

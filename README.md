@@ -129,10 +129,10 @@ These hold for a `Host` after any calls, with any bytes and any times.
   to the confirmed owner, and nothing else comes out.
 - A packet for a stale neighbor goes out at once too, and that call asks nobody but the owner. One for
   an unknown neighbor is parked behind a broadcast question, unless every entry is an open inquiry.
-- A host that has an address answers a request or a probe for it, unless the sender gives one of the
-  host's addresses as its own. With that exception, any readable message sends the packets that were
-  waiting for its sender. And a rival for a confirmed neighbor is reported, while the entry keeps its
-  owner.
+- A host that has an address answers every probe for it, and keeps it.
+- Unless its sender gives one of the host's addresses as its own, a request for the host's address is
+  answered, and any readable message sends the packets that were waiting for its sender. With the same
+  exception, a rival for a confirmed neighbor is reported, while the entry keeps its owner.
 - `next_deadline` is never out of date, and there is one whenever a packet is parked. If the caller's
   clock has never stepped back, it's no later than any open question runs out.
 - None of `claim_address`, `send`, `receive`, `tick`, `release_address`, `status` and `next_deadline`

@@ -43,6 +43,10 @@ pub fn Message.request(sender_mac: Mac, sender_ip: Ip, target_ip: Ip) -> Message
   Message { operation: :request, sender_mac, sender_ip, target_ip }
 }
 
+pub fn Message.is_probe_for(self, address: Ip) -> Bool {
+  @operation is :request and @sender_ip == 0 and @target_ip == address
+}
+
 // The reply to this request, from the owner of the address that it asks for.
 pub fn Message.answer(self, owner: Mac) -> Message {
   Message {

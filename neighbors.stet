@@ -291,9 +291,8 @@ pub fn Host.receive<Packet: Any + Owned>(
   prove @is_concerned_by(payload)
     == (@wants(message.sender_ip) or @knows(message.sender_ip) or @wants(message.target_ip))
 
-  // Some wires echo a host's own broadcasts. But a probe doesn't name the address as its sender's,
-  // so a message that does may be from a clone that has the same hardware address.
-  if sender == @mac and @standing() != :probing(message.sender_ip) { return }
+  // Some wires echo a host's own broadcasts.
+  if sender == @mac and not suggests_clone(message, @standing()) { return }
 
   reaction = @ownership.hear(message, now)
   @resolver.ledger.note_standing(@ownership.standing)
@@ -322,6 +321,16 @@ pub fn Host.receive<Packet: Any + Owned>(
   }
 
   @deadline = earliest_deadline(@ownership, @resolver)
+}
+
+// Whether a message from a host's own hardware address is likely to be another host's. A host
+// doesn't use an address while it probes for it, or probe for one that it uses.
+fn suggests_clone(message: Message, standing: Standing) -> Bool {
+  match standing {
+    :no_address => false
+    :probing(address) => message.sender_ip == address
+    :using(address) => message.is_probe_for(address)
+  }
 }
 
 // Does whatever has come due. Pass every frame that has arrived to `receive` first, since a defense

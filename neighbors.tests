@@ -70,6 +70,14 @@ test "a host's own echo isn't a rival" {
   expect rig.host.standing() == :using(ip(1))
 }
 
+test "a late echo of a host's own probe is answered, and changes nothing" {
+  var rig = Rig.ready()
+  answer = Message { ..reply(mac(1), ip(1)), target_ip: Ip(0) }
+  expect rig.hear(probe(mac(1), ip(1))) == [unicast(mac(1), answer)]
+  expect rig.hear(answer) == [] and rig.wait(1h) == []
+  expect rig.host.standing() == :using(ip(1))
+}
+
 test "a host answers questions and probes for its address, and only once it's won" {
   asker = each(ip(2), Ip(0))
   var rig = Rig.ready()

@@ -130,12 +130,13 @@ pub fn Ownership.hear(edit self, message: Message, now: MonotonicTime) -> Reacti
   claim match result {
     some(:abandon_probe(address)) => old @standing == :probing(address) and @standing is :no_address
     some(:defend(address)) => @standing == :using(address) and message.sender_ip == address
-    some(:give_up(address)) => old @standing == :using(address) and @standing is :no_address
+    some(:give_up(address)) =>
+      old @standing == :using(address) and @standing is :no_address and message.sender_ip == address
     none => identical(self, old self) and @standing != :using(message.sender_ip)
   }
 
   match @standing {
-    :probing(address) if message.sender_ip == address or is_probe_for(message, address) => {
+    :probing(address) if message.sender_ip == address or message.is_probe_for(address) => {
       @concede()
       :abandon_probe(address)
     }
@@ -151,10 +152,6 @@ pub fn Ownership.hear(edit self, message: Message, now: MonotonicTime) -> Reacti
     }
     else => none
   }
-}
-
-fn is_probe_for(message: Message, address: Ip) -> Bool {
-  message.operation is :request and message.sender_ip == 0 and message.target_ip == address
 }
 
 fn Ownership.concede(edit self) {
