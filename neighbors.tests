@@ -268,6 +268,17 @@ test "a stale entry follows its address to a new owner" {
   expect rig.status(2) == :stale(mac(7))
 }
 
+test "strangers that contradict each other don't crowd out the caller's packets" {
+  var rig = Rig.ready(Settings { max_neighbors: 2 })
+  for n in [10, 11] {
+    _ = rig.hear(request(mac(n), ip(n), ip(1)))
+    expect rig.hear(reply(mac(99), ip(n))).has(:notice(:duplicate_claim(ip(n), mac(n), mac(99))))
+  }
+
+  if each(false, true) { expect rig.wait(1h) == [] }
+  expect rig.send(ip(2), 1) == [who_has(2)]
+}
+
 unique type Buffer { number: Int } must finish
 
 fn finish(take out: Output<Buffer>, edit finished: List<Int>) {
