@@ -184,6 +184,7 @@ internal fn Resolver.hear<Packet: Any + Owned>(
   claim (old @ledger.lines).is_prefix_of(@ledger.lines)
   claim @ledger.drop_count() == (old @ledger).drop_count()
   claim not @is_waiting_for(message.sender_ip) and @has_only_met(message.sender_ip, old self)
+  claim @holds_no_more_than(old self, now)
   claim if (old self).status_of(message.sender_ip, now) is some(:confirmed(owner)) {
     @has_upheld(message.sender_ip, owner, message.sender_mac)
   }

@@ -123,6 +123,20 @@ pub spec fn Resolver.is_confirmed<Packet: Any + Owned>(self, ip: Ip, now: Monoto
   @status_of(ip, now) is some(:confirmed(_))
 }
 
+// Whether an address has an entry that a stranger can't push out.
+spec fn Resolver.is_held<Packet: Any + Owned>(self, ip: Ip, now: MonotonicTime) -> Bool {
+  @directory.entries.get(ip) is some(entry)
+    and (entry.belief.is_inquiring() or entry.belief.is_confirmed(now))
+}
+
+pub spec fn Resolver.holds_no_more_than<Packet: Any + Owned>(
+  self,
+  before: Resolver<Packet>,
+  now: MonotonicTime,
+) -> Bool {
+  every ip: Ip { before.is_held(ip, now) or not @is_held(ip, now) }
+}
+
 // What has to have been put out for a packet to a neighbor, after these earlier lines.
 pub spec fn Resolver.has_handled<Packet: Any + Owned>(
   self,
