@@ -31,6 +31,7 @@
   unresolved or failed makes it stale, and releases its packets.
 - A stale entry follows a new owner's request or announcement at once, with `neighbor_moved`. A rival
   gets `duplicate_claim` if the entry is confirmed or being rechecked, or if it sent an unasked reply.
+  A confirmed owner is then rechecked at once, and a stale one when it next has a packet.
 - A packet that's sent while the host has no address, or is probing, is dropped and not parked.
 - Giving up or changing the address forgets every neighbor.
 - A packet for 255.255.255.255 or a multicast address goes out with no inquiry. The host knows no

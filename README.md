@@ -133,6 +133,8 @@ These hold for a `Host` after any calls, with any bytes and any times.
 - Unless its sender gives one of the host's addresses as its own, a request for the host's address is
   answered, and any readable message sends the packets that were waiting for its sender. With the same
   exception, a rival for a confirmed neighbor is reported, while the entry keeps its owner.
+- No message confirms a neighbor or has it asked for, unless it was already confirmed or being asked
+  for. So frames alone can't fill the directory with inquiries.
 - `next_deadline` is never out of date, and there is one whenever a packet is parked. If the caller's
   clock has never stepped back, it's no later than any open question runs out.
 - None of `claim_address`, `send`, `receive`, `tick`, `release_address`, `status` and `next_deadline`

@@ -213,7 +213,9 @@ internal fn Resolver.hear<Packet: Any + Owned>(
     }
     :dispute(owner) => {
       @ledger.notify(:duplicate_claim(ip, owner, mac), emit)
-      if entry.belief is not :rechecking(_) { @recheck(station, entry, owner, now, emit) }
+
+      // A stale owner isn't rechecked until there's a packet for it.
+      if entry.belief.is_confirmed(now) { @recheck(station, entry, owner, now, emit) }
     }
   }
 }

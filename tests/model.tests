@@ -116,7 +116,7 @@ fn Model.hear(edit self, n: Int, claimant: Int, kind: Kind) {
     }
 
     @outputs.push(:notice(:duplicate_claim(ip(n), mac(owner), mac(claimant))))
-    if neighbor.tries == 0 { @ask(n, owner, 1) }
+    if @status(n) is some(:confirmed(_)) { @ask(n, owner, 1) }
     return
   }
 
