@@ -203,6 +203,17 @@ test "a clock that steps back or jumps to the end of time loses no packet" {
   expect dropped == [1, 2] and rig.host.next_deadline() is none
 }
 
+test "a tick at the end of time doesn't ask all of an inquiry's questions at once" {
+  var rig = Rig.ready(Settings { tries: each(1000, Int.max_value()) }), questions = 0
+  _ = rig.send(ip(2), 1)
+  rig.host.tick(MonotonicTime.distant_future(), out => {
+    questions += Int(out is :arp(_, _))
+    expect questions <= 1
+  })
+
+  expect rig.host.parked_count() == 0 and rig.host.next_deadline() is none
+}
+
 test "a probe that's ended leaves no deadline" {
   var rig = Rig.probing()
   expect rig.host.next_deadline() is not none
