@@ -81,3 +81,10 @@ pub fn receive_any_bytes(edit host: Host<Int>, payload: [u8], now: MonotonicTime
 
   host.receive(payload, now, _ => {}) catch _ {}
 }
+
+// Nor does any time.
+pub fn tick_at_any_time(edit host: Host<Int>, now: MonotonicTime) {
+  claim terminates
+
+  host.tick(now, _ => {})
+}

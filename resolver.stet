@@ -240,10 +240,21 @@ internal fn Resolver.tick<Packet: Any + Owned>(
   claim @has_only_met(none, old self)
   claim if @next_deadline() is some(due) { now < due }
 
+  // Each entry gets one turn at most, whatever the time and the settings.
+  spec most_frames = (old @ledger).frame_count() + (old @directory.entries).size()
+  claim @ledger.frame_count() <= most_frames
+
+  spec var unvisited = @directory.entries
   while @directory.oldest_inquiry() is some(id) and @directory.inquiry(id).deadline <= now {
+    decreases unvisited.size()
     invariant @is_valid(station) and @has_only_met(none, old self)
+    invariant @ledger.frame_count() + unvisited.size() <= most_frames
+    invariant every ip: Ip {
+      if @directory.deadline_for(ip) is some(due) and due <= now { unvisited.has(ip) }
+    }
 
     entry = @directory.entry_with_id(id)
+    spec unvisited = unvisited.without(entry.ip)
     tries = @directory.inquiry(id).tries
     if tries < @settings.tries {
       @ask(station, entry, tries + 1, now, emit)
@@ -297,6 +308,7 @@ fn Resolver.ask<Packet: Any + Owned>(
 
   claim identical(@directory.entries, (old @directory.entries).with_entry(entry.ip, entry))
   claim @ledger.owed == old @ledger.owed and @is_consistent(station, none)
+  claim @has_rescheduled(entry.ip, now + @settings.retry_interval, old self)
   claim @ledger.lines
     == old @ledger.lines
       + [question_line(station, entry.belief.owner() else Mac.broadcast(), entry.ip)]
@@ -340,11 +352,14 @@ fn Resolver.give_up<Packet: Any + Owned>(
   proved require @is_valid(_station) and @has_id(entry) and not @ledger.is_awaiting(entry.ip, now)
 
   claim @is_valid(_station) and @has_only_met(none, old self)
+  claim @has_rescheduled(entry.ip, none, old self)
+  claim @ledger.frame_count() == (old @ledger).frame_count()
 
   @directory.set(entry.ip, :silent(now + @settings.failed_for))
   @ledger.note_silence(entry.ip, now)
   prove @has_sound_entries(_station) and @tracks_questions() and @is_in_deadline_order(none)
   while @parking.pop(entry.id) is some(parked) {
+    decreases @parking.size
     invariant @owes([]) and @only_parks_for_asking(entry.ip)
 
     @report(parked, :unreachable, emit)

@@ -80,6 +80,19 @@ pub spec fn Resolver.can_wait_until<Packet: Any + Owned>(self, time: MonotonicTi
   }
 }
 
+// Whether this is now the neighbor's deadline, and no other has changed.
+spec fn Resolver.has_rescheduled<Packet: Any + Owned>(
+  self,
+  neighbor: Ip,
+  deadline: MonotonicTime?,
+  before: Resolver<Packet>,
+) -> Bool {
+  every ip: Ip {
+    @directory.deadline_for(ip)
+      == if ip == neighbor { deadline } else { before.directory.deadline_for(ip) }
+  }
+}
+
 spec fn Resolver.speaks_for<Packet: Any + Owned>(self, station: Station) -> Bool {
   @ledger.standing == :using(station.ip)
     and station.ip.is_for_one_host()
