@@ -40,6 +40,7 @@
 - A host defends its address once, and gives it up at a second conflict within ten seconds.
 - After ten conflicts with no address won, each probe first waits a minute.
 - A late tick delays the later probes and questions, and never shortens the wait for an answer.
+- A tick at `MonotonicTime.distant_future()` gives up every open inquiry, with no more questions.
 - If the caller's clock steps back, a question may be repeated or given up late. No packet is lost.
 - A message from this host's own hardware address is ignored as an echo, unless its sender has the
   address that's being probed, or it's a probe for the address that this host is using.

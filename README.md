@@ -138,8 +138,8 @@ These hold for a `Host` after any calls, with any bytes and any times.
 - `next_deadline` is never out of date, and there is one whenever a packet is parked. If the caller's
   clock has never stepped back, it's no later than any open question runs out.
 - None of `claim_address`, `send`, `receive`, `tick`, `release_address`, `status` and `next_deadline`
-  panics or allocates, apart from what your closure does. `close` doesn't panic, and `receive` always
-  ends.
+  panics or allocates, apart from what your closure does. `close` doesn't panic.
+- `receive` and `tick` always end, and a tick asks no more questions than there are entries.
 - The decoder accepts just the messages that `is_readable` in arp.stet describes byte by byte, and
   reads the sender and the target address from where RFC 826 puts them. Every message from a possible
   sender reads back as it was written.
@@ -164,8 +164,8 @@ speak.
 - A defense that's lost, or isn't passed to `receive` in time, can't stop a probe.
 
 ## What's only tested
-- How many questions an inquiry asks, that it ends, and that `tick` ends. So it's only tested that a
-  parked packet comes back in good time.
+- How many questions an inquiry asks, and that it ends. So it's only tested that a parked packet comes
+  back in good time.
 - Which entry is forgotten and which packet is pushed out when there's no room, the reason that's
   given for a drop, most notices, and the address that `group_mac` works out. tests/model.tests
   compares the outputs for neighbors with a plain version's.

@@ -256,7 +256,10 @@ internal fn Resolver.tick<Packet: Any + Owned>(
     entry = @directory.entry_with_id(id)
     spec unvisited = unvisited.without(entry.ip)
     tries = @directory.inquiry(id).tries
-    if tries < @settings.tries {
+    if now == MonotonicTime.distant_future() {
+      // Another question would run out as it was asked.
+      @give_up(station, entry, now, emit)
+    } else if tries < @settings.tries {
       @ask(station, entry, tries + 1, now, emit)
     } else if entry.belief is :rechecking(_) {
       // The old owner is gone, but the address may have a new one.
