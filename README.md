@@ -124,6 +124,8 @@ These hold for a `Host` after any calls, with any bytes and any times.
   sender with that address, it has no address, and puts nothing on the wire, until `claim_address` is
   called again. A host sends packets only while it has an address, and each of its messages is in that
   address's name, or is a probe for the one that it wants.
+- A host only starts to use an address once it has broadcast three probes for it, and two seconds have
+  passed since the third, or its clock has reached `distant_future`.
 - **A send to a confirmed neighbor is a single lookup.** It hashes the address once, searches the
   table at most once, and never enters the code that parks and asks. The packet goes out in that call,
   to the confirmed owner, and nothing else comes out.
@@ -169,8 +171,8 @@ speak.
 - Which entry is forgotten and which packet is pushed out when there's no room, the reason that's
   given for a drop, most notices, and the address that `group_mac` works out. tests/model.tests
   compares the outputs for neighbors with a plain version's.
-- That a host sends three probes and wins its address on time, and what it does about a rival after
-  that. Only the steps of the probe's own schedule have claims, in ownership.stet.
+- How far apart the probes are, that a host with no rival does win its address and announce it, and
+  what it does about a rival after that.
 - The rest of the wire: that it delivers what it's passed, its unicast frames, losses and timers, and
   that it doesn't panic. tests/plain_wire.tests compares it with a wire that calls every host.
 

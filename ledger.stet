@@ -30,6 +30,9 @@ pub type Ledger {
   // This follows the host's own.
   pub readonly standing: ProofOnly<Standing> = proof_only(:no_address),
 
+  // When each probe was broadcast, since the host last claimed an address.
+  pub readonly probe_times: ProofOnly<List<MonotonicTime>> = proof_only([]),
+
   // The addresses that each message which was received gave as its sender's.
   pub readonly heard: ProofOnly<SpecSet<(Ip, Mac)>> = proof_only(SpecSet<(Ip, Mac)>()),
 
@@ -128,6 +131,11 @@ pub inline fn Ledger.note_standing(edit self, standing: Standing) {
     proof_only(if standing is :using(_) { @questions } else { SpecMap<Ip, MonotonicTime>() })
 }
 
+pub inline fn Ledger.note_claim(edit self, address: Ip) {
+  @note_standing(:probing(address))
+  @probe_times = proof_only([])
+}
+
 pub inline fn Ledger.note_message(edit self, message: Message) {
   @heard = proof_only(@heard.with_key((message.sender_ip, message.sender_mac)))
   @questions = proof_only(@questions.without(message.sender_ip))
@@ -224,6 +232,18 @@ internal inline fn Ledger.broadcast<Packet: Any + Owned>(
   proved require @may_say(message) and not is_question(message)
 
   @speak(Mac.broadcast(), message, emit)
+}
+
+internal inline fn Ledger.probe<Packet: Any + Owned>(
+  edit self,
+  message: Message,
+  now: MonotonicTime,
+  emit: fn(take Output<Packet>),
+) {
+  proved require @may_say(message) and message.operation is :request and message.sender_ip == 0
+
+  @probe_times = proof_only(@probe_times + [now])
+  @broadcast(message, emit)
 }
 
 internal inline fn Ledger.notify<Packet: Any + Owned>(

@@ -56,6 +56,13 @@ pub unique type Host<Packet: Any + Owned> {
   }
   claim @mac.is_unicast() and if @ownership.standing is :probing(address) { address.is_unicast() }
   claim @resolver.ledger.standing == @ownership.standing
+  // Each probe that's counted was broadcast, and the wait for a defense runs from the third.
+  claim if @ownership.standing is :probing(_) {
+    @resolver.ledger.probe_times.size == @ownership.probes_sent
+      and if @resolver.ledger.probe_times.get(2) is some(third) {
+        @ownership.deadline == third + 2s
+      }
+  }
   // The stored deadline, which `tick` trusts, is never out of date.
   claim @deadline == earliest_deadline(@ownership, @resolver)
   claim every method except [receive] {
@@ -92,6 +99,18 @@ spec fn Host.is_same_as<Packet: Any + Owned>(self, before: Host<Packet>) -> Bool
   identical(@ownership, before.ownership)
     and @deadline == before.deadline
     and @resolver.is_same_as(before.resolver)
+}
+
+// Whether the host uses the address that it was probing for, and an owner had its chance to object.
+spec fn Host.has_won_fairly<Packet: Any + Owned>(
+  self,
+  before: Host<Packet>,
+  now: MonotonicTime,
+) -> Bool {
+  before.standing() is :probing(address)
+    and @standing() == :using(address)
+    and before.record().probe_times.get(2) is some(third)
+    and now >= third + 2s
 }
 
 // Whether a packet has been taken in, and dealt with as it should be.
@@ -136,12 +155,12 @@ pub fn Host.claim_address<Packet: Any + Owned>(
 ) fails NotUnicast {
   claim fails == not address.is_unicast()
   claim @standing() == if succeeds { :probing(address) } else { (old self).standing() }
-  claim if fails { identical(self, old self) }
+  claim if fails { identical(self, old self) } else { @record().probe_times.is_empty() }
 
   if not address.is_unicast() { fail NotUnicast {} }
   @resolver.reset(emit)
   @ownership.start_probing(address, now)
-  @resolver.ledger.note_standing(@ownership.standing)
+  @resolver.ledger.note_claim(address)
   @deadline = earliest_deadline(@ownership, @resolver)
 }
 
@@ -344,9 +363,7 @@ pub inline fn Host.tick<Packet: Any + Owned>(
   now: MonotonicTime,
   emit: fn(take Output<Packet>),
 ) {
-  claim @standing() == (old self).standing()
-    or ((old self).standing() is :probing(address) and @standing() == :using(address))
-
+  claim @standing() == (old self).standing() or @has_won_fairly(old self, now)
   claim @resolver.has_only_met(none, old @resolver)
   claim if @resolver.next_deadline() is some(due) { now < due }
   claim if @standing() is :no_address {
@@ -361,9 +378,7 @@ fn Host.catch_up<Packet: Any + Owned>(
   now: MonotonicTime,
   emit: fn(take Output<Packet>),
 ) {
-  claim @standing() == (old self).standing()
-    or ((old self).standing() is :probing(address) and @standing() == :using(address))
-
+  claim @standing() == (old self).standing() or @has_won_fairly(old self, now)
   claim @resolver.has_only_met(none, old @resolver)
   claim if @resolver.next_deadline() is some(due) { now < due }
   claim if @standing() is :no_address {
@@ -373,7 +388,8 @@ fn Host.catch_up<Packet: Any + Owned>(
   duty = @ownership.tick(now)
   @resolver.ledger.note_standing(@ownership.standing)
   match duty {
-    some(:probe(address)) => @resolver.ledger.broadcast(Message.request(@mac, Ip(0), address), emit)
+    some(:probe(address)) =>
+      @resolver.ledger.probe(Message.request(@mac, Ip(0), address), now, emit)
     some(:start_using(address)) => {
       @resolver.ledger.broadcast(Message.request(@mac, address, address), emit)
       @resolver.ledger.notify(:address_won(address), emit)
