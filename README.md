@@ -135,6 +135,9 @@ These hold for a `Host` after any calls, with any bytes and any times.
 - Unless its sender gives one of the host's addresses as its own, a request for the host's address is
   answered, and any readable message sends the packets that were waiting for its sender. With the same
   exception, a rival for a confirmed neighbor is reported, while the entry keeps its owner.
+- With that exception again, an answer to an open question confirms its sender for `confirmed_for`, and
+  no other message starts or lengthens its sender's confirmation. No rival displaces an owner that's
+  being rechecked, even by answering.
 - No message confirms a neighbor or has it asked for, unless it was already confirmed or being asked
   for. So frames alone can't fill the directory with inquiries.
 - `next_deadline` is never out of date, and there is one whenever a packet is parked. If the caller's
@@ -160,9 +163,8 @@ speak.
 - They're checked for packets of type Int, and most also for Text, with the closures that this
   project passes. For any type, the compiler checks that the host has no code that copies or discards
   a packet, so a packet can be a `must finish` buffer.
-- "Confirmed", "stale" and the rest mean what `status` returns. The rule that judges a claim is proved
-  to confirm a neighbor only on an answer to an open question. That the host confirms one just when
-  that rule says so, and for how long, is only tested.
+- "Confirmed", "stale" and the rest mean what `status` returns. That sends, ticks and other hosts'
+  messages don't lengthen a neighbor's confirmation is only tested.
 - A defense that's lost, or isn't passed to `receive` in time, can't stop a probe.
 
 ## What's only tested

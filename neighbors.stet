@@ -290,6 +290,19 @@ pub fn Host.receive<Packet: Any + Owned>(
     }
   }
 
+  // An answer to an open question confirms its sender for `confirmed_for`, and no other message
+  // starts or lengthens that. No rival displaces an owner that's being rechecked.
+  claim every ip: Ip {
+    every mac: Mac {
+      if (old self).is_from_another(payload)
+          and (old self).standing() is :using(own)
+          and is_claim_on(ip, payload)
+          and arp.sender_mac_in(payload) == u64(mac) {
+        @resolver.has_weighed(ip, mac, is_reply_to(own, payload), now, old @resolver)
+      }
+    }
+  }
+
   // No message confirms a neighbor or has it asked for, unless it was already confirmed or being
   // asked for. So the wire alone can't take up the room that the caller's packets need.
   claim @resolver.holds_no_more_than(old @resolver, now)
@@ -440,6 +453,10 @@ internal spec fn is_claim_on(address: Ip, payload: [u8]) -> Bool {
 
 spec fn is_request_for(address: Ip, payload: [u8]) -> Bool {
   arp.number_at(payload, 6, 2) == 1 and arp.target_ip_in(payload) == u32(address)
+}
+
+spec fn is_reply_to(address: Ip, payload: [u8]) -> Bool {
+  arp.number_at(payload, 6, 2) == 2 and arp.target_ip_in(payload) == u32(address)
 }
 
 // Whether the host has an address, and this is a readable message that's from neither of its own.

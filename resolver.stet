@@ -185,6 +185,9 @@ internal fn Resolver.hear<Packet: Any + Owned>(
   claim @ledger.drop_count() == (old @ledger).drop_count()
   claim not @is_waiting_for(message.sender_ip) and @has_only_met(message.sender_ip, old self)
   claim @holds_no_more_than(old self, now)
+
+  spec is_answer = message.operation is :reply and message.target_ip == station.ip
+  claim @has_weighed(message.sender_ip, message.sender_mac, is_answer, now, old self)
   claim if (old self).status_of(message.sender_ip, now) is some(:confirmed(owner)) {
     @has_upheld(message.sender_ip, owner, message.sender_mac)
   }

@@ -186,6 +186,24 @@ pub spec fn Resolver.has_upheld<Packet: Any + Owned>(
         == Line.notice(:duplicate_claim(ip, owner, claimant)))
 }
 
+// Whether a claim to an address has been given just the trust that it's due.
+pub spec fn Resolver.has_weighed<Packet: Any + Owned>(
+  self,
+  ip: Ip,
+  claimant: Mac,
+  is_answer: Bool,
+  now: MonotonicTime,
+  before: Resolver<Packet>,
+) -> Bool {
+  (earlier, belief) = (before.directory.entries.get(ip)?.belief, @directory.entries.get(ip)?.belief)
+  if is_answer and (earlier is some(:asking) or earlier == Belief.rechecking(claimant)) {
+    belief == Belief.answered(claimant, now + before.settings.confirmed_for)
+  } else {
+    belief == earlier
+      or (belief is not some(:answered(_, _)) and earlier is not some(:rechecking(_)))
+  }
+}
+
 spec fn question_line(station: Station, to: Mac, neighbor: Ip) -> Line {
   :arp(to, Message.request(station.mac, station.ip, neighbor))
 }
