@@ -10,6 +10,23 @@
 - **Who wins when a second host claims a confirmed neighbor's address?** The known owner, for as
   long as it answers. RFC 826 believes the latest message, but then one delayed answer would divert
   the traffic. The price is that a real takeover is followed only after one failed recheck.
+- **Should a bad wire get more probes?** A host can only heed a defense that reaches it, and RFC 5227's
+  three probes and two seconds are fixed. It won a taken address in 0.7% of runs at 10% loss, in 13% at
+  30%, and on a wire with 3s of latency. Settings for the probes would make that rarer.
+- **Must a lookup be quick on a hostile wire?** The hash isn't keyed, so anyone can pick addresses that
+  collide (README.md has the times). A secret key from the caller would stop that, but a subnet's
+  consecutive addresses would then collide as often as random ones.
+- **Should one repeated frame cost a host its address?** It counts as two conflicts, as in RFC 5227, so
+  on a wire that repeats frames both rivals can give up. The alternative is to ignore conflicts for a
+  moment after a defense, in which time both would keep the address.
+- **May hosts share a hardware address?** An owner defends its address against such a clone. But clones
+  that start to probe together both win, unreported, and clones can't find each other, since each takes
+  the other for an echo. A setting that says the wire never echoes would mend both.
+- **Should a recheck give way to a new neighbor?** It's an open inquiry, so when every entry is being
+  rechecked, a new neighbor's packet is dropped. Rivals for all the confirmed neighbors can cause that,
+  until the owners answer. Forgetting a recheck would make room, but let its rival in.
+- **Should `close` be compulsory?** A host that's discarded, as a wire's hosts are, doesn't report its
+  parked packets. `must finish` would rule that out, and every caller would have to close on each path.
 
 ## Rules that must always hold
 1. Every packet that I hand over is sent or reported as dropped, exactly once.

@@ -69,7 +69,7 @@ fn main() {
 | `receive` | Handles an ARP frame's payload. |
 | `tick` | Does what `next_deadline` said was due. **Pass every frame that has arrived to `receive` first,** or a defense may come too late. |
 | `status` | Says whether a neighbor is unresolved, confirmed, stale or failed. |
-| `release_address`, `close` | Give up the address, or end the host, and report the parked packets as dropped. |
+| `release_address`, `close` | Give up the address, or end the host, and report the parked packets as dropped. A host that's discarded without `close` reports nothing. |
 
 `Host.new` also takes `Settings`, and allocates everything then: 104 bytes a neighbor, and a slot
 for each packet that can be parked.
@@ -108,7 +108,8 @@ test/load.stet measured these while the machine was busy.
 | Evict a neighbor, ask for a new one, park, hear the answer and send | 115 ns | 460 ns |
 
 The hash isn't keyed, so addresses that are picked to collide can make a lookup read up to
-`max_neighbors` entries.
+`max_neighbors` entries. With such neighbors a confirmed send took 0.2 µs among 256, and 47 µs among
+65,536. A request from such a stranger took 2 µs and 240 µs.
 
 ## What's proved
 These hold for a `Host` after any calls, with any bytes and any times.
@@ -139,7 +140,7 @@ These hold for a `Host` after any calls, with any bytes and any times.
   no other message starts or lengthens its sender's confirmation. No rival displaces an owner that's
   being rechecked, even by answering.
 - No message confirms a neighbor or has it asked for, unless it was already confirmed or being asked
-  for. So frames alone can't fill the directory with inquiries.
+  for.
 - `next_deadline` is never out of date, and there is one whenever a packet is parked. If the caller's
   clock has never stepped back, it's no later than any open question runs out.
 - None of `claim_address`, `send`, `receive`, `tick`, `release_address`, `status` and `next_deadline`

@@ -304,7 +304,7 @@ pub fn Host.receive<Packet: Any + Owned>(
   }
 
   // No message confirms a neighbor or has it asked for, unless it was already confirmed or being
-  // asked for. So the wire alone can't take up the room that the caller's packets need.
+  // asked for. So strangers can't take up the room that the caller's packets need.
   claim @resolver.holds_no_more_than(old @resolver, now)
 
   // Only what the payload really says counts as a claim to an address.
