@@ -1,32 +1,10 @@
 # Notes
 
 ## Open questions about the spec
-- **Which protocol?** The spec names none. The package speaks ARP for IPv4 on Ethernet (RFC 826),
-  and probes as RFC 5227 says. It doesn't do IPv6.
-- **"Original order" among which packets?** Among those for one neighbor. One order for all of them
-  would let a dead neighbor hold up everyone else's.
-- **When is a stale entry rechecked?** When a packet is next sent to it, so an idle host is silent.
-  "Quietly" is taken to mean that only the old owner is asked, and that packets aren't held up.
-- **Who wins when a second host claims a confirmed neighbor's address?** The known owner, for as
-  long as it answers. RFC 826 believes the latest message, but then one delayed answer would divert
-  the traffic. The price is that a real takeover is followed only after one failed recheck.
-- **Should a bad wire get more probes?** A host can only heed a defense that reaches it, and RFC 5227's
-  three probes and two seconds are fixed. It won a taken address in 0.7% of runs at 10% loss, in 13% at
-  30%, and on a wire with 3s of latency. Settings for the probes would make that rarer.
-- **Must a lookup be quick on a hostile wire?** The hash isn't keyed, so anyone can pick addresses that
-  collide (README.md has the times). A secret key from the caller would stop that, but a subnet's
-  consecutive addresses would then collide as often as random ones.
-- **Should one repeated frame cost a host its address?** It counts as two conflicts, as in RFC 5227, so
-  on a wire that repeats frames both rivals can give up. The alternative is to ignore conflicts for a
-  moment after a defense, in which time both would keep the address.
-- **May hosts share a hardware address?** An owner defends its address against such a clone. But clones
-  that start to probe together both win, unreported, and clones can't find each other, since each takes
-  the other for an echo. A setting that says the wire never echoes would mend both.
-- **Should a recheck give way to a new neighbor?** It's an open inquiry, so when every entry is being
-  rechecked, a new neighbor's packet is dropped. Rivals for all the confirmed neighbors can cause that,
-  until the owners answer. Forgetting a recheck would make room, but let its rival in.
-- **Should `close` be compulsory?** A host that's discarded, as a wire's hosts are, doesn't report its
-  parked packets. `must finish` would rule that out, and every caller would have to close on each path.
+- **Has the whole wait passed at the end of time?** No time is later than
+  `MonotonicTime.distant_future()`, so a tick there counts every wait as over, even one that began
+  there. Each probe still takes a tick of its own, and so does the win. Never winning there would keep
+  rule 8 to the letter, but would change what a host does with the default settings.
 
 ## Rules that must always hold
 1. Every packet that I hand over is sent or reported as dropped, exactly once.
@@ -36,12 +14,24 @@
 5. A packet only goes to a hardware address that claimed its destination.
 6. Sending to a confirmed neighbor costs a single lookup.
 7. Nothing that arrives on the wire crashes my host, or makes it use more memory.
+8. My host never starts using an address until it has broadcast all the probes that I set, and my
+   whole wait has passed since the last, with no defense received.
+9. With `probes` and `defense_wait` at their defaults, every output and its time is as it was before
+   they were settings.
 
 ## Other rules
+- The package speaks only ARP for IPv4 on Ethernet, and doesn't do IPv6.
+- Packets for different neighbors may overtake each other, so a dead neighbor holds up no other.
+- A stale entry is rechecked when a packet is next sent to it, so an idle host is silent. Only the old
+  owner is asked, and packets aren't held up.
+- A confirmed neighbor's known owner keeps its traffic for as long as it answers, so a real takeover is
+  followed only after one failed recheck.
+- The hash isn't keyed, so addresses that are picked to collide make lookups slow.
 - When the store is full, the packet that has waited longest is dropped. But if the new packet's
   neighbor already has half of the store, it loses its own oldest.
 - When the directory is full, it forgets a failed neighbor, else a stale one, else the one that was
   confirmed longest ago. It never forgets an open inquiry, and if all are open the packet is dropped.
+- A recheck is an open inquiry too, and doesn't give way to a new neighbor.
 - A host that asks for this one gets a stale entry, unless that would push out a confirmed one. No
   other stranger gets an entry.
 - Only a reply to an open question confirms a neighbor. Any other message from a neighbor that's
@@ -51,15 +41,25 @@
   A confirmed owner is then rechecked at once, and a stale one when it next has a packet.
 - A packet that's sent while the host has no address, or is probing, is dropped and not parked.
 - Giving up or changing the address forgets every neighbor.
+- `close` is optional. A host that's discarded without it, as a wire's hosts are, doesn't report its
+  parked packets.
 - A packet for 255.255.255.255 or a multicast address goes out with no inquiry. The host knows no
   netmask or routes, so the caller passes the next hop, and 255.255.255.255 for a subnet's broadcast.
-- Another host's probe for the same address also ends this host's probe.
-- A host defends its address once, and gives it up at a second conflict within ten seconds.
+- `probes` is at least 1, and `defense_wait` is more than zero. Both apply to every claim of the host's.
+- Whatever the settings, the first probe comes within 1 s, the others 1 to 2 s apart, and the two
+  announcements 2 s apart.
+- A rival ends the probe at any stage, up to the win. Another host's probe for the same address counts.
+- A host defends its address once, and gives it up at a second conflict within ten seconds. A defense
+  under an earlier claim doesn't count.
+- A frame that the wire repeats counts as two conflicts, so both rivals can give the address up.
 - After ten conflicts with no address won, each probe first waits a minute.
-- A late tick delays the later probes and questions, and never shortens the wait for an answer.
+- A late tick delays the later probes and questions, and never shortens the wait for an answer. It
+  skips no probe, and no tick sends more than one.
 - A tick at `MonotonicTime.distant_future()` gives up every open inquiry, with no more questions.
 - If the caller's clock steps back, a question may be repeated or given up late. No packet is lost.
 - A message from this host's own hardware address is ignored as an echo, unless its sender has the
   address that's being probed, or it's a probe for the address that this host is using.
+- So an owner defends its address against a host with the same hardware address. But such clones both
+  win, unreported, if they start to probe together, and they can't find each other.
 - A message whose sender has a zero or group hardware address, or a group's network address, is
   refused.
