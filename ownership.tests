@@ -34,6 +34,14 @@ test "an address is won after three probes, on the standard schedule" (host: Mac
   expect ownership.standing == :using(ip(1))
 }
 
+// A simulation's events depend on these, so they have to stay the same from version to version.
+test "the default schedule is repeatable to the microsecond" {
+  var ownership = probing()
+  expect ownership.finish().map(((_, wait)) => wait) == [164563us, 1342994us, 1552678us, 2s, 2s]
+  ownership.start_probing(ip(2), at(0s))
+  expect ownership.finish().map(((_, wait)) => wait) == [443195us, 1434208us, 1914080us, 2s, 2s]
+}
+
 test "hosts that start together don't probe in step" {
   expect probing(mac(1)).deadline != probing(mac(2)).deadline
 }
