@@ -27,6 +27,18 @@ fn Rig.wait(edit self, time: Duration) -> Outputs {
   outputs
 }
 
+// Expects nothing until the very end of the time, and returns what comes out then.
+fn Rig.wait_exactly(edit self, time: Duration) -> Outputs {
+  expect @wait(time - 1us) == [] and @tick() == []
+  @wait(1us)
+}
+
+fn Rig.tick(edit self) -> Outputs {
+  var outputs = Outputs()
+  @host.tick(at(@now), (take out) => outputs.push(out))
+  outputs
+}
+
 fn Rig.hear(edit self, message: Message) -> Outputs {
   var outputs = Outputs()
   @host.receive(message.encode(), at(@now), (take out) => outputs.push(out))
@@ -132,6 +144,25 @@ test "a neighbor that doesn't answer fails, and is left alone for a while" {
   expect rig.send(ip(2), 3) == [who_has(2)]
 }
 
+test "an inquiry asks as many questions as the settings say, and as far apart" {
+  (tries, retry_interval) = (each(1, 2, 4, 5, 300), each(100ms, 1s, 1h))
+  var rig = Rig.ready(Settings { tries, retry_interval })
+  _ = rig.wait(10s)
+  expect rig.send(ip(2), 1) == [who_has(2)]
+  for _ in 1..tries { expect rig.wait_exactly(retry_interval) == [who_has(2)] }
+  expect rig.wait_exactly(retry_interval)
+    == [:dropped(ip(2), 1, :unreachable), :notice(:neighbor_failed(ip(2)))]
+}
+
+test "a failure lasts as long as the settings say" {
+  failed_for = each(100ms, 1h)
+  var rig = Rig.ready(Settings { failed_for })
+  _ = rig.send(ip(2), 1)
+  _ = rig.wait(3s)
+  expect rig.wait(failed_for - 1us) == [] and rig.status(2) == :failed
+  expect rig.wait(1us) == [] and rig.status(2) is none
+}
+
 test "a neighbor's own message releases its packets, but doesn't confirm it" {
   var rig = Rig.ready()
   _ = rig.send(ip(2), 1)
@@ -152,6 +183,14 @@ test "a packet that there's no room for is reported" {
   _ = rig.send(ip(2), 1)
   expect rig.send(ip(2), 2) == [:dropped(ip(2), 1, :store_full)]
   expect rig.send(ip(3), 3) == [:dropped(ip(3), 3, :too_many_inquiries)]
+}
+
+test "a host has all of the room that the settings give it" {
+  var rig = Rig.ready(Settings { max_neighbors: 300, max_parked: 400 })
+  for n in 2..302 { expect rig.send(ip(n), n) == [who_has(n)] }
+  expect rig.send(ip(302), 0) == [:dropped(ip(302), 0, :too_many_inquiries)]
+  for _ in 0..100 { expect rig.send(ip(3), 0) == [] }
+  expect rig.send(ip(3), 0) == [:dropped(ip(2), 2, :store_full)]
 }
 
 test "only a neighbor's address is asked about" {
@@ -226,8 +265,8 @@ test "a probe that's ended leaves no deadline" {
   expect rig.host.next_deadline() is none
 }
 
-fn Rig.knowing(n: Int) -> Rig {
-  var rig = Rig.ready()
+fn Rig.knowing(n: Int, settings: Settings = Settings {}) -> Rig {
+  var rig = Rig.ready(settings)
   _ = rig.send(ip(n), 0)
   _ = rig.hear(reply(mac(n), ip(n)))
   rig
@@ -252,6 +291,23 @@ test "when the old owner is gone, everyone is asked" {
   expect rig.wait(3s) == [recheck(2), recheck(2), who_has(2)]
   expect rig.send(ip(2), 2) == []
   expect rig.hear(reply(mac(7), ip(2))) == [:packet(mac(7), 2)]
+}
+
+test "a recheck gets all of the tries, and so does the broadcast after it" {
+  tries = each(1, 5, 300)
+  var rig = Rig.knowing(2, Settings { tries })
+  _ = rig.wait(30s)
+  expect rig.send(ip(2), 1) == [:packet(mac(2), 1), recheck(2)]
+  for _ in 1..tries { expect rig.wait_exactly(1s) == [recheck(2)] }
+  for _ in 0..tries { expect rig.wait_exactly(1s) == [who_has(2)] }
+  expect rig.wait_exactly(1s) == [:notice(:neighbor_failed(ip(2)))]
+}
+
+test "an answer is trusted as long as the settings say" {
+  confirmed_for = each(100ms, 1h)
+  var rig = Rig.knowing(2, Settings { confirmed_for })
+  expect rig.wait(confirmed_for - 1us) == [] and rig.status(2) == :confirmed(mac(2))
+  expect rig.wait(1us) == [] and rig.status(2) == :stale(mac(2))
 }
 
 test "a late answer doesn't refresh an entry" {

@@ -154,13 +154,12 @@ fn message(n: Int, claimant: Int, kind: Kind) -> Message {
 }
 
 type Small = Int where 1 <= it <= 6
-type Tries = Int where 1 <= it <= 3
 
 test "a host agrees with the plain version" (
   seed: u32,
   max_neighbors: Small,
   max_parked: Small,
-  tries: Tries,
+  tries: Small,
 ) {
   settings = Settings { max_neighbors, max_parked, tries, confirmed_for: 4s, failed_for: 2s }
   var host = Host<Int>.new(mac(1), settings), model = Model { settings }, rng = random.new(seed)
