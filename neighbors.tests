@@ -51,6 +51,12 @@ fn Rig.send(edit self, to: Ip, packet: Int) -> Outputs {
   outputs
 }
 
+fn Rig.claim_address(edit self, n: Int) -> Outputs {
+  var outputs = Outputs()
+  @host.claim_address(ip(n), at(@now), (take out) => outputs.push(out))
+  outputs
+}
+
 fn Rig.status(self, n: Int) -> Status? { @host.status(ip(n), at(@now)) }
 
 fn who_has(n: Int) -> Output<Int> { broadcast(request(mac(1), ip(1), ip(n))) }
@@ -108,6 +114,50 @@ test "a host defends its address once, and then gives it up" {
     == [broadcast(announcement(mac(1), ip(1))), :notice(:address_defended(ip(1), mac(2)))]
   expect rig.hear(rival) == [:notice(:address_lost(ip(1), mac(2)))]
   expect rig.hear(request(mac(3), ip(3), ip(1))) == []
+}
+
+fn defense_of(n: Int) -> Outputs {
+  [broadcast(announcement(mac(1), ip(n))), :notice(:address_defended(ip(n), mac(9)))]
+}
+
+type Ending = replaced | released | lost
+
+// Ends the claim to ip(1), unless that's left to the next claim.
+fn Rig.end_claim(edit self, ending: Ending) {
+  match ending {
+    :replaced => return
+    :released => @host.release_address(_ => {})
+    :lost => _ = @hear(announcement(mac(9), ip(1)))
+  }
+
+  expect @host.standing() is :no_address
+}
+
+test "a host defends an address once, whatever happened to its last one" {
+  var rig = Rig.ready()
+  _ = rig.wait(10s)
+  expect rig.hear(announcement(mac(9), ip(1))) == defense_of(1)
+  rig.end_claim(each(Ending.all))
+
+  n = each(2, 1)
+  expect rig.claim_address(n) == [] and rig.wait(9s).has(:notice(:address_won(ip(n))))
+  rival = announcement(mac(9), ip(n))
+  expect rig.hear(rival) == defense_of(n) and rig.host.standing() == :using(ip(n))
+
+  // The ten seconds run from the new defense.
+  _ = rig.wait(10s - 1us)
+  expect rig.hear(rival) == [:notice(:address_lost(ip(n), mac(9)))]
+}
+
+test "a new claim owes nothing to the probes of the last one" {
+  var rig = Rig.probing()
+  _ = rig.wait(each(0s, 1s, 3s, 4s - 1us))
+  rig.end_claim(each(Ending.all))
+
+  n = each(2, 1)
+  (probing, announcing) = (broadcast(probe(mac(1), ip(n))), broadcast(announcement(mac(1), ip(n))))
+  expect rig.claim_address(n) == [] and rig.wait(1s) == [probing]
+  expect rig.wait(1h) == [probing, probing, announcing, :notice(:address_won(ip(n))), announcing]
 }
 
 test "a group's address can't be a host's own" {
