@@ -88,6 +88,59 @@ test "a host's own echo isn't a rival" {
   expect rig.host.standing() == :using(ip(1))
 }
 
+test "an echo of a question from a host's old address doesn't make it its own neighbor" {
+  var rig = Rig.ready()
+  _ = rig.claim_address(2)
+  _ = rig.wait(10s)
+  expect rig.host.standing() == :using(ip(2))
+  expect rig.hear(request(mac(1), ip(1), ip(2))) == [] and rig.status(1) is none
+}
+
+// Neighbors 2 to 5 are confirmed, stale, failed and unresolved.
+fn Rig.with_every_status() -> Rig {
+  var rig = Rig.knowing(2)
+  _ = rig.hear(request(mac(3), ip(3), ip(1)))
+  _ = rig.send(ip(4), 0)
+  _ = rig.wait(3s)
+  _ = rig.send(ip(5), 0)
+  rig
+}
+
+// All that a caller can read of the host.
+fn Rig.view(self) -> (Standing, MonotonicTime?, Size, List<Status?>) {
+  (
+    @host.standing(),
+    @host.next_deadline(),
+    @host.parked_count(),
+    List.filled_by(7, n => @status(n)),
+  )
+}
+
+test "every message from a host's own hardware address is ignored, with two exceptions" {
+  standing = each(Standing.no_address, :probing(ip(1)), :using(ip(1)))
+  var rig = if standing is :using(_) { Rig.with_every_status() } else { Rig.probing() }
+  if standing is :no_address { rig.end_claim(:released) }
+  echo = Message {
+    operation: each(arp.Operation.all),
+    sender_mac: mac(1),
+    sender_ip: each(Ip(0), ip(1), ip(2), ip(3), ip(4), ip(5), ip(6)),
+    target_mac: each(Mac(0), mac(1)),
+    target_ip: each(Ip(0), ip(1), ip(2), ip(6)),
+  }
+
+  before = rig.view()
+  outputs = rig.hear(echo)
+  is_probe = echo.operation is :request and echo.sender_ip == 0
+  if standing is :probing(_) and echo.sender_ip == ip(1) {
+    expect outputs == [:notice(:address_refused(ip(1), mac(1)))]
+  } else if standing is :using(_) and is_probe and echo.target_ip == ip(1) {
+    answer = Message { ..reply(mac(1), ip(1)), target_ip: Ip(0) }
+    expect outputs == [unicast(mac(1), answer)] and rig.view() == before
+  } else {
+    expect outputs == [] and rig.view() == before
+  }
+}
+
 test "a late echo of a host's own probe is answered, and changes nothing" {
   var rig = Rig.ready()
   answer = Message { ..reply(mac(1), ip(1)), target_ip: Ip(0) }
