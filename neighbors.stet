@@ -56,12 +56,17 @@ pub unique type Host<Packet: Any + Owned> {
   }
   claim @mac.is_unicast() and if @ownership.standing is :probing(address) { address.is_unicast() }
   claim @resolver.ledger.standing == @ownership.standing
-  // Each probe that's counted was broadcast, and the wait for a defense runs from the third.
+  // Each probe that's counted was broadcast, and the wait for a defense runs from the last.
   claim if @ownership.standing is :probing(_) {
     @resolver.ledger.probe_times.size == @ownership.probes_sent
-      and if @resolver.ledger.probe_times.get(2) is some(third) {
-        @ownership.deadline == third + 2s
+      and if @resolver.ledger.probe_times.get(@ownership.probes - 1) is some(last) {
+        @ownership.deadline == last + @ownership.defense_wait
       }
+  }
+  // Every claim to an address gets the probes and the wait that the host was made with.
+  claim every method {
+    @ownership.probes == old @ownership.probes
+      and @ownership.defense_wait == old @ownership.defense_wait
   }
   // The stored deadline, which `tick` trusts, is never out of date.
   claim @deadline == earliest_deadline(@ownership, @resolver)
@@ -109,8 +114,9 @@ spec fn Host.has_won_fairly<Packet: Any + Owned>(
 ) -> Bool {
   before.standing() is :probing(address)
     and @standing() == :using(address)
-    and before.record().probe_times.get(2) is some(third)
-    and now >= third + 2s
+    and before.record().probe_times.size == @ownership.probes
+    and before.record().probe_times.last() is some(last)
+    and now >= last + @ownership.defense_wait
 }
 
 // Whether a packet has been taken in, and dealt with as it should be.
@@ -136,16 +142,21 @@ pub fn Host.new<Packet: Any + Owned>(mac: Mac, settings: Settings = Settings {})
     fails NotUnicast {
   claim fails == not mac.is_unicast()
   claim if succeeds { result.standing() is :no_address }
+  claim if succeeds {
+    result.ownership.probes == settings.probes
+      and result.ownership.defense_wait == settings.defense_wait
+  }
 
   if not mac.is_unicast() { fail NotUnicast {} }
-  Host { mac, ownership: Ownership.new(mac), resolver: Resolver<Packet>.new(settings) }
+  ownership = Ownership.new(mac, settings.probes, settings.defense_wait)
+  Host { mac, ownership, resolver: Resolver<Packet>.new(settings) }
 }
 
 // Says whether the host has an address, or is probing for one.
 pub fn Host.standing<Packet: Any + Owned>(self) -> Standing { @ownership.standing }
 
-// Gives up any address that the host has, and starts to probe for this one. That takes 4 to 7
-// seconds of ticks, or a minute more after ten conflicts in a row. It ends with the notice
+// Gives up any address that the host has, and starts to probe for this one. By default that takes
+// 4 to 7 seconds of ticks, or a minute more after ten conflicts in a row. It ends with the notice
 // `address_won` or `address_refused`.
 pub fn Host.claim_address<Packet: Any + Owned>(
   edit self,

@@ -33,6 +33,14 @@ fn Rig.wait_exactly(edit self, time: Duration) -> Outputs {
   @wait(1us)
 }
 
+// Waits for the next deadline, at which a probe for ip(n) has to come out. Returns how long it
+// took.
+fn Rig.wait_for_probe(edit self, n: Int) -> Duration {
+  time = (@host.next_deadline() else panic("a probe is due")) - at(@now)
+  expect @wait_exactly(time) == [broadcast(probe(mac(1), ip(n)))]
+  time
+}
+
 fn Rig.tick(edit self) -> Outputs {
   var outputs = Outputs()
   @host.tick(at(@now), (take out) => outputs.push(out))
@@ -78,6 +86,67 @@ test "a host never uses an address that was defended" {
   rival = mac(each(2, 1))  // The second is a clone of this host.
   expect rig.hear(announcement(rival, ip(1))) == [:notice(:address_refused(ip(1), rival))]
   expect rig.wait(1h) == [] and rig.host.standing() is :no_address
+}
+
+fn win_of(n: Int) -> Outputs {
+  [broadcast(announcement(mac(1), ip(n))), :notice(:address_won(ip(n)))]
+}
+
+test "a host sends the probes that were set, and then waits as long as was set" {
+  (probes, defense_wait) = (each(5, 1, 300), each(7s, 1us, 1h))
+  var rig = Rig.probing(Settings { probes, defense_wait })
+  expect 0s <= rig.wait_for_probe(1) <= 1s
+  for _ in 1..probes { expect 1s <= rig.wait_for_probe(1) <= 2s }
+  expect rig.wait_exactly(defense_wait) == win_of(1)
+  expect rig.wait_exactly(2s) == [broadcast(announcement(mac(1), ip(1)))]
+  expect rig.host.next_deadline() is none
+}
+
+test "a rival ends a longer probe at any stage, up to the win" {
+  var rig = Rig.probing(Settings { probes: 5, defense_wait: 7s })
+  for _ in 0..each(0..=5) { _ = rig.wait_for_probe(1) }
+  rig.now += each(0s, 7s - 1us, 1h)  // Even after the wait, only a tick wins the address.
+  rival = each(Message { ..reply(mac(2), ip(1)), target_ip: Ip(0) }, probe(mac(2), ip(1)))
+  expect rig.hear(rival) == [:notice(:address_refused(ip(1), mac(2)))]
+  expect rig.wait(1h) == [] and rig.host.standing() is :no_address
+}
+
+test "a late first tick doesn't shorten the wait, and the settings hold for the next claim" {
+  var rig = Rig.probing(Settings { probes: 1, defense_wait: 100ms })
+  rig.now += 1h
+  expect rig.tick() == [broadcast(probe(mac(1), ip(1)))]
+  expect rig.wait_exactly(100ms) == win_of(1)
+
+  expect rig.claim_address(2) == [] and rig.wait_for_probe(2) <= 1s
+  expect rig.wait_exactly(100ms) == win_of(2)
+}
+
+test "late ticks send one probe each, and skip none" {
+  var rig = Rig.probing(Settings { probes: 5, defense_wait: 7s })
+  for _ in 0..5 {
+    rig.now += 1h
+    expect rig.tick() == [broadcast(probe(mac(1), ip(1)))] and rig.tick() == []
+  }
+
+  expect rig.wait_exactly(7s) == win_of(1)
+}
+
+const longest = Duration.from_seconds(Int.max_value())
+
+test "a tick at the end of time sends only one of endless probes" {
+  var rig = Rig.probing(Settings { probes: Int.max_value() })
+  rig.now = longest
+  expect at(rig.now) == MonotonicTime.distant_future()
+  expect rig.tick() == [broadcast(probe(mac(1), ip(1)))]
+  expect rig.host.standing() == :probing(ip(1))
+}
+
+test "a wait that would run past the end of time is over there" {
+  var rig = Rig.probing(Settings { probes: 1, defense_wait: longest })
+  _ = rig.wait_for_probe(1)
+  expect rig.wait(MonotonicTime.distant_future() - at(rig.now) - 1us) == [] and rig.tick() == []
+  rig.now += 1us
+  expect rig.tick() == win_of(1)
 }
 
 test "a host's own echo isn't a rival" {

@@ -4,17 +4,16 @@ import random
 import ./addresses { Ip, Mac }
 import ./arp { Message }
 
-// These come from RFC 5227, section 1.1.
+// These come from RFC 5227, section 1.1. Its PROBE_NUM and ANNOUNCE_WAIT are settings.
 const probe_wait = 1s
-const probe_count = 3
 const probe_min = 1s
 const probe_max = 2s
-const announce_wait = 2s
 const announce_interval = 2s
 const max_conflicts = 10
 const rate_limit_interval = 60s
 const defend_interval = 10s
 
+pub type ProbeCount = Int where it >= 1
 pub type Standing = no_address | probing(Ip) | using(Ip)
 
 // What the host has to do when its time comes.
@@ -27,6 +26,8 @@ pub type Duty =
 pub type Reaction = abandon_probe(Ip) | defend(Ip) | give_up(Ip)
 
 pub type Ownership {
+  pub readonly probes: ProbeCount,
+  pub readonly defense_wait: Duration,
   rng: random.Rng,
   pub readonly standing: Standing = :no_address,
 
@@ -34,18 +35,19 @@ pub type Ownership {
   pub readonly deadline: MonotonicTime? = none,
 
   // How many probes have been sent for the address.
-  pub readonly probes_sent: Int where 0 <= it <= probe_count = 0,
+  pub readonly probes_sent: Int where it >= 0 = 0,
   last_defense: MonotonicTime? = none,
 
   // The conflicts since an address was last won. Counting stops where the rate limit starts.
   conflicts: Int where 0 <= it <= max_conflicts = 0,
 }
+  claim @probes_sent <= @probes
 
 // The delays are seeded by the hardware address, so hosts that start together don't probe in step.
-pub fn Ownership.new(mac: Mac) -> Ownership {
+pub fn Ownership.new(mac: Mac, probes: ProbeCount, defense_wait: Duration) -> Ownership {
   claim result.standing is :no_address
 
-  Ownership { rng: random.new(u64(mac)) }
+  Ownership { probes, defense_wait, rng: random.new(u64(mac)) }
 }
 
 pub fn Ownership.start_probing(edit self, address: Ip, now: MonotonicTime) {
@@ -73,7 +75,7 @@ pub fn Ownership.tick(edit self, now: MonotonicTime) -> Duty? {
   claim if result is some(:start_using(address)) {
     old @standing == :probing(address)
       and @standing == :using(address)
-      and old @probes_sent == 3
+      and old @probes_sent == @probes
       and old @deadline is some(due)
       and now >= due
   } else {
@@ -86,7 +88,7 @@ pub fn Ownership.tick(edit self, now: MonotonicTime) -> Duty? {
     } else {
       result == :probe(address)
         and @probes_sent == old @probes_sent + 1
-        and (@probes_sent < 3 or @deadline == now + 2s)
+        and (@probes_sent < @probes or @deadline == now + @defense_wait)
     }
   }
 
@@ -96,12 +98,12 @@ pub fn Ownership.tick(edit self, now: MonotonicTime) -> Duty? {
   if now < try @deadline { return none }
   match @standing {
     :no_address => none
-    :probing(address) if @probes_sent < probe_count => {
+    :probing(address) if @probes_sent < @probes => {
       @probes_sent += 1
-      wait = if @probes_sent < probe_count {
+      wait = if @probes_sent < @probes {
         @random_delay(probe_min, probe_max)
       } else {
-        announce_wait
+        @defense_wait
       }
 
       @deadline = now + wait

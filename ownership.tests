@@ -1,7 +1,7 @@
 import ./helpers { announcement, at, ip, mac, probe, reply, request }
 
-fn probing(host: Mac = mac(1)) -> Ownership {
-  var ownership = Ownership.new(host)
+fn probing(host: Mac = mac(1), probes: ProbeCount = 3, defense_wait: Duration = 2s) -> Ownership {
+  var ownership = Ownership.new(host, probes, defense_wait)
   ownership.start_probing(ip(1), at(0s))
   ownership
 }
@@ -18,8 +18,8 @@ fn Ownership.finish(edit self) -> List<(Duty?, Duration)> {
   duties
 }
 
-fn using() -> Ownership {
-  var ownership = probing()
+fn using(defense_wait: Duration) -> Ownership {
+  var ownership = probing(defense_wait: defense_wait)
   _ = ownership.finish()
   ownership
 }
@@ -32,6 +32,26 @@ test "an address is won after three probes, on the standard schedule" (host: Mac
   expect win.0 == :start_using(ip(1)) and win.1 == 2s
   expect last.0 == :announce(ip(1)) and last.1 == 2s
   expect ownership.standing == :using(ip(1))
+}
+
+type FewProbes = Int where 1 <= it <= 300
+type Wait = Duration where 0s < it <= 1000h
+
+test "the settings change the probes and the wait, and no other time" (
+  host: Mac,
+  probes: FewProbes,
+  defense_wait: Wait,
+) {
+  var ownership = probing(host, probes, defense_wait)
+  duties = ownership.finish()
+  expect duties.size == probes + 2
+  for n, (duty, wait) in duties[..probes] {
+    expect duty == :probe(ip(1)) and if n == 0 { 0s <= wait <= 1s } else { 1s <= wait <= 2s }
+  }
+
+  (win, last) = (duties[probes], duties[probes + 1])
+  expect win.0 == :start_using(ip(1)) and win.1 == defense_wait
+  expect last.0 == :announce(ip(1)) and last.1 == 2s
 }
 
 // A simulation's events depend on these, so they have to stay the same from version to version.
@@ -70,7 +90,7 @@ test "a question or another address's probe isn't a rival" {
 }
 
 test "an address is defended once in ten seconds, and then given up" {
-  var ownership = using()
+  var ownership = using(each(2s, 100ms, 30s))
   rival = announcement(mac(2), ip(1))
   expect ownership.hear(probe(mac(2), ip(1)), at(59s)) is none
   expect ownership.hear(rival, at(60s)) == :defend(ip(1))
@@ -80,7 +100,7 @@ test "an address is defended once in ten seconds, and then given up" {
 }
 
 test "after ten conflicts each probe waits a minute, until an address is won" {
-  var ownership = Ownership.new(mac(1))
+  var ownership = Ownership.new(mac(1), each(3, 1, 30), each(2s, 100ms, 1h))
   for conflicts in 0..12 {
     ownership.start_probing(ip(1), at(0s))
     expect (ownership.deadline == at(60s)) == (conflicts >= 10)

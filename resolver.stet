@@ -18,11 +18,13 @@ pub type Period = Duration where it > 0s
 
 pub data Settings {
   max_neighbors: Capacity = 256,
-  max_parked: Capacity = 64,     // All of the neighbors share these slots.
-  tries: Int where it >= 1 = 3,  // The questions in an inquiry.
-  retry_interval: Period = 1s,   // How long each question is given.
-  confirmed_for: Period = 30s,   // How long an answer is trusted.
-  failed_for: Period = 5s,       // How long a neighbor that didn't answer is left alone.
+  max_parked: Capacity = 64,      // All of the neighbors share these slots.
+  tries: Int where it >= 1 = 3,   // The questions in an inquiry.
+  retry_interval: Period = 1s,    // How long each question is given.
+  confirmed_for: Period = 30s,    // How long an answer is trusted.
+  failed_for: Period = 5s,        // How long a neighbor that didn't answer is left alone.
+  probes: Int where it >= 1 = 3,  // The probes that are broadcast for an address.
+  defense_wait: Period = 2s,      // How long an owner has to object, after the last probe.
 }
 
 // The host's own addresses.
