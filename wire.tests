@@ -1,4 +1,5 @@
 import ./helpers { ip, mac }
+import ./neighbors { Notice }
 
 // Host n is at position n - 1, and has won its address.
 fn settled(host_count: Int) -> Wire<Int> {
@@ -11,6 +12,12 @@ fn settled(host_count: Int) -> Wire<Int> {
 fn arrivals(events: [Event<Int>], host: Size) -> List<Int> {
   events.filter_map(event => {
     if event.host == host and event.action is :received(:packet(packet)) { packet } else { none }
+  })
+}
+
+fn notices(events: [Event<Int>]) -> List<(Size, Notice)> {
+  events.filter_map(event => {
+    if event.action is :emitted(:notice(notice)) { (event.host, notice) } else { none }
   })
 }
 
@@ -77,11 +84,7 @@ test "a probe meets its defense, wherever the owner is on a crowded wire" {
   wire.claim_address(owner, ip(500))
   _ = wire.run_for(10s)
   wire.claim_address(rival, ip(500))
-  notices = wire.run_for(1m).filter_map(event => {
-    if event.action is :emitted(:notice(notice)) { (event.host, notice) } else { none }
-  })
-
-  expect notices == [(rival, :address_refused(ip(500), mac(owner + 1)))]
+  expect notices(wire.run_for(1m)) == [(rival, :address_refused(ip(500), mac(owner + 1)))]
   expect wire.hosts[owner].standing() == :using(ip(500))
 }
 
@@ -92,4 +95,29 @@ test "an owner defends its address against a host with the same hardware address
   _ = wire.run_for(1m)
   expect wire.hosts[clone].standing() is :no_address
   expect wire.hosts[0].standing() == :using(ip(1))
+}
+
+// Host 0 has been using ip(1) for a minute, and host 1 has just claimed it.
+fn contested(conditions: Conditions, seed: Int, newcomer: Settings) -> Wire<Int> {
+  var wire = Wire<Int>.new(conditions, seed)
+  wire.claim_address(wire.attach(mac(1)), ip(1))
+  _ = wire.run_for(7s + 1m)
+  wire.claim_address(wire.attach(mac(2), newcomer), ip(1))
+  wire
+}
+
+test "a longer wait lets a defense cross a slow wire" {
+  var wire = contested(Conditions { latency: 3s }, 0, Settings { defense_wait: 7s })
+  events = wire.run_for(1m)
+  expect notices(events) == [(1, :address_refused(ip(1), mac(1)))]
+  first_probe = try events.first_where(event => event.action is :emitted(:arp(_, _)))
+  refusal = try events.first_where(event => event.action is :emitted(:notice(_)))
+  expect refusal.time - first_probe.time == 6s
+  expect wire.hosts[0].standing() == :using(ip(1)) and wire.hosts[1].standing() is :no_address
+}
+
+test "more probes get a defense across a lossy wire" {
+  var wire = contested(Conditions { loss: 0.3 }, each(0..1000), Settings { probes: 30 })
+  expect notices(wire.run_for(2m)) == [(1, :address_refused(ip(1), mac(1)))]
+  expect wire.hosts[0].standing() == :using(ip(1)) and wire.hosts[1].standing() is :no_address
 }
