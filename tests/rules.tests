@@ -10,11 +10,13 @@ const host_count = 5
 
 // What has been seen of one host.
 type Watch {
+  settings: Settings,
   waiting: Map<Int, Ip> = Map(),  // The packets that haven't come back, with their destinations.
   last_sent: Map<Ip, Int> = Map(),
   open_questions: Map<Ip, Duration> = Map(),
   claims_heard: Set<(Ip, Mac)> = Set(),
   wanted: Ip = Ip(0),
+  probe_times: List<Duration> = [],
   was_defended: Bool = false,
   has_won: Bool = false,
 }
@@ -35,9 +37,13 @@ fn Watch.see(edit self, event: Event<Int>) {
       expect @has_won
     }
     :emitted(:dropped(to, packet, _)) => expect @waiting.swap_remove(packet) == to
-    :emitted(:arp(_, bytes)) => {
+    :emitted(:arp(to, bytes)) => {
       message = arp.decode(bytes)
-      if message.sender_ip == 0 { return }
+      if message.sender_ip == 0 {
+        expect to == Mac.broadcast() and message.target_ip == @wanted
+        return @probe_times.push(event.time)
+      }
+
       expect message.sender_ip == @wanted and not @was_defended
       if message.operation is :reply or message.target_ip == @wanted { return }
       if @open_questions.get(message.target_ip) is some(asked) { expect event.time - asked >= 1s }
@@ -45,6 +51,8 @@ fn Watch.see(edit self, event: Event<Int>) {
     }
     :emitted(:notice(:address_won(address))) => {
       expect address == @wanted and not @was_defended
+      expect @probe_times.size == @settings.probes
+      expect @probe_times.all(sent => event.time - sent >= @settings.defense_wait)
       @has_won = true
     }
     :emitted(:notice(:address_lost(_, _))) => @has_won = false
@@ -63,9 +71,12 @@ test "the rules hold on a bad wire" (
 ) {
   conditions = Conditions { jitter: 1500ms, loss: F64(loss) / 10.0, repetition: 0.2 }
   var wire = Wire<Int>.new(conditions, seed), rng = random.new(seed)
-  var watches = List.filled(host_count, Watch {})
+  var watches = List<Watch>()
   for n in 0..host_count {
-    _ = wire.attach(mac(n), Settings { max_neighbors, max_parked, confirmed_for: 5s })
+    (probes, defense_wait) = (1 + rng.below(5), (1 + rng.below(7)) * 500ms)
+    settings = Settings { max_neighbors, max_parked, confirmed_for: 5s, probes, defense_wait }
+    _ = wire.attach(mac(n), settings)
+    watches.push(Watch { settings })
   }
 
   for step in 0..500 {
@@ -76,6 +87,7 @@ test "the rules hold on a bad wire" (
       edit watch = watches[host]
       (watch.wanted, watch.was_defended, watch.has_won) = (address, false, false)
       watch.open_questions.clear()
+      watch.probe_times.clear()
     } else if rng.chance(0.05) {
       wire.set_plugged(host, rng.chance(0.7))
     } else {
