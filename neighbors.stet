@@ -393,6 +393,8 @@ pub inline fn Host.tick<Packet: Any + Owned>(
     @record().frame_count() == (old self).record().frame_count()
   }
 
+  claim if @standing() is :probing(_) { @record().lines.size <= (old self).record().lines.size + 1 }
+
   if @deadline is some(due) and due <= now { @catch_up(now, emit) }
 }
 
@@ -407,6 +409,8 @@ fn Host.catch_up<Packet: Any + Owned>(
   claim if @standing() is :no_address {
     @record().frame_count() == (old self).record().frame_count()
   }
+
+  claim if @standing() is :probing(_) { @record().lines.size <= (old self).record().lines.size + 1 }
 
   duty = @ownership.tick(now)
   @resolver.ledger.note_standing(@ownership.standing)

@@ -1,5 +1,8 @@
 // This file is only here for its proofs. A law about several calls is a function that makes them.
-import ./neighbors { Host, Ip, Output, is_claim_on }
+import ./neighbors { Host, Ip, Output, Settings, is_claim_on }
+
+// No settings let a host go without a probe, or without a wait for the answer.
+claim every settings: Settings { settings.probes >= 1 and settings.defense_wait > 0s }
 
 // Everything that can be done to a host, short of claiming an address again.
 pub type Call = send(Ip, Int) | receive(List<u8>) | tick | release_address
