@@ -3,8 +3,8 @@
 ## Open questions about the spec
 - **Has the whole wait passed at the end of time?** No time is later than
   `MonotonicTime.distant_future()`, so a tick there counts every wait as over, even one that began
-  there. Each probe still takes a tick of its own, and so does the win. Never winning there would keep
-  rule 8 to the letter, but would change what a host does with the default settings.
+  there. Each probe still takes a tick of its own, so a wire that's run that far sends them all,
+  however many are set. Never winning there would keep rule 8 to the letter, but would break rule 9.
 
 ## Rules that must always hold
 1. Every packet that I hand over is sent or reported as dropped, exactly once.

@@ -16,7 +16,7 @@ fn main() {
   bob = lan.attach(Mac(0x0200_0000_0002))
   lan.claim_address(ann, Ip.of_bytes(10, 0, 0, 1))
   lan.claim_address(bob, Ip.of_bytes(10, 0, 0, 2))
-  _ = lan.run_for(10s)  // Probing takes 4 to 7 seconds.
+  _ = lan.run_for(10s)  // By default, probing takes 4 to 7 seconds.
 
   lan.send(ann, Ip.of_bytes(10, 0, 0, 2), "hello")
   for event in lan.run_for(1s) {
@@ -81,10 +81,34 @@ for each packet that can be parked.
 | `tries`, `retry_interval` | 3, 1s | The questions in an inquiry, and how long each is given |
 | `confirmed_for` | 30s | How long an answer is trusted before it's stale |
 | `failed_for` | 5s | How long packets for a failed neighbor are dropped without asking again |
+| `probes` | 3 | The probes that are broadcast for an address, 1 to 2 s apart. At least 1 |
+| `defense_wait` | 2s | How long the host waits after the last probe, before it uses the address. More than zero |
 
 A stale neighbor still gets its packets at once, while only it is asked. If it doesn't answer,
 everyone is. ARP has no authentication, so a host that lies is reported only if it contradicts what's
 known. NOTES.md has the finer rules.
+
+## Probing on a slow or lossy wire
+**A host can only heed a defense that reaches it in time.** If none does, it wins an address that's in
+use, and the rightful owner may then lose it.
+
+`defense_wait` should exceed the wire's longest round trip. With 3 s of latency each way, a newcomer
+won a taken address in all of 100,000 runs with the default wait, and in none with 7 s.
+
+Choose `probes` by the wire's loss. This is how often a newcomer won a taken address in 100,000 runs,
+as test/bad_wire.stet measures it.
+
+| `probes` | 10% loss | 30% loss |
+|-:|-:|-:|
+| 1 | 19,001 | 51,028 |
+| 3 | 711 | 13,249 |
+| 5 | 22 | 3,513 |
+| 10 | 0 | 117 |
+| 20 | 0 | 0 |
+| 30 | 0 | 0 |
+
+Each further probe multiplies the risk by 0.19 at 10% loss and by 0.51 at 30%, so it's never zero, and
+adds 1 to 2 s to a claim. That's for frames that are lost independently, and not in bursts.
 
 ## Speed
 These were measured on one core of a shared x86-64 machine, whose speed varies by over two times.
@@ -112,7 +136,7 @@ The hash isn't keyed, so addresses that are picked to collide can make a lookup 
 65,536. A request from such a stranger took 2 µs and 240 µs.
 
 ## What's proved
-These hold for a `Host` after any calls, with any bytes and any times.
+These hold for a `Host` after any calls, with any settings, any bytes and any times.
 - **Each packet comes back exactly once,** as sent or as dropped. Between calls, the only ones that
   haven't are the parked ones, and `close` leaves none.
 - **The packets for one address come back in the order that they were handed over.**
@@ -125,8 +149,9 @@ These hold for a `Host` after any calls, with any bytes and any times.
   sender with that address, it has no address, and puts nothing on the wire, until `claim_address` is
   called again. A host sends packets only while it has an address, and each of its messages is in that
   address's name, or is a probe for the one that it wants.
-- A host only starts to use an address once it has broadcast three probes for it, and two seconds have
-  passed since the third, or its clock has reached `distant_future`.
+- A host only starts to use an address once it has broadcast all of its `probes` for it. By then the
+  whole of its `defense_wait` has passed since the last, or its clock has reached `distant_future`.
+  No tick sends more than one probe.
 - **A send to a confirmed neighbor is a single lookup.** It hashes the address once, searches the
   table at most once, and never enters the code that parks and asks. The packet goes out in that call,
   to the confirmed owner, and nothing else comes out.
@@ -176,8 +201,10 @@ speak.
   compares the outputs for neighbors with a plain version's.
 - How far apart the probes are, that a host with no rival does win its address and announce it, and
   what it does about a rival after that.
-- The rest of the wire: that it delivers what it's passed, its unicast frames, losses and timers, and
-  that it doesn't panic. tests/plain_wire.tests compares it with a wire that calls every host.
+- That a host ignores its own echoes, and that the default probe keeps its exact times.
+- The rest of the wire: that it gives each host its settings and delivers what it's passed, its unicast
+  frames, losses and timers, and that it doesn't panic. tests/plain_wire.tests compares it with a wire
+  that calls every host.
 
 tests/rules.tests watches five competing hosts on a bad wire, and tests/outputs.tests one host whose
 caller changes its address and steps its clock back.
