@@ -1,10 +1,12 @@
 # Notes
 
 ## Open questions about the spec
-- **Has the whole wait passed at the end of time?** No time is later than
-  `MonotonicTime.distant_future()`, so a tick there counts every wait as over, even one that began
-  there. Each probe still takes a tick of its own, so a wire that's run that far sends them all,
-  however many are set. Never winning there would keep rule 8 to the letter, but would break rule 9.
+- **Is the allowance full at the end of time?** Every wait counts as over there, but I took a refill
+  to be a rate and not a wait. So the allowance gains only what the time up to then has earned. If it
+  were always full there, a host could open any number of searches at that one instant.
+- **Does "at most half of the store" in rule 10 count the packet that's being handed over?** I took it
+  that it does. A known neighbor with exactly half of a full store loses its oldest packet to its next
+  one, as the store's rule says, even if a scan holds the other half.
 
 ## Rules that must always hold
 1. Every packet that I hand over is sent or reported as dropped, exactly once.
@@ -15,9 +17,17 @@
 6. Sending to a confirmed neighbor costs a single lookup.
 7. Nothing that arrives on the wire crashes my host, or makes it use more memory.
 8. My host never starts using an address until it has broadcast all the probes that I set, and my
-   whole wait has passed since the last, with no defense received.
+   whole wait has passed since the last, with no defense received. At the end of time,
+   `MonotonicTime.distant_future()`, every wait counts as over.
 9. With `probes` and `defense_wait` at their defaults, every output and its time is as it was before
    they were settings.
+10. With a `search_limit`, packets for addresses that never answer change nothing for my known
+    neighbors: none is forgotten, and none of their packets is dropped or delayed on that account.
+    That's so while they number at most `max_neighbors` less `count`, and their packets fill at most
+    half of the store.
+11. My host never has more than `count` searches open, and never opens one that its allowance can't
+    pay for.
+12. With no `search_limit`, every output and its time is as it was before that was a setting.
 
 ## Other rules
 - The package speaks only ARP for IPv4 on Ethernet, and doesn't do IPv6.
@@ -28,10 +38,18 @@
   followed only after one failed recheck.
 - The hash isn't keyed, so addresses that are picked to collide make lookups slow.
 - When the store is full, the packet that has waited longest is dropped. But if the new packet's
-  neighbor already has half of the store, it loses its own oldest.
+  neighbor already has half of the store, it loses its own oldest. Failing that, with a `search_limit`,
+  searches that together hold at least half lose the oldest of their packets.
 - When the directory is full, it forgets a failed neighbor, else a stale one, else the one that was
-  confirmed longest ago. It never forgets an open inquiry, and if all are open the packet is dropped.
-- A recheck is an open inquiry too, and doesn't give way to a new neighbor.
+  confirmed longest ago. If all are open inquiries the packet is dropped, unless a search gives way.
+- Only a search ever gives way, and only with a `search_limit`. A recheck is an open inquiry too, but
+  neither it nor the broadcast that follows it is a search.
+- A neighbor that has failed is no longer known, so once the failure lapses, asking for it is a search.
+- A search stays open until a tick gives it up, however late that tick is.
+- Any message that ends a search earns the refund, even if it isn't a reply. One that comes after the
+  search has failed or given way earns none.
+- A host keeps one allowance for its whole life, which goes on refilling while it has no address.
+- `count` may exceed `max_neighbors`, though it then keeps no room for known neighbors.
 - A host that asks for this one gets a stale entry, unless that would push out a confirmed one. No
   other stranger gets an entry.
 - Only a reply to an open question confirms a neighbor. Any other message from a neighbor that's
@@ -55,8 +73,10 @@
 - After ten conflicts with no address won, each probe first waits a minute.
 - A late tick delays the later probes and questions, and never shortens the wait for an answer. It
   skips no probe, and no tick sends more than one.
-- A tick at `MonotonicTime.distant_future()` gives up every open inquiry, with no more questions.
+- A tick at `MonotonicTime.distant_future()` gives up every open inquiry, with no more questions. Each
+  probe still takes a tick of its own, so a wire that's run that far sends them all.
 - If the caller's clock steps back, a question may be repeated or given up late. No packet is lost.
+  The allowance refills late too, since no stretch of time is counted twice.
 - A message from this host's own hardware address is ignored as an echo, unless its sender has the
   address that's being probed, or it's a probe for the address that this host is using.
 - So an owner defends its address against a host with the same hardware address. But such clones both
