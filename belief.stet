@@ -1,9 +1,14 @@
 // What a host believes about one neighbor, and how a message from that neighbor changes it.
 import ./addresses { Mac }
 
+// Why everyone is being asked for an address.
+pub type Purpose =
+  | search    // A packet came for it while it had no status.
+  | recovery  // It's a known neighbor's, whose recheck failed.
+
 // A belief that lapses holds its own end, so that it needs no timer.
 pub type Belief =
-  | asking                        // Everyone is being asked, and packets wait.
+  | asking(Purpose)               // Everyone is being asked, and packets wait.
   | answered(Mac, MonotonicTime)  // This is confirmed until that time, and stale from then on.
   | overheard(Mac)                // It came from a message that didn't answer an open question.
   | rechecking(Mac)               // The old owner is being asked, and packets still go to it.
@@ -14,7 +19,7 @@ pub type Status = unresolved | confirmed(Mac) | stale(Mac) | failed
 
 pub fn Belief.status(self, now: MonotonicTime) -> Status? {
   match self {
-    :asking => :unresolved
+    :asking(_) => :unresolved
     :answered(mac, until) if now < until => :confirmed(mac)
     :answered(mac, _) | :overheard(mac) | :rechecking(mac) => :stale(mac)
     :silent(until) => if now < until { :failed } else { none }
@@ -29,7 +34,9 @@ pub spec fn Belief.owner(self) -> Mac? {
   if self is :answered(mac, _) | :overheard(mac) | :rechecking(mac) { mac } else { none }
 }
 
-pub spec fn Belief.is_inquiring(self) -> Bool { self is :asking | :rechecking(_) }
+pub spec fn Belief.is_inquiring(self) -> Bool { self is :asking(_) | :rechecking(_) }
+
+pub fn Belief.is_search(self) -> Bool { self is :asking(:search) }
 
 // What to make of a host's claim to own the neighbor's address.
 pub type Verdict =
@@ -43,7 +50,8 @@ pub type Verdict =
 // comes while no question is open may be of any age.
 pub fn Belief.judge(self, claimant: Mac, is_answer: Bool, now: MonotonicTime) -> Verdict {
   // Only an answer to an open question confirms a neighbor.
-  claim (result is :confirm) == (is_answer and (self is :asking or self == :rechecking(claimant)))
+  claim (result is :confirm)
+    == (is_answer and (self is :asking(_) or self == :rechecking(claimant)))
 
   // No message takes a confirmed neighbor's traffic away, and no rival for it goes unnoticed.
   claim if @status(now) is some(:confirmed(owner)) {
@@ -51,7 +59,7 @@ pub fn Belief.judge(self, claimant: Mac, is_answer: Bool, now: MonotonicTime) ->
   }
 
   match self {
-    :asking => if is_answer { :confirm } else { :note }
+    :asking(_) => if is_answer { :confirm } else { :note }
     :silent(_) => :note
     :rechecking(owner) if owner == claimant => if is_answer { :confirm } else { :ignore }
     :rechecking(owner) => :dispute(owner)

@@ -3,6 +3,7 @@ import ./addresses { Ip, Mac }
 import ./belief { Belief }
 import ./buckets { Bucket, Buckets, Lookup, empty, long_ago, no_owner }
 import ./chains { Capacity, Chains }
+import ./roster { Roster }
 
 // An entry moves about the table, but keeps its id, which is below the directory's capacity.
 pub data Entry { ip: Ip, id: u32, belief: Belief }
@@ -25,18 +26,20 @@ pub type Directory {
   details: List<Detail>,  // An entry's id picks its detail.
   ip_by_id: List<Ip>,
   groups: Chains,
+  searches: Roster,  // The ids of the open searches, in the order that they were opened.
 
   // All of that stands for this map.
   pub readonly entries: ProofOnly<SpecMap<Ip, Entry>> = proof_only(SpecMap<Ip, Entry>()),
 }
   claim @details.size == @ip_by_id.size == @groups.item_count and @groups.list_count() == 5
-  claim @buckets.size() == buckets_per_entry * @capacity()
+  claim @buckets.size() == buckets_per_entry * @capacity() and @searches.capacity() == @capacity()
   // Each entry has an id of its own.
   claim every ip, entry in @entries {
     entry.ip == ip and @ip_by_id.get(entry.id) == ip and entry.belief.owner() != no_owner
   }
   claim are_packed(@entries, @buckets.contents, @details)
     and are_grouped(@entries, @ip_by_id, @groups)
+    and are_enrolled(@entries, @ip_by_id, @searches.members())
   claim every method { @capacity() == (old self).capacity() }
 
 // Each entry is packed into a bucket and a detail, and so reads back as it was set.
@@ -62,6 +65,16 @@ spec fn are_grouped(entries: SpecMap<Ip, Entry>, ip_by_id: [Ip], groups: Chains)
   (every _, entry in entries { groups.list_of(entry.id) == Int(group_of(entry.belief)) })
     and every id, ip in ip_by_id {
       groups.list_of(id) == Int(Group.unused) or (entries.get(ip) is some(entry) and entry.id == id)
+    }
+}
+
+// The roster has the id of each search, and no other.
+spec fn are_enrolled(entries: SpecMap<Ip, Entry>, ip_by_id: [Ip], members: [Bool]) -> Bool {
+  opaque
+
+  (every _, entry in entries { members.get(entry.id) == entry.belief.is_search() })
+    and every id, ip in ip_by_id {
+      members.get(id) == false or (entries.get(ip) is some(entry) and entry.id == id)
     }
 }
 
@@ -127,6 +140,7 @@ pub fn Directory.new(capacity: Capacity) -> Directory {
     details: List.filled(capacity, Detail { until: long_ago, tries: 0 }),
     ip_by_id: List.filled(capacity, empty.ip),
     groups: Chains.new(capacity, Group.all.size),
+    searches: Roster.new(capacity),
   }
 }
 
@@ -183,7 +197,8 @@ inline fn Directory.belief_in(self, bucket: Bucket) -> Belief {
   if bucket.confirmed_until > long_ago { return :answered(bucket.owner, bucket.confirmed_until) }
   detail = @details[bucket.id]
   if bucket.owner == no_owner {
-    if detail.tries > 0 { :asking } else { :silent(detail.until) }
+    if detail.tries <= 0 { return :silent(detail.until) }
+    :asking(if @searches.has(bucket.id) { :search } else { :recovery })
   } else {
     if detail.tries > 0 { :rechecking(bucket.owner) } else { :overheard(bucket.owner) }
   }
@@ -203,7 +218,7 @@ internal fn Directory.add(edit self, ip: Ip, belief: Belief, now: MonotonicTime)
   }
 
   // Only open inquiries can leave no room for another, and none of them is ever forgotten.
-  claim if result is none and belief is :asking { @is_full_of_inquiries() }
+  claim if result is none and belief is :asking(_) { @is_full_of_inquiries() }
 
   claim every other: Ip {
     other == ip
@@ -278,7 +293,7 @@ inline fn Directory.store(edit self, place: Int, entry: Entry) {
   var until = MonotonicTime.distant_future()
   var tries = 0
   match belief {
-    :asking => tries = 1
+    :asking(_) => tries = 1
     :answered(mac, end) => (owner, confirmed_until) = (mac, end)
     :overheard(mac) => owner = mac
     :rechecking(mac) => (owner, tries) = (mac, 1)
@@ -288,6 +303,7 @@ inline fn Directory.store(edit self, place: Int, entry: Entry) {
   @buckets.put(place, Bucket { confirmed_until, owner, ip, id })
   @details[id] = Detail { until, tries }
   @groups.move_to_back(id, Int(group_of(belief)))
+  @searches.set(id, belief.is_search())
   @entries = proof_only(@entries.with_entry(ip, entry))
 }
 
@@ -325,6 +341,8 @@ pub fn Directory.oldest_inquiry(self) -> u32? {
 
   @groups.first(Int(Group.inquiring))
 }
+
+pub fn Directory.search_count(self) -> Size { @searches.size }
 
 pub spec fn Directory.is_full_of_inquiries(self) -> Bool {
   every id in 0..@capacity() { @entry_of(id) is some(entry) and entry.belief.is_inquiring() }
@@ -387,12 +405,13 @@ fn Directory.remove(edit self, ip: Ip) {
 
   id = @buckets.remove(ip)
   @groups.move_to_back(id, Int(Group.unused))
+  @searches.set(id, false)
   @entries = proof_only(@entries.without(ip))
 }
 
 table group_of(belief: Belief) -> Group {
-  :asking or :rechecking(_) => :inquiring
-  :silent(_)                => :silent
-  :overheard(_)             => :overheard
-  :answered(_, _)           => :answered
+  :asking(_) or :rechecking(_) => :inquiring
+  :silent(_)                   => :silent
+  :overheard(_)                => :overheard
+  :answered(_, _)              => :answered
 }

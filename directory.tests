@@ -20,11 +20,11 @@ test "a full directory forgets the failed, the lapsed, the overheard and then th
 
   for victim in [4, 1, 3, 2] {
     expect directory.get(ip(victim)) is not none
-    expect directory.add(ip(10 + victim), :asking, at(5s)) is not none
+    expect directory.add(ip(10 + victim), :asking(:search), at(5s)) is not none
     expect directory.get(ip(victim)) is none
   }
 
-  expect directory.add(ip(20), :asking, at(5s)) is none
+  expect directory.add(ip(20), :asking(:search), at(5s)) is none
 }
 
 test "hearsay doesn't push out a confirmed neighbor" {
@@ -34,9 +34,9 @@ test "hearsay doesn't push out a confirmed neighbor" {
 }
 
 test "inquiries come up in the order that they were last set" {
-  var directory = directory_of([:asking, :overheard(mac(1)), :asking])
+  var directory = directory_of([:asking(:search), :overheard(mac(1)), :asking(:search)])
   directory.set(ip(1), :rechecking(mac(1)))
-  directory.set(ip(0), :asking)
+  directory.set(ip(0), :asking(:search))
   for n in [2, 1, 0] {
     expect directory.oldest_inquiry() is some(id) and directory.entry_with_id(id).ip == ip(n)
     directory.set(ip(n), :silent(at(0s)))
@@ -58,7 +58,7 @@ test "colliding addresses are all found as they come and go" (seed: u32) {
     address = crowd[rng.below(crowd.size)]
     if model.swap_remove(address) is not none {
       directory.remove(address)
-    } else if directory.add(address, :asking, at(0s)) is some(id) {
+    } else if directory.add(address, :asking(:search), at(0s)) is some(id) {
       expect id < 8 and not model.values().has(id)
       model[address] = id
     } else {
@@ -77,18 +77,20 @@ test "colliding addresses are all found as they come and go" (seed: u32) {
 
 test "every belief reads back as it was set" {
   beliefs = [
-    Belief.asking,
+    Belief.asking(:search),
+    :asking(:recovery),
     :answered(mac(1), each(at(9s), long_ago + 1us, MonotonicTime.distant_future())),
     :overheard(mac(1)),
     :rechecking(mac(1)),
     :silent(at(9s)),
   ]
 
-  (first, second) = (beliefs[each(0..5)], beliefs[each(0..5)])
+  (first, second) = (beliefs[each(0..6)], beliefs[each(0..6)])
   var directory = directory_of([first])
   expect directory.get(ip(0))?.belief == first
   directory.set(ip(0), second)
   expect directory.get(ip(0))?.belief == second
+  expect directory.search_count() == Int(second == :asking(:search))
   for now in [long_ago, at(9s - 1us), at(9s)] {
     expect directory.confirmed_at_home(directory.start_lookup(ip(0)), now)
       == if second.is_confirmed(now) { some(mac(1)) } else { none }

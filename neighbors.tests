@@ -548,3 +548,27 @@ test "packets that can't be copied or discarded come back when the host is close
   host.close((take out) => finish(out, edit finished))
   expect finished == [2, 3]
 }
+
+test "a search is counted until it's answered or fails, or the host gives up its address" {
+  var rig = Rig.ready()
+  for n in [2, 3, 3, 4] { _ = rig.send(ip(n), 0) }
+  expect rig.host.search_count() == 3
+  _ = rig.hear(each(reply(mac(2), ip(2)), announcement(mac(2), ip(2))))
+  _ = rig.wait(3s - 1us)
+  expect rig.host.search_count() == 2
+  _ = rig.wait(1us)
+  expect rig.host.search_count() == 0
+
+  _ = rig.wait(5s)
+  expect rig.send(ip(3), 0) == [who_has(3)] and rig.host.search_count() == 1
+  rig.end_claim(:released)
+  expect rig.host.search_count() == 0
+}
+
+test "neither a recheck nor the broadcast after it is a search" {
+  var rig = Rig.knowing(2)
+  _ = rig.wait(30s)
+  expect rig.send(ip(2), 1).has(recheck(2)) and rig.host.search_count() == 0
+  expect rig.wait(each(3s, 4s)).has(who_has(2)) and rig.send(ip(2), 2) == []
+  expect rig.status(2) == :unresolved and rig.host.search_count() == 0
+}

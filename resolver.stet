@@ -121,17 +121,17 @@ inline fn Resolver.send_to_unconfirmed<Packet: Any + Owned>(
   claim @has_handled(parcel.ticket, (old self).status_of(to, now), old @ledger.lines)
 
   entry: Entry = known else {
-    id = @directory.add(to, :asking, now) else {
+    id = @directory.add(to, :asking(:search), now) else {
       @ledger.drop(to, parcel, :too_many_inquiries, emit)
       return false
     }
 
-    @ask_and_park(station, Entry { ip: to, id, belief: :asking }, parcel, now, emit)
+    @ask_and_park(station, Entry { ip: to, id, belief: :asking(:search) }, parcel, now, emit)
     return true
   }
 
   match entry.belief {
-    :asking => @park(entry, parcel, emit)
+    :asking(_) => @park(entry, parcel, emit)
     :rechecking(mac) => @ledger.send(mac, parcel, emit)
     :answered(mac, _) | :overheard(mac) => {
       @ledger.send(mac, parcel, emit)
@@ -140,7 +140,7 @@ inline fn Resolver.send_to_unconfirmed<Packet: Any + Owned>(
     }
     :silent(until) if now < until => @ledger.drop(to, parcel, :unreachable, emit)
     :silent(_) => {
-      @ask_and_park(station, Entry { ..entry, belief: :asking }, parcel, now, emit)
+      @ask_and_park(station, Entry { ..entry, belief: :asking(:search) }, parcel, now, emit)
       return true
     }
   }
@@ -157,7 +157,7 @@ fn Resolver.ask_and_park<Packet: Any + Owned>(
   emit: fn(take Output<Packet>),
 ) {
   proved require @owes([parcel.ticket]) and @is_consistent(station, entry.ip)
-  proved require @has_id(entry) and entry.belief is :asking and parcel.ticket.to == entry.ip
+  proved require @has_id(entry) and entry.belief is :asking(_) and parcel.ticket.to == entry.ip
   proved require not @ledger.questions.has(entry.ip)
 
   spec at = old @ledger.lines.size
@@ -268,7 +268,7 @@ internal fn Resolver.tick<Packet: Any + Owned>(
       @ask(station, entry, tries + 1, now, emit)
     } else if entry.belief is :rechecking(_) {
       // The old owner is gone, but the address may have a new one.
-      @ask(station, Entry { ..entry, belief: :asking }, 1, now, emit)
+      @ask(station, Entry { ..entry, belief: :asking(:recovery) }, 1, now, emit)
     } else {
       @give_up(station, entry, now, emit)
     }
@@ -383,7 +383,7 @@ fn Resolver.park<Packet: Any + Owned>(
   emit: fn(take Output<Packet>),
 ) {
   proved require @owes([parcel.ticket]) and @only_parks_for_asking(none)
-  proved require @directory.entries.get(entry.ip) == entry and entry.belief is :asking
+  proved require @directory.entries.get(entry.ip) == entry and entry.belief is :asking(_)
   proved require parcel.ticket.to == entry.ip
 
   claim @owes([]) and @only_parks_for_asking(none)
@@ -419,7 +419,7 @@ fn Resolver.adopt<Packet: Any + Owned>(
 
   @directory.set(entry.ip, belief)
   prove @has_sound_entries(_station) and @tracks_questions() and @is_in_deadline_order(none)
-  if entry.belief is not :asking { return }  // This saves reading a queue that has to be empty.
+  if entry.belief is not :asking(_) { return }  // This saves reading a queue that has to be empty.
   while @parking.pop(entry.id) is some(parked) {
     decreases @parking.size
     invariant @owes([]) and @only_parks_for_asking(entry.ip)

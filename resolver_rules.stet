@@ -32,7 +32,7 @@ pub spec fn Resolver.only_parks_for_asking<Packet: Any + Owned>(self, emptying: 
     stay.to == stay.ticket.to
       and @directory.entries.get(stay.to) is some(entry)
       and entry.id == stay.queue
-      and (entry.belief is :asking or emptying == stay.to)
+      and (entry.belief is :asking(_) or emptying == stay.to)
   }
 }
 
@@ -100,7 +100,7 @@ spec fn Resolver.speaks_for<Packet: Any + Owned>(self, station: Station) -> Bool
 }
 
 pub spec fn Resolver.is_waiting_for<Packet: Any + Owned>(self, ip: Ip) -> Bool {
-  @directory.entries.get(ip) is some(entry) and entry.belief is :asking
+  @directory.entries.get(ip) is some(entry) and entry.belief is :asking(_)
 }
 
 // Whether this is the only address that can have gained an entry.
@@ -196,7 +196,7 @@ pub spec fn Resolver.has_weighed<Packet: Any + Owned>(
   before: Resolver<Packet>,
 ) -> Bool {
   (earlier, belief) = (before.directory.entries.get(ip)?.belief, @directory.entries.get(ip)?.belief)
-  if is_answer and (earlier is some(:asking) or earlier == Belief.rechecking(claimant)) {
+  if is_answer and (earlier is some(:asking(_)) or earlier == Belief.rechecking(claimant)) {
     belief == Belief.answered(claimant, now + before.settings.confirmed_for)
   } else {
     belief == earlier

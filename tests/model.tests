@@ -1,4 +1,4 @@
-// Compares a Host with a plain version, which has two lists that it searches from the start. The
+// Compares a Host with a plain version, which has a few lists that it searches from the start. The
 // plain version shares no logic with the package.
 import random
 import ../arp { Message }
@@ -23,6 +23,7 @@ type Model {
   now: Duration = 10s,
   neighbors: List<Neighbor> = [],
   parked: List<(Int, Int)> = [],
+  searches: List<Int> = [],  // In the order that they were opened.
   outputs: Outputs = [],
 }
 
@@ -76,7 +77,11 @@ fn Model.send(edit self, n: Int, packet: Int) {
     return @outputs.push(:dropped(ip(n), packet, :too_many_inquiries))
   }
 
-  if @status(n) is none { @ask(n, none, 1) }
+  if @status(n) is none {
+    @searches.push(n)
+    @ask(n, none, 1)
+  }
+
   neighbor = @find(n) else panic("it was just added")
   if neighbor.owner is some(owner) {
     @outputs.push(:packet(mac(owner), packet))
@@ -126,6 +131,7 @@ fn Model.hear(edit self, n: Int, claimant: Int, kind: Kind) {
     @put(noted)
   }
 
+  @searches.retain(other => other != n)
   for packet in @unpark(n) { @outputs.push(:packet(mac(claimant), packet)) }
 }
 
@@ -138,6 +144,7 @@ fn Model.tick(edit self) {
       @ask(n, none, 1)
     } else {
       @put(Neighbor { n, until: @now + @settings.failed_for })
+      @searches.retain(other => other != n)
       for packet in @unpark(n) { @outputs.push(:dropped(ip(n), packet, :unreachable)) }
       @outputs.push(:notice(:neighbor_failed(ip(n))))
     }
@@ -195,7 +202,7 @@ test "a host agrees with the plain version" (
     }
 
     expect outputs == replace(edit model.outputs, [])
-    expect host.parked_count() == model.parked.size
+    expect host.parked_count() == model.parked.size and host.search_count() == model.searches.size
     expect host.next_deadline()
       == model.neighbors.filter(it => it.tries > 0).map(it => at(it.until)).min()
     for other in 2..7 {
