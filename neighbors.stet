@@ -7,6 +7,7 @@
 pub module
 
 import ./addresses
+import ./allowance
 import ./arp { Message }
 import ./belief
 import ./buckets
@@ -25,6 +26,7 @@ pub type DropReason = output.DropReason
 pub type Notice = output.Notice
 pub type Output<Packet: Any + Owned> = output.Output<Packet>
 pub type Period = resolver.Period
+pub type SearchLimit = allowance.SearchLimit
 pub type Settings = resolver.Settings
 pub type Standing = ownership.Standing
 pub type Status = belief.Status
@@ -129,9 +131,7 @@ spec fn Host.has_taken<Packet: Any + Owned>(
   (ticket, earlier) = (before.record().next_ticket(to), before.record().lines)
   @record().issued == before.record().issued + [ticket]
     and if before.standing() is :using(own) {
-      if to.is_for_one_host() and to != own {
-        @resolver.has_handled(ticket, before.resolver.status_of(to, now), earlier)
-      }
+      if to.is_for_one_host() and to != own { @resolver.has_handled(ticket, now, before.resolver) }
     } else {
       @record().lines == earlier + [Line.dropped(ticket)]
     }

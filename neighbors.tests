@@ -572,3 +572,74 @@ test "neither a recheck nor the broadcast after it is a search" {
   expect rig.wait(each(3s, 4s)).has(who_has(2)) and rig.send(ip(2), 2) == []
   expect rig.status(2) == :unresolved and rig.host.search_count() == 0
 }
+
+fn limited(count: Int, interval: Duration) -> Settings {
+  Settings { search_limit: SearchLimit { count, interval } }
+}
+
+fn Rig.wait_until(edit self, time: Duration) -> Outputs { @wait(time - @now) }
+
+fn Rig.at_20s(settings: Settings) -> Rig {
+  var rig = Rig.probing(settings)
+  _ = rig.wait_until(20s)
+  rig
+}
+
+const gateway = 9
+
+// These neighbors were confirmed at 20 s, and it's now 60 s.
+fn Rig.with_stale(known: [Int], settings: Settings) -> Rig {
+  var rig = Rig.at_20s(settings)
+  for n in known {
+    _ = rig.send(ip(n), 0)
+    expect rig.hear(reply(mac(n), ip(n))) == [:packet(mac(n), 0)]
+  }
+
+  _ = rig.wait_until(60s)
+  rig
+}
+
+test "a search that's answered is refunded, and one that fails isn't" {
+  var rig = Rig.at_20s(limited(2, 1h))
+  for n in 100..200 {
+    expect rig.send(ip(n), n) == [who_has(n)] and rig.wait(2ms) == []
+    expect rig.hear(reply(mac(n), ip(n))) == [:packet(mac(n), n)] and rig.wait(8ms) == []
+  }
+
+  _ = rig.wait_until(30s)
+  for n in [2, 3] { expect rig.send(ip(n), n) == [who_has(n)] }
+  expect rig.send(ip(4), 4) == [:dropped(ip(4), 4, :rate_limited)]
+  _ = rig.wait_until(32s)
+  expect rig.wait_exactly(1s) == [
+    :dropped(ip(2), 2, :unreachable),
+    :notice(:neighbor_failed(ip(2))),
+    :dropped(ip(3), 3, :unreachable),
+    :notice(:neighbor_failed(ip(3))),
+  ]
+  expect rig.wait_until(34s) == [] and rig.send(ip(2), 5) == [:dropped(ip(2), 5, :unreachable)]
+  expect rig.wait_until(38s) == [] and rig.send(ip(2), 6) == [:dropped(ip(2), 6, :rate_limited)]
+}
+
+test "a known neighbor's inquiries aren't limited, and earn no refund" {
+  var rig = Rig.with_stale([gateway], limited(1, 1h))
+  expect rig.send(ip(gateway), 1) == [:packet(mac(gateway), 1), recheck(gateway)]
+  for _ in 0..2 { expect rig.wait_exactly(1s) == [recheck(gateway)] }
+  expect rig.wait_until(62.5s) == [] and rig.send(ip(2), 2) == [who_has(2)]
+  expect rig.wait_exactly(500ms) == [who_has(gateway)]
+  expect rig.status(2) == :unresolved and rig.host.search_count() == 1
+  expect rig.wait_until(63.1s) == [] and rig.send(ip(gateway), 3) == []
+  expect rig.wait_until(63.2s) == []
+  expect rig.hear(reply(mac(7), ip(gateway))) == [:packet(mac(7), 3)]
+  expect rig.wait_until(63.3s) == [] and rig.send(ip(3), 4) == [:dropped(ip(3), 4, :rate_limited)]
+}
+
+test "a change of address gives nothing back, and doesn't hold up the refill" {
+  var rig = Rig.at_20s(limited(1, 1m))
+  expect rig.send(ip(2), 1) == [who_has(2)]
+  expect rig.hear(announcement(mac(9), ip(1))) == defense_of(1)
+  rig.end_claim(each(Ending.all))
+  _ = rig.claim_address(1)
+  _ = rig.wait(1m - 1us)
+  expect rig.send(ip(2), 2) == [:dropped(ip(2), 2, :rate_limited)]
+  expect rig.wait(1us) == [] and rig.send(ip(2), 3) == [who_has(2)]
+}

@@ -5,6 +5,7 @@
 part resolver_rules
 
 import ./addresses { Ip, Mac }
+import ./allowance { Allowance, SearchLimit }
 import ./arp { Message }
 import ./belief { Belief, Status }
 import ./buckets { Lookup }
@@ -25,6 +26,9 @@ pub data Settings {
   failed_for: Period = 5s,        // How long a neighbor that didn't answer is left alone.
   probes: Int where it >= 1 = 3,  // The probes that are broadcast for an address.
   defense_wait: Period = 2s,      // How long an owner has to object, after the last probe.
+
+  // This keeps packets for dead addresses from cutting off the neighbors that are known.
+  search_limit: SearchLimit? = none,
 }
 
 // The host's own addresses.
@@ -33,6 +37,7 @@ pub data Station { mac: Mac, ip: Ip }
 pub type Resolver<Packet: Any + Owned> {
   settings: Settings,
   pub readonly directory: Directory,
+  allowance: Allowance,      // Nothing is spent from this unless there's a search limit.
   parking: Parking<Packet>,  // An entry's id picks its queue.
   pub ledger: Ledger,        // The host's own messages and notices go through this too.
 }
@@ -46,6 +51,7 @@ pub fn Resolver.new<Packet: Any + Owned>(settings: Settings) -> Resolver<Packet>
   Resolver {
     settings,
     directory: Directory.new(settings.max_neighbors),
+    allowance: Allowance.new(),
     parking: Parking<Packet>.new(settings.max_parked, settings.max_neighbors),
     ledger: Ledger.new(),
   }
@@ -75,7 +81,7 @@ internal inline fn Resolver.send<Packet: Any + Owned>(
   claim result or @next_deadline() == (old self).next_deadline()
   claim @has_only_met(lookup.ip, old self)
   claim if lookup.ip.is_for_one_host() and lookup.ip != station.ip {
-    @has_handled(parcel.ticket, (old self).status_of(lookup.ip, now), old @ledger.lines)
+    @has_handled(parcel.ticket, now, old self)
   }
 
   claim if (old self).is_confirmed(lookup.ip, now) { Resolver.send_to_unconfirmed never called }
@@ -118,18 +124,9 @@ inline fn Resolver.send_to_unconfirmed<Packet: Any + Owned>(
   claim @is_valid(station)
   claim result or @next_deadline() == (old self).next_deadline()
   claim @has_only_met(to, old self)
-  claim @has_handled(parcel.ticket, (old self).status_of(to, now), old @ledger.lines)
+  claim @has_handled(parcel.ticket, now, old self)
 
-  entry: Entry = known else {
-    id = @directory.add(to, :asking(:search), now) else {
-      @ledger.drop(to, parcel, :too_many_inquiries, emit)
-      return false
-    }
-
-    @ask_and_park(station, Entry { ip: to, id, belief: :asking(:search) }, parcel, now, emit)
-    return true
-  }
-
+  entry: Entry = known else return @search(station, to, none, parcel, now, emit)
   match entry.belief {
     :asking(_) => @park(entry, parcel, emit)
     :rechecking(mac) => @ledger.send(mac, parcel, emit)
@@ -139,13 +136,45 @@ inline fn Resolver.send_to_unconfirmed<Packet: Any + Owned>(
       return true
     }
     :silent(until) if now < until => @ledger.drop(to, parcel, :unreachable, emit)
-    :silent(_) => {
-      @ask_and_park(station, Entry { ..entry, belief: :asking(:search) }, parcel, now, emit)
-      return true
-    }
+    :silent(_) => return @search(station, to, entry.id, parcel, now, emit)
   }
 
   false
+}
+
+// Opens a search for an address with no status, or else drops the packet and returns false. If the
+// address once failed, it may still have its entry.
+inline fn Resolver.search<Packet: Any + Owned>(
+  edit self,
+  station: Station,
+  to: Ip,
+  old_id: u32?,
+  take parcel: Parcel<Packet>,
+  now: MonotonicTime,
+  emit: fn(take Output<Packet>),
+) -> Bool {
+  proved require @owes([parcel.ticket]) and @is_consistent(station, none)
+  proved require @status_of(to, now) is none and to.is_for_one_host() and to != station.ip
+  proved require old_id == @directory.entries.get(to)?.id and parcel.ticket.to == to
+
+  claim @is_valid(station)
+  claim result or @next_deadline() == (old self).next_deadline()
+  claim @has_only_met(to, old self)
+  claim @has_searched(parcel.ticket, now, old self)
+
+  if @settings.search_limit is some(limit) and not @allowance.can_pay(limit, now) {
+    @ledger.drop(to, parcel, :rate_limited, emit)
+    return false
+  }
+
+  id = (old_id else @directory.add(to, :asking(:search), now)) else {
+    @ledger.drop(to, parcel, :too_many_inquiries, emit)
+    return false
+  }
+
+  if @settings.search_limit is some(limit) { @allowance.pay(limit, now) }
+  @ask_and_park(station, Entry { ip: to, id, belief: :asking(:search) }, parcel, now, emit)
+  true
 }
 
 fn Resolver.ask_and_park<Packet: Any + Owned>(
@@ -420,6 +449,7 @@ fn Resolver.adopt<Packet: Any + Owned>(
   @directory.set(entry.ip, belief)
   prove @has_sound_entries(_station) and @tracks_questions() and @is_in_deadline_order(none)
   if entry.belief is not :asking(_) { return }  // This saves reading a queue that has to be empty.
+  if entry.belief.is_search() { @allowance.refund() }
   while @parking.pop(entry.id) is some(parked) {
     decreases @parking.size
     invariant @owes([]) and @only_parks_for_asking(entry.ip)

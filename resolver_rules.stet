@@ -150,15 +150,16 @@ pub spec fn Resolver.holds_no_more_than<Packet: Any + Owned>(
   every ip: Ip { before.is_held(ip, now) or not @is_held(ip, now) }
 }
 
-// What has to have been put out for a packet to a neighbor, after these earlier lines.
+// What has to have been put out for a packet to a neighbor.
 pub spec fn Resolver.has_handled<Packet: Any + Owned>(
   self,
   ticket: Ticket,
-  status: Status?,
-  earlier: [Line],
+  now: MonotonicTime,
+  before: Resolver<Packet>,
 ) -> Bool {
+  earlier = before.ledger.lines
   (lines, at) = (@ledger.lines, earlier.size)
-  match status {
+  match before.status_of(ticket.to, now) {
     some(:confirmed(owner)) => lines == earlier + [Line.sent(ticket, owner)]
     // The packet isn't held up, and nobody but the owner is asked.
     some(:stale(owner)) => lines.get(at) == Line.sent(ticket, owner)
@@ -166,9 +167,25 @@ pub spec fn Resolver.has_handled<Packet: Any + Owned>(
     // The packet shares the inquiry that's open.
     some(:unresolved) => @ledger.has_kept(ticket, at)
     some(:failed) => lines == earlier + [Line.dropped(ticket)]
-    none => (@has_asked(at, Mac.broadcast(), ticket.to) and @ledger.has_kept(ticket, at + 1))
-      or (@directory.is_full_of_inquiries() and lines == earlier + [Line.dropped(ticket)])
+    none => @has_searched(ticket, now, before)
   }
+}
+
+// The same, for an address that had no status.
+spec fn Resolver.has_searched<Packet: Any + Owned>(
+  self,
+  ticket: Ticket,
+  now: MonotonicTime,
+  before: Resolver<Packet>,
+) -> Bool {
+  at = before.ledger.lines.size
+  is_dropped = @ledger.lines == before.ledger.lines + [Line.dropped(ticket)]
+  if before.settings.search_limit is some(limit) and not before.allowance.can_pay(limit, now) {
+    return is_dropped
+  }
+
+  (@has_asked(at, Mac.broadcast(), ticket.to) and @ledger.has_kept(ticket, at + 1))
+    or (@directory.is_full_of_inquiries() and is_dropped)
 }
 
 // Whether an address is still its owner's after a claim to it, and any rival has just been

@@ -3,7 +3,7 @@
 import random
 import ../arp { Message }
 import ../helpers { at, ip, mac, reply, request }
-import ../neighbors { Host, Mac, Output, Settings, Status }
+import ../neighbors { Host, Mac, Output, SearchLimit, Settings, Status }
 
 type Outputs = List<Output<Int>>
 
@@ -24,7 +24,18 @@ type Model {
   neighbors: List<Neighbor> = [],
   parked: List<(Int, Int)> = [],
   searches: List<Int> = [],  // In the order that they were opened.
+  allowance: Duration = 0s,  // A search costs one interval of this.
   outputs: Outputs = [],
+}
+
+fn Model.earn(edit self, amount: Duration) {
+  limit = @settings.search_limit else return
+  @allowance = min(@allowance + amount, limit.count * limit.interval)
+}
+
+fn Model.wait(edit self, time: Duration) {
+  @now += time
+  @earn(time)
 }
 
 fn Model.find(self, n: Int) -> Neighbor? { try @neighbors.first_where(neighbor => neighbor.n == n) }
@@ -73,11 +84,14 @@ fn Model.unpark(edit self, n: Int) -> List<Int> {
 }
 
 fn Model.send(edit self, n: Int, packet: Int) {
-  if @find(n) is none and not @make_room(true) {
-    return @outputs.push(:dropped(ip(n), packet, :too_many_inquiries))
-  }
-
   if @status(n) is none {
+    cost = @settings.search_limit?.interval else 0s
+    if @allowance < cost { return @outputs.push(:dropped(ip(n), packet, :rate_limited)) }
+    if @find(n) is none and not @make_room(true) {
+      return @outputs.push(:dropped(ip(n), packet, :too_many_inquiries))
+    }
+
+    @allowance -= cost
     @searches.push(n)
     @ask(n, none, 1)
   }
@@ -131,6 +145,7 @@ fn Model.hear(edit self, n: Int, claimant: Int, kind: Kind) {
     @put(noted)
   }
 
+  if @searches.has(n) and @settings.search_limit is some(limit) { @earn(limit.interval) }
   @searches.retain(other => other != n)
   for packet in @unpark(n) { @outputs.push(:packet(mac(claimant), packet)) }
 }
@@ -167,9 +182,22 @@ test "a host agrees with the plain version" (
   max_neighbors: Small,
   max_parked: Small,
   tries: Small,
+  count: Small,
 ) {
-  settings = Settings { max_neighbors, max_parked, tries, confirmed_for: 4s, failed_for: 2s }
-  var host = Host<Int>.new(mac(1), settings), model = Model { settings }, rng = random.new(seed)
+  var rng = random.new(seed)
+  interval = rng.below(5) * 750ms
+  search_limit = each(none, some(SearchLimit { count, interval }))
+  settings = Settings {
+    max_neighbors,
+    max_parked,
+    tries,
+    confirmed_for: 4s,
+    failed_for: 2s,
+    search_limit,
+  }
+
+  var host = Host<Int>.new(mac(1), settings)
+  var model = Model { settings, allowance: count * interval }
   host.claim_address(ip(1), at(0s), _ => {})
   while host.next_deadline() is some(due) {
     host.tick(due, _ => {})
@@ -193,9 +221,9 @@ test "a host agrees with the plain version" (
         )
         model.hear(n, claimant, kind)
       }
-      7 => model.now += rng.below(4) * 500ms  // The caller is late to tick.
+      7 => model.wait(rng.below(4) * 500ms)  // The caller is late to tick.
       else => {
-        model.now += rng.below(3) * 500ms
+        model.wait(rng.below(3) * 500ms)
         host.tick(at(model.now), (take out) => outputs.push(out))
         model.tick()
       }
