@@ -344,6 +344,24 @@ pub fn Directory.oldest_inquiry(self) -> u32? {
 
 pub fn Directory.search_count(self) -> Size { @searches.size }
 
+// Returns the open search that was opened first.
+pub fn Directory.oldest_search(self) -> Entry? {
+  claim never panics
+  claim (result is none) == (@search_count() == 0)
+  claim if result is some(entry) { @entries.get(entry.ip) == entry and entry.belief.is_search() }
+
+  id = try @searches.first()
+  Entry { ip: @ip_by_id[id], id, belief: :asking(:search) }
+}
+
+// Whether `add` would find room for another inquiry.
+pub fn Directory.has_room(self) -> Bool {
+  claim never panics
+  claim result == not @is_full_of_inquiries()
+
+  [Group.unused, :silent, :overheard, :answered].any(group => @groups.first(Int(group)) is not none)
+}
+
 pub spec fn Directory.is_full_of_inquiries(self) -> Bool {
   every id in 0..@capacity() { @entry_of(id) is some(entry) and entry.belief.is_inquiring() }
 }
@@ -393,12 +411,13 @@ pub fn Directory.clear(edit self) {
   }
 }
 
-fn Directory.remove(edit self, ip: Ip) {
+internal fn Directory.remove(edit self, ip: Ip) {
   proved require @entries.has(ip)
 
   spec freed = (old @entries)[ip].id
   claim never panics
   claim identical(@entries, (old @entries).without(ip)) and @has_renewed(freed, old self)
+  claim @entry_of(freed) is none
   claim every other in 0..@capacity() {
     @groups.list_of(other) == if other == freed { 0 } else { (old @groups).list_of(other) }
   }

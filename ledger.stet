@@ -114,6 +114,10 @@ pub spec fn Ledger.has_kept(self, ticket: Ticket, line_count: Int) -> Bool {
       or (@lines.size == line_count + 1 and @lines.get(line_count) is some(:dropped(_))))
 }
 
+pub spec fn Ledger.has_only_dropped(self, start: Int, end: Int) -> Bool {
+  start <= end and every at in start..end { @lines.get(at) is some(:dropped(_)) }
+}
+
 // Whether a message asks for a neighbor, as probes, announcements and replies don't.
 pub spec fn is_question(message: Message) -> Bool {
   message.operation is :request
@@ -144,6 +148,13 @@ pub inline fn Ledger.note_message(edit self, message: Message) {
 internal inline fn Ledger.note_silence(edit self, neighbor: Ip, _now: MonotonicTime) {
   // A neighbor is only given up once its question has run out.
   proved require not @is_awaiting(neighbor, _now)
+
+  @questions = proof_only(@questions.without(neighbor))
+}
+
+internal inline fn Ledger.note_crowded_out(edit self, neighbor: Ip) {
+  // A question is only withdrawn early once no packet waits for its answer.
+  proved require every ticket in @owed { ticket.to != neighbor }
 
   @questions = proof_only(@questions.without(neighbor))
 }

@@ -643,3 +643,62 @@ test "a change of address gives nothing back, and doesn't hold up the refill" {
   expect rig.send(ip(2), 2) == [:dropped(ip(2), 2, :rate_limited)]
   expect rig.wait(1us) == [] and rig.send(ip(2), 3) == [who_has(2)]
 }
+
+test "a new search replaces the one that was opened first, which is never reported as failed" {
+  var rig = Rig.at_20s(limited(2, 0s))
+  expect rig.send(ip(2), 1) == [who_has(2)] and rig.send(ip(2), 2) == []
+  expect rig.wait_until(20.5s) == [] and rig.send(ip(3), 3) == [who_has(3)]
+  expect rig.wait_until(21.2s) == [who_has(2)]
+  expect rig.send(ip(4), 4)
+    == [:dropped(ip(2), 1, :crowded_out), :dropped(ip(2), 2, :crowded_out), who_has(4)]
+  expect rig.host.search_count() == 2
+  expect rig.wait_until(21.3s) == [] and rig.hear(reply(mac(2), ip(2))) == []
+  expect rig.status(2) is none
+
+  expect rig.wait_until(23.2s) == [who_has(3), who_has(4), who_has(3), who_has(4)]
+  for (n, time) in [(3, 300ms), (4, 700ms)] {
+    expect rig.wait_exactly(time)
+      == [:dropped(ip(n), n, :unreachable), :notice(:neighbor_failed(ip(n)))]
+  }
+
+  expect rig.wait(1h) == []
+}
+
+test "no search gives way to one that can't be paid for" {
+  var rig = Rig.at_20s(limited(2, 1s))
+  expect rig.send(ip(2), 1) == [who_has(2)] and rig.send(ip(3), 2) == [who_has(3)]
+  expect rig.send(ip(4), 3) == [:dropped(ip(4), 3, :rate_limited)]
+  expect rig.send(ip(2), 4) == [] and rig.host.parked_count() == 3
+  expect rig.wait(1s - 1us) == [] and rig.send(ip(4), 5) == [:dropped(ip(4), 5, :rate_limited)]
+  expect rig.wait(1us) == [who_has(2), who_has(3)]
+  expect rig.send(ip(4), 6)
+    == [:dropped(ip(2), 1, :crowded_out), :dropped(ip(2), 4, :crowded_out), who_has(4)]
+}
+
+test "an address that was crowded out can be asked for again at once" {
+  var rig = Rig.at_20s(limited(1, 0s))
+  _ = rig.send(ip(2), 1)
+  expect rig.send(ip(3), 2) == [:dropped(ip(2), 1, :crowded_out), who_has(3)]
+  expect rig.send(ip(2), 3) == [:dropped(ip(3), 2, :crowded_out), who_has(2)]
+}
+
+test "when every entry is an open inquiry, a search gives way and a recheck doesn't" {
+  var rig = Rig.with_stale([gateway], Settings { ..limited(8, 0s), max_neighbors: 2 })
+  expect rig.send(ip(gateway), 1) == [:packet(mac(gateway), 1), recheck(gateway)]
+  expect rig.send(ip(2), 2) == [who_has(2)]
+  expect rig.send(ip(3), 3) == [:dropped(ip(2), 2, :crowded_out), who_has(3)]
+}
+
+test "with no search to replace, the packet is dropped at no cost" {
+  settings = Settings { ..limited(8, each(0s, 1h)), max_neighbors: 2 }
+  var rig = Rig.with_stale([gateway, 2], settings)
+  for n in [gateway, 2] {
+    expect rig.send(ip(n), n) == [:packet(mac(n), n), recheck(n)]
+  }
+
+  for _ in 0..10 {
+    expect rig.send(ip(3), 3) == [:dropped(ip(3), 3, :too_many_inquiries)]
+  }
+
+  expect rig.hear(reply(mac(2), ip(2))) == [] and rig.send(ip(3), 4) == [who_has(3)]
+}

@@ -15,6 +15,7 @@ pub type DropReason =
   | no_address          // The host has no address, or gave it up while the packet waited.
   | not_a_neighbor      // It was for 0.0.0.0, or for the host itself.
   | rate_limited        // The host couldn't pay for another search. See `search_limit`.
+  | crowded_out         // Its search gave way to a newer one. See `search_limit`.
 
 // News that the caller may want to act on or log.
 pub type Notice =

@@ -162,9 +162,16 @@ inline fn Resolver.search<Packet: Any + Owned>(
   claim @has_only_met(to, old self)
   claim @has_searched(parcel.ticket, now, old self)
 
-  if @settings.search_limit is some(limit) and not @allowance.can_pay(limit, now) {
-    @ledger.drop(to, parcel, :rate_limited, emit)
-    return false
+  if @settings.search_limit is some(limit) {
+    if not @allowance.can_pay(limit, now) {
+      @ledger.drop(to, parcel, :rate_limited, emit)
+      return false
+    }
+
+    is_crowded = @directory.search_count() >= limit.count or not @directory.has_room()
+    if is_crowded and @directory.oldest_search() is some(oldest) {
+      @crowd_out(station, oldest, parcel.ticket, emit)
+    }
   }
 
   id = (old_id else @directory.add(to, :asking(:search), now)) else {
@@ -175,6 +182,37 @@ inline fn Resolver.search<Packet: Any + Owned>(
   if @settings.search_limit is some(limit) { @allowance.pay(limit, now) }
   @ask_and_park(station, Entry { ip: to, id, belief: :asking(:search) }, parcel, now, emit)
   true
+}
+
+// Ends a search early, to make way for the packet that's in hand, and forgets its address.
+fn Resolver.crowd_out<Packet: Any + Owned>(
+  edit self,
+  _station: Station,
+  entry: Entry,
+  _in_hand: ProofOnly<Ticket>,
+  emit: fn(take Output<Packet>),
+) {
+  proved require @owes([_in_hand]) and @is_consistent(_station, none)
+  proved require @directory.entries.get(entry.ip) == entry and entry.ip != _in_hand.to
+
+  // Only a search gives way, and only when a limit calls for it.
+  proved require entry.belief.is_search() and @is_crowded()
+
+  claim @owes([_in_hand]) and @is_consistent(_station, none)
+  claim identical(@directory.entries, (old @directory.entries).without(entry.ip))
+  claim not @directory.is_full_of_inquiries()
+  claim @ledger.has_only_dropped(old @ledger.lines.size, @ledger.lines.size)
+
+  while @parking.pop(entry.id) is some(parked) {
+    decreases @parking.size
+    invariant @owes([_in_hand]) and @only_parks_for_asking(none)
+    invariant @ledger.has_only_dropped(old @ledger.lines.size, @ledger.lines.size)
+
+    @report(parked, :crowded_out, emit)
+  }
+
+  @ledger.note_crowded_out(entry.ip)
+  @directory.remove(entry.ip)
 }
 
 fn Resolver.ask_and_park<Packet: Any + Owned>(
@@ -192,7 +230,8 @@ fn Resolver.ask_and_park<Packet: Any + Owned>(
   spec at = old @ledger.lines.size
   claim @is_valid(station)
   claim @has_only_met(none, old self)
-  claim @has_asked(at, Mac.broadcast(), entry.ip) and @ledger.has_kept(parcel.ticket, at + 1)
+  claim @has_parked_behind(parcel.ticket, at)
+  claim (old @ledger.lines).is_prefix_of(@ledger.lines)
 
   @ask(station, entry, 1, now, emit)
   @park(entry, parcel, emit)

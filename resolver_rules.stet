@@ -184,8 +184,25 @@ spec fn Resolver.has_searched<Packet: Any + Owned>(
     return is_dropped
   }
 
-  (@has_asked(at, Mac.broadcast(), ticket.to) and @ledger.has_kept(ticket, at + 1))
-    or (@directory.is_full_of_inquiries() and is_dropped)
+  // The packets of the search that gave way come before the question.
+  if before.is_crowded() {
+    question = @ledger.lines.size - if @ledger.lines.last() is some(:dropped(_)) { 2 } else { 1 }
+    return @ledger.has_only_dropped(at, question) and @has_parked_behind(ticket, question)
+  }
+
+  @has_parked_behind(ticket, at) or (@directory.is_full_of_inquiries() and is_dropped)
+}
+
+// Whether this line is a broadcast question for the packet's address, and the packet was kept.
+spec fn Resolver.has_parked_behind<Packet: Any + Owned>(self, ticket: Ticket, line: Int) -> Bool {
+  @has_asked(line, Mac.broadcast(), ticket.to) and @ledger.has_kept(ticket, line + 1)
+}
+
+// Whether a new search has to replace an open one.
+spec fn Resolver.is_crowded<Packet: Any + Owned>(self) -> Bool {
+  @settings.search_limit is some(limit)
+    and @directory.search_count() > 0
+    and (@directory.search_count() >= limit.count or @directory.is_full_of_inquiries())
 }
 
 // Whether an address is still its owner's after a claim to it, and any rival has just been

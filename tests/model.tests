@@ -83,10 +83,20 @@ fn Model.unpark(edit self, n: Int) -> List<Int> {
   packets
 }
 
+fn Model.give_way(edit self) {
+  limit = @settings.search_limit else return
+  is_full = @neighbors.count(neighbor => neighbor.tries > 0) == @settings.max_neighbors
+  if @searches.is_empty() or (@searches.size < limit.count and not is_full) { return }
+  n = @searches.remove(0)
+  @neighbors.retain(other => other.n != n)
+  for packet in @unpark(n) { @outputs.push(:dropped(ip(n), packet, :crowded_out)) }
+}
+
 fn Model.send(edit self, n: Int, packet: Int) {
   if @status(n) is none {
     cost = @settings.search_limit?.interval else 0s
     if @allowance < cost { return @outputs.push(:dropped(ip(n), packet, :rate_limited)) }
+    @give_way()
     if @find(n) is none and not @make_room(true) {
       return @outputs.push(:dropped(ip(n), packet, :too_many_inquiries))
     }
