@@ -702,3 +702,23 @@ test "with no search to replace, the packet is dropped at no cost" {
 
   expect rig.hear(reply(mac(2), ip(2))) == [] and rig.send(ip(3), 4) == [who_has(3)]
 }
+
+test "with a limit, searches that hold half of a full store lose their own packets" {
+  var rig = Rig.with_stale([gateway], Settings { ..limited(8, 0s), max_parked: 4 })
+  expect rig.send(ip(gateway), 0) == [:packet(mac(gateway), 0), recheck(gateway)]
+  expect rig.wait_until(63.1s).last() == who_has(gateway) and rig.send(ip(gateway), 1) == []
+  for n in 2..=4 { expect rig.send(ip(n), n) == [who_has(n)] }
+  expect rig.send(ip(5), 5) == [who_has(5), :dropped(ip(2), 2, :store_full)]
+  expect rig.send(ip(gateway), 6) == [:dropped(ip(3), 3, :store_full)]
+  expect rig.host.search_count() == 4 and rig.wait_until(63.2s) == []
+  expect rig.hear(reply(mac(gateway), ip(gateway)))
+    == [:packet(mac(gateway), 1), :packet(mac(gateway), 6)]
+}
+
+test "with no limit, a search's packet pushes out a known neighbor's older one" {
+  var rig = Rig.with_stale([gateway], Settings { max_parked: 4 })
+  _ = rig.send(ip(gateway), 0)
+  _ = rig.wait(3s)
+  for n in [gateway, 2, 3, 4] { _ = rig.send(ip(n), n) }
+  expect rig.send(ip(5), 5) == [who_has(5), :dropped(ip(gateway), gateway, :store_full)]
+}

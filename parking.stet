@@ -4,6 +4,7 @@
 import ./addresses { Ip }
 import ./chains { Capacity, Chains }
 import ./ledger { Parcel, Ticket }
+import ./roster { Roster }
 
 // The lists of `by_age`.
 const free = 0
@@ -28,7 +29,8 @@ pub type Parking<Packet: Any + Owned> {
   slots: List<Parked<Packet>?>,
   links: List<Link>,
   by_age: Chains,
-  newest: List<u32>,  // Each queue's newest slot.
+  newest: List<u32>,   // Each queue's newest slot.
+  expendable: Roster,  // The slots whose packets go first, once they hold half of the store.
   pub readonly size: Size = 0,
 
   // All of that stands for this one list of the packets, oldest first. `order` has their slots.
@@ -80,6 +82,8 @@ pub type Parking<Packet: Any + Owned> {
       }
     }
   }
+  claim @expendable.capacity() == @slots.size
+  claim every slot, held in @slots { held is not none or not @expendable.members()[slot] }
   claim every method {
     @capacity() == (old self).capacity() and @queue_count() == (old self).queue_count()
   }
@@ -133,14 +137,16 @@ pub fn Parking.new<Packet: Any + Owned>(
     links: List.filled(capacity, Link { next: no_slot, queue_size: 0 }),
     by_age: Chains.new(capacity, 2),
     newest: List.filled(queue_count, no_slot),
+    expendable: Roster.new(capacity),
   }
 }
 
 // Adds a packet to the back of its queue. If the store was full, this returns the packet that was
-// pushed out to make room.
+// pushed out to make room. The packets that share a queue are all expendable, or none of them is.
 internal fn Parking.park<Packet: Any + Owned>(
   edit self,
   take parked: Parked<Packet>,
+  is_expendable: Bool,
 ) -> Parked<Packet>? {
   proved require parked.queue < @queue_count()
 
@@ -165,12 +171,14 @@ internal fn Parking.park<Packet: Any + Owned>(
   }
 
   @by_age.move_to_back(slot, occupied)
+  @expendable.set(slot, is_expendable)
   @size += 1
   pushed_out
 }
 
 // The packet that has waited longest goes, as its neighbor is the least likely to answer. But a
 // queue that has half of the store pays for itself, so that a flood can't push out all the others.
+// So do the expendable packets, taken together.
 fn Parking.push_out<Packet: Any + Owned>(edit self, queue: u32) -> Parked<Packet>? {
   proved require queue < @queue_count()
 
@@ -180,6 +188,8 @@ fn Parking.push_out<Packet: Any + Owned>(edit self, queue: u32) -> Parked<Packet
   last = @newest[queue]
   if last != no_slot and 2 * Int(@links[last].queue_size) >= @slots.size {
     @pop(queue)
+  } else if 2 * @expendable.size >= @slots.size and @expendable.first() is some(oldest) {
+    @pop(@slots[oldest]?.queue else panic("an expendable slot holds a packet"))
   } else {
     @pop_oldest()
   }
@@ -228,6 +238,7 @@ fn Parking.vacate<Packet: Any + Owned>(edit self, slot: u32) -> Parked<Packet> {
   @links[last] = Link { next: @links[slot].next, queue_size: @links[last].queue_size - 1 }
   if last == slot { @newest[parked.queue] = no_slot }
   @by_age.move_to_back(slot, free)
+  @expendable.set(slot, false)
   @size -= 1
   parked
 }

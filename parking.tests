@@ -10,10 +10,10 @@ fn see(parked: Parked<Int>?) -> Seen? {
   parked.map(it => Seen { to: it.to, queue: it.queue, packet: it.parcel.packet })
 }
 
-fn park(edit parking: Parking<Int>, seen: Seen) -> Seen? {
+fn park(edit parking: Parking<Int>, seen: Seen, is_expendable: Bool = false) -> Seen? {
   var book = Ledger.new()
   parcel = book.accept(seen.to, seen.packet)
-  see(parking.park(Parked { to: seen.to, queue: seen.queue, parcel }))
+  see(parking.park(Parked { to: seen.to, queue: seen.queue, parcel }, is_expendable))
 }
 
 test "a full store pushes out the packet that has waited longest" {
@@ -44,14 +44,23 @@ fn remove_first(edit model: List<Seen>, queue: u32?) -> Seen? {
 
 test "the store agrees with one plain list" (room: Room, steps: List<Step>) {
   var parking = Parking<Int>.new(room, 4), model = List<Seen>()
+  expendable_queues = each(0..=4)
   for number, step in steps {
     match step {
       :park(queue) => {
         is_greedy = 2 * model.count(parked => parked.queue == queue) >= room
-        victim: u32? = if is_greedy { queue } else { none }
+        expendable = model.filter(parked => parked.queue < expendable_queues)
+        victim: u32? = if is_greedy {
+          queue
+        } else if 2 * expendable.size >= room {
+          expendable[0].queue
+        } else {
+          none
+        }
+
         pushed_out = if model.size == room { remove_first(edit model, victim) } else { none }
         model.push(packet(queue, number))
-        expect park(edit parking, packet(queue, number)) == pushed_out
+        expect park(edit parking, packet(queue, number), queue < expendable_queues) == pushed_out
       }
       :pop(queue) => expect see(parking.pop(queue)) == remove_first(edit model, queue)
       :pop_oldest => expect see(parking.pop_oldest()) == remove_first(edit model, none)

@@ -458,7 +458,9 @@ fn Resolver.park<Packet: Any + Owned>(
   claim @ledger.has_kept(parcel.ticket, old @ledger.lines.size)
   claim (old @ledger.lines).is_prefix_of(@ledger.lines)
 
-  if @parking.park(Parked { to: entry.ip, queue: entry.id, parcel }) is some(pushed_out) {
+  parked = Parked { to: entry.ip, queue: entry.id, parcel }
+  is_expendable = entry.belief.is_search() and @settings.search_limit is not none
+  if @parking.park(parked, is_expendable) is some(pushed_out) {
     @report(pushed_out, :store_full, emit)
   }
 }

@@ -83,6 +83,12 @@ fn Model.unpark(edit self, n: Int) -> List<Int> {
   packets
 }
 
+// The position of these neighbors' oldest packet, if together they have half of the store.
+fn Model.oldest_if_half(self, group: [Int]) -> Int? {
+  if 2 * @parked.count(((to, _)) => group.has(to)) < @settings.max_parked { return none }
+  @parked.find_where(((to, _)) => group.has(to))
+}
+
 fn Model.give_way(edit self) {
   limit = @settings.search_limit else return
   is_full = @neighbors.count(neighbor => neighbor.tries > 0) == @settings.max_neighbors
@@ -114,8 +120,8 @@ fn Model.send(edit self, n: Int, packet: Int) {
     @outputs.push(:dropped(ip(n), packet, :unreachable))
   } else {
     if @parked.size == @settings.max_parked {
-      is_greedy = 2 * @parked.count(((to, _)) => to == n) >= @parked.size
-      oldest = @parked.find_where(((to, _)) => to == n or not is_greedy) else panic("it's full")
+      searches = @searches.filter(_ => @settings.search_limit is not none)
+      oldest = @oldest_if_half([n]) else @oldest_if_half(searches) else 0
       (to, pushed_out) = @parked.remove(oldest)
       @outputs.push(:dropped(ip(to), pushed_out, :store_full))
     }
