@@ -3,7 +3,7 @@
 import random
 import ../arp { Message }
 import ../helpers { at, ip, mac }
-import ../neighbors { Host, Ip, Mac, Output, Settings, Standing }
+import ../neighbors { Host, Ip, Mac, Output, SearchLimit, Settings, Standing }
 
 type Watch {
   owed: List<(Ip, Int)> = [],  // The packets that haven't come back, oldest first.
@@ -49,8 +49,12 @@ test "a host's outputs keep the rules, whatever its caller does" (
   seed: u32,
   max_neighbors: Small,
   max_parked: Small,
+  count: Small,
+  any_limit: SearchLimit,
 ) {
-  var host = Host<Int>.new(mac(1), Settings { max_neighbors, max_parked, confirmed_for: 5s })
+  search_limit = each(none, some(SearchLimit { count, interval: 200ms }), some(any_limit))
+  var host =
+    Host<Int>.new(mac(1), Settings { max_neighbors, max_parked, confirmed_for: 5s, search_limit })
   var watch = Watch {}, rng = random.new(seed), now = at(0s)
   for step in 0..600 {
     var outputs = List<Output<Int>>()
@@ -77,6 +81,7 @@ test "a host's outputs keep the rules, whatever its caller does" (
 
     for out in outputs { watch.see(out, host.standing()) }
     expect watch.owed.size == host.parked_count()
+    expect host.search_count() <= (search_limit?.count else max_neighbors)
   }
 
   // No packet waits for ever.

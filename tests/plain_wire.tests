@@ -2,7 +2,7 @@
 // For the same seed they have to give the same events, in the same order.
 import random
 import ../helpers { ip, mac }
-import ../neighbors { Host, Ip, Mac, Output, Settings }
+import ../neighbors { Host, Ip, Mac, Output, SearchLimit, Settings }
 import ../wire { Conditions, Event, Payload, Wire }
 
 type Frame { arrival: Duration, from: Size, to: Mac, payload: Payload<Int> }
@@ -134,7 +134,13 @@ fn any_conditions(edit rng: random.Rng) -> Conditions {
 }
 
 fn any_settings(edit rng: random.Rng) -> Settings {
-  Settings { max_neighbors: 1 + rng.below(6), max_parked: 1 + rng.below(4), confirmed_for: 3s }
+  limit = SearchLimit { count: 1 + rng.below(3), interval: rng.below(3) * 1s }
+  Settings {
+    max_neighbors: 1 + rng.below(6),
+    max_parked: 1 + rng.below(4),
+    confirmed_for: 3s,
+    search_limit: if rng.chance(0.3) { limit } else { none },
+  }
 }
 
 // Only the hosts in `active` do anything. They compete for a few addresses, and some are clones.

@@ -1,0 +1,147 @@
+// Watches for harm that a scan of dead addresses does to a host with a search limit.
+import random
+import ../helpers { announcement, at, ip, mac, reply }
+import ../neighbors { Host, Ip, Output, SearchLimit, Settings }
+import ../wire { Wire }
+
+const first_dead = 1000
+
+fn is_about_a_dead_address(out: Output<Int>) -> Bool {
+  match out {
+    :arp(_, bytes) => bytes.load_be32(24) >= u32(ip(first_dead))
+    :dropped(to, _, _) | :notice(:neighbor_failed(to)) => u32(to) >= u32(ip(first_dead))
+    :packet(_, _) | :notice(_) => false
+  }
+}
+
+// Two hosts that get the same calls, except that only one is scanned.
+type Twins { quiet: Host<Int>, scanned: Host<Int> }
+
+fn Twins.both(edit self, call: fn(edit Host<Int>, edit List<Output<Int>>)) {
+  var expected = List<Output<Int>>(), outputs = List<Output<Int>>()
+  call(edit @quiet, edit expected)
+  call(edit @scanned, edit outputs)
+  expect outputs.filter(out => not is_about_a_dead_address(out)) == expected
+}
+
+fn host_knowing(known: [Int], settings: Settings) -> Host<Int> {
+  var host = Host<Int>.new(mac(1), settings)
+  host.claim_address(ip(1), at(0s), _ => {})
+  while host.next_deadline() is some(due) {
+    host.tick(due, _ => {})
+  }
+
+  for n in known {
+    host.send(ip(n), 0, at(10s), _ => {})
+    host.receive(reply(mac(n), ip(n)).encode(), at(10s), _ => {})
+  }
+
+  host
+}
+
+type Small = Int where 1 <= it <= 6
+
+test "a scan changes nothing for the known neighbors" (
+  seed: u32,
+  known_count: Small,
+  count: Small,
+  max_parked: Small,
+) {
+  var rng = random.new(seed), known = List.filled_by(known_count, n => n + 2), now = at(10s)
+  interval = rng.below(3) * 200ms
+  search_limit = SearchLimit { count, interval }
+  settings = Settings {
+    max_neighbors: known_count + count,
+    max_parked,
+    confirmed_for: 2s,
+    search_limit,
+  }
+
+  var twins = Twins { quiet: host_knowing(known, settings), scanned: host_knowing(known, settings) }
+  var openings = List<MonotonicTime>()
+  for step in 0..500 {
+    n = rng.choice(known) else break
+    match rng.below(10) {
+      0..=3 => twins.scanned.send(ip(first_dead + rng.below(12)), step, now, out => {
+        expect is_about_a_dead_address(out)
+        if out is :arp(_, _) { openings.push(now) }
+      })
+      4..=6 => {
+        would_wait = twins.quiet.status(ip(n), now) == :unresolved
+        if would_wait and 2 * (twins.quiet.parked_count() + 1) > max_parked { continue }
+        twins.both(
+          (edit host, edit outputs) => host.send(ip(n), step, now, out => outputs.push(out))
+        )
+      }
+      7 => {
+        owner = mac(20 + rng.below(3))
+        message = if rng.chance(0.8) { reply(owner, ip(n)) } else { announcement(owner, ip(n)) }
+        twins.both((edit host, edit outputs) => {
+          host.receive(message.encode(), now, out => outputs.push(out)) catch e { panic("{e}") }
+        })
+      }
+      else => {
+        now += rng.below(3) * 250ms
+        twins.both((edit host, edit outputs) => host.tick(now, out => outputs.push(out)))
+      }
+    }
+
+    for other in known {
+      expect twins.scanned.status(ip(other), now) == twins.quiet.status(ip(other), now)
+    }
+
+    known.retain(other => twins.quiet.status(ip(other), now) != :failed)
+    expect twins.scanned.search_count() <= count
+  }
+
+  // No stretch of time has more searches than a full allowance and its refills.
+  for last, end in openings {
+    expect every first in 0..last {
+      (last - first + 1 - count) * interval <= end - openings[first]
+    }
+  }
+}
+
+data Outcome { dead_asked: Int, first_packets: Int }
+
+// Scans a router on a wire for a minute, while it sends to its gateway, and once to each newcomer.
+fn scan_a_router(interval: Duration, newcomers: Int) -> Outcome {
+  var wire = Wire<Int>.new(), dead_asked = Set<Ip>(), arrivals = List.filled(2 + newcomers, 0)
+  router = wire.attach(mac(1), Settings { search_limit: SearchLimit { count: 64, interval } })
+  wire.claim_address(router, ip(1))
+  for n in 2..3 + newcomers { wire.claim_address(wire.attach(mac(n)), ip(n)) }
+  _ = wire.run_for(20s - 2ms)
+  wire.send(router, ip(2), 0)
+  _ = wire.run_for(10s + 2ms)
+
+  for step in 0..60_000 {
+    wire.send(router, ip(first_dead + step), step)
+    if step % 500 == 0 and step / 500 < newcomers {
+      expect wire.hosts[router].status(ip(3 + step / 500), wire.now()) is none
+      wire.send(router, ip(3 + step / 500), step)
+    }
+
+    if step % 10 == 0 { wire.send(router, ip(2), step) }
+    at_once = wire.run_for(0s)
+    expect step % 10 != 0 or at_once.any(event => event.action == :emitted(:packet(mac(2), step)))
+    expect wire.hosts[router].search_count() <= 64
+    for event in at_once + wire.run_for(1ms) {
+      if event.action is :received(:packet(_)) { arrivals[event.host] += 1 }
+      if event.action is :emitted(out) and out is :arp(_, bytes) and is_about_a_dead_address(out) {
+        dead_asked.add(Ip(bytes.load_be32(24)))
+      }
+    }
+  }
+
+  expect arrivals[1] == 6000
+  Outcome { dead_asked: dead_asked.size, first_packets: arrivals[2..].count(got => got == 1) }
+}
+
+test "a scanned router keeps its gateway, and asks only as often as it can pay" {
+  expect scan_a_router(10ms, 0).dead_asked == 6063
+}
+
+test "with a zero interval, a scanned router also finds its new neighbors" {
+  set_time_limit(120s)
+  expect scan_a_router(0s, 100) == Outcome { dead_asked: 60_000, first_packets: 100 }
+}
