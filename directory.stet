@@ -359,7 +359,12 @@ pub fn Directory.has_room(self) -> Bool {
   claim never panics
   claim result == not @is_full_of_inquiries()
 
-  [Group.unused, :silent, :overheard, :answered].any(group => @groups.first(Int(group)) is not none)
+  spare = @groups.first(Int(Group.unused))
+    else @groups.first(Int(Group.silent))
+    else @groups.first(Int(Group.overheard))
+    else @groups.first(Int(Group.answered))
+  prove if spare is some(id) and @entry_of(id) is some(entry) { not entry.belief.is_inquiring() }
+  spare is not none
 }
 
 pub spec fn Directory.is_full_of_inquiries(self) -> Bool {

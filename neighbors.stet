@@ -70,6 +70,8 @@ pub unique type Host<Packet: Any + Owned> {
     @ownership.probes == old @ownership.probes
       and @ownership.defense_wait == old @ownership.defense_wait
   }
+  // The exceptions that a search limit needs never apply to a host that was made without one.
+  claim every method { @resolver.search_limit() == (old @resolver).search_limit() }
   // The stored deadline, which `tick` trusts, is never out of date.
   claim @deadline == earliest_deadline(@ownership, @resolver)
   claim every method except [receive] {
@@ -145,6 +147,7 @@ pub fn Host.new<Packet: Any + Owned>(mac: Mac, settings: Settings = Settings {})
   claim if succeeds {
     result.ownership.probes == settings.probes
       and result.ownership.defense_wait == settings.defense_wait
+      and result.resolver.search_limit() == settings.search_limit
   }
 
   if not mac.is_unicast() { fail NotUnicast {} }
@@ -365,6 +368,7 @@ pub fn Host.receive<Packet: Any + Owned>(
         @resolver.ledger.speak(sender, message.answer(@mac), emit)
       }
 
+      prove @resolver.ledger.drop_count() == (old @resolver.ledger).drop_count()
       @resolver.hear(station, message, now, emit)
       prove every ticket in @resolver.ledger.owed { ticket.to != message.sender_ip }
     }

@@ -82,11 +82,16 @@ pub type Parking<Packet: Any + Owned> {
       }
     }
   }
-  claim @expendable.capacity() == @slots.size
-  claim every slot, held in @slots { held is not none or not @expendable.members()[slot] }
+  claim @expendable.capacity() == @slots.size and are_occupied(@expendable.members(), @by_age)
   claim every method {
     @capacity() == (old self).capacity() and @queue_count() == (old self).queue_count()
   }
+
+spec fn are_occupied(members: [Bool], by_age: Chains) -> Bool {
+  opaque
+
+  every slot, is_in in members { not is_in or by_age.list_of(slot) == occupied }
+}
 
 pub spec fn Parking.capacity<Packet: Any + Owned>(self) -> Int { @slots.size }
 pub spec fn Parking.queue_count<Packet: Any + Owned>(self) -> Int { @newest.size }

@@ -47,7 +47,15 @@ pub fn send_to_confirmed(
   outputs
 }
 
-pub type Method = claim_address | send | receive | tick | release_address | status | next_deadline
+pub type Method =
+  | claim_address
+  | send
+  | receive
+  | tick
+  | release_address
+  | status
+  | search_count
+  | next_deadline
 
 // A host that has been made needs no more memory, if its caller's `emit` doesn't. Nor does any call
 // panic, whatever state the host is in, and whatever bytes, address and time it's given.
@@ -68,6 +76,7 @@ pub fn make_any_call(
     :tick => host.tick(now, _ => {})
     :release_address => host.release_address(_ => {})
     :status => _ = host.status(address, now)
+    :search_count => _ = host.search_count()
     :next_deadline => _ = host.next_deadline()
   }
 }

@@ -285,10 +285,14 @@ internal fn Resolver.hear<Packet: Any + Owned>(
       @ledger.notify(:neighbor_moved(ip, owner, mac), emit)
     }
     :dispute(owner) => {
+      spec report = @ledger.lines.size
       @ledger.notify(:duplicate_claim(ip, owner, mac), emit)
 
       // A stale owner isn't rechecked until there's a packet for it.
       if entry.belief.is_confirmed(now) { @recheck(station, entry, owner, now, emit) }
+      prove @ledger.lines.get(report) == Line.notice(:duplicate_claim(ip, owner, mac))
+      prove if entry.belief.is_confirmed(now) { @ledger.lines.size - 2 == report }
+      prove if entry.belief.is_confirmed(now) { @has_upheld(ip, owner, mac) }
     }
   }
 }

@@ -198,6 +198,10 @@ spec fn Resolver.has_parked_behind<Packet: Any + Owned>(self, ticket: Ticket, li
   @has_asked(line, Mac.broadcast(), ticket.to) and @ledger.has_kept(ticket, line + 1)
 }
 
+pub spec fn Resolver.search_limit<Packet: Any + Owned>(self) -> SearchLimit? {
+  @settings.search_limit
+}
+
 // Whether a new search has to replace an open one.
 spec fn Resolver.is_crowded<Packet: Any + Owned>(self) -> Bool {
   @settings.search_limit is some(limit)
