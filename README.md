@@ -69,9 +69,10 @@ fn main() {
 | `receive` | Handles an ARP frame's payload. |
 | `tick` | Does what `next_deadline` said was due. **Pass every frame that has arrived to `receive` first,** or a defense may come too late. |
 | `status` | Says whether a neighbor is unresolved, confirmed, stale or failed. |
+| `search_count` | Says how many searches are open, with or without a `search_limit`. |
 | `release_address`, `close` | Give up the address, or end the host, and report the parked packets as dropped. A host that's discarded without `close` reports nothing. |
 
-`Host.new` also takes `Settings`, and allocates everything then: 104 bytes a neighbor, and a slot
+`Host.new` also takes `Settings`, and allocates everything then: 113 bytes a neighbor, and a slot
 for each packet that can be parked.
 
 | Setting | Default | What it is |
@@ -83,10 +84,53 @@ for each packet that can be parked.
 | `failed_for` | 5s | How long packets for a failed neighbor are dropped without asking again |
 | `probes` | 3 | The probes that are broadcast for an address, 1 to 2 s apart. At least 1 |
 | `defense_wait` | 2s | How long the host waits after the last probe, before it uses the address. More than zero |
+| `search_limit` | none | A `count` (at least 1) and an `interval` (zero or more). See "Surviving a scan" |
 
 A stale neighbor still gets its packets at once, while only it is asked. If it doesn't answer,
 everyone is. ARP has no authentication, so a host that lies is reported only if it contradicts what's
 known. NOTES.md has the finer rules.
+
+## Surviving a scan
+By default, packets for dead addresses can fill the directory and the store, and cut off live
+neighbors. A router should set a search limit. This is a good start:
+```stet
+import net/neighbors { SearchLimit, Settings }
+
+const router = Settings { search_limit: SearchLimit { count: 64, interval: 10ms } }
+```
+A *search* is an inquiry that a packet opens for an address with no status. A neighbor is *known*
+while it's confirmed, stale, or being asked for after a failed recheck. Its inquiries aren't searches,
+and are never limited.
+- A search costs one from an allowance of `count`, which refills by one per `interval`, or at once if
+  that's zero. A packet that it can't pay for is dropped as `rate_limited`. A search that hears from
+  its address is refunded.
+- If `count` searches are open, or every entry is an open inquiry, a new search replaces the one that
+  was opened first. That one's packets are dropped as `crowded_out`, and its address is forgotten.
+- When the store is full and searches hold at least half of it, the oldest of their packets is
+  dropped. But if the new packet's neighbor has half of the store, it still loses its own oldest.
+
+So a scan changes nothing for the known neighbors, if **`max_neighbors` is at least their number plus
+`count`,** and their packets fill at most half of `max_parked`. The settings above protect 192
+neighbors and 32 parked packets.
+
+**A host can't tell a new live neighbor from a dead address.** So a longer interval means fewer
+broadcasts, but more lost first packets during a scan, and a burst of over `count` new neighbors loses
+some too. Even with a zero interval, a neighbor has to answer before `count` more searches are opened.
+
+test/scan.stet measured these, with a `count` of 64. For a minute, a router is scanned at random
+moments, while it sends 6,000 packets to its gateway, and one to each of 100 new live neighbors.
+
+| Dead addresses a second | `interval` | Broadcasts | Gateway's packets lost | First packets lost |
+|-:|-:|-:|-:|-:|
+| 100 | no limit | 15,482 | 994 | 21 |
+| 100 | 0 or 2 ms | 6,198 | 0 | 0 |
+| 100 | 10 ms | 6,107 | 0 | 1 |
+| 100 | 100 ms | 1,941 | 0 | 87 |
+| 1,000 | no limit | 15,644 | 5,490 | 90 |
+| 1,000 | 0 | 60,345 | 0 | 0 |
+| 1,000 | 2 ms | 30,113 | 0 | 50 |
+| 1,000 | 10 ms | 6,071 | 0 | 92 |
+| 1,000 | 100 ms | 1,930 | 0 | 99 |
 
 ## Probing on a slow or lossy wire
 **A host can only heed a defense that reaches it in time.** If none does, it wins an address that's in
@@ -116,9 +160,9 @@ Each time is the best of 20 runs, and the memory is the whole program's peak.
 
 | | Time | Memory |
 |-|-:|-:|
-| test/router.stet: a host sends 600 million packets to 3,000 neighbors | 2.1 s | 1.1 MB |
+| test/router.stet: a host sends 600 million packets to 3,000 neighbors | 2.1 s | 1.3 MB |
 | The same, with random addresses in place of consecutive ones | 2.5 s | |
-| test/lan.stet: 1,000 hosts on a wire claim addresses, and send 200,000 packets | 0.25 s | 302 MB |
+| test/lan.stet: 1,000 hosts on a wire claim addresses, and send 200,000 packets | 0.25 s | 305 MB |
 
 About 1.9 s of the router's time is the caller's own loop. A broadcast on a wire makes an event of 56
 bytes for every host, and 275 MB of that peak is the five million that one `run_for(10s)` returns
@@ -131,6 +175,9 @@ test/load.stet measured these while the machine was busy.
 | Send to a confirmed neighbor | 3 ns | 30 ns |
 | Evict a neighbor, ask for a new one, park, hear the answer and send | 115 ns | 460 ns |
 
+With a search limit, a packet that replaces a search and pushes another packet out of the store took
+58 ns among 64 searches, 56 ns among 4,096 and 106 ns among 65,536 (test/scan.stet, best of 10).
+
 The hash isn't keyed, so addresses that are picked to collide can make a lookup read up to
 `max_neighbors` entries. With such neighbors a confirmed send took 0.2 µs among 256, and 47 µs among
 65,536. A request from such a stranger took 2 µs and 240 µs.
@@ -142,7 +189,9 @@ These hold for a `Host` after any calls, with any settings, any bytes and any ti
 - **The packets for one address come back in the order that they were handed over.**
 - **Packets share one inquiry.** A packet for an unresolved neighbor is parked, with no new question.
   While the host keeps its address, it asks for a neighbor again only once the last question has run
-  out, or it has heard from that address.
+  out, or it has heard from that address, or its search has given way and all of its packets have
+  been dropped. Only a search gives way, and only under a `search_limit`, when `search_count` has
+  reached `count` or every entry is an open inquiry.
 - **A packet only goes to a hardware address that claimed its destination,** at some time, in a
   message that was passed to `receive`. A packet for a group goes to `group_mac`.
 - **A defended address is never used.** Once a probing host has received a readable message from a
@@ -156,7 +205,9 @@ These hold for a `Host` after any calls, with any settings, any bytes and any ti
   table at most once, and never enters the code that parks and asks. The packet goes out in that call,
   to the confirmed owner, and nothing else comes out.
 - A packet for a stale neighbor goes out at once too, and that call asks nobody but the owner. One for
-  an unknown neighbor is parked behind a broadcast question, unless every entry is an open inquiry.
+  an unknown neighbor is parked behind a broadcast question, unless every entry is an open inquiry
+  and no search gives way, or there's a `search_limit` and the allowance can't pay. A host keeps the
+  limit that it was made with, or the lack of one.
 - A host that has an address answers every probe for it, and keeps it.
 - Unless its sender gives one of the host's addresses as its own, a request for the host's address is
   answered, and any readable message sends the packets that were waiting for its sender. With the same
@@ -168,8 +219,8 @@ These hold for a `Host` after any calls, with any settings, any bytes and any ti
   for.
 - `next_deadline` is never out of date, and there is one whenever a packet is parked. If the caller's
   clock has never stepped back, it's no later than any open question runs out.
-- None of `claim_address`, `send`, `receive`, `tick`, `release_address`, `status` and `next_deadline`
-  panics or allocates, apart from what your closure does. `close` doesn't panic.
+- None of `claim_address`, `send`, `receive`, `tick`, `release_address`, `status`, `search_count` and
+  `next_deadline` panics or allocates, apart from what your closure does. `close` doesn't panic.
 - `receive` and `tick` always end, and a tick asks no more questions than there are entries.
 - The decoder accepts just the messages that `is_readable` in arp.stet describes byte by byte, and
   reads the sender and the target address from where RFC 826 puts them. Every message from a possible
@@ -199,6 +250,9 @@ speak.
 - Which entry is forgotten and which packet is pushed out when there's no room, the reason that's
   given for a drop, most notices, and the address that `group_mac` works out. tests/model.tests
   compares the outputs for neighbors with a plain version's.
+- The search limit: what the allowance can pay for, its refunds, which search gives way, and that no
+  more than `count` are open. The plain version covers those too, with a limit and without. In
+  tests/scan.tests, a scanned host has to treat its known neighbors just as an unscanned twin does.
 - How far apart the probes are, that a host with no rival does win its address and announce it, and
   what it does about a rival after that.
 - That a host ignores its own echoes, and that the default probe keeps its exact times.
