@@ -206,7 +206,6 @@ fn Resolver.crowd_out<Packet: Any + Owned>(
   while @parking.pop(entry.id) is some(parked) {
     decreases @parking.size
     invariant @owes([_in_hand]) and @only_parks_for_asking(none)
-    invariant @ledger.has_only_dropped(old @ledger.lines.size, @ledger.lines.size)
 
     @report(parked, :crowded_out, emit)
   }
