@@ -1,12 +1,13 @@
 # Notes
 
 ## Open questions about the spec
-- **Is the allowance full at the end of time?** Every wait counts as over there, but I took a refill
-  to be a rate and not a wait. So the allowance gains only what the time up to then has earned. If it
-  were always full there, a host could open any number of searches at that one instant.
-- **Does "at most half of the store" in rule 10 count the packet that's being handed over?** I took it
-  that it does. A known neighbor with exactly half of a full store loses its oldest packet to its next
-  one, as the store's rule says, even if a scan holds the other half.
+- **What becomes of the packets that are parked for a neighbor when it's forgotten?** The ticket doesn't
+  say, and calls the call silent. Rule 1 has to hold, and they have no entry left to wait in. So the call
+  reports them as dropped, oldest first, with the new reason `forgotten`. That's neither a frame nor a
+  notice.
+- **Does `forget_neighbor` do nothing for an address whose failure has lapsed?** It has no status, but
+  may still have its entry, which a late reply would make stale. So "does nothing" and "a late reply is
+  ignored" can't both hold. I took the second as the safer, and the call frees that entry too.
 
 ## Rules that must always hold
 1. Every packet that I hand over is sent or reported as dropped, exactly once.
@@ -24,10 +25,14 @@
 10. With a `search_limit`, packets for addresses that never answer change nothing for my known
     neighbors: none is forgotten, and none of their packets is dropped or delayed on that account.
     That's so while they number at most `max_neighbors` less `count`, and their packets fill at most
-    half of the store.
+    half of the store, counting the one that's being handed over.
 11. My host never has more than `count` searches open, and never opens one that its allowance can't
     pay for.
 12. With no `search_limit`, every output and its time is as it was before that was a setting.
+13. Once I've forgotten a neighbor, no packet for its address goes to its old hardware address, unless
+    that claims the address again.
+14. Forgetting a neighbor changes no other neighbor's status, and doesn't move or end any other
+    neighbor's questions.
 
 ## Other rules
 - The package speaks only ARP for IPv4 on Ethernet, and doesn't do IPv6.
@@ -45,10 +50,12 @@
 - Only a search ever gives way, and only with a `search_limit`. A recheck is an open inquiry too, but
   neither it nor the broadcast that follows it is a search.
 - A neighbor that has failed is no longer known, so once the failure lapses, asking for it is a search.
-- A search stays open until a tick gives it up, however late that tick is.
+- An unanswered search stays open until a tick gives it up, however late that tick is, unless it gives
+  way or is forgotten.
 - Any message that ends a search earns the refund, even if it isn't a reply. One that comes after the
-  search has failed or given way earns none.
-- A host keeps one allowance for its whole life, which goes on refilling while it has no address.
+  search has failed, given way or been forgotten earns none.
+- A host keeps one allowance for its whole life, which goes on refilling while it has no address. At
+  the end of time it has only what it has earned.
 - `count` may exceed `max_neighbors`, though it then keeps no room for known neighbors.
 - A host that asks for this one gets a stale entry, unless that would push out a confirmed one. No
   other stranger gets an entry.
@@ -59,6 +66,13 @@
   A confirmed owner is then rechecked at once, and a stale one when it next has a packet.
 - A packet that's sent while the host has no address, or is probing, is dropped and not parked.
 - Giving up or changing the address forgets every neighbor.
+- `forget_neighbor` leaves an address with no status, frees its entry and ends its questions. It puts
+  nothing on the wire, gives no notice, and neither spends nor refunds allowance.
+- A forgotten neighbor is a stranger. Its late reply is ignored, its request for this host gets it a
+  stale entry, and the next packet for it needs a search, even if it was known or had just failed.
+- Forgetting the host's own address, 0.0.0.0 or a group's does nothing. Nor does forgetting any address
+  while the host has none, or is probing.
+- Forgetting a neighbor doesn't call back the frames that are already on a wire.
 - `close` is optional. A host that's discarded without it, as a wire's hosts are, doesn't report its
   parked packets.
 - A packet for 255.255.255.255 or a multicast address goes out with no inquiry. The host knows no
