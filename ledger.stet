@@ -152,7 +152,7 @@ internal inline fn Ledger.note_silence(edit self, neighbor: Ip, _now: MonotonicT
   @questions = proof_only(@questions.without(neighbor))
 }
 
-internal inline fn Ledger.note_crowded_out(edit self, neighbor: Ip) {
+internal inline fn Ledger.note_withdrawal(edit self, neighbor: Ip) {
   // A question is only withdrawn early once no packet waits for its answer.
   proved require every ticket in @owed { ticket.to != neighbor }
 

@@ -188,6 +188,19 @@ pub fn Host.release_address<Packet: Any + Owned>(edit self, emit: fn(take Output
   @deadline = earliest_deadline(@ownership, @resolver)
 }
 
+// Leaves a neighbor with no status, so that the next packet for it opens a search. Any packets that
+// were parked for it are dropped as `forgotten`, and nothing else comes out. Whoever claims the
+// address first then gets its traffic, even a liar.
+pub fn Host.forget_neighbor<Packet: Any + Owned>(
+  edit self,
+  neighbor: Ip,
+  emit: fn(take Output<Packet>),
+) {
+  station = station_of(@mac, @ownership) else return
+  @resolver.forget(station, neighbor, emit)
+  @deadline = earliest_deadline(@ownership, @resolver)
+}
+
 // Ends the host, and reports the packets that were still parked as dropped.
 pub fn Host.close<Packet: Any + Owned>(take self, emit: fn(take Output<Packet>)) {
   var remaining = take @resolver

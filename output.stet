@@ -16,6 +16,7 @@ pub type DropReason =
   | not_a_neighbor      // It was for 0.0.0.0, or for the host itself.
   | rate_limited        // The host couldn't pay for another search. See `search_limit`.
   | crowded_out         // Its search gave way to a newer one. See `search_limit`.
+  | forgotten           // `forget_neighbor` was called for its address while it waited.
 
 // News that the caller may want to act on or log.
 pub type Notice =

@@ -187,30 +187,63 @@ inline fn Resolver.search<Packet: Any + Owned>(
 // Ends a search early, to make way for the packet that's in hand, and forgets its address.
 fn Resolver.crowd_out<Packet: Any + Owned>(
   edit self,
-  _station: Station,
+  station: Station,
   entry: Entry,
   _in_hand: ProofOnly<Ticket>,
   emit: fn(take Output<Packet>),
 ) {
-  proved require @owes([_in_hand]) and @is_consistent(_station, none)
+  proved require @owes([_in_hand]) and @is_consistent(station, none)
   proved require @directory.entries.get(entry.ip) == entry and entry.ip != _in_hand.to
 
   // Only a search gives way, and only when a limit calls for it.
   proved require entry.belief.is_search() and @is_crowded()
 
-  claim @owes([_in_hand]) and @is_consistent(_station, none)
+  claim @owes([_in_hand]) and @is_consistent(station, none)
   claim identical(@directory.entries, (old @directory.entries).without(entry.ip))
   claim not @directory.is_full_of_inquiries()
   claim @ledger.has_only_dropped(old @ledger.lines.size, @ledger.lines.size)
 
+  @remove(station, entry, :crowded_out, proof_only([_in_hand]), emit)
+}
+
+// Forgets an address at the caller's word, whatever is believed about it.
+internal fn Resolver.forget<Packet: Any + Owned>(
+  edit self,
+  station: Station,
+  ip: Ip,
+  emit: fn(take Output<Packet>),
+) {
+  proved require @is_valid(station)
+
+  claim @is_valid(station)
+
+  entry = @directory.get(ip) else return
+  @remove(station, entry, :forgotten, proof_only([]), emit)
+}
+
+// Drops an entry's packets, ends any inquiry for it, and frees it.
+fn Resolver.remove<Packet: Any + Owned>(
+  edit self,
+  _station: Station,
+  entry: Entry,
+  reason: DropReason,
+  _in_hand: ProofOnly<List<Ticket>>,
+  emit: fn(take Output<Packet>),
+) {
+  proved require @owes(_in_hand) and @is_consistent(_station, none)
+  proved require @directory.entries.get(entry.ip) == entry
+  proved require every ticket in _in_hand { ticket.to != entry.ip }
+
+  claim @owes(_in_hand) and @is_consistent(_station, none)
+
   while @parking.pop(entry.id) is some(parked) {
     decreases @parking.size
-    invariant @owes([_in_hand]) and @only_parks_for_asking(none)
+    invariant @owes(_in_hand) and @only_parks_for_asking(none)
 
-    @report(parked, :crowded_out, emit)
+    @report(parked, reason, emit)
   }
 
-  @ledger.note_crowded_out(entry.ip)
+  @ledger.note_withdrawal(entry.ip)
   @directory.remove(entry.ip)
 }
 
