@@ -130,6 +130,12 @@ fn Model.send(edit self, n: Int, packet: Int) {
   }
 }
 
+fn Model.forget(edit self, n: Int) {
+  @neighbors.retain(other => other.n != n)
+  @searches.retain(other => other != n)
+  for packet in @unpark(n) { @outputs.push(:dropped(ip(n), packet, :forgotten)) }
+}
+
 type Kind = answer | question | other_reply | other_question
 
 fn Model.hear(edit self, n: Int, claimant: Int, kind: Kind) {
@@ -219,10 +225,12 @@ test "a host agrees with the plain version" (
     host.tick(due, _ => {})
   }
 
+  // Forgetting cuts inquiries short, so half of the runs go without it.
+  choices = each(10, 11)
   for step in 0..300 {
     var outputs = Outputs()
     n = 2 + rng.below(5)
-    match rng.below(10) {
+    match rng.below(choices) {
       0..=4 => {
         host.send(ip(n), step, at(model.now), (take out) => outputs.push(out))
         model.send(n, step)
@@ -238,6 +246,10 @@ test "a host agrees with the plain version" (
         model.hear(n, claimant, kind)
       }
       7 => model.wait(rng.below(4) * 500ms)  // The caller is late to tick.
+      10 => {
+        host.forget_neighbor(ip(n), (take out) => outputs.push(out))
+        model.forget(n)
+      }
       else => {
         model.wait(rng.below(3) * 500ms)
         host.tick(at(model.now), (take out) => outputs.push(out))

@@ -1,13 +1,13 @@
 // The proofs read a host's ledger. This watches what its closure really gets, under any order of
-// calls: addresses come and go, clones speak, and the clock steps back.
+// calls: addresses come and go, neighbors are forgotten, clones speak, and the clock steps back.
 import random
 import ../arp { Message }
 import ../helpers { at, ip, mac }
 import ../neighbors { Host, Ip, Mac, Output, SearchLimit, Settings, Standing }
 
 type Watch {
-  owed: List<(Ip, Int)> = [],  // The packets that haven't come back, oldest first.
-  claims_heard: Set<(Ip, Mac)> = Set(),
+  owed: List<(Ip, Int)> = [],            // The packets that haven't come back, oldest first.
+  claims_heard: Set<(Ip, Mac)> = Set(),  // Since each address was last forgotten.
 }
 
 // `standing` is the host's after the call that put this out.
@@ -58,7 +58,7 @@ test "a host's outputs keep the rules, whatever its caller does" (
   var watch = Watch {}, rng = random.new(seed), now = at(0s)
   for step in 0..600 {
     var outputs = List<Output<Int>>()
-    choice = if host.standing() is :no_address and rng.chance(0.3) { 0 } else { rng.below(100) }
+    choice = if host.standing() is :no_address and rng.chance(0.3) { 0 } else { rng.below(105) }
     match choice {
       0 => host.claim_address(ip(1 + rng.below(2)), now, out => outputs.push(out))
       1 => host.release_address(out => outputs.push(out))
@@ -71,6 +71,13 @@ test "a host's outputs keep the rules, whatever its caller does" (
         message = any_message(edit rng)
         watch.claims_heard.add((message.sender_ip, message.sender_mac))
         host.receive(message.encode(), now, out => outputs.push(out))
+      }
+      100..=104 => {
+        neighbor = ip(1 + rng.below(12))
+        watch.claims_heard.retain(((address, _)) => address != neighbor)
+        host.forget_neighbor(neighbor, out => outputs.push(out))
+        expect outputs.all(out => out is :dropped(to, _, :forgotten) and to == neighbor)
+        expect host.status(neighbor, now) is none
       }
       else => {
         to = ip(1 + rng.below(12))
