@@ -117,6 +117,16 @@ pub fn Wire.send(edit self, host: Size, to: Ip, take packet: Packet) {
   @update_timer(host)
 }
 
+pub fn Wire.forget_neighbor(edit self, host: Size, neighbor: Ip) {
+  require host < @hosts.size
+
+  @hosts[host].forget_neighbor(
+    neighbor,
+    (take out) => @medium.carry(host, out, @elapsed, @conditions),
+  )
+  @update_timer(host)
+}
+
 // Lets time pass, and returns everything that has happened since the last call.
 pub fn Wire.run_for(edit self, time: Delay) -> List<Event<Packet>> {
   end = @elapsed + time

@@ -75,6 +75,40 @@ test "traffic follows an address to the host that takes it over" {
   expect arrivals(wire.run_for(1s), heir) == [1]
 }
 
+test "after a failover, every packet reaches the new owner once the old one is forgotten" {
+  var wire = settled(2), expected = List<Int>(), received = List<Int>(), duplicates = 0
+  heir = wire.attach(mac(3))
+  for packet in 0..3000 {
+    if wire.elapsed == 11s {
+      wire.set_plugged(1, false)
+      wire.claim_address(heir, ip(2))
+    }
+
+    wire.send(0, ip(2), packet)
+    if duplicates > 0 { expected.push(packet) }
+    events = wire.run_for(10ms)
+    received.extend(arrivals(events, heir))
+    for (host, notice) in notices(events) {
+      if notice is not :duplicate_claim(_, _, _) { continue }
+      expect host == 0 and notice == :duplicate_claim(ip(2), mac(2), mac(3))
+      duplicates += 1
+      wire.forget_neighbor(0, ip(2))
+    }
+  }
+
+  expect wire.elapsed == 40s and duplicates == 1
+  expect received == expected and expected.size >= 2200  // The heir wins by 18 s.
+}
+
+test "the next run reports a forgotten neighbor's packets, and nothing else happens" {
+  var wire = settled(2)
+  wire.send(1, ip(9), 7)
+  _ = wire.run_for(500ms)
+  wire.forget_neighbor(1, ip(9))
+  expect wire.run_for(1m)
+    == [Event<Int> { time: 10.5s, host: 1, action: :emitted(:dropped(ip(9), 7, :forgotten)) }]
+}
+
 // The proofs stop at the hosts that a broadcast is delivered to. This follows the defense back.
 test "a probe meets its defense, wherever the owner is on a crowded wire" {
   var wire = settled(130)

@@ -112,6 +112,14 @@ fn Pair.send(edit self, n: Size, to: Ip, packet: Int) {
   )
 }
 
+fn Pair.forget_neighbor(edit self, n: Size, neighbor: Ip) {
+  @wire.forget_neighbor(n, neighbor)
+  @plain.call(
+    n,
+    (edit host, _, edit outputs) => host.forget_neighbor(neighbor, out => outputs.push(out)),
+  )
+}
+
 fn Pair.run_for(edit self, time: Duration) {
   expect @wire.run_for(time) == @plain.run_for(time)
   expect @wire.elapsed == @plain.elapsed
@@ -158,6 +166,7 @@ fn Pair.play(edit self, edit rng: random.Rng, take active: List<Size>, steps: In
       3..=7 => @set_plugged(host, rng.chance(0.7))
       8..=9 => @claim_address(host, address)
       10..=14 => @send(host, Ip(pick(edit rng, [u32(0), 0xe000_0001, 0xffff_ffff])), step)
+      15..=19 => @forget_neighbor(host, address)
       else => {
         if @plain.hosts[host].standing() is :no_address { @claim_address(host, address) }
         @send(host, address, step)

@@ -90,6 +90,10 @@ test "the rules hold on a bad wire" (
       watch.probe_times.clear()
     } else if rng.chance(0.05) {
       wire.set_plugged(host, rng.chance(0.7))
+    } else if rng.chance(0.05) {
+      wire.forget_neighbor(host, address)
+      watches[host].claims_heard.retain(((other, _)) => other != address)
+      _ = watches[host].open_questions.swap_remove(address)
     } else {
       watches[host].waiting[step] = address
       wire.send(host, address, step)
