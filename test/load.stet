@@ -36,14 +36,20 @@ fn report(title: Str, start: MonotonicTime) {
   Console.print("{nanoseconds.to_fixed(1).pad_start(8)} ns  {title}")
 }
 
-fn measure(size: Int) {
-  var host = Host<Int>.new(Mac(0x0200_0000_0001), Settings { max_neighbors: size })
-  var now = Clock.monotonic(), tally = Tally {}, rng = random.new(1)
+fn ready_host(settings: Settings, edit now: MonotonicTime) -> Host<Int> {
+  var host = Host<Int>.new(Mac(0x0200_0000_0001), settings)
   host.claim_address(own_ip, now, _ => {})
   while host.next_deadline() is some(due) {
     now = due
     host.tick(now, _ => {})
   }
+
+  host
+}
+
+fn measure(size: Int) {
+  var now = Clock.monotonic(), tally = Tally {}, rng = random.new(1)
+  var host = ready_host(Settings { max_neighbors: size }, edit now)
 
   Console.print("{size} neighbors")
   var start = Clock.monotonic()
@@ -74,6 +80,33 @@ fn measure(size: Int) {
   Console.print("  every packet came back (checksum {tally.checksum})")
 }
 
+// Every entry is an open search, and every slot of the store is taken.
+fn measure_forgetting(size: Int) {
+  var now = Clock.monotonic(), tally = Tally {}, rng = random.new(1)
+  var host = ready_host(Settings { max_neighbors: size, max_parked: size }, edit now)
+  for n in 0..size {
+    host.send(Ip(u32(first_neighbor + n)), n, now, out => tally.count(out))
+  }
+
+  start = Clock.monotonic()
+  for n in 0..rounds {
+    neighbor = Ip(u32(first_neighbor + rng.below(size)))
+    host.forget_neighbor(neighbor, out => tally.count(out))
+    host.send(neighbor, n, now, out => tally.count(out))
+  }
+
+  report("forget a neighbor, drop its packet, ask again and park", start)
+  for n in 0..size {
+    host.forget_neighbor(Ip(u32(first_neighbor + n)), out => tally.count(out))
+  }
+
+  if tally.dropped != rounds + size { panic("{tally.dropped} packets were dropped") }
+  if host.next_deadline() is not none { panic("a forgotten neighbor is still asked for") }
+}
+
 fn main() {
-  for size in [256, 65_536] { measure(size) }
+  for size in [256, 65_536] {
+    measure(size)
+    measure_forgetting(size)
+  }
 }
