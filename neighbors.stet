@@ -196,6 +196,8 @@ pub fn Host.forget_neighbor<Packet: Any + Owned>(
   neighbor: Ip,
   emit: fn(take Output<Packet>),
 ) {
+  claim identical(@ownership, old @ownership) and @resolver.has_forgotten(neighbor, old @resolver)
+
   station = station_of(@mac, @ownership) else return
   @resolver.forget(station, neighbor, emit)
   @deadline = earliest_deadline(@ownership, @resolver)

@@ -1,11 +1,13 @@
 // This file is only here for its proofs. A law about several calls is a function that makes them.
+import ./ledger { Ledger }
 import ./neighbors { Host, Ip, Output, Settings, is_claim_on }
+import ./resolver { Resolver }
 
 // No settings let a host go without a probe, or without a wait for the answer.
 claim every settings: Settings { settings.probes >= 1 and settings.defense_wait > 0s }
 
 // Everything that can be done to a host, short of claiming an address again.
-pub type Call = send(Ip, Int) | receive(List<u8>) | tick | release_address
+pub type Call = send(Ip, Int) | receive(List<u8>) | tick | forget_neighbor(Ip) | release_address
 
 // Once a probe has heard a defense, the host has no address and puts nothing on the wire, whatever
 // follows and whenever it does.
@@ -26,6 +28,7 @@ pub fn defend_then_carry_on(
       :send(to, packet) => host.send(to, packet, now, _ => {})
       :receive(payload) => host.receive(payload, now, _ => {}) catch _ {}
       :tick => host.tick(now, _ => {})
+      :forget_neighbor(neighbor) => host.forget_neighbor(neighbor, _ => {})
       :release_address => host.release_address(_ => {})
     }
   }
@@ -52,6 +55,7 @@ pub type Method =
   | send
   | receive
   | tick
+  | forget_neighbor
   | release_address
   | status
   | search_count
@@ -69,11 +73,16 @@ pub fn make_any_call(
   claim never allocates
   claim never panics
 
+  // A question is only withdrawn early when its search gives way, or the caller forgets it.
+  claim never uses Ledger.note_withdrawal except [Resolver.crowd_out, Host.forget_neighbor]
+  claim if method is not :forget_neighbor { Host.forget_neighbor never called }
+
   match method {
     :claim_address => host.claim_address(address, now, _ => {}) catch _ {}
     :send => host.send(address, 0, now, _ => {})
     :receive => host.receive(payload, now, _ => {}) catch _ {}
     :tick => host.tick(now, _ => {})
+    :forget_neighbor => host.forget_neighbor(address, _ => {})
     :release_address => host.release_address(_ => {})
     :status => _ = host.status(address, now)
     :search_count => _ = host.search_count()

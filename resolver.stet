@@ -215,7 +215,7 @@ internal fn Resolver.forget<Packet: Any + Owned>(
 ) {
   proved require @is_valid(station)
 
-  claim @is_valid(station)
+  claim @is_valid(station) and @has_forgotten(ip, old self)
 
   entry = @directory.get(ip) else return
   @remove(station, entry, :forgotten, proof_only([]), emit)
@@ -235,6 +235,8 @@ fn Resolver.remove<Packet: Any + Owned>(
   proved require every ticket in _in_hand { ticket.to != entry.ip }
 
   claim @owes(_in_hand) and @is_consistent(_station, none)
+  claim identical(@directory.entries, (old @directory.entries).without(entry.ip))
+  claim not @directory.is_full_of_inquiries() and @has_forgotten(entry.ip, old self)
 
   while @parking.pop(entry.id) is some(parked) {
     decreases @parking.size

@@ -93,6 +93,21 @@ spec fn Resolver.has_rescheduled<Packet: Any + Owned>(
   }
 }
 
+// Whether this is the one address that has lost its entry and its deadline, and nothing has been
+// put out but drops.
+pub spec fn Resolver.has_forgotten<Packet: Any + Owned>(
+  self,
+  neighbor: Ip,
+  before: Resolver<Packet>,
+) -> Bool {
+  @has_rescheduled(neighbor, none, before)
+    and @ledger.has_only_dropped(before.ledger.lines.size, @ledger.lines.size)
+    and every ip: Ip {
+      @directory.entries.get(ip)
+        == if ip == neighbor { none } else { before.directory.entries.get(ip) }
+    }
+}
+
 spec fn Resolver.speaks_for<Packet: Any + Owned>(self, station: Station) -> Bool {
   @ledger.standing == :using(station.ip)
     and station.ip.is_for_one_host()
