@@ -70,6 +70,7 @@ fn main() {
 | `tick` | Does what `next_deadline` said was due. **Pass every frame that has arrived to `receive` first,** or a defense may come too late. |
 | `status` | Says whether a neighbor is unresolved, confirmed, stale or failed. |
 | `search_count` | Says how many searches are open, with or without a `search_limit`. |
+| `forget_neighbor` | Leaves one neighbor with no status, and reports its parked packets as dropped. See "Following a failover". |
 | `release_address`, `close` | Give up the address, or end the host, and report the parked packets as dropped. A host that's discarded without `close` reports nothing. |
 
 `Host.new` also takes `Settings`, and allocates everything then: 113 bytes a neighbor, and a slot
@@ -89,6 +90,51 @@ for each packet that can be parked.
 A stale neighbor still gets its packets at once, while only it is asked. If it doesn't answer,
 everyone is. ARP has no authentication, so a host that lies is reported only if it contradicts what's
 known. NOTES.md has the finer rules.
+
+## Following a failover
+When an address moves, a host keeps sending to the old owner until a recheck fails, which takes 3 s by
+default. If you know of the move, call `forget_neighbor`, and the next packet finds the new owner.
+```stet
+import net/neighbors { Ip, Mac }
+import net/neighbors/wire { Wire }
+
+fn main() {
+  var lan = Wire<Text>.new()
+  client = lan.attach(Mac(0x0200_0000_0001))
+  primary = lan.attach(Mac(0x0200_0000_0002))
+  standby = lan.attach(Mac(0x0200_0000_0003))
+  service = Ip.of_bytes(10, 0, 0, 2)
+  lan.claim_address(client, Ip.of_bytes(10, 0, 0, 1))
+  lan.claim_address(primary, service)
+  _ = lan.run_for(10s)
+  lan.send(client, service, "before")
+  _ = lan.run_for(1s)
+
+  // The primary dies, and the standby takes its address.
+  lan.set_plugged(primary, false)
+  lan.claim_address(standby, service)
+  while lan.hosts[standby].standing() is :probing(_) { _ = lan.run_for(10ms) }
+
+  // The client has been told of the move, by something that it trusts.
+  lan.forget_neighbor(client, service)  // On a Host: host.forget_neighbor(service, handle)
+  lan.send(client, service, "after")
+  for event in lan.run_for(1s) {
+    if event.host == standby and event.action is :received(:packet(text)) { Console.print(text) }
+  }
+}
+```
+This prints `after`. Without the call, that packet goes to the dead primary.
+
+**Once a neighbor is forgotten, whoever claims its address first gets the traffic, even a liar.** So
+does the old owner, if it's alive, or its reply was still on the way. Anyone can cause a
+`duplicate_claim`, so forgetting at each of those gives up the protection that a known owner has.
+- The call frees the neighbor's entry and ends its questions, whatever its status. It puts nothing on
+  the wire and gives no notice. Any packets that were parked for it come back, dropped as `forgotten`.
+- A late reply is ignored while the address has no status.
+- The next packet opens a search, which any `search_limit` applies to. So during a scan, a forgotten
+  gateway's packets may be `rate_limited`. The call itself neither spends nor refunds allowance.
+- It does nothing for an address that the host doesn't remember, such as its own, 0.0.0.0 or a group's.
+  Nor does it while the host has no address, or is probing.
 
 ## Surviving a scan
 By default, packets for dead addresses can fill the directory and the store, and cut off live
@@ -110,8 +156,8 @@ and are never limited.
   dropped. But if the new packet's neighbor has half of the store, it still loses its own oldest.
 
 So a scan changes nothing for the known neighbors, if **`max_neighbors` is at least their number plus
-`count`,** and their packets fill at most half of `max_parked`. The settings above protect 192
-neighbors and 32 parked packets.
+`count`,** and their packets fill at most half of `max_parked`, counting the one that's being handed
+over. The settings above protect 192 neighbors and 32 parked packets.
 
 **A host can't tell a new live neighbor from a dead address.** So a longer interval means fewer
 broadcasts, but more lost first packets during a scan, and a burst of over `count` new neighbors loses
@@ -178,6 +224,9 @@ test/load.stet measured these while the machine was busy.
 With a search limit, a packet that replaces a search and pushes another packet out of the store took
 58 ns among 64 searches, 56 ns among 4,096 and 106 ns among 65,536 (test/scan.stet, best of 10).
 
+Forgetting a neighbor that has a packet parked, and then sending it another, took 59 ns among 256
+neighbors and 290 ns among 65,536 (test/load.stet, best of 3).
+
 The hash isn't keyed, so addresses that are picked to collide can make a lookup read up to
 `max_neighbors` entries. With such neighbors a confirmed send took 0.2 µs among 256, and 47 µs among
 65,536. A request from such a stranger took 2 µs and 240 µs.
@@ -189,9 +238,9 @@ These hold for a `Host` after any calls, with any settings, any bytes and any ti
 - **The packets for one address come back in the order that they were handed over.**
 - **Packets share one inquiry.** A packet for an unresolved neighbor is parked, with no new question.
   While the host keeps its address, it asks for a neighbor again only once the last question has run
-  out, or it has heard from that address, or its search has given way and all of its packets have
-  been dropped. Only a search gives way, and only under a `search_limit`, when `search_count` has
-  reached `count` or every entry is an open inquiry.
+  out, or it has heard from that address, or all of its packets have been dropped because its search
+  gave way or `forget_neighbor` was called for it. Only a search gives way, and only under a
+  `search_limit`, when `search_count` has reached `count` or every entry is an open inquiry.
 - **A packet only goes to a hardware address that claimed its destination,** at some time, in a
   message that was passed to `receive`. A packet for a group goes to `group_mac`.
 - **A defended address is never used.** Once a probing host has received a readable message from a
@@ -217,10 +266,13 @@ These hold for a `Host` after any calls, with any settings, any bytes and any ti
   being rechecked, even by answering.
 - No message confirms a neighbor or has it asked for, unless it was already confirmed or being asked
   for.
+- `forget_neighbor` leaves its address with no status, and puts out nothing but dropped packets. It
+  changes no other neighbor's status, nor when its open question runs out, nor the host's own probe.
 - `next_deadline` is never out of date, and there is one whenever a packet is parked. If the caller's
   clock has never stepped back, it's no later than any open question runs out.
-- None of `claim_address`, `send`, `receive`, `tick`, `release_address`, `status`, `search_count` and
-  `next_deadline` panics or allocates, apart from what your closure does. `close` doesn't panic.
+- None of `claim_address`, `send`, `receive`, `tick`, `forget_neighbor`, `release_address`, `status`,
+  `search_count` and `next_deadline` panics or allocates, apart from what your closure does. `close`
+  doesn't panic.
 - `receive` and `tick` always end, and a tick asks no more questions than there are entries.
 - The decoder accepts just the messages that `is_readable` in arp.stet describes byte by byte, and
   reads the sender and the target address from where RFC 826 puts them. Every message from a possible
@@ -253,6 +305,10 @@ speak.
 - The search limit: what the allowance can pay for, its refunds, which search gives way, and that no
   more than `count` are open. The plain version covers those too, with a limit and without. In
   tests/scan.tests, a scanned host has to treat its known neighbors just as an unscanned twin does.
+- The rest of forgetting: that the old owner gets no packet unless it claims the address again, that
+  the allowance is left alone, and that other neighbors keep their packets and their later questions.
+  The plain version covers it. In tests/forgetting.tests, a host that forgets one neighbor has to treat
+  the others just as a twin that doesn't.
 - How far apart the probes are, that a host with no rival does win its address and announce it, and
   what it does about a rival after that.
 - That a host ignores its own echoes, and that the default probe keeps its exact times.
