@@ -233,43 +233,60 @@ The hash isn't keyed, so addresses that are picked to collide can make a lookup 
 
 ## What's proved
 These hold for a `Host` after any calls, with any settings, any bytes and any times.
+
+Packets:
 - **Each packet comes back exactly once,** as sent or as dropped. Between calls, the only ones that
   haven't are the parked ones, and `close` leaves none.
 - **The packets for one address come back in the order that they were handed over.**
-- **Packets share one inquiry.** A packet for an unresolved neighbor is parked, with no new question.
-  While the host keeps its address, it asks for a neighbor again only once the last question has run
-  out, or it has heard from that address, or all of its packets have been dropped because its search
-  gave way or `forget_neighbor` was called for it. Only a search gives way, and only under a
-  `search_limit`, when `search_count` has reached `count` or every entry is an open inquiry.
 - **A packet only goes to a hardware address that claimed its destination,** at some time, in a
-  message that was passed to `receive`. A packet for a group goes to `group_mac`.
-- **A defended address is never used.** Once a probing host has received a readable message from a
-  sender with that address, it has no address, and puts nothing on the wire, until `claim_address` is
-  called again. A host sends packets only while it has an address, and each of its messages is in that
-  address's name, or is a probe for the one that it wants.
-- A host only starts to use an address once it has broadcast all of its `probes` for it. By then the
-  whole of its `defense_wait` has passed since the last, or its clock has reached `distant_future`.
-  No tick sends more than one probe.
+  message that was passed to `receive`. A packet for a group goes nowhere but to `group_mac`. That
+  it's sent, and not dropped, is only tested.
 - **A send to a confirmed neighbor is a single lookup.** It hashes the address once, searches the
   table at most once, and never enters the code that parks and asks. The packet goes out in that call,
   to the confirmed owner, and nothing else comes out.
-- A packet for a stale neighbor goes out at once too, and that call asks nobody but the owner. One for
-  an unknown neighbor is parked behind a broadcast question, unless every entry is an open inquiry
-  and no search gives way, or there's a `search_limit` and the allowance can't pay. A host keeps the
+- A packet for a stale neighbor goes out at once too, and that call asks nobody but the owner. That the
+  neighbor is rechecked at all is only tested.
+- If the host has an address, a packet for a neighbor with no status is parked behind a broadcast
+  question. It's dropped instead only if a `search_limit`'s allowance can't pay, or if every entry is
+  an open inquiry and no search gives way.
+- **Packets share one inquiry.** A packet for an unresolved neighbor is parked, with no new question.
+  While the host keeps its address, it asks for a neighbor again only after one of these:
+  - The last question has run out.
+  - It has heard from that address.
+  - All of that neighbor's packets have been dropped, because its search gave way or
+    `forget_neighbor` was called for it.
+- Only a search gives way, and only under a `search_limit`, when `search_count` has reached `count` or
+  every entry is an open inquiry. Which inquiries count as searches is only tested. A host keeps the
   limit that it was made with, or the lack of one.
-- A host that has an address answers every probe for it, and keeps it.
-- Unless its sender gives one of the host's addresses as its own, a request for the host's address is
-  answered, and any readable message sends the packets that were waiting for its sender. With the same
-  exception, a rival for a confirmed neighbor is reported, while the entry keeps its owner.
-- With that exception again, an answer to an open question confirms its sender for `confirmed_for`, and
-  no other message starts or lengthens its sender's confirmation. No rival displaces an owner that's
-  being rechecked, even by answering.
+
+The host's own address:
+- **A defended address is never used.** Once a probing host has received a readable message from a
+  sender with that address, it has no address, and puts nothing on the wire, until `claim_address` is
+  called again.
+- A host only starts to use an address once it has broadcast all of its `probes` for it. By then the
+  whole of its `defense_wait` has passed since the last, or its clock has reached `distant_future`.
+  No tick sends more than one probe.
+- A host sends packets only while it has an address. Each of its messages is in that address's name,
+  or is a probe for the one that it wants.
+- A host answers every probe for the address that it's using, and no probe takes that address away.
+
+Other hosts' messages, while this one has an address. A message counts if it's readable, and doesn't
+give this host's hardware or network address as its sender's.
+- A request for the host's address is answered.
+- A message sends all the packets that were waiting for its sender.
+- An answer to an open question confirms its sender for `confirmed_for`. No other message starts or
+  lengthens its sender's confirmation.
+- A rival for a confirmed neighbor is reported, and its message leaves the owner in place. No rival
+  displaces an owner that's being rechecked, even by answering.
 - No message confirms a neighbor or has it asked for, unless it was already confirmed or being asked
   for.
+
+Other calls:
 - `forget_neighbor` leaves its address with no status, and puts out nothing but dropped packets. It
-  changes no other neighbor's status, nor when its open question runs out, nor the host's own probe.
-- `next_deadline` is never out of date, and there is one whenever a packet is parked. If the caller's
-  clock has never stepped back, it's no later than any open question runs out.
+  leaves alone every other neighbor's status, the time that each other open question runs out, and
+  the host's own probe.
+- `next_deadline` is up to date after every call, and there is one whenever a packet is parked. If the
+  caller's clock has never stepped back, no open question runs out before it.
 - None of `claim_address`, `send`, `receive`, `tick`, `forget_neighbor`, `release_address`, `status`,
   `search_count` and `next_deadline` panics or allocates, apart from what your closure does. `close`
   doesn't panic.
@@ -292,8 +309,11 @@ speak.
 - They're checked for packets of type Int, and most also for Text, with the closures that this
   project passes. For any type, the compiler checks that the host has no code that copies or discards
   a packet, so a packet can be a `must finish` buffer.
-- "Confirmed", "stale" and the rest mean what `status` returns. That sends, ticks and other hosts'
-  messages don't lengthen a neighbor's confirmation is only tested.
+- "Confirmed", "stale" and the rest mean what `status` returns. It's only tested that sends, ticks and
+  messages about other addresses don't lengthen a confirmation, cut it short without cause, or hand
+  the neighbor's traffic to a rival.
+- A host is proved to use the `probes`, `defense_wait` and `search_limit` that you gave it. For the
+  other settings, such as `confirmed_for` and `retry_interval`, that's only tested.
 - A defense that's lost, or isn't passed to `receive` in time, can't stop a probe.
 
 ## What's only tested
