@@ -48,3 +48,58 @@ I saw each of these. They may be deliberate, but could hurt a user.
    it takes 5 ms with ordinary ones.
 8. **A clock that steps back holds up newer questions too.** After a question at 1 h and another at 20 s,
    `next_deadline` was 1 h 1 s, so the second's packet would wait an hour to be asked for again.
+
+## 2027-01-07, a second look, at 3e1f989
+One bug was found. The code hasn't changed since the review above, so its bug and limits still stand.
+
+### What I tried
+I looked where that review didn't, again from separate projects that added the package.
+- Whether a wire falls silent once nobody sends: 1.6 million random stories of 4 to 6 hosts that share
+  two addresses, with splits, loss, clones and forgetting. That found the bug.
+- 288 wires with latency, jitter and periods from the shortest to the longest Duration, the largest
+  `count`, and runs up to the end of time. Every packet came back, and nothing panicked or hung.
+- A caller whose packets are `must finish` buffers. It ran correctly, and `stet release` passed.
+- 754 layouts of many subnets with a few hosts each, in both byte orders. Every confirmed send went out.
+- An outage during a scan, a stranger at the moment that a confirmation lapses, and repeated claims.
+- test/scan.stet and test/bad_wire.stet, which give exactly the figures in README's two tables.
+
+### Bug: idle hosts recheck each other forever, and with zero latency `run_for` never returns
+It needs two addresses that each have two owners, as when a split wire is joined again.
+- **Input.** The settings and conditions are the defaults. Hosts 0 and 2 have the hardware address
+  02:00:00:00:00:01, host 1 has …:02, and host 3 has …:04.
+  1. With only 0 and 1 plugged in, they claim 10.0.0.1 and 10.0.0.2. Run for 10 s.
+  2. With only 2 and 3 plugged in, they claim the same two. Run for 10 s.
+  3. With only 0 and 1 plugged in, 0 sends a packet to 10.0.0.2. Run for 1 s.
+  4. With only 2 and 3 plugged in, 2 sends a packet to 10.0.0.2. Run for 1 s.
+  5. Plug all four in, and run for 1 s, in which nothing happens.
+  6. Host 1 sends one packet to 10.0.0.1. Nobody sends again.
+- **The right answer.** The duplicate is reported, and the wire then falls silent. SPEC.md says that
+  entries are rechecked "quietly", and NOTES.md that "an idle host is silent". NOTES.md does let a rival
+  cause a recheck, but no owner would want one packet to cause endless ones. `run_for` has to return.
+- **What it did.** An hour later the hosts were still sending 1,000 ARP frames a second, with 500
+  `duplicate_claim` notices a second. All four still used their addresses. With `latency: 0s`, the
+  `run_for(1s)` after step 6 didn't return, and had taken 2.6 GB when I stopped it after 2 s.
+- **Without clones.** Give the four hosts different hardware addresses, and do steps 1 and 2. Then for
+  each n from 0 to 3, plug in only n and (n + 1) % 4, let n forget the other's address and send it a
+  packet, and run for 100 ms. Plug all four in. An hour later there were 2,000 frames and 1,000 notices a
+  second, and with zero latency it hung too.
+- **Without clones or forgetting.** Four hosts each won one of the two addresses while alone, and then
+  sent a few packets on a shared wire with 60% loss. Once the loss stopped, 26 to 122 runs in 100,000
+  were still not silent 20 s later.
+
+### For the owner to decide
+I saw each of these. They may be deliberate, but could hurt a user.
+1. **After a short outage, a steady scan can keep a gateway cut off.** With README's router settings, a
+   dead address was scanned every 1 ms, and the gateway was given a packet every 10 ms. It was unplugged
+   from 45 s to 65 s, so it failed and was no longer known. It had got no packet by 620 s, when I stopped,
+   and 55,899 were `rate_limited`. With no scan it was back at 69 s. It also came back at once if it
+   announced itself, but that's the revival that the first review reports, so mending that could end it.
+2. **One frame takes a live, busy neighbor's traffic.** A neighbor was confirmed at 20 s, and each second
+   it got a packet and sent a request. At 50 s, just as it went stale, a stranger announced its address.
+   That gave `neighbor_moved`, the next packet went to the stranger, and only the stranger was asked.
+   NOTES.md allows it for a stale entry, but also says that an owner keeps its traffic while it answers.
+3. **A caller that retries its claim can be left with no address.** After ten conflicts, it called
+   `claim_address` for a free address every 30 s until it had one. Each call began the minute's wait
+   again, so in an hour the host sent no probe and gave no notice.
+4. **Regular addresses can collide without being picked to.** With 50 neighbors in each of 1,024 subnets
+   that were 2^17 apart, a confirmed send took over 200 ns. It took 22 ns at 2^16, and 3 ns at 2^8.
