@@ -852,3 +852,39 @@ test "whoever claims a forgotten address first gets its traffic" {
   expect rig.hear(reply(mac(7), ip(2))).has(:notice(:duplicate_claim(ip(2), first, mac(7))))
   expect rig.send(ip(2), 2) == [:packet(first, 2)]
 }
+
+fn duplicate_of(n: Int, owner: Int, rival: Int) -> Output<Int> {
+  :notice(:duplicate_claim(ip(n), mac(owner), mac(rival)))
+}
+
+test "a rival that comes back is only reported, and the next packet starts the recheck" {
+  var rig = Rig.with_confirmed([gateway])
+  (rival, duplicate) = (announcement(mac(7), ip(gateway)), duplicate_of(gateway, gateway, 7))
+  expect rig.wait_until(21s) == [] and rig.hear(rival) == [duplicate, recheck(gateway)]
+  expect rig.wait_until(21.1s) == [] and rig.hear(reply(mac(gateway), ip(gateway))) == []
+  expect rig.status(gateway) == :confirmed(mac(gateway))
+  for time in [22s, 23s] {
+    expect rig.wait_until(time) == [] and rig.hear(rival) == [duplicate]
+    expect rig.status(gateway) == :stale(mac(gateway)) and rig.host.next_deadline() is none
+  }
+
+  expect rig.wait_until(24s) == []
+  expect rig.send(ip(gateway), 1) == [:packet(mac(gateway), 1), recheck(gateway)]
+  for _ in 0..2 { expect rig.wait_exactly(1s) == [recheck(gateway)] }
+  expect rig.wait_exactly(1s) == [who_has(gateway)]
+  expect rig.wait_until(27.1s) == [] and rig.hear(reply(mac(7), ip(gateway))) == []
+  expect rig.status(gateway) == :confirmed(mac(7))
+
+  // A packet started that recheck, so a rival can start another.
+  expect rig.hear(announcement(mac(gateway), ip(gateway)))
+    == [duplicate_of(gateway, 7, gateway), unicast(mac(7), request(mac(1), ip(1), ip(gateway)))]
+}
+
+test "nor does a rival start a recheck of the owner that the broadcast after a rival's found" {
+  var rig = Rig.with_confirmed([gateway])
+  expect rig.hear(announcement(mac(7), ip(gateway))).has(recheck(gateway))
+  expect rig.wait(each(3s, 5s)).has(who_has(gateway))
+  expect rig.hear(reply(mac(7), ip(gateway))) == [] and rig.status(gateway) == :confirmed(mac(7))
+  expect rig.hear(reply(mac(gateway), ip(gateway))) == [duplicate_of(gateway, 7, gateway)]
+  expect rig.status(gateway) == :stale(mac(7)) and rig.host.next_deadline() is none
+}
