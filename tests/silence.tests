@@ -1,5 +1,8 @@
 // Watches for hosts that go on talking when nobody has a packet to send.
-import ../helpers { ip, mac }
+import random
+import ../arp { Message }
+import ../helpers { at, ip, mac }
+import ../neighbors { Host, Mac, Output, SearchLimit, Settings }
 import ../wire { Conditions, Event, Wire }
 
 fn plug_in_only(edit wire: Wire<Int>, plugged: [Size]) {
@@ -57,4 +60,79 @@ test "so do four hosts that each know the next as the other address's owner" {
   plug_in_only(edit wire, [0, 1, 2, 3])
   expect has_duplicate(wire.run_for(10s))
   expect_silent_hour(edit wire)
+}
+
+test "a wire falls silent, whatever its hosts learned while it was split" (seed: u32) {
+  var rng = random.new(seed)
+  var wire = two_halves(List.filled_by(4, _ => rng.below(8)), 1ms)
+  for _ in 0..rng.below(20) {
+    host = rng.below(4)
+    other = (host + 1 + 2 * rng.below(2)) % 4
+    plug_in_only(edit wire, [host, other])
+    if rng.chance(0.8) { wire.forget_neighbor(host, ip(1 + other % 2)) }
+    wire.send(host, ip(1 + other % 2), 0)
+    _ = wire.run_for(100ms)
+  }
+
+  plug_in_only(edit wire, [0, 1, 2, 3])
+  _ = wire.run_for(20s)  // This is time for two rechecks, and the broadcasts after them.
+  expect_silent_hour(edit wire)
+}
+
+// What a host has asked about one neighbor, since the call that gave it the last packet for it.
+type Asked { rechecks: Int = 0, questions: Int = 0 }
+
+type Small = Int where 1 <= it <= 4
+
+test "after its last packet, a neighbor gets at most one more recheck, whatever is heard" (
+  seed: u32,
+  max_neighbors: Small,
+  tries: Small,
+) {
+  search_limit = each(none, some(SearchLimit { count: 2, interval: 1s }))
+  settings = Settings { max_neighbors, tries, confirmed_for: 4s, failed_for: 2s, search_limit }
+  var host = Host<Int>.new(mac(1), settings), asked = Map<u32, Asked>()
+  host.claim_address(ip(1), at(0s), _ => {})
+  while host.next_deadline() is some(due) {
+    host.tick(due, _ => {})
+  }
+
+  var rng = random.new(seed), now = at(10s)
+  for _ in 0..1000 {
+    var outputs = List<Output<Int>>()
+    neighbor = ip(2 + rng.below(3))
+    choice = rng.below(20)
+    match choice {
+      0 => {
+        host.send(neighbor, 0, now, _ => {})
+        asked[u32(neighbor)] = Asked {}
+      }
+      1..=4 => {
+        now += rng.below(4) * 500ms
+        host.tick(now, out => outputs.push(out))
+      }
+      else => {
+        message = Message {
+          operation: if rng.chance(0.7) { :reply } else { :request },
+          sender_mac: mac(20 + rng.below(3)),
+          sender_ip: neighbor,
+          target_ip: if rng.chance(0.7) { ip(1) } else { neighbor },
+        }
+
+        host.receive(message.encode(), now, out => outputs.push(out))
+      }
+    }
+
+    for out in outputs {
+      :arp(to, bytes) = out else continue
+      question = arp.decode(bytes)
+      if question.operation is :reply { continue }
+      edit since = asked.get(u32(question.target_ip)) else panic("it has never had a packet")
+      since.questions += 1
+      since.rechecks += Int(choice > 4 and to != Mac.broadcast())
+
+      // That's the packet's own recheck and one more, each with its broadcast.
+      expect since.rechecks <= 1 and since.questions < 4 * tries
+    }
+  }
 }
