@@ -21,18 +21,21 @@
    whole wait has passed since the last, with no defense received. At the end of time,
    `MonotonicTime.distant_future()`, every wait counts as over.
 9. With `probes` and `defense_wait` at their defaults, every output and its time is as it was before
-   they were settings.
+   they were settings, except where another rule here or in README.md says otherwise.
 10. With a `search_limit`, packets for addresses that never answer change nothing for my known
     neighbors: none is forgotten, and none of their packets is dropped or delayed on that account.
     That's so while they number at most `max_neighbors` less `count`, and their packets fill at most
     half of the store, counting the one that's being handed over.
 11. My host never has more than `count` searches open, and never opens one that its allowance can't
     pay for.
-12. With no `search_limit`, every output and its time is as it was before that was a setting.
+12. With no `search_limit`, every output and its time is as it was before that was a setting, with the
+    same exception.
 13. Once I've forgotten a neighbor, no packet for its address goes to its old hardware address, unless
     that claims the address again.
 14. Forgetting a neighbor changes no other neighbor's status, and doesn't move or end any other
     neighbor's questions.
+15. After my last packet for a neighbor, my host starts at most one more recheck of it, whatever it
+    hears.
 
 ## Other rules
 - The package speaks only ARP for IPv4 on Ethernet, and doesn't do IPv6.
@@ -64,6 +67,9 @@
 - A stale entry follows a new owner's request or announcement at once, with `neighbor_moved`. A rival
   gets `duplicate_claim` if the entry is confirmed or being rechecked, or if it sent an unasked reply.
   A confirmed owner is then rechecked at once, and a stale one when it next has a packet.
+- But if the confirmation came from a recheck that a rival started, or from the broadcast after one, a
+  rival is only reported. The neighbor becomes stale, and keeps its owner against all rivals until its
+  next packet starts the recheck. A full directory can still forget it, as it can any stale neighbor.
 - A packet that's sent while the host has no address, or is probing, is dropped and not parked.
 - Giving up or changing the address forgets every neighbor.
 - `forget_neighbor` leaves an address with no status, frees its entry and ends its questions. It puts

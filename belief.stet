@@ -1,18 +1,21 @@
 // What a host believes about one neighbor, and how a message from that neighbor changes it.
 import ./addresses { Mac }
 
-// Why everyone is being asked for an address.
+// Why an inquiry was opened. The broadcast after a recheck has that recheck's purpose.
 pub type Purpose =
-  | search    // A packet came for it while it had no status.
-  | recovery  // It's a known neighbor's, whose recheck failed.
+  | search     // A packet came for an address with no status.
+  | refresh    // A packet came for a known neighbor.
+  | challenge  // A rival claimed a confirmed neighbor's address.
 
-// A belief that lapses holds its own end, so that it needs no timer.
+// A belief that lapses holds its own end, so that it needs no timer. One that an inquiry ends in
+// keeps that inquiry's purpose.
 pub type Belief =
-  | asking(Purpose)               // Everyone is being asked, and packets wait.
-  | answered(Mac, MonotonicTime)  // This is confirmed until that time, and stale from then on.
-  | overheard(Mac)                // It came from a message that didn't answer an open question.
-  | rechecking(Mac)               // The old owner is being asked, and packets still go to it.
-  | silent(MonotonicTime)         // Nobody answered, and nobody is asked again until that time.
+  | asking(Purpose)  // Everyone is being asked, and packets wait.
+  | answered(Mac, MonotonicTime, Purpose)  // It's confirmed until that time, and then stale.
+  | overheard(Mac)  // It came from a message that didn't answer an open question.
+  | disputed(Mac)  // It had a rival after a challenge, and is kept until a packet rechecks it.
+  | rechecking(Mac, Purpose)  // The old owner is being asked, and packets still go to it.
+  | silent(MonotonicTime)  // Nobody answered, and nobody is asked again until that time.
 
 // A belief as the package's users see it.
 pub type Status = unresolved | confirmed(Mac) | stale(Mac) | failed
@@ -20,28 +23,32 @@ pub type Status = unresolved | confirmed(Mac) | stale(Mac) | failed
 pub fn Belief.status(self, now: MonotonicTime) -> Status? {
   match self {
     :asking(_) => :unresolved
-    :answered(mac, until) if now < until => :confirmed(mac)
-    :answered(mac, _) | :overheard(mac) | :rechecking(mac) => :stale(mac)
+    :answered(mac, until, _) if now < until => :confirmed(mac)
+    :answered(mac, _, _) | :overheard(mac) | :disputed(mac) | :rechecking(mac, _) => :stale(mac)
     :silent(until) => if now < until { :failed } else { none }
   }
 }
 
 pub fn Belief.is_confirmed(self, now: MonotonicTime) -> Bool {
-  self is :answered(_, until) and now < until
+  self is :answered(_, until, _) and now < until
 }
 
 pub spec fn Belief.owner(self) -> Mac? {
-  if self is :answered(mac, _) | :overheard(mac) | :rechecking(mac) { mac } else { none }
+  if self is :answered(mac, _, _) | :overheard(mac) | :disputed(mac) | :rechecking(mac, _) {
+    mac
+  } else {
+    none
+  }
 }
 
-pub spec fn Belief.is_inquiring(self) -> Bool { self is :asking(_) | :rechecking(_) }
+pub spec fn Belief.is_inquiring(self) -> Bool { self is :asking(_) | :rechecking(_, _) }
 
 pub fn Belief.is_search(self) -> Bool { self is :asking(:search) }
 
 // What to make of a host's claim to own the neighbor's address.
 pub type Verdict =
   | ignore
-  | confirm
+  | confirm(Purpose)
   | note          // Use the claimant, but as stale.
   | replace(Mac)  // The same, in place of this old owner.
   | dispute(Mac)  // Keep this known owner, for as long as it answers.
@@ -50,8 +57,8 @@ pub type Verdict =
 // comes while no question is open may be of any age.
 pub fn Belief.judge(self, claimant: Mac, is_answer: Bool, now: MonotonicTime) -> Verdict {
   // Only an answer to an open question confirms a neighbor.
-  claim (result is :confirm)
-    == (is_answer and (self is :asking(_) or self == :rechecking(claimant)))
+  claim (result is :confirm(_))
+    == (is_answer and (self is :asking(_) or (self is :rechecking(owner, _) and owner == claimant)))
 
   // No message takes a confirmed neighbor's traffic away, and no rival for it goes unnoticed.
   claim if @status(now) is some(:confirmed(owner)) {
@@ -59,11 +66,12 @@ pub fn Belief.judge(self, claimant: Mac, is_answer: Bool, now: MonotonicTime) ->
   }
 
   match self {
-    :asking(_) => if is_answer { :confirm } else { :note }
+    :asking(purpose) => if is_answer { :confirm(purpose) } else { :note }
     :silent(_) => :note
-    :rechecking(owner) if owner == claimant => if is_answer { :confirm } else { :ignore }
-    :rechecking(owner) => :dispute(owner)
-    :answered(owner, _) | :overheard(owner) => {
+    :rechecking(owner, purpose) if owner == claimant and is_answer => :confirm(purpose)
+    :rechecking(owner, _) | :disputed(owner) if owner == claimant => :ignore
+    :rechecking(owner, _) | :disputed(owner) => :dispute(owner)
+    :answered(owner, _, _) | :overheard(owner) => {
       if owner == claimant { return :ignore }
       if is_answer or @is_confirmed(now) { :dispute(owner) } else { :replace(owner) }
     }

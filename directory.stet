@@ -1,6 +1,6 @@
 // The neighbors that a host knows of, in a hash table of fixed size.
 import ./addresses { Ip, Mac }
-import ./belief { Belief }
+import ./belief { Belief, Purpose }
 import ./buckets { Bucket, Buckets, Lookup, empty, long_ago, no_owner }
 import ./chains { Capacity, Chains }
 import ./roster { Roster }
@@ -12,8 +12,11 @@ pub data Entry { ip: Ip, id: u32, belief: Belief }
 pub data Inquiry { tries: Int, deadline: MonotonicTime }
 
 // What a bucket leaves out. `tries` is 0 unless an inquiry is open, and `until` is when that
-// inquiry's question, or a silence, runs out.
-type Detail { until: MonotonicTime, tries: Int }
+// inquiry's question, or a silence, runs out. An owner that's disputed is packed as one that's
+// overheard, but with the purpose `challenge`.
+type Detail { until: MonotonicTime, tries: Int, purpose: Purpose }
+
+const no_detail = Detail { until: long_ago, tries: 0, purpose: :refresh }
 
 // With this many, consecutive addresses hardly ever collide, and others seldom do.
 const buckets_per_entry = 3
@@ -81,20 +84,21 @@ spec fn are_enrolled(entries: SpecMap<Ip, Entry>, ip_by_id: [Ip], members: [Bool
 spec fn is_packed(belief: Belief, bucket: Bucket, detail: Detail) -> Bool {
   can_store(belief)
     and bucket.owner == (belief.owner() else no_owner)
-    and bucket.confirmed_until == (if belief is :answered(_, until) { until } else { long_ago })
+    and bucket.confirmed_until == (if belief is :answered(_, until, _) { until } else { long_ago })
     and (detail.tries > 0) == belief.is_inquiring()
+    and detail.purpose == purpose_in(belief)
     and if belief is :silent(until) { detail.until == until }
 }
 
 // The packing gives these two values meanings of their own.
 pub spec fn can_store(belief: Belief) -> Bool {
-  belief.owner() != no_owner and if belief is :answered(_, until) { until > long_ago }
+  belief.owner() != no_owner and if belief is :answered(_, until, _) { until > long_ago }
 }
 
 pub spec fn Directory.capacity(self) -> Int { @details.size }
 
 pub spec fn Directory.inquiry_of(self, id: Int) -> Inquiry {
-  detail = @details.get(id) else Detail { until: long_ago, tries: 0 }
+  detail = @details.get(id) else no_detail
   Inquiry { tries: detail.tries, deadline: detail.until }
 }
 
@@ -137,7 +141,7 @@ pub fn Directory.new(capacity: Capacity) -> Directory {
 
   Directory {
     buckets: Buckets.new(buckets_per_entry * capacity),
-    details: List.filled(capacity, Detail { until: long_ago, tries: 0 }),
+    details: List.filled(capacity, no_detail),
     ip_by_id: List.filled(capacity, empty.ip),
     groups: Chains.new(capacity, Group.all.size),
     searches: Roster.new(capacity),
@@ -165,18 +169,32 @@ internal inline fn Directory.confirmed_at_home(self, lookup: Lookup, now: Monoto
   if bucket.ip == lookup.ip and now < bucket.confirmed_until { bucket.owner } else { none }
 }
 
-internal inline fn Directory.finish_lookup(edit self, lookup: Lookup) -> Entry? {
+// A send to a confirmed neighbor needs only the owner, which saves reading the entry's detail.
+pub type Found = confirmed(Mac) | unconfirmed(Entry?)
+
+internal inline fn Directory.finish_lookup(edit self, lookup: Lookup, now: MonotonicTime) -> Found {
   proved require @can_finish(lookup)
 
   claim never panics
   claim Buckets.search_from.calls.size == 1
-  claim result == @entries.get(lookup.ip) and identical(@entries, old @entries)
+  claim identical(@entries, old @entries)
+  claim result
+    == if @entries.get(lookup.ip)?.belief is some(:answered(mac, until, _)) and now < until {
+      Found.confirmed(mac)
+    } else {
+      Found.unconfirmed(@entries.get(lookup.ip))
+    }
+
   claim every id in 0..@capacity() {
     @inquiry_of(id) == (old self).inquiry_of(id) and @turn_of(id) == (old self).turn_of(id)
   }
 
   bucket = @buckets.finish_lookup(lookup)
-  @entry_in(bucket)
+  if now < bucket.confirmed_until {
+    :confirmed(bucket.owner)
+  } else {
+    :unconfirmed(@entry_in(bucket))
+  }
 }
 
 pub inline fn Directory.prefetch(self, ip: Ip) { @buckets.prefetch(ip) }
@@ -194,14 +212,15 @@ inline fn Directory.entry_in(self, bucket: Bucket) -> Entry? {
 }
 
 inline fn Directory.belief_in(self, bucket: Bucket) -> Belief {
-  if bucket.confirmed_until > long_ago { return :answered(bucket.owner, bucket.confirmed_until) }
-  detail = @details[bucket.id]
-  if bucket.owner == no_owner {
-    if detail.tries <= 0 { return :silent(detail.until) }
-    :asking(if @searches.has(bucket.id) { :search } else { :recovery })
-  } else {
-    if detail.tries > 0 { :rechecking(bucket.owner) } else { :overheard(bucket.owner) }
+  Detail { until, tries, purpose } = @details[bucket.id]
+  owner = bucket.owner
+  if bucket.confirmed_until > long_ago { return :answered(owner, bucket.confirmed_until, purpose) }
+  if owner == no_owner {
+    return if tries > 0 { :asking(purpose) } else { :silent(until) }
   }
+
+  if tries > 0 { return :rechecking(owner, purpose) }
+  if purpose is :challenge { :disputed(owner) } else { :overheard(owner) }
 }
 
 // Adds an address that isn't here, and returns its id. If need be, this forgets the least useful
@@ -294,14 +313,14 @@ inline fn Directory.store(edit self, place: Int, entry: Entry) {
   var tries = 0
   match belief {
     :asking(_) => tries = 1
-    :answered(mac, end) => (owner, confirmed_until) = (mac, end)
-    :overheard(mac) => owner = mac
-    :rechecking(mac) => (owner, tries) = (mac, 1)
+    :answered(mac, end, _) => (owner, confirmed_until) = (mac, end)
+    :overheard(mac) | :disputed(mac) => owner = mac
+    :rechecking(mac, _) => (owner, tries) = (mac, 1)
     :silent(end) => until = end
   }
 
   @buckets.put(place, Bucket { confirmed_until, owner, ip, id })
-  @details[id] = Detail { until, tries }
+  @details[id] = Detail { until, tries, purpose: purpose_in(belief) }
   @groups.move_to_back(id, Int(group_of(belief)))
   @searches.set(id, belief.is_search())
   @entries = proof_only(@entries.with_entry(ip, entry))
@@ -433,9 +452,17 @@ internal fn Directory.remove(edit self, ip: Ip) {
   @entries = proof_only(@entries.without(ip))
 }
 
+fn purpose_in(belief: Belief) -> Purpose {
+  match belief {
+    :asking(purpose) | :answered(_, _, purpose) | :rechecking(_, purpose) => purpose
+    :disputed(_) => :challenge
+    :overheard(_) | :silent(_) => :refresh
+  }
+}
+
 table group_of(belief: Belief) -> Group {
-  :asking(_) or :rechecking(_) => :inquiring
-  :silent(_)                   => :silent
-  :overheard(_)                => :overheard
-  :answered(_, _)              => :answered
+  :asking(_) or :rechecking(_, _) => :inquiring
+  :silent(_)                      => :silent
+  :overheard(_) or :disputed(_)   => :overheard
+  :answered(_, _, _)              => :answered
 }

@@ -11,9 +11,9 @@ fn Directory.home(self, address: Ip) -> Int { @start_lookup(address).home }
 
 test "a full directory forgets the failed, the lapsed, the overheard and then the confirmed" {
   var directory = directory_of([
-    :rechecking(mac(0)),
-    :answered(mac(1), at(1s)),
-    :answered(mac(2), at(9s)),
+    :rechecking(mac(0), :refresh),
+    :answered(mac(1), at(1s), :search),
+    :answered(mac(2), at(9s), :search),
     :overheard(mac(3)),
     :silent(at(9s)),
   ])
@@ -28,14 +28,14 @@ test "a full directory forgets the failed, the lapsed, the overheard and then th
 }
 
 test "hearsay doesn't push out a confirmed neighbor" {
-  var directory = directory_of([:answered(mac(0), at(9s))])
+  var directory = directory_of([:answered(mac(0), at(9s), :search)])
   expect directory.add(ip(1), :overheard(mac(1)), at(8s)) is none
   expect directory.add(ip(1), :overheard(mac(1)), at(9s)) is not none
 }
 
 test "inquiries come up in the order that they were last set" {
   var directory = directory_of([:asking(:search), :overheard(mac(1)), :asking(:search)])
-  directory.set(ip(1), :rechecking(mac(1)))
+  directory.set(ip(1), :rechecking(mac(1), :refresh))
   directory.set(ip(0), :asking(:search))
   for n in [2, 1, 0] {
     expect directory.oldest_inquiry() is some(id) and directory.entry_with_id(id).ip == ip(n)
@@ -67,7 +67,8 @@ test "colliding addresses are all found as they come and go" (seed: u32) {
 
     // This moves the entry to its home, and another out of the way.
     wanted = crowd[rng.below(crowd.size)]
-    expect directory.finish_lookup(directory.start_lookup(wanted))?.id == model.get(wanted)
+    expect directory.finish_lookup(directory.start_lookup(wanted), at(0s)) is :unconfirmed(entry)
+      and entry?.id == model.get(wanted)
     expect crowd.all(other => directory.get(other)?.id == model.get(other))
   }
 
@@ -76,16 +77,17 @@ test "colliding addresses are all found as they come and go" (seed: u32) {
 }
 
 test "every belief reads back as it was set" {
-  beliefs = [
-    Belief.asking(:search),
-    :asking(:recovery),
-    :answered(mac(1), each(at(9s), long_ago + 1us, MonotonicTime.distant_future())),
-    :overheard(mac(1)),
-    :rechecking(mac(1)),
-    :silent(at(9s)),
-  ]
+  until = each(at(9s), long_ago + 1us, MonotonicTime.distant_future())
+  var beliefs: List<Belief> = [:overheard(mac(1)), :disputed(mac(1)), :silent(at(9s))]
+  for purpose in Purpose.all {
+    beliefs.extend([
+      :asking(purpose),
+      :answered(mac(1), until, purpose),
+      :rechecking(mac(1), purpose),
+    ])
+  }
 
-  (first, second) = (beliefs[each(0..6)], beliefs[each(0..6)])
+  (first, second) = (beliefs[each(0..beliefs.size)], beliefs[each(0..beliefs.size)])
   var directory = directory_of([first])
   expect directory.get(ip(0))?.belief == first
   directory.set(ip(0), second)
@@ -101,14 +103,19 @@ test "every belief reads back as it was set" {
 test "neighbors that share a home each get their own packets" (turns: List<u8>) {
   var directory = Directory.new(4)
   crowd = List.filled_by(100, n => n).filter(n => directory.home(ip(n)) == 11)
-  for n in crowd[..4] { _ = directory.add(ip(n), :answered(mac(n), at(9s)), at(0s)) }
+  for n in crowd[..4] {
+    _ = directory.add(ip(n), :answered(mac(n), at(9s), :search), at(0s))
+  }
+
   for turn in turns {
     n = crowd[turn % 4]
     (lookup, stranger) = (directory.start_lookup(ip(n)), directory.start_lookup(ip(crowd[4])))
-    expect directory.finish_lookup(lookup)?.belief == :answered(mac(n), at(9s))
+    expect directory.finish_lookup(lookup, at(9s - 1us)) == :confirmed(mac(n))
+    expect directory.finish_lookup(lookup, at(9s)) is :unconfirmed(entry)
+      and entry?.belief == :answered(mac(n), at(9s), :search)
     expect directory.confirmed_at_home(lookup, at(0s)) == mac(n)
     expect directory.confirmed_at_home(stranger, at(0s)) is none
-    expect directory.finish_lookup(stranger) is none
+    expect directory.finish_lookup(stranger, at(0s)) == :unconfirmed(none)
   }
 }
 

@@ -7,7 +7,7 @@ part resolver_rules
 import ./addresses { Ip, Mac }
 import ./allowance { Allowance, SearchLimit }
 import ./arp { Message }
-import ./belief { Belief, Status }
+import ./belief { Belief, Purpose, Status }
 import ./buckets { Lookup }
 import ./chains { Capacity }
 import ./directory { Directory, Entry, Inquiry, can_store }
@@ -98,13 +98,13 @@ internal inline fn Resolver.send<Packet: Any + Owned>(
     return false
   }
 
-  entry = @directory.finish_lookup(lookup)
-  if entry?.belief is some(:answered(mac, until)) and now < until {
-    @ledger.send(mac, parcel, emit)
-    return false
+  match @directory.finish_lookup(lookup, now) {
+    :confirmed(mac) => {
+      @ledger.send(mac, parcel, emit)
+      false
+    }
+    :unconfirmed(entry) => @send_to_unconfirmed(station, to, entry, parcel, now, emit)
   }
-
-  @send_to_unconfirmed(station, to, entry, parcel, now, emit)
 }
 
 // Returns whether it opened an inquiry.
@@ -129,10 +129,10 @@ inline fn Resolver.send_to_unconfirmed<Packet: Any + Owned>(
   entry: Entry = known else return @search(station, to, none, parcel, now, emit)
   match entry.belief {
     :asking(_) => @park(entry, parcel, emit)
-    :rechecking(mac) => @ledger.send(mac, parcel, emit)
-    :answered(mac, _) | :overheard(mac) => {
+    :rechecking(mac, _) => @ledger.send(mac, parcel, emit)
+    :answered(mac, _, _) | :overheard(mac) | :disputed(mac) => {
       @ledger.send(mac, parcel, emit)
-      @recheck(station, entry, mac, now, emit)
+      @recheck(station, entry, mac, :refresh, now, emit)
       return true
     }
     :silent(until) if now < until => @ledger.drop(to, parcel, :unreachable, emit)
@@ -312,7 +312,8 @@ internal fn Resolver.hear<Packet: Any + Owned>(
 
   match entry.belief.judge(mac, is_for_us and message.operation is :reply, now) {
     :ignore => {}
-    :confirm => @adopt(station, entry, mac, :answered(mac, now + @settings.confirmed_for), emit)
+    :confirm(purpose) =>
+      @adopt(station, entry, mac, :answered(mac, now + @settings.confirmed_for, purpose), emit)
     :note => @adopt(station, entry, mac, :overheard(mac), emit)
     :replace(owner) => {
       @adopt(station, entry, mac, :overheard(mac), emit)
@@ -323,10 +324,18 @@ internal fn Resolver.hear<Packet: Any + Owned>(
       @ledger.notify(:duplicate_claim(ip, owner, mac), emit)
 
       // A stale owner isn't rechecked until there's a packet for it.
-      if entry.belief.is_confirmed(now) { @recheck(station, entry, owner, now, emit) }
+      if not entry.belief.is_confirmed(now) { return }
+
+      // Nor is one that a challenge confirmed. This host's question may be a rival's claim to
+      // another, so hosts could otherwise keep each other asking forever.
+      if entry.belief is :answered(_, _, :challenge) {
+        @adopt(station, entry, owner, :disputed(owner), emit)
+      } else {
+        @recheck(station, entry, owner, :challenge, now, emit)
+      }
+
       prove @ledger.lines.get(report) == Line.notice(:duplicate_claim(ip, owner, mac))
-      prove if entry.belief.is_confirmed(now) { @ledger.lines.size - 2 == report }
-      prove if entry.belief.is_confirmed(now) { @has_upheld(ip, owner, mac) }
+      prove @has_upheld(ip, owner, mac)
     }
   }
 }
@@ -372,9 +381,9 @@ internal fn Resolver.tick<Packet: Any + Owned>(
       @give_up(station, entry, now, emit)
     } else if tries < @settings.tries {
       @ask(station, entry, tries + 1, now, emit)
-    } else if entry.belief is :rechecking(_) {
+    } else if entry.belief is :rechecking(_, purpose) {
       // The old owner is gone, but the address may have a new one.
-      @ask(station, Entry { ..entry, belief: :asking(:recovery) }, 1, now, emit)
+      @ask(station, Entry { ..entry, belief: :asking(purpose) }, 1, now, emit)
     } else {
       @give_up(station, entry, now, emit)
     }
@@ -416,7 +425,7 @@ fn Resolver.ask<Packet: Any + Owned>(
 ) {
   proved require @is_consistent(station, entry.ip) and not @ledger.is_awaiting(entry.ip, now)
   proved require @has_id(entry) and entry.belief.is_inquiring() and nth > 0
-  proved require if entry.belief is :rechecking(owner) {
+  proved require if entry.belief is :rechecking(owner, _) {
     @directory.entries[entry.ip].belief.owner() == owner
   }
 
@@ -429,7 +438,7 @@ fn Resolver.ask<Packet: Any + Owned>(
 
   @directory.set(entry.ip, entry.belief)
   @directory.set_inquiry(entry.id, Inquiry { tries: nth, deadline: now + @settings.retry_interval })
-  to = if entry.belief is :rechecking(owner) { owner } else { Mac.broadcast() }
+  to = if entry.belief is :rechecking(owner, _) { owner } else { Mac.broadcast() }
   question = Message.request(station.mac, station.ip, entry.ip)
   @ledger.ask(to, question, now, @settings.retry_interval, emit)
 }
@@ -439,6 +448,7 @@ fn Resolver.recheck<Packet: Any + Owned>(
   station: Station,
   entry: Entry,
   owner: Mac,
+  purpose: Purpose,
   now: MonotonicTime,
   emit: fn(take Output<Packet>),
 ) {
@@ -448,12 +458,12 @@ fn Resolver.recheck<Packet: Any + Owned>(
   claim @is_valid(station)
   claim identical(@directory.entries, (old @directory.entries).with_entry(entry.ip, Entry {
     ..entry,
-    belief: :rechecking(owner),
+    belief: :rechecking(owner, purpose),
   }))
 
   claim @ledger.lines == old @ledger.lines + [question_line(station, owner, entry.ip)]
 
-  @ask(station, Entry { ..entry, belief: :rechecking(owner) }, 1, now, emit)
+  @ask(station, Entry { ..entry, belief: :rechecking(owner, purpose) }, 1, now, emit)
 }
 
 fn Resolver.give_up<Packet: Any + Owned>(

@@ -225,7 +225,7 @@ spec fn Resolver.is_crowded<Packet: Any + Owned>(self) -> Bool {
 }
 
 // Whether an address is still its owner's after a claim to it, and any rival has just been
-// reported. The last line is the question that then rechecks the owner.
+// reported. That's the last line, apart from the question if the owner is being rechecked.
 pub spec fn Resolver.has_upheld<Packet: Any + Owned>(
   self,
   ip: Ip,
@@ -235,7 +235,7 @@ pub spec fn Resolver.has_upheld<Packet: Any + Owned>(
   @directory.entries.get(ip) is some(entry)
     and entry.belief.owner() == owner
     and (claimant == owner
-      or @ledger.lines.get(@ledger.lines.size - 2)
+      or @ledger.lines.get(@ledger.lines.size - if entry.belief.is_inquiring() { 2 } else { 1 })
         == Line.notice(:duplicate_claim(ip, owner, claimant)))
 }
 
@@ -249,11 +249,13 @@ pub spec fn Resolver.has_weighed<Packet: Any + Owned>(
   before: Resolver<Packet>,
 ) -> Bool {
   (earlier, belief) = (before.directory.entries.get(ip)?.belief, @directory.entries.get(ip)?.belief)
-  if is_answer and (earlier is some(:asking(_)) or earlier == Belief.rechecking(claimant)) {
-    belief == Belief.answered(claimant, now + before.settings.confirmed_for)
-  } else {
-    belief == earlier
-      or (belief is not some(:answered(_, _)) and earlier is not some(:rechecking(_)))
+  until = now + before.settings.confirmed_for
+  match earlier {
+    some(:asking(purpose)) if is_answer => belief == Belief.answered(claimant, until, purpose)
+    some(:rechecking(owner, purpose)) if is_answer and owner == claimant =>
+      belief == Belief.answered(claimant, until, purpose)
+    some(:rechecking(_, _) | :disputed(_)) => belief == earlier
+    else => belief == earlier or belief is not some(:answered(_, _, _))
   }
 }
 

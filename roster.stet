@@ -23,8 +23,6 @@ pub fn Roster.new(capacity: Capacity) -> Roster {
   Roster { is_member: List.filled(capacity, false), order: Chains.new(capacity, 2) }
 }
 
-pub inline fn Roster.has(self, item: u32) -> Bool { @is_member[item] }
-
 // Returns the member that joined longest ago.
 pub fn Roster.first(self) -> u32? {
   claim never panics

@@ -6,6 +6,6 @@ test "a roster agrees with a plain list" (changes: List<(Item, Bool)>) {
     if is_in { model.push_unique(item) } else { model.retain(other => other != item) }
     roster.set(item, is_in)
     expect roster.first() == model.first() and roster.size == model.size
-    for other in 0..5 { expect roster.has(u32(other)) == model.has(u32(other)) }
+    for other in 0..5 { expect roster.is_member[other] == model.has(u32(other)) }
   }
 }

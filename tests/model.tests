@@ -15,6 +15,8 @@ type Neighbor {
   was_answered: Bool = false,
   tries: Int = 0,
   until: Duration = 0s,
+  is_from_rival: Bool = false,  // A rival started the inquiry that's open, or that was answered.
+  is_pinned: Bool = false,      // No rival can take it.
 }
 
 // The neighbors are in the order that they last changed, and the packets in order of arrival.
@@ -71,8 +73,8 @@ fn Model.make_room(edit self, may_forget_confirmed: Bool) -> Bool {
   true
 }
 
-fn Model.ask(edit self, n: Int, owner: Int?, tries: Int) {
-  @put(Neighbor { n, owner, tries, until: @now + @settings.retry_interval })
+fn Model.ask(edit self, n: Int, owner: Int?, tries: Int, is_from_rival: Bool = false) {
+  @put(Neighbor { n, owner, tries, until: @now + @settings.retry_interval, is_from_rival })
   to = owner.map(mac) else Mac(0xffff_ffff_ffff)
   @outputs.push(:arp(to, request(mac(1), ip(1), ip(n)).encode()))
 }
@@ -151,18 +153,21 @@ fn Model.hear(edit self, n: Int, claimant: Int, kind: Kind) {
   }
 
   if neighbor.owner is some(owner) and owner != claimant {
-    if neighbor.tries == 0 and kind is not :answer and @status(n) is some(:stale(_)) {
+    is_held = neighbor.tries > 0 or neighbor.is_pinned
+    if not is_held and kind is not :answer and @status(n) is some(:stale(_)) {
       @put(noted)
       return @outputs.push(:notice(:neighbor_moved(ip(n), mac(owner), mac(claimant))))
     }
 
     @outputs.push(:notice(:duplicate_claim(ip(n), mac(owner), mac(claimant))))
-    if @status(n) is some(:confirmed(_)) { @ask(n, owner, 1) }
-    return
+    if @status(n) is not some(:confirmed(_)) { return }
+    if neighbor.is_from_rival { return @put(Neighbor { n, owner, is_pinned: true }) }
+    return @ask(n, owner, 1, is_from_rival: true)
   }
 
   if kind is :answer and neighbor.tries > 0 {
-    @put(Neighbor { ..noted, was_answered: true, until: @now + @settings.confirmed_for })
+    until = @now + @settings.confirmed_for
+    @put(Neighbor { ..noted, was_answered: true, until, is_from_rival: neighbor.is_from_rival })
   } else if neighbor.owner is none {
     @put(noted)
   }
@@ -176,9 +181,9 @@ fn Model.tick(edit self) {
   for neighbor in @neighbors.filter(it => it.tries > 0 and it.until <= @now) {
     n = neighbor.n
     if neighbor.tries < @settings.tries {
-      @ask(n, neighbor.owner, neighbor.tries + 1)
+      @ask(n, neighbor.owner, neighbor.tries + 1, neighbor.is_from_rival)
     } else if neighbor.owner is not none {
-      @ask(n, none, 1)
+      @ask(n, none, 1, neighbor.is_from_rival)
     } else {
       @put(Neighbor { n, until: @now + @settings.failed_for })
       @searches.retain(other => other != n)
@@ -227,6 +232,7 @@ test "a host agrees with the plain version" (
 
   // Forgetting cuts inquiries short, so half of the runs go without it.
   choices = each(10, 11)
+  honesty = each(0.8, 0.5)
   for step in 0..300 {
     var outputs = Outputs()
     n = 2 + rng.below(5)
@@ -236,7 +242,7 @@ test "a host agrees with the plain version" (
         model.send(n, step)
       }
       5..=6 => {
-        claimant = if rng.chance(0.8) { n } else { 20 }
+        claimant = if rng.chance(honesty) { n } else { 20 }
         kind = if rng.chance(0.5) { Kind.answer } else { Kind.all[rng.below(4)] }
         host.receive(
           message(n, claimant, kind).encode(),

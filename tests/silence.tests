@@ -33,7 +33,7 @@ fn expect_silent_hour(edit wire: Wire<Int>) {
 }
 
 test "two halves with the same two addresses report the duplicate, and fall silent" {
-  var wire = two_halves([1, 2, 1, 4], 1ms)
+  var wire = two_halves([1, 2, 1, 4], each(1ms, 0s))
   for first in [0, 2] {
     plug_in_only(edit wire, [first, first + 1])
     wire.send(first, ip(2), 0)
@@ -48,7 +48,7 @@ test "two halves with the same two addresses report the duplicate, and fall sile
 }
 
 test "so do four hosts that each know the next as the other address's owner" {
-  var wire = two_halves([1, 2, 3, 4], 1ms)
+  var wire = two_halves([1, 2, 3, 4], each(1ms, 0s))
   for host in 0..4 {
     next = (host + 1) % 4
     plug_in_only(edit wire, [host, next])
@@ -64,7 +64,7 @@ test "so do four hosts that each know the next as the other address's owner" {
 
 test "a wire falls silent, whatever its hosts learned while it was split" (seed: u32) {
   var rng = random.new(seed)
-  var wire = two_halves(List.filled_by(4, _ => rng.below(8)), 1ms)
+  var wire = two_halves(List.filled_by(4, _ => rng.below(8)), each(1ms, 0s))
   for _ in 0..rng.below(20) {
     host = rng.below(4)
     other = (host + 1 + 2 * rng.below(2)) % 4
