@@ -888,3 +888,44 @@ test "nor does a rival start a recheck of the owner that the broadcast after a r
   expect rig.hear(reply(mac(gateway), ip(gateway))) == [duplicate_of(gateway, 7, gateway)]
   expect rig.status(gateway) == :stale(mac(7)) and rig.host.next_deadline() is none
 }
+
+test "a known neighbor that fails is asked for again at no cost, until it's forgotten" {
+  var rig = Rig.with_confirmed([gateway], limited(1, 1h))
+  failure = Output<Int>.notice(:neighbor_failed(ip(gateway)))
+  expect rig.wait_until(21s) == [] and rig.send(ip(2), 1) == [who_has(2)]
+  _ = rig.wait_until(60s)
+  expect rig.send(ip(gateway), 2) == [:packet(mac(gateway), 2), recheck(gateway)]
+  _ = rig.wait_until(65s)
+  expect rig.wait_exactly(1s) == [failure] and rig.wait_until(70s) == []
+  expect rig.send(ip(gateway), 3) == [:dropped(ip(gateway), 3, :unreachable)]
+
+  expect rig.wait_until(71s) == [] and rig.status(gateway) is none
+  expect rig.send(ip(gateway), 4) == [who_has(gateway)] and rig.host.search_count() == 0
+  expect rig.wait_until(73s) == [who_has(gateway), who_has(gateway)]
+  expect rig.wait_exactly(1s) == [:dropped(ip(gateway), 4, :unreachable), failure]
+  expect rig.wait_until(79s) == []
+  expect rig.send(ip(gateway), 5) == [who_has(gateway)] and rig.host.search_count() == 0
+
+  expect rig.forget(ip(gateway)) == [:dropped(ip(gateway), 5, :forgotten)]
+  expect rig.send(ip(gateway), 6) == [:dropped(ip(gateway), 6, :rate_limited)]
+}
+
+// The gateway was confirmed at 20 s, and has just failed, at 66 s.
+fn Rig.with_failed_gateway(settings: Settings) -> Rig {
+  var rig = Rig.with_stale([gateway], settings)
+  expect rig.send(ip(gateway), 0) == [:packet(mac(gateway), 0), recheck(gateway)]
+  _ = rig.wait_until(65s)
+  expect rig.wait_exactly(1s) == [:notice(:neighbor_failed(ip(gateway)))]
+  rig
+}
+
+test "a full directory forgets an address whose search failed before a known neighbor that did" {
+  var rig = Rig.with_failed_gateway(Settings { ..limited(1, 0s), max_neighbors: 2 })
+  expect rig.wait_until(67s) == [] and rig.send(ip(2), 1) == [who_has(2)]
+  expect rig.wait_until(70s).last() == :notice(:neighbor_failed(ip(2)))
+  expect rig.wait_until(71s) == [] and rig.send(ip(3), 2) == [who_has(3)]
+  expect rig.status(2) is none
+  expect rig.wait_until(72s) == [who_has(3)] and rig.send(ip(gateway), 3) == [who_has(gateway)]
+  expect rig.status(3) == :unresolved and rig.host.search_count() == 1
+  expect rig.host.parked_count() == 2
+}

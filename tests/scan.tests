@@ -145,3 +145,29 @@ test "with a zero interval, a scanned router also finds its new neighbors" {
   set_time_limit(120s)
   expect scan_a_router(0s, 100) == Outcome { dead_asked: 60_000, first_packets: 100 }
 }
+
+test "a gateway that's unplugged during a scan gets its packets again once it's back" {
+  set_time_limit(120s)
+  var wire = Wire<Int>.new(), arrivals = List<Int>()
+  search_limit = SearchLimit { count: 64, interval: 10ms }
+  (router, gateway) = (wire.attach(mac(1), Settings { search_limit }), wire.attach(mac(2)))
+  wire.claim_address(router, ip(1))
+  wire.claim_address(gateway, ip(2))
+  _ = wire.run_for(20s)
+
+  // Each packet is the millisecond that it was handed over at.
+  for ms in 20_000..200_000 {
+    wire.set_plugged(gateway, ms < 45_000 or ms >= 65_000)
+    if ms >= 30_000 { wire.send(router, ip(first_dead + ms), ms) }
+    if ms % 10 == 5 { wire.send(router, ip(2), ms) }
+    for event in wire.run_for(1ms) {
+      if event.action is :emitted(:dropped(to, _, reason)) and to == ip(2) {
+        expect reason is not :rate_limited | :crowded_out
+      }
+
+      if event.action is :received(:packet(packet)) and packet >= 70_000 { arrivals.push(packet) }
+    }
+  }
+
+  expect arrivals == List.filled_by(13_000, n => 70_005 + 10 * n)
+}
