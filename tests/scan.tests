@@ -1,7 +1,7 @@
 // Watches for harm that a scan of dead addresses does to a host with a search limit.
 import random
-import ../helpers { announcement, at, ip, mac, reply }
-import ../neighbors { Host, Ip, Output, SearchLimit, Settings }
+import ../helpers { announcement, at, ip, mac, reply, request }
+import ../neighbors { Host, Ip, Mac, Output, SearchLimit, Settings }
 import ../wire { Wire }
 
 const first_dead = 1000
@@ -47,13 +47,15 @@ test "a scan changes nothing for the known neighbors" (
   count: Small,
   max_parked: Small,
 ) {
-  var rng = random.new(seed), known = List.filled_by(known_count, n => n + 2), now = at(10s)
+  var rng = random.new(seed), now = at(10s)
+  known = List.filled_by(known_count, n => n + 2)
   interval = rng.below(3) * 200ms
   search_limit = SearchLimit { count, interval }
   settings = Settings {
     max_neighbors: known_count + count,
     max_parked,
     confirmed_for: 2s,
+    failed_for: each(5s, 500ms),
     search_limit,
   }
 
@@ -67,11 +69,18 @@ test "a scan changes nothing for the known neighbors" (
         if out is :arp(_, _) { openings.push(now) }
       })
       4..=6 => {
-        would_wait = twins.quiet.status(ip(n), now) == :unresolved
+        status = twins.quiet.status(ip(n), now)
+        would_wait = status is none | some(:unresolved)
         if would_wait and 2 * (twins.quiet.parked_count() + 1) > max_parked { continue }
-        twins.both(
-          (edit host, edit outputs) => host.send(ip(n), step, now, out => outputs.push(out))
-        )
+        twins.both((edit host, edit outputs) => {
+          host.send(ip(n), step, now, out => outputs.push(out))
+
+          // Neither twin ever stops asking for a known neighbor, even one that has failed.
+          question = request(mac(1), ip(1), ip(n))
+          if status is none {
+            expect outputs.first() == :arp(Mac.broadcast(), question.encode())
+          }
+        })
       }
       7 => {
         owner = mac(20 + rng.below(3))
@@ -90,8 +99,7 @@ test "a scan changes nothing for the known neighbors" (
       expect twins.scanned.status(ip(other), now) == twins.quiet.status(ip(other), now)
     }
 
-    known.retain(other => twins.quiet.status(ip(other), now) != :failed)
-    expect twins.scanned.search_count() <= count
+    expect twins.quiet.search_count() == 0 and twins.scanned.search_count() <= count
   }
 
   // No stretch of time has more searches than a full allowance and its refills.
