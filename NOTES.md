@@ -36,6 +36,8 @@
     neighbor's questions.
 15. After my last packet for a neighbor, my host starts at most one more recheck of it, whatever it
     hears.
+16. A scan never stops my host asking for a known neighbor, even one that has failed, while they number
+    at most `max_neighbors` less `count`.
 
 ## Other rules
 - The package speaks only ARP for IPv4 on Ethernet, and doesn't do IPv6.
@@ -48,11 +50,11 @@
 - When the store is full, the packet that has waited longest is dropped. But if the new packet's
   neighbor already has half of the store, it loses its own oldest. Failing that, with a `search_limit`,
   searches that together hold at least half lose the oldest of their packets.
-- When the directory is full, it forgets a failed neighbor, else a stale one, else the one that was
-  confirmed longest ago. If all are open inquiries the packet is dropped, unless a search gives way.
+- When the directory is full, it forgets an address whose search failed, else a known neighbor that
+  failed, else a stale one, else the one that was confirmed longest ago. If all are open inquiries the
+  packet is dropped, unless a search gives way.
 - Only a search ever gives way, and only with a `search_limit`. A recheck is an open inquiry too, but
   neither it nor the broadcast that follows it is a search.
-- A neighbor that has failed is no longer known, so once the failure lapses, asking for it is a search.
 - An unanswered search stays open until a tick gives it up, however late that tick is, unless it gives
   way or is forgotten.
 - Any message that ends a search earns the refund, even if it isn't a reply. One that comes after the

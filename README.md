@@ -144,9 +144,10 @@ import net/neighbors { SearchLimit, Settings }
 
 const router = Settings { search_limit: SearchLimit { count: 64, interval: 10ms } }
 ```
-A *search* is an inquiry that a packet opens for an address with no status. A neighbor is *known*
-while it's confirmed, stale, or being asked for after a failed recheck. Its inquiries aren't searches,
-and are never limited.
+A neighbor is *known* once it has been confirmed or stale. It stays known until it's forgotten, it's
+pushed out of a full directory, or the host gives up its address. That's so even if it fails, and has
+no status once the failure lapses. Its inquiries are never limited, counted or refunded, so a gateway
+is found again after an outage. A *search* is an inquiry that a packet opens for any other address.
 - A search costs one from an allowance of `count`, which refills by one per `interval`, or at once if
   that's zero. A packet that it can't pay for is dropped as `rate_limited`. A search that hears from
   its address is refunded.
@@ -155,7 +156,7 @@ and are never limited.
 - When the store is full and searches hold at least half of it, the oldest of their packets is
   dropped. But if the new packet's neighbor has half of the store, it still loses its own oldest.
 
-So a scan changes nothing for the known neighbors, if **`max_neighbors` is at least their number plus
+So a scan changes nothing for the known neighbors, failed ones included, if **`max_neighbors` is at least their number plus
 `count`,** and their packets fill at most half of `max_parked`, counting the one that's being handed
 over. The settings above protect 192 neighbors and 32 parked packets.
 

@@ -3,19 +3,20 @@ import ./addresses { Mac }
 
 // Why an inquiry was opened. The broadcast after a recheck has that recheck's purpose.
 pub type Purpose =
-  | search     // A packet came for an address with no status.
+  | search     // A packet came for an address that wasn't known.
   | refresh    // A packet came for a known neighbor.
   | challenge  // A rival claimed a confirmed neighbor's address.
 
-// A belief that lapses holds its own end, so that it needs no timer. One that an inquiry ends in
-// keeps that inquiry's purpose.
+// A belief that lapses holds its own end, so that it needs no timer. A confirmation keeps the
+// purpose of the inquiry that it came from.
 pub type Belief =
   | asking(Purpose)  // Everyone is being asked, and packets wait.
   | answered(Mac, MonotonicTime, Purpose)  // It's confirmed until that time, and then stale.
   | overheard(Mac)  // It came from a message that didn't answer an open question.
   | disputed(Mac)  // It had a rival after a challenge, and is kept until a packet rechecks it.
   | rechecking(Mac, Purpose)  // The old owner is being asked, and packets still go to it.
-  | silent(MonotonicTime)  // Nobody answered, and nobody is asked again until that time.
+  | silent(MonotonicTime)  // A search failed, and nobody is asked again until that time.
+  | lost(MonotonicTime)  // The same for a known neighbor's inquiry. It's still known afterward.
 
 // A belief as the package's users see it.
 pub type Status = unresolved | confirmed(Mac) | stale(Mac) | failed
@@ -25,7 +26,7 @@ pub fn Belief.status(self, now: MonotonicTime) -> Status? {
     :asking(_) => :unresolved
     :answered(mac, until, _) if now < until => :confirmed(mac)
     :answered(mac, _, _) | :overheard(mac) | :disputed(mac) | :rechecking(mac, _) => :stale(mac)
-    :silent(until) => if now < until { :failed } else { none }
+    :silent(until) | :lost(until) => if now < until { :failed } else { none }
   }
 }
 
@@ -67,7 +68,7 @@ pub fn Belief.judge(self, claimant: Mac, is_answer: Bool, now: MonotonicTime) ->
 
   match self {
     :asking(purpose) => if is_answer { :confirm(purpose) } else { :note }
-    :silent(_) => :note
+    :silent(_) | :lost(_) => :note
     :rechecking(owner, purpose) if owner == claimant and is_answer => :confirm(purpose)
     :rechecking(owner, _) | :disputed(owner) if owner == claimant => :ignore
     :rechecking(owner, _) | :disputed(owner) => :dispute(owner)

@@ -12,8 +12,8 @@ pub data Entry { ip: Ip, id: u32, belief: Belief }
 pub data Inquiry { tries: Int, deadline: MonotonicTime }
 
 // What a bucket leaves out. `tries` is 0 unless an inquiry is open, and `until` is when that
-// inquiry's question, or a silence, runs out. An owner that's disputed is packed as one that's
-// overheard, but with the purpose `challenge`.
+// inquiry's question, or a silence, runs out. `purpose` also tells `disputed` from `overheard`,
+// and `lost` from `silent`.
 type Detail { until: MonotonicTime, tries: Int, purpose: Purpose }
 
 const no_detail = Detail { until: long_ago, tries: 0, purpose: :refresh }
@@ -22,7 +22,7 @@ const no_detail = Detail { until: long_ago, tries: 0, purpose: :refresh }
 const buckets_per_entry = 3
 
 // Each id is in one of these lists, in the order that its belief was last set.
-type Group = unused | inquiring | silent | overheard | answered
+type Group = unused | inquiring | silent | lost | overheard | answered
 
 pub type Directory {
   buckets: Buckets,
@@ -34,7 +34,7 @@ pub type Directory {
   // All of that stands for this map.
   pub readonly entries: ProofOnly<SpecMap<Ip, Entry>> = proof_only(SpecMap<Ip, Entry>()),
 }
-  claim @details.size == @ip_by_id.size == @groups.item_count and @groups.list_count() == 5
+  claim @details.size == @ip_by_id.size == @groups.item_count and @groups.list_count() == 6
   claim @buckets.size() == buckets_per_entry * @capacity() and @searches.capacity() == @capacity()
   // Each entry has an id of its own.
   claim every ip, entry in @entries {
@@ -87,7 +87,7 @@ spec fn is_packed(belief: Belief, bucket: Bucket, detail: Detail) -> Bool {
     and bucket.confirmed_until == (if belief is :answered(_, until, _) { until } else { long_ago })
     and (detail.tries > 0) == belief.is_inquiring()
     and detail.purpose == purpose_in(belief)
-    and if belief is :silent(until) { detail.until == until }
+    and if belief is :silent(until) | :lost(until) { detail.until == until }
 }
 
 // The packing gives these two values meanings of their own.
@@ -215,12 +215,13 @@ inline fn Directory.belief_in(self, bucket: Bucket) -> Belief {
   Detail { until, tries, purpose } = @details[bucket.id]
   owner = bucket.owner
   if bucket.confirmed_until > long_ago { return :answered(owner, bucket.confirmed_until, purpose) }
-  if owner == no_owner {
-    return if tries > 0 { :asking(purpose) } else { :silent(until) }
+  if tries > 0 {
+    if owner == no_owner { :asking(purpose) } else { :rechecking(owner, purpose) }
+  } else if owner == no_owner {
+    if purpose is :search { :silent(until) } else { :lost(until) }
+  } else {
+    if purpose is :challenge { :disputed(owner) } else { :overheard(owner) }
   }
-
-  if tries > 0 { return :rechecking(owner, purpose) }
-  if purpose is :challenge { :disputed(owner) } else { :overheard(owner) }
 }
 
 // Adds an address that isn't here, and returns its id. If need be, this forgets the least useful
@@ -268,7 +269,7 @@ fn Directory.least_useful(self, now: MonotonicTime) -> Entry? {
     every _, entry in @entries { entry.belief.is_inquiring() }
   }
 
-  if @oldest(:silent) is some(entry) { return entry }
+  if (@oldest(:silent) else @oldest(:lost)) is some(entry) { return entry }
   answered = @oldest(:answered)
   if answered is some(entry) and not entry.belief.is_confirmed(now) { return entry }
   @oldest(:overheard) else answered
@@ -316,7 +317,7 @@ inline fn Directory.store(edit self, place: Int, entry: Entry) {
     :answered(mac, end, _) => (owner, confirmed_until) = (mac, end)
     :overheard(mac) | :disputed(mac) => owner = mac
     :rechecking(mac, _) => (owner, tries) = (mac, 1)
-    :silent(end) => until = end
+    :silent(end) | :lost(end) => until = end
   }
 
   @buckets.put(place, Bucket { confirmed_until, owner, ip, id })
@@ -380,6 +381,7 @@ pub fn Directory.has_room(self) -> Bool {
 
   spare = @groups.first(Int(Group.unused))
     else @groups.first(Int(Group.silent))
+    else @groups.first(Int(Group.lost))
     else @groups.first(Int(Group.overheard))
     else @groups.first(Int(Group.answered))
   prove if spare is some(id) and @entry_of(id) is some(entry) { not entry.belief.is_inquiring() }
@@ -421,7 +423,7 @@ pub fn Directory.clear(edit self) {
   claim never panics
   claim every ip: Ip { not @entries.has(ip) }
 
-  for done, group in [Group.inquiring, :silent, :overheard, :answered] {
+  for done, group in [Group.inquiring, :silent, :lost, :overheard, :answered] {
     invariant @capacity() == (old self).capacity()
     invariant every _, entry in @entries { Int(group_of(entry.belief)) > done }
 
@@ -456,13 +458,15 @@ fn purpose_in(belief: Belief) -> Purpose {
   match belief {
     :asking(purpose) | :answered(_, _, purpose) | :rechecking(_, purpose) => purpose
     :disputed(_) => :challenge
-    :overheard(_) | :silent(_) => :refresh
+    :silent(_) => :search
+    :overheard(_) | :lost(_) => :refresh
   }
 }
 
 table group_of(belief: Belief) -> Group {
   :asking(_) or :rechecking(_, _) => :inquiring
   :silent(_)                      => :silent
+  :lost(_)                        => :lost
   :overheard(_) or :disputed(_)   => :overheard
   :answered(_, _, _)              => :answered
 }

@@ -9,16 +9,18 @@ fn directory_of(beliefs: [Belief]) -> Directory {
 
 fn Directory.home(self, address: Ip) -> Int { @start_lookup(address).home }
 
-test "a full directory forgets the failed, the lapsed, the overheard and then the confirmed" {
+test "a full directory forgets the silent, the lost, the stale and then the confirmed" {
   var directory = directory_of([
     :rechecking(mac(0), :refresh),
     :answered(mac(1), at(1s), :search),
     :answered(mac(2), at(9s), :search),
     :overheard(mac(3)),
+    :lost(at(1s)),
     :silent(at(9s)),
+    :disputed(mac(6)),
   ])
 
-  for victim in [4, 1, 3, 2] {
+  for victim in [5, 4, 1, 3, 6, 2] {
     expect directory.get(ip(victim)) is not none
     expect directory.add(ip(10 + victim), :asking(:search), at(5s)) is not none
     expect directory.get(ip(victim)) is none
@@ -78,7 +80,12 @@ test "colliding addresses are all found as they come and go" (seed: u32) {
 
 test "every belief reads back as it was set" {
   until = each(at(9s), long_ago + 1us, MonotonicTime.distant_future())
-  var beliefs: List<Belief> = [:overheard(mac(1)), :disputed(mac(1)), :silent(at(9s))]
+  var beliefs: List<Belief> = [
+    :overheard(mac(1)),
+    :disputed(mac(1)),
+    :silent(at(9s)),
+    :lost(at(9s)),
+  ]
   for purpose in Purpose.all {
     beliefs.extend([
       :asking(purpose),

@@ -275,7 +275,7 @@ pub fn Host.status<Packet: Any + Owned>(self, neighbor: Ip, now: MonotonicTime) 
 pub fn Host.parked_count<Packet: Any + Owned>(self) -> Size { @resolver.parked_count() }
 
 // Says how many searches are open. A search is an inquiry that a packet opened for an address with
-// no status.
+// no status, unless that's a known neighbor whose failure has lapsed.
 pub fn Host.search_count<Packet: Any + Owned>(self) -> Size { @resolver.directory.search_count() }
 
 // Handles the payload of a frame whose EtherType is 0x0806. A failure changes nothing.

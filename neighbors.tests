@@ -827,7 +827,8 @@ test "forgetting a search neither spends nor refunds, even if its answer then co
 test "a forgotten neighbor's packets are dropped in order, and never go to its entry's next user" {
   var rig = Rig.with_stale([gateway], Settings { max_neighbors: 2 })
   _ = rig.send(ip(gateway), 0)
-  _ = rig.wait(each(3s, 11s))  // The packets wait after a failed recheck, or else for a search.
+  _ = rig.wait(each(3s, 11s))  // The packets wait after a failed recheck, or after a failure.
+  if each(false, true) { expect rig.forget(ip(gateway)) == [] }  // Or else for a search.
   for packet, n in [gateway, 2, gateway] { _ = rig.send(ip(n), packet) }
   expect rig.forget(ip(gateway))
     == [:dropped(ip(gateway), 0, :forgotten), :dropped(ip(gateway), 2, :forgotten)]
@@ -928,4 +929,27 @@ test "a full directory forgets an address whose search failed before a known nei
   expect rig.wait_until(72s) == [who_has(3)] and rig.send(ip(gateway), 3) == [who_has(gateway)]
   expect rig.status(3) == :unresolved and rig.host.search_count() == 1
   expect rig.host.parked_count() == 2
+}
+
+test "a failed neighbor is no longer known once it's forgotten, pushed out or the address changes" {
+  var rig = Rig.with_failed_gateway(Settings { max_neighbors: 1 })
+  _ = rig.wait(each(0s, 1h))
+  match each(0..3) {
+    0 => expect rig.forget(ip(gateway)) == []
+    1 => {
+      expect rig.send(ip(2), 1) == [who_has(2)]
+      _ = rig.wait(3s)
+    }
+    else => expect rig.claim_address(1) == [] and rig.wait(10s).has(:notice(:address_won(ip(1))))
+  }
+
+  expect rig.send(ip(gateway), 2) == [who_has(gateway)] and rig.host.search_count() == 1
+}
+
+test "a known neighbor that's found after a failure earns no refund" {
+  var rig = Rig.with_failed_gateway(limited(1, 1h))
+  expect rig.wait(5s) == [] and rig.send(ip(2), 1) == [who_has(2)]
+  expect rig.send(ip(gateway), 2) == [who_has(gateway)]
+  expect rig.hear(reply(mac(7), ip(gateway))) == [:packet(mac(7), 2)]
+  expect rig.send(ip(3), 3) == [:dropped(ip(3), 3, :rate_limited)]
 }

@@ -112,21 +112,21 @@ inline fn Resolver.send_to_unconfirmed<Packet: Any + Owned>(
   edit self,
   station: Station,
   to: Ip,
-  known: Entry?,
+  found: Entry?,
   take parcel: Parcel<Packet>,
   now: MonotonicTime,
   emit: fn(take Output<Packet>),
 ) -> Bool {
   proved require @owes([parcel.ticket]) and @is_consistent(station, none)
   proved require not @is_confirmed(to, now) and to.is_for_one_host() and to != station.ip
-  proved require known == @directory.entries.get(to) and parcel.ticket.to == to
+  proved require found == @directory.entries.get(to) and parcel.ticket.to == to
 
   claim @is_valid(station)
   claim result or @next_deadline() == (old self).next_deadline()
   claim @has_only_met(to, old self)
   claim @has_handled(parcel.ticket, now, old self)
 
-  entry: Entry = known else return @search(station, to, none, parcel, now, emit)
+  entry: Entry = found else return @search(station, to, none, parcel, now, emit)
   match entry.belief {
     :asking(_) => @park(entry, parcel, emit)
     :rechecking(mac, _) => @ledger.send(mac, parcel, emit)
@@ -135,15 +135,19 @@ inline fn Resolver.send_to_unconfirmed<Packet: Any + Owned>(
       @recheck(station, entry, mac, :refresh, now, emit)
       return true
     }
-    :silent(until) if now < until => @ledger.drop(to, parcel, :unreachable, emit)
+    :silent(until) | :lost(until) if now < until => @ledger.drop(to, parcel, :unreachable, emit)
     :silent(_) => return @search(station, to, entry.id, parcel, now, emit)
+    :lost(_) => {
+      @ask_and_park(station, Entry { ..entry, belief: :asking(:refresh) }, parcel, now, emit)
+      return true
+    }
   }
 
   false
 }
 
-// Opens a search for an address with no status, or else drops the packet and returns false. If the
-// address once failed, it may still have its entry.
+// Opens a search for an address that isn't known, or else drops the packet and returns false. If an
+// earlier search failed, the address may still have its entry.
 inline fn Resolver.search<Packet: Any + Owned>(
   edit self,
   station: Station,
@@ -479,7 +483,8 @@ fn Resolver.give_up<Packet: Any + Owned>(
   claim @has_rescheduled(entry.ip, none, old self)
   claim @ledger.frame_count() == (old @ledger).frame_count()
 
-  @directory.set(entry.ip, :silent(now + @settings.failed_for))
+  until = now + @settings.failed_for
+  @directory.set(entry.ip, if entry.belief.is_search() { :silent(until) } else { :lost(until) })
   @ledger.note_silence(entry.ip, now)
   prove @has_sound_entries(_station) and @tracks_questions() and @is_in_deadline_order(none)
   while @parking.pop(entry.id) is some(parked) {

@@ -182,11 +182,14 @@ pub spec fn Resolver.has_handled<Packet: Any + Owned>(
     // The packet shares the inquiry that's open.
     some(:unresolved) => @ledger.has_kept(ticket, at)
     some(:failed) => lines == earlier + [Line.dropped(ticket)]
+    // No limit applies to a known neighbor whose failure has lapsed.
+    none if before.directory.entries.get(ticket.to)?.belief is some(:lost(_)) =>
+      @has_parked_behind(ticket, at)
     none => @has_searched(ticket, now, before)
   }
 }
 
-// The same, for an address that had no status.
+// The same, for an address that had no status and wasn't known.
 spec fn Resolver.has_searched<Packet: Any + Owned>(
   self,
   ticket: Ticket,

@@ -15,6 +15,7 @@ type Neighbor {
   was_answered: Bool = false,
   tries: Int = 0,
   until: Duration = 0s,
+  is_unknown: Bool = false,     // It failed in a search.
   is_from_rival: Bool = false,  // A rival started the inquiry that's open, or that was answered.
   is_pinned: Bool = false,      // No rival can take it.
 }
@@ -63,7 +64,8 @@ fn Model.put(edit self, neighbor: Neighbor) {
 fn Model.make_room(edit self, may_forget_confirmed: Bool) -> Bool {
   if @neighbors.size < @settings.max_neighbors { return true }
   idle = @neighbors.filter(neighbor => neighbor.tries == 0)
-  victims = idle.filter(it => it.owner is none)
+  victims = idle.filter(it => it.is_unknown)
+    + idle.filter(it => it.owner is none)
     + idle.filter(it => it.was_answered and it.until <= @now)
     + idle.filter(it => not it.was_answered)
     + idle.filter(_ => may_forget_confirmed)
@@ -101,6 +103,7 @@ fn Model.give_way(edit self) {
 }
 
 fn Model.send(edit self, n: Int, packet: Int) {
+  if @status(n) is none and @find(n)?.is_unknown == false { @ask(n, none, 1) }
   if @status(n) is none {
     cost = @settings.search_limit?.interval else 0s
     if @allowance < cost { return @outputs.push(:dropped(ip(n), packet, :rate_limited)) }
@@ -185,7 +188,7 @@ fn Model.tick(edit self) {
     } else if neighbor.owner is not none {
       @ask(n, none, 1, neighbor.is_from_rival)
     } else {
-      @put(Neighbor { n, until: @now + @settings.failed_for })
+      @put(Neighbor { n, until: @now + @settings.failed_for, is_unknown: @searches.has(n) })
       @searches.retain(other => other != n)
       for packet in @unpark(n) { @outputs.push(:dropped(ip(n), packet, :unreachable)) }
       @outputs.push(:notice(:neighbor_failed(ip(n))))
