@@ -953,3 +953,23 @@ test "a known neighbor that's found after a failure earns no refund" {
   expect rig.hear(reply(mac(7), ip(gateway))) == [:packet(mac(7), 2)]
   expect rig.send(ip(3), 3) == [:dropped(ip(3), 3, :rate_limited)]
 }
+
+test "after ten conflicts, claiming again doesn't put the first probe off" {
+  var rig = Rig { host: Host<Int>.new(mac(1)) }
+  for second in 0..10 {
+    expect rig.wait_until(second * 1s) == [] and rig.claim_address(1) == []
+    expect rig.hear(announcement(mac(9), ip(1))) == [:notice(:address_refused(ip(1), mac(9)))]
+  }
+
+  for time in [10s, 40s] {
+    expect rig.wait_until(time) == [] and rig.claim_address(2) == []
+  }
+
+  _ = rig.wait_for_probe(2)
+  expect rig.now == 69s
+
+  expect rig.wait_until(70s) == [] and rig.claim_address(2) == []
+  expect rig.wait_for_probe(2) <= 1s
+  for _ in 0..2 { _ = rig.wait_for_probe(2) }
+  expect rig.wait_exactly(2s) == win_of(2) and 74s <= rig.now <= 77s
+}
