@@ -112,3 +112,29 @@ test "after ten conflicts each probe waits a minute, until an address is won" {
   ownership.start_probing(ip(3), at(0s))
   expect ownership.deadline is some(due) and due <= at(1s)
 }
+
+test "only a conflict puts a probe off, and for a minute, however the caller claims" (seed: u32) {
+  var ownership = Ownership.new(mac(1), 3, 2s), rng = random.new(seed), now = at(0s)
+  var conflicts = List<MonotonicTime>()  // Since an address was last won.
+  for _ in 0..1000 {
+    match rng.below(20) {
+      0..=6 => {
+        ownership.start_probing(ip(1), now)
+        allowed = if conflicts.size >= 10 { conflicts[conflicts.size - 1] + 1m } else { now }
+        expect ownership.deadline is some(due)
+          and max(now, allowed) <= due <= max(now + 1s, allowed)
+      }
+      7..=12 => {
+        reaction = ownership.hear(announcement(mac(2), ip(1)), now)
+        if reaction is some(:abandon_probe(_) | :give_up(_)) { conflicts.push(now) }
+      }
+      13 => ownership.release()
+      else => {
+        now += rng.below(100) * if rng.chance(0.8) { 10ms } else { 700ms }
+        while ownership.deadline is some(due) and due <= now {
+          if ownership.tick(due) is some(:start_using(_)) { conflicts.clear() }
+        }
+      }
+    }
+  }
+}
