@@ -86,19 +86,22 @@
 - A packet for 255.255.255.255 or a multicast address goes out with no inquiry. The host knows no
   netmask or routes, so the caller passes the next hop, and 255.255.255.255 for a subnet's broadcast.
 - `probes` is at least 1, and `defense_wait` is more than zero. Both apply to every claim of the host's.
-- Whatever the settings, the first probe comes within 1 s, the others 1 to 2 s apart, and the two
-  announcements 2 s apart.
+- Whatever the settings, the first probe usually comes within 1 s, the others 1 to 2 s apart, and the
+  two announcements 2 s apart.
 - A rival ends the probe at any stage, up to the win. Another host's probe for the same address counts.
 - A host defends its address once, and gives it up at a second conflict within ten seconds. A defense
   under an earlier claim doesn't count.
 - A frame that the wire repeats counts as two conflicts, so both rivals can give the address up.
-- After ten conflicts with no address won, each probe first waits a minute.
+- After ten conflicts with no address won, a claim's first probe comes a minute after the latest, or
+  after the usual delay, whichever is later. Claiming again doesn't restart that minute, though each
+  claim starts its probes afresh.
 - A late tick delays the later probes and questions, and never shortens the wait for an answer. It
   skips no probe, and no tick sends more than one.
 - A tick at `MonotonicTime.distant_future()` gives up every open inquiry, with no more questions. Each
   probe still takes a tick of its own, so a wire that's run that far sends them all.
 - If the caller's clock steps back, a question may be repeated or given up late. No packet is lost.
-  The allowance refills late too, since no stretch of time is counted twice.
+  The allowance refills late too, since no stretch of time is counted twice, and the minute after ten
+  conflicts ends late.
 - A message from this host's own hardware address is ignored as an echo, unless its sender has the
   address that's being probed, or it's a probe for the address that this host is using.
 - So an owner defends its address against a host with the same hardware address. But such clones both

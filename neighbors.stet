@@ -159,8 +159,8 @@ pub fn Host.new<Packet: Any + Owned>(mac: Mac, settings: Settings = Settings {})
 pub fn Host.standing<Packet: Any + Owned>(self) -> Standing { @ownership.standing }
 
 // Gives up any address that the host has, and starts to probe for this one. By default that takes
-// 4 to 7 seconds of ticks, or a minute more after ten conflicts in a row. It ends with the notice
-// `address_won` or `address_refused`.
+// 4 to 7 seconds of ticks. After ten conflicts in a row, no probe is sent within a minute of the
+// latest. It ends with the notice `address_won` or `address_refused`.
 pub fn Host.claim_address<Packet: Any + Owned>(
   edit self,
   address: Ip,

@@ -40,6 +40,7 @@ pub type Ownership {
 
   // The conflicts since an address was last won. Counting stops where the rate limit starts.
   conflicts: Int where 0 <= it <= max_conflicts = 0,
+  last_conflict: MonotonicTime = MonotonicTime.distant_past(),
 }
   claim @probes_sent <= @probes
 
@@ -53,13 +54,9 @@ pub fn Ownership.new(mac: Mac, probes: ProbeCount, defense_wait: Duration) -> Ow
 pub fn Ownership.start_probing(edit self, address: Ip, now: MonotonicTime) {
   claim @standing == :probing(address) and @probes_sent == 0
 
-  wait = if @conflicts < max_conflicts {
-    @random_delay(0s, probe_wait)
-  } else {
-    rate_limit_interval
-  }
-
-  @enter(:probing(address), now + wait)
+  var due = now + @random_delay(0s, probe_wait)
+  if @conflicts == max_conflicts { due = max(due, @last_conflict + rate_limit_interval) }
+  @enter(:probing(address), due)
 }
 
 pub fn Ownership.release(edit self) {
@@ -139,13 +136,13 @@ pub fn Ownership.hear(edit self, message: Message, now: MonotonicTime) -> Reacti
 
   match @standing {
     :probing(address) if message.sender_ip == address or message.is_probe_for(address) => {
-      @concede()
+      @concede(now)
       :abandon_probe(address)
     }
     :using(address) if message.sender_ip == address => {
       // If both hosts always defended, they would argue forever.
       if @last_defense is some(last) and now - last < defend_interval {
-        @concede()
+        @concede(now)
         return :give_up(address)
       }
 
@@ -156,8 +153,9 @@ pub fn Ownership.hear(edit self, message: Message, now: MonotonicTime) -> Reacti
   }
 }
 
-fn Ownership.concede(edit self) {
+fn Ownership.concede(edit self, now: MonotonicTime) {
   @release()
+  @last_conflict = now
   if @conflicts < max_conflicts { @conflicts += 1 }
 }
 
