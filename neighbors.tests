@@ -973,3 +973,51 @@ test "after ten conflicts, claiming again doesn't put the first probe off" {
   for _ in 0..2 { _ = rig.wait_for_probe(2) }
   expect rig.wait_exactly(2s) == win_of(2) and 74s <= rig.now <= 77s
 }
+
+test "a forgotten neighbor's late reply is ignored, even after a search for it has failed" {
+  var rig = Rig.with_stale([gateway], Settings {})
+  expect rig.send(ip(gateway), 1) == [:packet(mac(gateway), 1), recheck(gateway)]
+  expect rig.forget(ip(gateway)) == [] and rig.send(ip(gateway), 2) == [who_has(gateway)]
+  expect rig.wait_until(63s).last() == :notice(:neighbor_failed(ip(gateway)))
+  expect rig.wait_until(69s) == [] and rig.hear(reply(mac(gateway), ip(gateway))) == []
+  expect rig.status(gateway) is none
+  expect rig.send(ip(gateway), 3) == [who_has(gateway)] and rig.host.search_count() == 1
+}
+
+// A search for ip(2) has just failed, at 23 s.
+fn Rig.with_failed_search() -> Rig {
+  var rig = Rig.at_20s(Settings {})
+  expect rig.send(ip(2), 1) == [who_has(2)]
+  expect rig.wait_until(23s).last() == :notice(:neighbor_failed(ip(2)))
+  rig
+}
+
+fn answer_to(n: Int) -> Output<Int> {
+  unicast(mac(n), request(mac(n), ip(n), ip(1)).answer(mac(1)))
+}
+
+test "once a failure has lapsed, only a request for this host gives the address a status" {
+  var rig = Rig.with_failed_search()
+  expect rig.wait_until(each(3620s, 28s)) == [] and rig.hear(announcement(mac(2), ip(2))) == []
+  expect rig.status(2) is none
+  expect rig.wait(1s) == [] and rig.hear(request(mac(2), ip(2), ip(1))) == [answer_to(2)]
+  expect rig.status(2) == :stale(mac(2))
+}
+
+test "until then, any message makes it stale" {
+  var rig = Rig.with_failed_search()
+  expect rig.wait_until(each(27s, 28s - 1us)) == [] and rig.hear(announcement(mac(2), ip(2))) == []
+  expect rig.status(2) == :stale(mac(2))
+}
+
+test "a known neighbor whose failure has lapsed is heard as a stranger, and stays known" {
+  var rig = Rig.with_failed_gateway(Settings {})
+  message = each(announcement(mac(gateway), ip(gateway)), reply(mac(gateway), ip(gateway)))
+  expect rig.wait(5s) == [] and rig.hear(message) == [] and rig.status(gateway) is none
+  if each(true, false) {
+    expect rig.send(ip(gateway), 1) == [who_has(gateway)] and rig.host.search_count() == 0
+  } else {
+    expect rig.hear(request(mac(gateway), ip(gateway), ip(1))) == [answer_to(gateway)]
+    expect rig.status(gateway) == :stale(mac(gateway))
+  }
+}
