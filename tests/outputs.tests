@@ -70,7 +70,14 @@ test "a host's outputs keep the rules, whatever its caller does" (
       30..=49 => {
         message = any_message(edit rng)
         watch.claims_heard.add((message.sender_ip, message.sender_mac))
+        strangers = List.filled_by(12, n => ip(1 + n)).filter(it => host.status(it, now) is none)
         host.receive(message.encode(), now, out => outputs.push(out))
+
+        // Only its own request for this host gives an address a status.
+        is_request = message.operation is :request and host.standing() == :using(message.target_ip)
+        for address in strangers {
+          expect host.status(address, now) is none or (is_request and address == message.sender_ip)
+        }
       }
       100..=104 => {
         neighbor = ip(1 + rng.below(12))
