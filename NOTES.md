@@ -38,6 +38,7 @@
     hears.
 16. A scan never stops my host asking for a known neighbor, even one that has failed, while they number
     at most `max_neighbors` less `count`.
+17. No message gives a status to an address that has none, except its request for my host.
 
 ## Other rules
 - The package speaks only ARP for IPv4 on Ethernet, and doesn't do IPv6.
@@ -62,8 +63,9 @@
 - A host keeps one allowance for its whole life, which goes on refilling while it has no address. At
   the end of time it has only what it has earned.
 - `count` may exceed `max_neighbors`, though it then keeps no room for known neighbors.
-- A host that asks for this one gets a stale entry, unless that would push out a confirmed one. No
-  other stranger gets an entry.
+- A host that asks for this one gets a stale entry, unless that would push out a confirmed one.
+- Once a failure has lapsed, a message from that address is treated as any stranger's, even if it's
+  still known. So its announcement doesn't bring it back, and the next packet asks for it.
 - Only a reply to an open question confirms a neighbor. Any other message from a neighbor that's
   unresolved or failed makes it stale, and releases its packets.
 - A stale entry follows a new owner's request or announcement at once, with `neighbor_moved`. A rival

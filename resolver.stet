@@ -308,9 +308,13 @@ internal fn Resolver.hear<Packet: Any + Owned>(
   if ip == 0 { return }  // A probe claims nothing.
   is_for_us = message.target_ip == station.ip
 
-  entry: Entry = @directory.get(ip) else {
-    // A host that asks for this one is about to talk to it. Other strangers aren't worth an entry.
-    if is_for_us and message.operation is :request { _ = @directory.add(ip, :overheard(mac), now) }
+  // An address with no status is a stranger's, even if it still has an entry from a failure. A
+  // stranger that asks for this host is about to talk to it, and the others aren't worth noting.
+  found = @directory.get(ip)
+  is_stranger = found?.belief.status(now) is none
+  if is_stranger and not (is_for_us and message.operation is :request) { return }
+  entry: Entry = found else {
+    _ = @directory.add(ip, :overheard(mac), now)
     return
   }
 

@@ -150,11 +150,12 @@ fn Model.hear(edit self, n: Int, claimant: Int, kind: Kind) {
   }
 
   noted = Neighbor { n, owner: claimant }
-  neighbor = @find(n) else {
-    if kind is :question and @make_room(false) { @put(noted) }
+  if @status(n) is none {
+    if kind is :question and (@find(n) is not none or @make_room(false)) { @put(noted) }
     return
   }
 
+  neighbor = @find(n) else panic("it has a status")
   if neighbor.owner is some(owner) and owner != claimant {
     is_held = neighbor.tries > 0 or neighbor.is_pinned
     if not is_held and kind is not :answer and @status(n) is some(:stale(_)) {
