@@ -92,8 +92,16 @@ everyone is. ARP has no authentication, so a host that lies is reported only if 
 known. NOTES.md has the finer rules.
 
 ## Following a failover
-When an address moves, a host keeps sending to the old owner until a recheck fails, which takes 3 s by
-default. If you know of the move, call `forget_neighbor`, and the next packet finds the new owner.
+When a confirmed neighbor's address moves, a host keeps sending to the old owner until a recheck fails.
+With the default settings and steady traffic, that takes:
+- **3 s from the new owner's announcement,** if the host hears it. That's `tries` times `retry_interval`.
+  The recheck starts at once, or with the next packet if a rival's recheck is what last confirmed the
+  neighbor.
+- **33 s from the old owner's last confirmation,** if the host hears no announcement. The recheck waits
+  for the first packet after `confirmed_for` has run out. So an owner that's confirmed at 20 s, and dies
+  at 21 s, gets packets until 53 s.
+
+If you know of the move, call `forget_neighbor`, and the next packet finds the new owner.
 ```stet
 import net/neighbors { Ip, Mac }
 import net/neighbors/wire { Wire }

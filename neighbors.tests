@@ -1021,3 +1021,17 @@ test "a known neighbor whose failure has lapsed is heard as a stranger, and stay
     expect rig.status(gateway) == :stale(mac(gateway))
   }
 }
+
+// README.md gives these times.
+test "a dead owner gets packets for 3 s after a rival is heard, or else after it goes stale" {
+  var rig = Rig.with_confirmed([gateway])
+  _ = rig.wait_until(21s)
+  is_announced = each(true, false)
+  if is_announced { _ = rig.hear(announcement(mac(7), ip(gateway))) }
+  while rig.now < 1m and rig.send(ip(gateway), 1).has(:packet(mac(gateway), 1)) {
+    _ = rig.wait(10ms)
+  }
+
+  expect rig.now == if is_announced { 24s } else { 53s }
+  expect rig.hear(reply(mac(7), ip(gateway))) == [:packet(mac(7), 1)]
+}
