@@ -73,7 +73,7 @@ fn main() {
 | `forget_neighbor` | Leaves one neighbor with no status, and reports its parked packets as dropped. See "Following a failover". |
 | `release_address`, `close` | Give up the address, or end the host, and report the parked packets as dropped. A host that's discarded without `close` reports nothing. |
 
-`Host.new` also takes `Settings`, and allocates everything then: 121 bytes a neighbor, and a slot
+`Host.new` also takes `Settings`, and allocates everything then: 114 bytes a neighbor, and a slot
 for each packet that can be parked.
 
 | Setting | Default | What it is |

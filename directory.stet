@@ -90,6 +90,15 @@ spec fn is_packed(belief: Belief, bucket: Bucket, detail: Detail) -> Bool {
     and if belief is :silent(until) | :lost(until) { detail.until == until }
 }
 
+spec fn purpose_in(belief: Belief) -> Purpose {
+  match belief {
+    :asking(purpose) | :answered(_, _, purpose) | :rechecking(_, purpose) => purpose
+    :disputed(_) => :challenge
+    :silent(_) => :search
+    :overheard(_) | :lost(_) => :refresh
+  }
+}
+
 // The packing gives these two values meanings of their own.
 pub spec fn can_store(belief: Belief) -> Bool {
   belief.owner() != no_owner and if belief is :answered(_, until, _) { until > long_ago }
@@ -178,23 +187,18 @@ internal inline fn Directory.finish_lookup(edit self, lookup: Lookup, now: Monot
   claim never panics
   claim Buckets.search_from.calls.size == 1
   claim identical(@entries, old @entries)
-  claim result
-    == if @entries.get(lookup.ip)?.belief is some(:answered(mac, until, _)) and now < until {
-      Found.confirmed(mac)
-    } else {
-      Found.unconfirmed(@entries.get(lookup.ip))
-    }
+  claim match @entries.get(lookup.ip)?.belief.status(now) {
+    some(:confirmed(owner)) => result == :confirmed(owner)
+    else => result == :unconfirmed(@entries.get(lookup.ip))
+  }
 
   claim every id in 0..@capacity() {
     @inquiry_of(id) == (old self).inquiry_of(id) and @turn_of(id) == (old self).turn_of(id)
   }
 
   bucket = @buckets.finish_lookup(lookup)
-  if now < bucket.confirmed_until {
-    :confirmed(bucket.owner)
-  } else {
-    :unconfirmed(@entry_in(bucket))
-  }
+  if now < bucket.confirmed_until { return :confirmed(bucket.owner) }
+  :unconfirmed(@entry_in(bucket))
 }
 
 pub inline fn Directory.prefetch(self, ip: Ip) { @buckets.prefetch(ip) }
@@ -312,16 +316,19 @@ inline fn Directory.store(edit self, place: Int, entry: Entry) {
   var owner = no_owner
   var until = MonotonicTime.distant_future()
   var tries = 0
+  var purpose = Purpose.refresh
   match belief {
-    :asking(_) => tries = 1
-    :answered(mac, end, _) => (owner, confirmed_until) = (mac, end)
-    :overheard(mac) | :disputed(mac) => owner = mac
-    :rechecking(mac, _) => (owner, tries) = (mac, 1)
-    :silent(end) | :lost(end) => until = end
+    :asking(why) => (tries, purpose) = (1, why)
+    :answered(mac, end, why) => (owner, confirmed_until, purpose) = (mac, end, why)
+    :overheard(mac) => owner = mac
+    :disputed(mac) => (owner, purpose) = (mac, :challenge)
+    :rechecking(mac, why) => (owner, tries, purpose) = (mac, 1, why)
+    :silent(end) => (until, purpose) = (end, :search)
+    :lost(end) => until = end
   }
 
   @buckets.put(place, Bucket { confirmed_until, owner, ip, id })
-  @details[id] = Detail { until, tries, purpose: purpose_in(belief) }
+  @details[id] = Detail { until, tries, purpose }
   @groups.move_to_back(id, Int(group_of(belief)))
   @searches.set(id, belief.is_search())
   @entries = proof_only(@entries.with_entry(ip, entry))
@@ -452,15 +459,6 @@ internal fn Directory.remove(edit self, ip: Ip) {
   @groups.move_to_back(id, Int(Group.unused))
   @searches.set(id, false)
   @entries = proof_only(@entries.without(ip))
-}
-
-fn purpose_in(belief: Belief) -> Purpose {
-  match belief {
-    :asking(purpose) | :answered(_, _, purpose) | :rechecking(_, purpose) => purpose
-    :disputed(_) => :challenge
-    :silent(_) => :search
-    :overheard(_) | :lost(_) => :refresh
-  }
 }
 
 table group_of(belief: Belief) -> Group {
