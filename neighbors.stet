@@ -340,6 +340,13 @@ pub fn Host.receive<Packet: Any + Owned>(
   // asked for. So strangers can't take up the room that the caller's packets need.
   claim @resolver.holds_no_more_than(old @resolver, now)
 
+  // No message gives a status to an address that has none, except its request for this host.
+  claim every ip: Ip {
+    if (old @resolver).status_of(ip, now) is none and @resolver.status_of(ip, now) is not none {
+      is_claim_on(ip, payload) and @standing() is :using(own) and is_request_for(own, payload)
+    }
+  }
+
   // Only what the payload really says counts as a claim to an address.
   claim every ip: Ip {
     every mac: Mac {

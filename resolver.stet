@@ -294,6 +294,9 @@ internal fn Resolver.hear<Packet: Any + Owned>(
   claim not @is_waiting_for(message.sender_ip) and @has_only_met(message.sender_ip, old self)
   claim @holds_no_more_than(old self, now)
 
+  spec is_request = message.operation is :request and message.target_ip == station.ip
+  claim @has_only_noted(if is_request { some(message.sender_ip) } else { none }, now, old self)
+
   spec is_answer = message.operation is :reply and message.target_ip == station.ip
   claim @has_weighed(message.sender_ip, message.sender_mac, is_answer, now, old self)
   claim if (old self).status_of(message.sender_ip, now) is some(:confirmed(owner)) {
@@ -449,6 +452,16 @@ fn Resolver.ask<Packet: Any + Owned>(
   to = if entry.belief is :rechecking(owner, _) { owner } else { Mac.broadcast() }
   question = Message.request(station.mac, station.ip, entry.ip)
   @ledger.ask(to, question, now, @settings.retry_interval, emit)
+
+  // Without these steps, the proof that it's consistent takes minutes.
+  prove @has_rescheduled(entry.ip, now + @settings.retry_interval, old self)
+  prove every ip: Ip {
+    if ip != entry.ip and @directory.entries.has(ip) {
+      @directory.turn_for(ip) == (old @directory).turn_for(ip) < @directory.turn_for(entry.ip)
+    }
+  }
+
+  prove @is_in_deadline_order(none)
 }
 
 fn Resolver.recheck<Packet: Any + Owned>(

@@ -165,6 +165,18 @@ pub spec fn Resolver.holds_no_more_than<Packet: Any + Owned>(
   every ip: Ip { before.is_held(ip, now) or not @is_held(ip, now) }
 }
 
+// Whether this is the only address that can have gained a status.
+pub spec fn Resolver.has_only_noted<Packet: Any + Owned>(
+  self,
+  stranger: Ip?,
+  now: MonotonicTime,
+  before: Resolver<Packet>,
+) -> Bool {
+  every ip: Ip {
+    stranger == ip or before.status_of(ip, now) is not none or @status_of(ip, now) is none
+  }
+}
+
 // What has to have been put out for a packet to a neighbor.
 pub spec fn Resolver.has_handled<Packet: Any + Owned>(
   self,
