@@ -1,13 +1,7 @@
 # Notes
 
 ## Open questions about the spec
-- **What becomes of the packets that are parked for a neighbor when it's forgotten?** The ticket doesn't
-  say, and calls the call silent. Rule 1 has to hold, and they have no entry left to wait in. So the call
-  reports them as dropped, oldest first, with the new reason `forgotten`. That's neither a frame nor a
-  notice.
-- **Does `forget_neighbor` do nothing for an address whose failure has lapsed?** It has no status, but
-  may still have its entry, which a late reply would make stale. So "does nothing" and "a late reply is
-  ignored" can't both hold. I took the second as the safer, and the call frees that entry too.
+None.
 
 ## Rules that must always hold
 1. Every packet that I hand over is sent or reported as dropped, exactly once.
@@ -45,9 +39,11 @@
 - Packets for different neighbors may overtake each other, so a dead neighbor holds up no other.
 - A stale entry is rechecked when a packet is next sent to it, so an idle host is silent. Only the old
   owner is asked, and packets aren't held up.
-- A confirmed neighbor's known owner keeps its traffic for as long as it answers, so a real takeover is
-  followed only after one failed recheck.
-- The hash isn't keyed, so addresses that are picked to collide make lookups slow.
+- While a neighbor is confirmed or being rechecked, its owner keeps its traffic, so a real takeover is
+  followed only after one failed recheck. Once the confirmation lapses, and until the next packet, one
+  announcement can take it from a live owner.
+- The hash isn't keyed, so addresses that collide make lookups slow, and giving up the address too.
+  Regular ones can collide by chance, as subnets that are 2^17 apart do.
 - When the store is full, the packet that has waited longest is dropped. But if the new packet's
   neighbor already has half of the store, it loses its own oldest. Failing that, with a `search_limit`,
   searches that together hold at least half lose the oldest of their packets.
@@ -63,20 +59,22 @@
 - A host keeps one allowance for its whole life, which goes on refilling while it has no address. At
   the end of time it has only what it has earned.
 - `count` may exceed `max_neighbors`, though it then keeps no room for known neighbors.
-- A host that asks for this one gets a stale entry, unless that would push out a confirmed one.
+- A host that asks for this one gets a stale entry, unless that would push out a confirmed one. It
+  then counts as known, so requests from made-up addresses can push out a stale or failed neighbor.
 - Once a failure has lapsed, a message from that address is treated as any stranger's, even if it's
   still known. So its announcement doesn't bring it back, and the next packet asks for it.
 - Only a reply to an open question confirms a neighbor. Any other message from a neighbor that's
   unresolved or failed makes it stale, and releases its packets.
 - A stale entry follows a new owner's request or announcement at once, with `neighbor_moved`. A rival
-  gets `duplicate_claim` if the entry is confirmed or being rechecked, or if it sent an unasked reply.
-  A confirmed owner is then rechecked at once, and a stale one when it next has a packet.
+  gets `duplicate_claim` if the entry is confirmed or being rechecked, or if it sent this host an
+  unasked reply. A confirmed owner is then rechecked at once, and a stale one when it next has a packet.
 - But if the confirmation came from a recheck that a rival started, or from the broadcast after one, a
   rival is only reported. The neighbor becomes stale, and keeps its owner against all rivals until its
   next packet starts the recheck. A full directory can still forget it, as it can any stale neighbor.
 - A packet that's sent while the host has no address, or is probing, is dropped and not parked.
 - Giving up or changing the address forgets every neighbor.
-- `forget_neighbor` leaves an address with no status, frees its entry and ends its questions. It puts
+- `forget_neighbor` leaves an address with no status, ends its questions and frees its entry, even one
+  whose failure has lapsed. Its parked packets are dropped as `forgotten`, oldest first. The call puts
   nothing on the wire, gives no notice, and neither spends nor refunds allowance.
 - A forgotten neighbor is a stranger. Its late reply is ignored, its request for this host gets it a
   stale entry, and the next packet for it needs a search, even if it was known or had just failed.
@@ -101,12 +99,13 @@
   skips no probe, and no tick sends more than one.
 - A tick at `MonotonicTime.distant_future()` gives up every open inquiry, with no more questions. Each
   probe still takes a tick of its own, so a wire that's run that far sends them all.
-- If the caller's clock steps back, a question may be repeated or given up late. No packet is lost.
-  The allowance refills late too, since no stretch of time is counted twice, and the minute after ten
-  conflicts ends late.
+- If the caller's clock steps back, a question may be repeated or given up late, even one that's asked
+  after the step. No packet is lost. The allowance refills late too, since no stretch of time is counted
+  twice, and the minute after ten conflicts ends late.
 - A message from this host's own hardware address is ignored as an echo, unless its sender has the
   address that's being probed, or it's a probe for the address that this host is using.
 - So an owner defends its address against a host with the same hardware address. But such clones both
-  win, unreported, if they start to probe together, and they can't find each other.
+  win, unreported, if they start to probe together, and they can't find each other. And a host that
+  claims its own address again can be refused by a late echo of its own announcement.
 - A message whose sender has a zero or group hardware address, or a group's network address, is
   refused.

@@ -89,7 +89,8 @@ for each packet that can be parked.
 
 A stale neighbor still gets its packets at once, while only it is asked. If it doesn't answer,
 everyone is. ARP has no authentication, so a host that lies is reported only if it contradicts what's
-known. NOTES.md has the finer rules.
+known. Whatever a host hears, it starts at most one more recheck of a neighbor after its last packet for
+it, so an idle wire falls silent. NOTES.md has the finer rules.
 
 ## Following a failover
 When a confirmed neighbor's address moves, a host keeps sending to the old owner until a recheck fails.
@@ -164,9 +165,10 @@ is found again after an outage. A *search* is an inquiry that a packet opens for
 - When the store is full and searches hold at least half of it, the oldest of their packets is
   dropped. But if the new packet's neighbor has half of the store, it still loses its own oldest.
 
-So a scan changes nothing for the known neighbors, failed ones included, if **`max_neighbors` is at least their number plus
-`count`,** and their packets fill at most half of `max_parked`, counting the one that's being handed
-over. The settings above protect 192 neighbors and 32 parked packets.
+So a scan changes nothing for the known neighbors, failed ones included, if **`max_neighbors` is at least
+their number plus `count`,** and their packets fill at most half of `max_parked`, counting the one that's
+being handed over. The settings above protect 192 neighbors and 32 parked packets. Call `forget_neighbor`
+for one that's gone for good, or each sweep of a scan will ask for it outside the limit.
 
 **A host can't tell a new live neighbor from a dead address.** So a longer interval means fewer
 broadcasts, but more lost first packets during a scan, and a burst of over `count` new neighbors loses
@@ -257,7 +259,8 @@ Packets:
   neighbor is rechecked at all is only tested.
 - If the host has an address, a packet for a neighbor with no status is parked behind a broadcast
   question. It's dropped instead only if a `search_limit`'s allowance can't pay, or if every entry is
-  an open inquiry and no search gives way.
+  an open inquiry and no search gives way. Neither applies to a neighbor that's marked as known. That
+  a failure marks the right ones is only tested.
 - **Packets share one inquiry.** A packet for an unresolved neighbor is parked, with no new question.
   While the host keeps its address, it asks for a neighbor again only after one of these:
   - The last question has run out.
@@ -289,6 +292,7 @@ give this host's hardware or network address as its sender's.
   displaces an owner that's being rechecked, even by answering.
 - No message confirms a neighbor or has it asked for, unless it was already confirmed or being asked
   for.
+- No message gives a status to an address that has none, except its request for this host.
 
 Other calls:
 - `forget_neighbor` leaves its address with no status, and puts out nothing but dropped packets. It
@@ -328,18 +332,21 @@ speak.
 ## What's only tested
 - How many questions an inquiry asks, and that it ends. So it's only tested that a parked packet comes
   back in good time.
+- That a neighbor gets at most one more recheck after its last packet, whatever is heard, and that a
+  wire then falls silent. tests/silence.tests draws what a host hears, and how a wire is split.
 - Which entry is forgotten and which packet is pushed out when there's no room, the reason that's
   given for a drop, most notices, and the address that `group_mac` works out. tests/model.tests
   compares the outputs for neighbors with a plain version's.
 - The search limit: what the allowance can pay for, its refunds, which search gives way, and that no
   more than `count` are open. The plain version covers those too, with a limit and without. In
-  tests/scan.tests, a scanned host has to treat its known neighbors just as an unscanned twin does.
+  tests/scan.tests, a scanned host has to treat its known neighbors just as an unscanned twin does,
+  and go on asking for those that have failed.
 - The rest of forgetting: that the old owner gets no packet unless it claims the address again, that
   the allowance is left alone, and that other neighbors keep their packets and their later questions.
   The plain version covers it. In tests/forgetting.tests, a host that forgets one neighbor has to treat
   the others just as a twin that doesn't.
-- How far apart the probes are, that a host with no rival does win its address and announce it, and
-  what it does about a rival after that.
+- How far apart the probes are, the minute's wait after ten conflicts, that a host with no rival does
+  win its address and announce it, and what it does about a rival after that.
 - That a host ignores its own echoes, and that the default probe keeps its exact times.
 - The rest of the wire: that it gives each host its settings and delivers what it's passed, its unicast
   frames, losses and timers, and that it doesn't panic. tests/plain_wire.tests compares it with a wire

@@ -1,4 +1,6 @@
 # Reviews
+Both bugs below are fixed. So are the first review's point 3, and the second's points 1 and 3. The owner
+settled the other points as the program behaves, and NOTES.md has those rules.
 
 ## 2027-01-07, at 0c6b6e7
 One small bug was found. No packet was lost, repeated or reordered, and nothing panicked.
