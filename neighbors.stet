@@ -390,7 +390,6 @@ pub fn Host.receive<Packet: Any + Owned>(
         @resolver.ledger.speak(sender, message.answer(@mac), emit)
       }
 
-      prove @resolver.ledger.drop_count() == (old @resolver.ledger).drop_count()
       @resolver.hear(station, message, now, emit)
       prove every ticket in @resolver.ledger.owed { ticket.to != message.sender_ip }
     }

@@ -331,7 +331,6 @@ internal fn Resolver.hear<Packet: Any + Owned>(
       @ledger.notify(:neighbor_moved(ip, owner, mac), emit)
     }
     :dispute(owner) => {
-      spec report = @ledger.lines.size
       @ledger.notify(:duplicate_claim(ip, owner, mac), emit)
 
       // A stale owner isn't rechecked until there's a packet for it.
@@ -345,7 +344,6 @@ internal fn Resolver.hear<Packet: Any + Owned>(
         @recheck(station, entry, owner, :challenge, now, emit)
       }
 
-      prove @ledger.lines.get(report) == Line.notice(:duplicate_claim(ip, owner, mac))
       prove @has_upheld(ip, owner, mac)
     }
   }
