@@ -318,7 +318,7 @@ pub fn Host.receive<Packet: Any + Owned>(
           and is_claim_on(ip, payload)
           and arp.sender_mac_in(payload) == u64(rival)
           and (old @resolver).status_of(ip, now) is some(:confirmed(owner)) {
-        @resolver.has_upheld(ip, owner, rival)
+        @resolver.has_upheld(ip, owner, rival, old @resolver)
       }
     }
   }

@@ -300,7 +300,7 @@ internal fn Resolver.hear<Packet: Any + Owned>(
   spec is_answer = message.operation is :reply and message.target_ip == station.ip
   claim @has_weighed(message.sender_ip, message.sender_mac, is_answer, now, old self)
   claim if (old self).status_of(message.sender_ip, now) is some(:confirmed(owner)) {
-    @has_upheld(message.sender_ip, owner, message.sender_mac)
+    @has_upheld(message.sender_ip, owner, message.sender_mac, old self)
   }
 
   claim if message.target_ip != station.ip and not (old @directory.entries).has(message.sender_ip) {
@@ -344,7 +344,7 @@ internal fn Resolver.hear<Packet: Any + Owned>(
         @recheck(station, entry, owner, :challenge, now, emit)
       }
 
-      prove @has_upheld(ip, owner, mac)
+      prove @has_upheld(ip, owner, mac, old self)
     }
   }
 }

@@ -240,17 +240,20 @@ spec fn Resolver.is_crowded<Packet: Any + Owned>(self) -> Bool {
 }
 
 // Whether an address is still its owner's after a claim to it, and any rival has just been
-// reported. That's the last line, apart from the question if the owner is being rechecked.
+// reported. The last line is the question that then rechecks the owner, unless a challenge is what
+// had confirmed it.
 pub spec fn Resolver.has_upheld<Packet: Any + Owned>(
   self,
   ip: Ip,
   owner: Mac,
   claimant: Mac,
+  before: Resolver<Packet>,
 ) -> Bool {
+  was_challenged = before.directory.entries.get(ip)?.belief is some(:answered(_, _, :challenge))
   @directory.entries.get(ip) is some(entry)
     and entry.belief.owner() == owner
     and (claimant == owner
-      or @ledger.lines.get(@ledger.lines.size - if entry.belief.is_inquiring() { 2 } else { 1 })
+      or @ledger.lines.get(@ledger.lines.size - if was_challenged { 1 } else { 2 })
         == Line.notice(:duplicate_claim(ip, owner, claimant)))
 }
 
