@@ -1,7 +1,7 @@
 # neighbors
 A Stet package that finds which hardware address owns a network address, parks packets while it
 asks, and detects stale answers and duplicate claims. It speaks ARP for IPv4 on Ethernet (RFC 826),
-and probes for conflicts before it uses an address of its own (RFC 5227).
+and probes for conflicts before it uses an address of its own (RFC 5227). It doesn't do IPv6.
 
 Add it to your project with `stet add PATH_TO_THIS_FOLDER net/neighbors`.
 
@@ -138,7 +138,8 @@ This prints `after`. Without the call, that packet goes to the dead primary.
 does the old owner, if it's alive, or its reply was still on the way. Anyone can cause a
 `duplicate_claim`, so forgetting at each of those gives up the protection that a known owner has.
 - The call frees the neighbor's entry and ends its questions, whatever its status. It puts nothing on
-  the wire and gives no notice. Any packets that were parked for it come back, dropped as `forgotten`.
+  the wire and gives no notice. Any packets that were parked for it come back oldest first, dropped as
+  `forgotten`.
 - A late reply is ignored while the address has no status.
 - The next packet opens a search, which any `search_limit` applies to. So during a scan, a forgotten
   gateway's packets may be `rate_limited`. The call itself neither spends nor refunds allowance.
@@ -240,7 +241,9 @@ neighbors and 290 ns among 65,536 (test/load.stet, best of 3).
 
 The hash isn't keyed, so addresses that are picked to collide can make a lookup read up to
 `max_neighbors` entries. With such neighbors a confirmed send took 0.2 µs among 256, and 47 µs among
-65,536. A request from such a stranger took 2 µs and 240 µs.
+65,536. A request from such a stranger took 2 µs and 240 µs. Giving up the address with 65,536 of them
+took 8 s, where it takes 5 ms with ordinary ones. Regular addresses can also collide by chance. With 50
+neighbors in each of 1,024 subnets that were 2^17 apart, a confirmed send took over 200 ns.
 
 ## What's proved
 These hold for a `Host` after any calls, with any settings, any bytes and any times.
