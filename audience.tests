@@ -1,4 +1,5 @@
-import ./helpers { ip, mac, probe, request }
+import ./helpers { probe, request }
+import ./test/common { ip, mac }
 
 fn audience_of(host_count: Size) -> Audience {
   var audience = Audience.new()

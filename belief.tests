@@ -1,4 +1,5 @@
-import ./helpers { at, mac }
+import ./helpers { at }
+import ./test/common { mac }
 
 test "a confirmation and a failure each lapse on time" {
   expect Belief.answered(mac(2), at(9s), :search).status(at(9s - 1us)) == :confirmed(mac(2))

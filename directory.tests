@@ -1,5 +1,6 @@
 import random
-import ./helpers { at, ip, mac }
+import ./helpers { at }
+import ./test/common { ip, mac }
 
 fn directory_of(beliefs: [Belief]) -> Directory {
   var directory = Directory.new(beliefs.size)

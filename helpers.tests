@@ -1,9 +1,8 @@
-// Addresses, times and messages that the tests share. Host n has the addresses ip(n) and mac(n).
+// Times and messages that the tests share.
 import ./addresses { Ip, Mac }
 import ./arp { Message }
+import ./test/common { ip, mac }
 
-pub fn ip(n: Int) -> Ip { Ip(u32(0x0a00_0000 + n)) }
-pub fn mac(n: Int) -> Mac { Mac(u64(0x0200_0000_0000 + n)) }
 pub fn at(elapsed: Duration) -> MonotonicTime { MonotonicTime.distant_past() + 24h + elapsed }
 
 pub fn request(sender_mac: Mac, sender_ip: Ip, target_ip: Ip) -> Message {

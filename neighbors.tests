@@ -1,5 +1,6 @@
 import ./arp { Message }
-import ./helpers { announcement, at, ip, mac, probe, reply, request }
+import ./helpers { announcement, at, probe, reply, request }
+import ./test/common { ip, mac }
 
 // Host 1, with a clock. Each method returns what the host put out.
 type Rig { host: Host<Int>, now: Duration = 0s }

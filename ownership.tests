@@ -1,4 +1,5 @@
-import ./helpers { announcement, at, ip, mac, probe, reply, request }
+import ./helpers { announcement, at, probe, reply, request }
+import ./test/common { ip, mac }
 
 fn probing(host: Mac = mac(1), probes: ProbeCount = 3, defense_wait: Duration = 2s) -> Ownership {
   var ownership = Ownership.new(host, probes, defense_wait)

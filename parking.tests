@@ -1,5 +1,5 @@
-import ./helpers { ip }
 import ./ledger { Ledger }
+import ./test/common { ip }
 
 // A Parked has a proof-only part, so tests compare the rest of it.
 data Seen { to: Ip, queue: u32, packet: Int }

@@ -1,5 +1,5 @@
-import ./helpers { ip, mac }
 import ./neighbors { Notice }
+import ./test/common { ip, mac }
 
 // Host n is at position n - 1, and has won its address.
 fn settled(host_count: Int) -> Wire<Int> {

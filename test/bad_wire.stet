@@ -1,20 +1,21 @@
 // Measures how often a newcomer wins an address that's in use, for the figures in README.md. It
 // panics if they aren't what the README's advice says they should be.
-import neighbors { Ip, Mac, Settings }
+import neighbors { Settings }
 import neighbors/wire { Conditions, Wire }
+import ./common { ip, mac }
 
 const runs = 100_000
-const address = Ip(0x0a00_0001)
+const address = ip(1)
 
 fn wrong_wins(conditions: Conditions, settings: Settings) -> Int {
   var wins = 0
   for seed in 0..runs {
     var lan = Wire<Int>.new(conditions, seed)
-    lan.claim_address(lan.attach(Mac(0x0200_0000_0001)), address)
+    lan.claim_address(lan.attach(mac(1)), address)
     _ = lan.run_for(1m)
 
     // A host's delays come from its hardware address.
-    lan.claim_address(lan.attach(Mac(u64(0x0200_0000_0002 + seed)), settings), address)
+    lan.claim_address(lan.attach(mac(2 + seed), settings), address)
     wins += lan.run_for(2m).count(event => event.action is :emitted(:notice(:address_won(_))))
   }
 

@@ -1,7 +1,8 @@
 // Times a wire on which 1,000 hosts claim their addresses together, and then send 200,000 packets.
-import neighbors { Ip, Mac }
+import neighbors { Ip }
 import random
 import neighbors/wire { Conditions, Event, Wire }
+import ./common { ip, mac }
 
 const host_count = 1000
 const peer_count = 8
@@ -25,7 +26,7 @@ fn Tally.count(edit self, events: [Event<Int>]) {
   @events += events.size
 }
 
-fn address(host: Int) -> Ip { Ip(u32(0x0a00_0001 + host)) }
+fn address(host: Int) -> Ip { ip(1 + host) }
 
 fn main() {
   var rng = random.new(1), tally = Tally {}
@@ -35,9 +36,7 @@ fn main() {
 
   start = Clock.monotonic()
   var lan = Wire<Int>.new(Conditions { jitter: 1ms, loss: 0.01 }, 1)
-  for host in 0..host_count {
-    lan.claim_address(lan.attach(Mac(u64(0x0200_0000_0001 + host))), address(host))
-  }
+  for host in 0..host_count { lan.claim_address(lan.attach(mac(1 + host)), address(host)) }
 
   tally.events += lan.run_for(10s).size
   claimed = Clock.monotonic()

@@ -1,7 +1,8 @@
 // Times the built package, with a small directory and with a whole /16 network's worth. It panics
 // if a packet goes missing.
-import neighbors { Host, Ip, Mac, Output, Settings }
+import neighbors { Ip, Output, Settings }
 import random
+import ./common { host_using, payload }
 
 const own_ip = Ip(0x0b00_0001)
 const first_neighbor = 0x0a00_0000
@@ -20,43 +21,21 @@ fn Tally.count(edit self, out: Output<Int>) {
   }
 }
 
-// A neighbor's reply, from a hardware address that ends with its network address.
-fn reply_from(neighbor: Ip) -> [u8; 28] {
-  var bytes = [u8(0); 28]
-  bytes.store_be64(0, 0x0001_0800_0604_0002)
-  bytes.store_be16(8, 0x0200)
-  bytes.store_be32(10, u32(neighbor))
-  bytes.store_be32(14, u32(neighbor))
-  bytes.store_be32(24, u32(own_ip))
-  bytes
-}
-
 fn report(title: Str, start: MonotonicTime) {
   nanoseconds = (Clock.monotonic() - start).float_seconds() * 1e9 / F64(rounds)
   Console.print("{nanoseconds.to_fixed(1).pad_start(8)} ns  {title}")
 }
 
-fn ready_host(settings: Settings, edit now: MonotonicTime) -> Host<Int> {
-  var host = Host<Int>.new(Mac(0x0200_0000_0001), settings)
-  host.claim_address(own_ip, now, _ => {})
-  while host.next_deadline() is some(due) {
-    now = due
-    host.tick(now, _ => {})
-  }
-
-  host
-}
-
 fn measure(size: Int) {
   var now = Clock.monotonic(), tally = Tally {}, rng = random.new(1)
-  var host = ready_host(Settings { max_neighbors: size }, edit now)
+  var host = host_using(own_ip, Settings { max_neighbors: size }, edit now)
 
   Console.print("{size} neighbors")
   var start = Clock.monotonic()
   for n in 0..rounds {
     neighbor = Ip(u32(first_neighbor + n))
     host.send(neighbor, n, now, out => tally.count(out))
-    host.receive(reply_from(neighbor), now, out => tally.count(out))
+    host.receive(payload(:reply, neighbor, own_ip), now, out => tally.count(out))
   }
 
   report("evict a neighbor, ask for a new one, park, hear the answer and send", start)
@@ -83,7 +62,7 @@ fn measure(size: Int) {
 // Every entry is an open search, and every slot of the store is taken.
 fn measure_forgetting(size: Int) {
   var now = Clock.monotonic(), tally = Tally {}, rng = random.new(1)
-  var host = ready_host(Settings { max_neighbors: size, max_parked: size }, edit now)
+  var host = host_using(own_ip, Settings { max_neighbors: size, max_parked: size }, edit now)
   for n in 0..size {
     host.send(Ip(u32(first_neighbor + n)), n, now, out => tally.count(out))
   }

@@ -2,8 +2,9 @@
 // the argument `scattered`, its neighbors have random addresses in place of consecutive ones.
 import neighbors { Host, Ip, Mac, Output, Settings }
 import random
+import ./common { host_using, ip, payload }
 
-const own_ip = Ip(0x0a00_0001)
+const own_ip = ip(1)
 const live_count = 3000
 const busy_count = 300
 const packet_count = 600_000_000
@@ -52,7 +53,7 @@ fn Network.hear(edit self, to: Mac, bytes: [u8; 28], now: MonotonicTime) {
 // Gives the host the answers and questions that have arrived, and now and then a dead packet.
 fn Network.deliver(edit self, edit host: Host<Int>, now: MonotonicTime) {
   while @answers.first() is some((arrival, neighbor)) and arrival <= now {
-    answer = message(2, neighbor, own_ip)
+    answer = payload(:reply, neighbor, own_ip)
     _ = @answers.pop_front()
     host.receive(answer, now, out => @carry(out, now))
   }
@@ -61,24 +62,14 @@ fn Network.deliver(edit self, edit host: Host<Int>, now: MonotonicTime) {
     @next_question += question_gap
     @question_count += 1
     target = if @question_count % 10 == 0 { own_ip } else { @live[@rng.below(live_count)] }
-    host.receive(message(1, @live[@rng.below(live_count)], target), now, out => @carry(out, now))
+    question = payload(:request, @live[@rng.below(live_count)], target)
+    host.receive(question, now, out => @carry(out, now))
     if @question_count % questions_per_dead_packet == 0 {
       host.send(Ip(u32(0x0b00_0000 + @rng.below(1 << 16))), 0, now, out => @carry(out, now))
     }
   }
 
   @next_frame = min(@next_question, @answers.first()?.0 else @next_question)
-}
-
-// A neighbor's hardware address ends with its network address.
-fn message(operation: u16, sender: Ip, target: Ip) -> [u8; 28] {
-  var bytes = [u8(0); 28]
-  bytes.store_be64(0, 0x0001_0800_0604_0000 + u64(operation))
-  bytes.store_be16(8, 0x0200)
-  bytes.store_be32(10, u32(sender))
-  bytes.store_be32(14, u32(sender))
-  bytes.store_be32(24, u32(target))
-  bytes
 }
 
 fn live_addresses(is_scattered: Bool, edit rng: random.Rng) -> List<Ip> {
@@ -116,13 +107,7 @@ fn main() {
   targets = destinations(live, edit rng)
 
   start = Clock.monotonic()
-  var host = Host<Int>.new(Mac(0x0200_0000_0001), Settings { max_neighbors: 4096, max_parked: 256 })
-  host.claim_address(own_ip, now, _ => {})
-  while host.next_deadline() is some(due) {
-    now = due
-    host.tick(now, _ => {})
-  }
-
+  var host = host_using(own_ip, Settings { max_neighbors: 4096, max_parked: 256 }, edit now)
   var network = Network { live, rng, next_question: now, next_frame: now }
   for _ in 0..packet_count / targets.size {
     for packet, to in targets {

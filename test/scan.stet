@@ -1,8 +1,9 @@
 // Measures what a scan costs a router, for the figures in README.md. It panics if a router with a
 // search limit loses a packet for its gateway.
-import neighbors { Host, Ip, Mac, Output, SearchLimit, Settings }
+import neighbors { Ip, Mac, SearchLimit, Settings }
 import random
 import neighbors/wire { Wire }
+import ./common { host_using, ip, mac }
 
 // These are positions on the wire. The newcomers follow them.
 const router = 0
@@ -12,16 +13,15 @@ const newcomers = 100
 const step_time = 100us
 const steps_per_second = 1s / step_time
 
-fn live(host: Int) -> Ip { Ip(u32(0x0a00_0001 + host)) }
+fn live(host: Int) -> Ip { ip(1 + host) }
 fn dead(n: Int) -> Ip { Ip(u32(0x0b00_0000 + n)) }
-fn mac(host: Int) -> Mac { Mac(u64(0x0200_0000_0001 + host)) }
 
 // For a minute, the router gets packets for new dead addresses at random moments, one for its
 // gateway every 10 ms, and one for each newcomer, about half a second apart.
 fn scan(per_second: Int, search_limit: SearchLimit?) {
   var lan = Wire<Int>.new(), rng = random.new(1)
   for host in 0..2 + newcomers {
-    lan.claim_address(lan.attach(mac(host), Settings { search_limit }), live(host))
+    lan.claim_address(lan.attach(mac(1 + host), Settings { search_limit }), live(host))
   }
 
   _ = lan.run_for(20s)
@@ -65,14 +65,9 @@ fn scan(per_second: Int, search_limit: SearchLimit?) {
 fn time_crowding(size: Int) {
   rounds = 1 << 22
   search_limit = SearchLimit { count: size, interval: 1us }
-  var host =
-    Host<Int>.new(mac(router), Settings { max_neighbors: size, max_parked: size / 2, search_limit })
+  settings = Settings { max_neighbors: size, max_parked: size / 2, search_limit }
   var now = Clock.monotonic(), dropped = 0
-  host.claim_address(live(router), now, _ => {})
-  while host.next_deadline() is some(due) {
-    now = due
-    host.tick(now, _ => {})
-  }
+  var host = host_using(live(router), settings, edit now)
 
   start = Clock.monotonic()
   for n in 0..rounds {

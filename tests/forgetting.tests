@@ -1,7 +1,8 @@
 // Watches for harm that forgetting one neighbor does to the others.
 import random
-import ../helpers { announcement, at, ip, mac, reply }
+import ../helpers { announcement, at, reply }
 import ../neighbors { Host, Ip, Output, Settings }
+import ../test/common { ip, mac }
 
 type Outputs = List<Output<Int>>
 

@@ -2,8 +2,9 @@
 // plain version shares no logic with the package.
 import random
 import ../arp { Message }
-import ../helpers { at, ip, mac, reply, request }
+import ../helpers { at, reply, request }
 import ../neighbors { Host, Mac, Output, SearchLimit, Settings, Status }
+import ../test/common { ip, mac }
 
 type Outputs = List<Output<Int>>
 

@@ -2,8 +2,9 @@
 // calls: addresses come and go, neighbors are forgotten, clones speak, and the clock steps back.
 import random
 import ../arp { Message }
-import ../helpers { at, ip, mac }
+import ../helpers { at }
 import ../neighbors { Host, Ip, Mac, Output, SearchLimit, Settings, Standing }
+import ../test/common { ip, mac }
 
 type Watch {
   owed: List<(Ip, Int)> = [],            // The packets that haven't come back, oldest first.

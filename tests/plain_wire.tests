@@ -1,8 +1,8 @@
 // Compares a Wire with a plain version, which looks at every host for each frame and each deadline.
 // For the same seed they have to give the same events, in the same order.
 import random
-import ../helpers { ip, mac }
 import ../neighbors { Host, Ip, Mac, Output, SearchLimit, Settings }
+import ../test/common { ip, mac }
 import ../wire { Conditions, Event, Payload, Wire }
 
 type Frame { arrival: Duration, from: Size, to: Mac, payload: Payload<Int> }

@@ -2,8 +2,9 @@
 // It only looks at what goes into each host and what comes out.
 import random
 import ../arp
-import ../helpers { at, ip, mac }
+import ../helpers { at }
 import ../neighbors { Host, Ip, Mac, Settings }
+import ../test/common { ip, mac }
 import ../wire { Conditions, Event, Wire }
 
 const host_count = 5

@@ -1,7 +1,8 @@
 // Watches for harm that a scan of dead addresses does to a host with a search limit.
 import random
-import ../helpers { announcement, at, ip, mac, reply, request }
+import ../helpers { announcement, at, reply, request }
 import ../neighbors { Host, Ip, Mac, Output, SearchLimit, Settings }
+import ../test/common { ip, mac }
 import ../wire { Wire }
 
 const first_dead = 1000

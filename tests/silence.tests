@@ -1,8 +1,9 @@
 // Watches for hosts that go on talking when nobody has a packet to send.
 import random
 import ../arp { Message }
-import ../helpers { at, ip, mac }
+import ../helpers { at }
 import ../neighbors { Host, Mac, Output, SearchLimit, Settings }
+import ../test/common { ip, mac }
 import ../wire { Conditions, Event, Wire }
 
 fn plug_in_only(edit wire: Wire<Int>, plugged: [Size]) {
