@@ -1,82 +1,10 @@
 import ./arp { Message }
 import ./helpers { announcement, at, probe, reply, request }
 import ./test/common { ip, mac }
-
-// Host 1, with a clock. Each method returns what the host put out.
-type Rig { host: Host<Int>, now: Duration = 0s }
-type Outputs = List<Output<Int>>
-
-fn Rig.probing(settings: Settings = Settings {}) -> Rig {
-  var rig = Rig { host: Host<Int>.new(mac(1), settings) }
-  rig.host.claim_address(ip(1), at(0s), _ => {})
-  rig
+import ./tests/rig {
+  Ending, Rig, answer_to, broadcast, defense_of, duplicate_of, gateway, limited, recheck, rival,
+  unicast, who_has, win_of,
 }
-
-fn Rig.ready(settings: Settings = Settings {}) -> Rig {
-  var rig = Rig.probing(settings)
-  _ = rig.wait(10s)
-  rig
-}
-
-fn Rig.wait(edit self, time: Duration) -> Outputs {
-  var outputs = Outputs()
-  @now += time
-  while @host.next_deadline() is some(due) and due <= at(@now) {
-    @host.tick(due, (take out) => outputs.push(out))
-  }
-
-  outputs
-}
-
-// Expects nothing until the very end of the time, and returns what comes out then.
-fn Rig.wait_exactly(edit self, time: Duration) -> Outputs {
-  expect @wait(time - 1us) == [] and @tick() == []
-  @wait(1us)
-}
-
-// Waits for the next deadline, at which a probe for ip(n) has to come out. Returns how long it
-// took.
-fn Rig.wait_for_probe(edit self, n: Int) -> Duration {
-  time = (@host.next_deadline() else panic("a probe is due")) - at(@now)
-  expect @wait_exactly(time) == [broadcast(probe(mac(1), ip(n)))]
-  time
-}
-
-fn Rig.tick(edit self) -> Outputs {
-  var outputs = Outputs()
-  @host.tick(at(@now), (take out) => outputs.push(out))
-  outputs
-}
-
-fn Rig.hear(edit self, message: Message) -> Outputs {
-  var outputs = Outputs()
-  @host.receive(message.encode(), at(@now), (take out) => outputs.push(out))
-  outputs
-}
-
-fn Rig.send(edit self, to: Ip, packet: Int) -> Outputs {
-  var outputs = Outputs()
-  @host.send(to, packet, at(@now), (take out) => outputs.push(out))
-  outputs
-}
-
-fn Rig.claim_address(edit self, n: Int) -> Outputs {
-  var outputs = Outputs()
-  @host.claim_address(ip(n), at(@now), (take out) => outputs.push(out))
-  outputs
-}
-
-fn Rig.forget(edit self, neighbor: Ip) -> Outputs {
-  var outputs = Outputs()
-  @host.forget_neighbor(neighbor, (take out) => outputs.push(out))
-  outputs
-}
-
-fn Rig.status(self, n: Int) -> Status? { @host.status(ip(n), at(@now)) }
-
-fn who_has(n: Int) -> Output<Int> { broadcast(request(mac(1), ip(1), ip(n))) }
-fn unicast(to: Mac, message: Message) -> Output<Int> { :arp(to, message.encode()) }
-fn broadcast(message: Message) -> Output<Int> { unicast(Mac.broadcast(), message) }
 
 test "a host probes three times, and then announces its address twice" {
   var rig = Rig.probing()
@@ -90,13 +18,9 @@ test "a host probes three times, and then announces its address twice" {
 test "a host never uses an address that was defended" {
   var rig = Rig.probing()
   _ = rig.wait(each(0s, 1s, 4s - 1us))
-  rival = mac(each(2, 1))  // The second is a clone of this host.
-  expect rig.hear(announcement(rival, ip(1))) == [:notice(:address_refused(ip(1), rival))]
+  owner = mac(each(2, 1))  // The second is a clone of this host.
+  expect rig.hear(announcement(owner, ip(1))) == [:notice(:address_refused(ip(1), owner))]
   expect rig.wait(1h) == [] and rig.host.standing() is :no_address
-}
-
-fn win_of(n: Int) -> Outputs {
-  [broadcast(announcement(mac(1), ip(n))), :notice(:address_won(ip(n)))]
 }
 
 test "a host sends the probes that were set, and then waits as long as was set" {
@@ -113,8 +37,8 @@ test "a rival ends a longer probe at any stage, up to the win" {
   var rig = Rig.probing(Settings { probes: 5, defense_wait: 7s })
   for _ in 0..each(0..=5) { _ = rig.wait_for_probe(1) }
   rig.now += each(0s, 7s - 1us, 1h)  // Even after the wait, only a tick wins the address.
-  rival = each(Message { ..reply(mac(2), ip(1)), target_ip: Ip(0) }, probe(mac(2), ip(1)))
-  expect rig.hear(rival) == [:notice(:address_refused(ip(1), mac(2)))]
+  message = each(Message { ..reply(mac(2), ip(1)), target_ip: Ip(0) }, probe(mac(2), ip(1)))
+  expect rig.hear(message) == [:notice(:address_refused(ip(1), mac(2)))]
   expect rig.wait(1h) == [] and rig.host.standing() is :no_address
 }
 
@@ -172,26 +96,6 @@ test "an echo of a question from a host's old address doesn't make it its own ne
   expect rig.hear(request(mac(1), ip(1), ip(2))) == [] and rig.status(1) is none
 }
 
-// Neighbors 2 to 5 are confirmed, stale, failed and unresolved.
-fn Rig.with_every_status() -> Rig {
-  var rig = Rig.knowing(2)
-  _ = rig.hear(request(mac(3), ip(3), ip(1)))
-  _ = rig.send(ip(4), 0)
-  _ = rig.wait(3s)
-  _ = rig.send(ip(5), 0)
-  rig
-}
-
-// All that a caller can read of the host.
-fn Rig.view(self) -> (Standing, MonotonicTime?, Size, List<Status?>) {
-  (
-    @host.standing(),
-    @host.next_deadline(),
-    @host.parked_count(),
-    List.filled_by(7, n => @status(n)),
-  )
-}
-
 test "every message from a host's own hardware address is ignored, with two exceptions" {
   standing = each(Standing.no_address, :probing(ip(1)), :using(ip(1)))
   var rig = if standing is :using(_) { Rig.with_every_status() } else { Rig.probing() }
@@ -232,50 +136,32 @@ test "a host answers questions and probes for its address, and only once it's wo
   expect rig.hear(request(mac(2), asker, ip(1))) == [unicast(mac(2), answer)]
   expect rig.hear(request(mac(2), asker, ip(3))) == []
 
-  rig.host.claim_address(ip(1), at(rig.now), _ => {})
+  _ = rig.claim_address(1)
   expect rig.hear(request(mac(2), ip(2), ip(1))) == []
 }
 
 test "a host defends its address once, and then gives it up" {
   var rig = Rig.ready()
-  rival = announcement(mac(2), ip(1))
-  expect rig.hear(rival)
+  message = announcement(mac(2), ip(1))
+  expect rig.hear(message)
     == [broadcast(announcement(mac(1), ip(1))), :notice(:address_defended(ip(1), mac(2)))]
-  expect rig.hear(rival) == [:notice(:address_lost(ip(1), mac(2)))]
+  expect rig.hear(message) == [:notice(:address_lost(ip(1), mac(2)))]
   expect rig.hear(request(mac(3), ip(3), ip(1))) == []
-}
-
-fn defense_of(n: Int) -> Outputs {
-  [broadcast(announcement(mac(1), ip(n))), :notice(:address_defended(ip(n), mac(9)))]
-}
-
-type Ending = replaced | released | lost
-
-// Ends the claim to ip(1), unless that's left to the next claim.
-fn Rig.end_claim(edit self, ending: Ending) {
-  match ending {
-    :replaced => return
-    :released => @host.release_address(_ => {})
-    :lost => _ = @hear(announcement(mac(9), ip(1)))
-  }
-
-  expect @host.standing() is :no_address
 }
 
 test "a host defends an address once, whatever happened to its last one" {
   var rig = Rig.ready()
-  _ = rig.wait(10s)
-  expect rig.hear(announcement(mac(9), ip(1))) == defense_of(1)
+  expect rig.hear(announcement(mac(rival), ip(1))) == defense_of(1)
   rig.end_claim(each(Ending.all))
 
   n = each(2, 1)
   expect rig.claim_address(n) == [] and rig.wait(9s).has(:notice(:address_won(ip(n))))
-  rival = announcement(mac(9), ip(n))
-  expect rig.hear(rival) == defense_of(n) and rig.host.standing() == :using(ip(n))
+  message = announcement(mac(rival), ip(n))
+  expect rig.hear(message) == defense_of(n) and rig.host.standing() == :using(ip(n))
 
   // The ten seconds run from the new defense.
   _ = rig.wait(10s - 1us)
-  expect rig.hear(rival) == [:notice(:address_lost(ip(n), mac(9)))]
+  expect rig.hear(message) == [:notice(:address_lost(ip(n), mac(rival)))]
 }
 
 test "a new claim owes nothing to the probes of the last one" {
@@ -326,7 +212,6 @@ test "a neighbor that doesn't answer fails, and is left alone for a while" {
 test "an inquiry asks as many questions as the settings say, and as far apart" {
   (tries, retry_interval) = (each(1, 2, 4, 5, 300), each(100ms, 1s, 1h))
   var rig = Rig.ready(Settings { tries, retry_interval })
-  _ = rig.wait(10s)
   expect rig.send(ip(2), 1) == [who_has(2)]
   for _ in 1..tries { expect rig.wait_exactly(retry_interval) == [who_has(2)] }
   expect rig.wait_exactly(retry_interval)
@@ -384,23 +269,18 @@ test "a host that loses its address drops its packets, and sends no more" {
   _ = rig.send(ip(2), 1)
   _ = rig.send(ip(3), 2)
   _ = rig.hear(reply(mac(3), ip(3)))
-  _ = rig.hear(announcement(mac(9), ip(1)))
-  expect rig.hear(announcement(mac(9), ip(1)))
-    == [:dropped(ip(2), 1, :no_address), :notice(:address_lost(ip(1), mac(9)))]
+  _ = rig.hear(announcement(mac(rival), ip(1)))
+  expect rig.hear(announcement(mac(rival), ip(1)))
+    == [:dropped(ip(2), 1, :no_address), :notice(:address_lost(ip(1), mac(rival)))]
 
   expect rig.send(ip(3), 3) == [:dropped(ip(3), 3, :no_address)]
   expect rig.host.next_deadline() is none
 }
 
 test "releasing or changing the address reports the parked packets, oldest first" {
-  var rig = Rig.ready(), outputs = Outputs()
+  var rig = Rig.ready()
   for packet, n in [3, 2, 3] { _ = rig.send(ip(n), packet) }
-  if each(true, false) {
-    rig.host.release_address(out => outputs.push(out))
-  } else {
-    rig.host.claim_address(ip(5), at(rig.now), out => outputs.push(out))
-  }
-
+  outputs = if each(true, false) { rig.release_address() } else { rig.claim_address(5) }
   expect outputs == [
     :dropped(ip(3), 0, :no_address),
     :dropped(ip(2), 1, :no_address),
@@ -436,7 +316,7 @@ test "a probe that's ended leaves no deadline" {
   var rig = Rig.probing()
   expect rig.host.next_deadline() is not none
   if each(true, false) {
-    rig.host.release_address(_ => {})
+    _ = rig.release_address()
   } else {
     _ = rig.hear(announcement(mac(2), ip(1)))
   }
@@ -444,17 +324,8 @@ test "a probe that's ended leaves no deadline" {
   expect rig.host.next_deadline() is none
 }
 
-fn Rig.knowing(n: Int, settings: Settings = Settings {}) -> Rig {
-  var rig = Rig.ready(settings)
-  _ = rig.send(ip(n), 0)
-  _ = rig.hear(reply(mac(n), ip(n)))
-  rig
-}
-
-fn recheck(n: Int) -> Output<Int> { unicast(mac(n), request(mac(1), ip(1), ip(n))) }
-
 test "a stale neighbor is rechecked with no broadcast, and no packet waits" {
-  var rig = Rig.knowing(2)
+  var rig = Rig.with_confirmed([2])
   expect rig.wait(30s - 1us) == [] and rig.send(ip(2), 1) == [:packet(mac(2), 1)]
   expect rig.wait(1us) == [] and rig.status(2) == :stale(mac(2))
   expect rig.send(ip(2), 2) == [:packet(mac(2), 2), recheck(2)]
@@ -464,17 +335,17 @@ test "a stale neighbor is rechecked with no broadcast, and no packet waits" {
 }
 
 test "when the old owner is gone, everyone is asked" {
-  var rig = Rig.knowing(2)
+  var rig = Rig.with_confirmed([2])
   _ = rig.wait(30s)
   _ = rig.send(ip(2), 1)
   expect rig.wait(3s) == [recheck(2), recheck(2), who_has(2)]
   expect rig.send(ip(2), 2) == []
-  expect rig.hear(reply(mac(7), ip(2))) == [:packet(mac(7), 2)]
+  expect rig.hear(reply(mac(rival), ip(2))) == [:packet(mac(rival), 2)]
 }
 
 test "a recheck gets all of the tries, and so does the broadcast after it" {
   tries = each(1, 5, 300)
-  var rig = Rig.knowing(2, Settings { tries })
+  var rig = Rig.with_confirmed([2], Settings { tries })
   _ = rig.wait(30s)
   expect rig.send(ip(2), 1) == [:packet(mac(2), 1), recheck(2)]
   for _ in 1..tries { expect rig.wait_exactly(1s) == [recheck(2)] }
@@ -484,13 +355,13 @@ test "a recheck gets all of the tries, and so does the broadcast after it" {
 
 test "an answer is trusted as long as the settings say" {
   confirmed_for = each(100ms, 1h)
-  var rig = Rig.knowing(2, Settings { confirmed_for })
+  var rig = Rig.with_confirmed([2], Settings { confirmed_for })
   expect rig.wait(confirmed_for - 1us) == [] and rig.status(2) == :confirmed(mac(2))
   expect rig.wait(1us) == [] and rig.status(2) == :stale(mac(2))
 }
 
 test "a late answer doesn't refresh an entry" {
-  var rig = Rig.knowing(2)
+  var rig = Rig.with_confirmed([2])
   _ = rig.wait(29s)
   expect rig.hear(reply(mac(2), ip(2))) == []
   _ = rig.wait(1s)
@@ -498,20 +369,21 @@ test "a late answer doesn't refresh an entry" {
 }
 
 test "a second claim on a confirmed neighbor is reported, and the owner keeps its traffic" {
-  var rig = Rig.knowing(2)
-  rival = each(reply(mac(7), ip(2)), announcement(mac(7), ip(2)))
-  duplicate = Output<Int>.notice(:duplicate_claim(ip(2), mac(2), mac(7)))
-  expect rig.hear(rival) == [duplicate, recheck(2)]
-  expect rig.hear(rival) == [duplicate]
+  var rig = Rig.with_confirmed([2])
+  message = each(reply(mac(rival), ip(2)), announcement(mac(rival), ip(2)))
+  duplicate = Output<Int>.notice(:duplicate_claim(ip(2), mac(2), mac(rival)))
+  expect rig.hear(message) == [duplicate, recheck(2)]
+  expect rig.hear(message) == [duplicate]
   expect rig.send(ip(2), 1) == [:packet(mac(2), 1)]
   expect rig.hear(reply(mac(2), ip(2))) == [] and rig.status(2) == :confirmed(mac(2))
 }
 
 test "a stale entry follows its address to a new owner" {
-  var rig = Rig.knowing(2)
+  var rig = Rig.with_confirmed([2])
   _ = rig.wait(30s)
-  expect rig.hear(announcement(mac(7), ip(2))) == [:notice(:neighbor_moved(ip(2), mac(2), mac(7)))]
-  expect rig.status(2) == :stale(mac(7))
+  expect rig.hear(announcement(mac(rival), ip(2)))
+    == [:notice(:neighbor_moved(ip(2), mac(2), mac(rival)))]
+  expect rig.status(2) == :stale(mac(rival))
 }
 
 test "strangers that contradict each other don't crowd out the caller's packets" {
@@ -573,47 +445,15 @@ test "a search is counted until it's answered or fails, or the host gives up its
 }
 
 test "neither a recheck nor the broadcast after it is a search" {
-  var rig = Rig.knowing(2)
+  var rig = Rig.with_confirmed([2])
   _ = rig.wait(30s)
   expect rig.send(ip(2), 1).has(recheck(2)) and rig.host.search_count() == 0
   expect rig.wait(each(3s, 4s)).has(who_has(2)) and rig.send(ip(2), 2) == []
   expect rig.status(2) == :unresolved and rig.host.search_count() == 0
 }
 
-fn limited(count: Int, interval: Duration) -> Settings {
-  Settings { search_limit: SearchLimit { count, interval } }
-}
-
-fn Rig.wait_until(edit self, time: Duration) -> Outputs { @wait(time - @now) }
-
-fn Rig.at_20s(settings: Settings) -> Rig {
-  var rig = Rig.probing(settings)
-  _ = rig.wait_until(20s)
-  rig
-}
-
-const gateway = 9
-
-// It's 20 s, and these neighbors have just been confirmed.
-fn Rig.with_confirmed(known: [Int], settings: Settings = Settings {}) -> Rig {
-  var rig = Rig.at_20s(settings)
-  for n in known {
-    _ = rig.send(ip(n), 0)
-    expect rig.hear(reply(mac(n), ip(n))) == [:packet(mac(n), 0)]
-  }
-
-  rig
-}
-
-// These neighbors were confirmed at 20 s, and it's now 60 s.
-fn Rig.with_stale(known: [Int], settings: Settings) -> Rig {
-  var rig = Rig.with_confirmed(known, settings)
-  _ = rig.wait_until(60s)
-  rig
-}
-
 test "a search that's answered is refunded, and one that fails isn't" {
-  var rig = Rig.at_20s(limited(2, 1h))
+  var rig = Rig.ready(limited(2, 1h))
   for n in 100..200 {
     expect rig.send(ip(n), n) == [who_has(n)] and rig.wait(2ms) == []
     expect rig.hear(reply(mac(n), ip(n))) == [:packet(mac(n), n)] and rig.wait(8ms) == []
@@ -642,14 +482,14 @@ test "a known neighbor's inquiries aren't limited, and earn no refund" {
   expect rig.status(2) == :unresolved and rig.host.search_count() == 1
   expect rig.wait_until(63.1s) == [] and rig.send(ip(gateway), 3) == []
   expect rig.wait_until(63.2s) == []
-  expect rig.hear(reply(mac(7), ip(gateway))) == [:packet(mac(7), 3)]
+  expect rig.hear(reply(mac(rival), ip(gateway))) == [:packet(mac(rival), 3)]
   expect rig.wait_until(63.3s) == [] and rig.send(ip(3), 4) == [:dropped(ip(3), 4, :rate_limited)]
 }
 
 test "a change of address gives nothing back, and doesn't hold up the refill" {
-  var rig = Rig.at_20s(limited(1, 1m))
+  var rig = Rig.ready(limited(1, 1m))
   expect rig.send(ip(2), 1) == [who_has(2)]
-  expect rig.hear(announcement(mac(9), ip(1))) == defense_of(1)
+  expect rig.hear(announcement(mac(rival), ip(1))) == defense_of(1)
   rig.end_claim(each(Ending.all))
   _ = rig.claim_address(1)
   _ = rig.wait(1m - 1us)
@@ -658,7 +498,7 @@ test "a change of address gives nothing back, and doesn't hold up the refill" {
 }
 
 test "a new search replaces the one that was opened first, which is never reported as failed" {
-  var rig = Rig.at_20s(limited(2, 0s))
+  var rig = Rig.ready(limited(2, 0s))
   expect rig.send(ip(2), 1) == [who_has(2)] and rig.send(ip(2), 2) == []
   expect rig.wait_until(20.5s) == [] and rig.send(ip(3), 3) == [who_has(3)]
   expect rig.wait_until(21.2s) == [who_has(2)]
@@ -678,7 +518,7 @@ test "a new search replaces the one that was opened first, which is never report
 }
 
 test "no search gives way to one that can't be paid for" {
-  var rig = Rig.at_20s(limited(2, 1s))
+  var rig = Rig.ready(limited(2, 1s))
   expect rig.send(ip(2), 1) == [who_has(2)] and rig.send(ip(3), 2) == [who_has(3)]
   expect rig.send(ip(4), 3) == [:dropped(ip(4), 3, :rate_limited)]
   expect rig.send(ip(2), 4) == [] and rig.host.parked_count() == 3
@@ -689,7 +529,7 @@ test "no search gives way to one that can't be paid for" {
 }
 
 test "an address that was crowded out can be asked for again at once" {
-  var rig = Rig.at_20s(limited(1, 0s))
+  var rig = Rig.ready(limited(1, 0s))
   _ = rig.send(ip(2), 1)
   expect rig.send(ip(3), 2) == [:dropped(ip(2), 1, :crowded_out), who_has(3)]
   expect rig.send(ip(2), 3) == [:dropped(ip(3), 2, :crowded_out), who_has(2)]
@@ -743,12 +583,12 @@ test "a forgotten neighbor is searched for, and its new owner is no rival" {
   expect rig.wait_until(25.1s) == [] and rig.send(ip(gateway), 1) == [who_has(gateway)]
   expect rig.host.parked_count() == 1 and rig.host.search_count() == 1
   expect rig.wait_until(25.2s) == []
-  expect rig.hear(reply(mac(7), ip(gateway))) == [:packet(mac(7), 1)]
-  expect rig.status(gateway) == :confirmed(mac(7)) and rig.wait(1h) == []
+  expect rig.hear(reply(mac(rival), ip(gateway))) == [:packet(mac(rival), 1)]
+  expect rig.status(gateway) == :confirmed(mac(rival)) and rig.wait(1h) == []
 }
 
 test "forgetting a neighbor ends its recheck, and a late reply is ignored" {
-  var rig = Rig.with_stale([gateway], Settings {})
+  var rig = Rig.with_stale([gateway])
   expect rig.send(ip(gateway), 1) == [:packet(mac(gateway), 1), recheck(gateway)]
   expect rig.wait_until(60.5s) == [] and rig.forget(ip(gateway)) == []
   expect rig.host.next_deadline() is none
@@ -815,7 +655,7 @@ test "a forgotten neighbor's search has to be paid for, like any other" {
 }
 
 test "forgetting a search neither spends nor refunds, even if its answer then comes" {
-  var rig = Rig.at_20s(limited(2, 1h))
+  var rig = Rig.ready(limited(2, 1h))
   for packet in 0..2 {
     expect rig.send(ip(2), packet) == [who_has(2)]
     expect rig.forget(ip(2)) == [:dropped(ip(2), packet, :forgotten)]
@@ -847,26 +687,23 @@ test "a late reply is ignored too if the neighbor's failure had lapsed when it w
 }
 
 test "whoever claims a forgotten address first gets its traffic" {
-  var rig = Rig.knowing(2)
+  var rig = Rig.with_confirmed([2])
   _ = rig.forget(ip(2))
   first = mac(each(2, 66))  // The old owner, or a liar.
   expect rig.send(ip(2), 1) == [who_has(2)] and rig.hear(reply(first, ip(2))) == [:packet(first, 1)]
-  expect rig.hear(reply(mac(7), ip(2))).has(:notice(:duplicate_claim(ip(2), first, mac(7))))
+  expect rig.hear(reply(mac(rival), ip(2))).has(:notice(:duplicate_claim(ip(2), first, mac(rival))))
   expect rig.send(ip(2), 2) == [:packet(first, 2)]
-}
-
-fn duplicate_of(n: Int, owner: Int, rival: Int) -> Output<Int> {
-  :notice(:duplicate_claim(ip(n), mac(owner), mac(rival)))
 }
 
 test "a rival that comes back is only reported, and the next packet starts the recheck" {
   var rig = Rig.with_confirmed([gateway])
-  (rival, duplicate) = (announcement(mac(7), ip(gateway)), duplicate_of(gateway, gateway, 7))
-  expect rig.wait_until(21s) == [] and rig.hear(rival) == [duplicate, recheck(gateway)]
+  (message, duplicate) =
+    (announcement(mac(rival), ip(gateway)), duplicate_of(gateway, gateway, rival))
+  expect rig.wait_until(21s) == [] and rig.hear(message) == [duplicate, recheck(gateway)]
   expect rig.wait_until(21.1s) == [] and rig.hear(reply(mac(gateway), ip(gateway))) == []
   expect rig.status(gateway) == :confirmed(mac(gateway))
   for time in [22s, 23s] {
-    expect rig.wait_until(time) == [] and rig.hear(rival) == [duplicate]
+    expect rig.wait_until(time) == [] and rig.hear(message) == [duplicate]
     expect rig.status(gateway) == :stale(mac(gateway)) and rig.host.next_deadline() is none
   }
 
@@ -874,21 +711,24 @@ test "a rival that comes back is only reported, and the next packet starts the r
   expect rig.send(ip(gateway), 1) == [:packet(mac(gateway), 1), recheck(gateway)]
   for _ in 0..2 { expect rig.wait_exactly(1s) == [recheck(gateway)] }
   expect rig.wait_exactly(1s) == [who_has(gateway)]
-  expect rig.wait_until(27.1s) == [] and rig.hear(reply(mac(7), ip(gateway))) == []
-  expect rig.status(gateway) == :confirmed(mac(7))
+  expect rig.wait_until(27.1s) == [] and rig.hear(reply(mac(rival), ip(gateway))) == []
+  expect rig.status(gateway) == :confirmed(mac(rival))
 
   // A packet started that recheck, so a rival can start another.
-  expect rig.hear(announcement(mac(gateway), ip(gateway)))
-    == [duplicate_of(gateway, 7, gateway), unicast(mac(7), request(mac(1), ip(1), ip(gateway)))]
+  expect rig.hear(announcement(mac(gateway), ip(gateway))) == [
+    duplicate_of(gateway, rival, gateway),
+    unicast(mac(rival), request(mac(1), ip(1), ip(gateway))),
+  ]
 }
 
 test "nor does a rival start a recheck of the owner that the broadcast after a rival's found" {
   var rig = Rig.with_confirmed([gateway])
-  expect rig.hear(announcement(mac(7), ip(gateway))).has(recheck(gateway))
+  expect rig.hear(announcement(mac(rival), ip(gateway))).has(recheck(gateway))
   expect rig.wait(each(3s, 5s)).has(who_has(gateway))
-  expect rig.hear(reply(mac(7), ip(gateway))) == [] and rig.status(gateway) == :confirmed(mac(7))
-  expect rig.hear(reply(mac(gateway), ip(gateway))) == [duplicate_of(gateway, 7, gateway)]
-  expect rig.status(gateway) == :stale(mac(7)) and rig.host.next_deadline() is none
+  expect rig.hear(reply(mac(rival), ip(gateway))) == []
+    and rig.status(gateway) == :confirmed(mac(rival))
+  expect rig.hear(reply(mac(gateway), ip(gateway))) == [duplicate_of(gateway, rival, gateway)]
+  expect rig.status(gateway) == :stale(mac(rival)) and rig.host.next_deadline() is none
 }
 
 test "a known neighbor that fails is asked for again at no cost, until it's forgotten" {
@@ -910,15 +750,6 @@ test "a known neighbor that fails is asked for again at no cost, until it's forg
 
   expect rig.forget(ip(gateway)) == [:dropped(ip(gateway), 5, :forgotten)]
   expect rig.send(ip(gateway), 6) == [:dropped(ip(gateway), 6, :rate_limited)]
-}
-
-// The gateway was confirmed at 20 s, and has just failed, at 66 s.
-fn Rig.with_failed_gateway(settings: Settings) -> Rig {
-  var rig = Rig.with_stale([gateway], settings)
-  expect rig.send(ip(gateway), 0) == [:packet(mac(gateway), 0), recheck(gateway)]
-  _ = rig.wait_until(65s)
-  expect rig.wait_exactly(1s) == [:notice(:neighbor_failed(ip(gateway)))]
-  rig
 }
 
 test "a full directory forgets an address whose search failed before a known neighbor that did" {
@@ -951,7 +782,7 @@ test "a known neighbor that's found after a failure earns no refund" {
   var rig = Rig.with_failed_gateway(limited(1, 1h))
   expect rig.wait(5s) == [] and rig.send(ip(2), 1) == [who_has(2)]
   expect rig.send(ip(gateway), 2) == [who_has(gateway)]
-  expect rig.hear(reply(mac(7), ip(gateway))) == [:packet(mac(7), 2)]
+  expect rig.hear(reply(mac(rival), ip(gateway))) == [:packet(mac(rival), 2)]
   expect rig.send(ip(3), 3) == [:dropped(ip(3), 3, :rate_limited)]
 }
 
@@ -959,7 +790,8 @@ test "after ten conflicts, claiming again doesn't put the first probe off" {
   var rig = Rig { host: Host<Int>.new(mac(1)) }
   for second in 0..10 {
     expect rig.wait_until(second * 1s) == [] and rig.claim_address(1) == []
-    expect rig.hear(announcement(mac(9), ip(1))) == [:notice(:address_refused(ip(1), mac(9)))]
+    expect rig.hear(announcement(mac(rival), ip(1)))
+      == [:notice(:address_refused(ip(1), mac(rival)))]
   }
 
   for time in [10s, 40s] {
@@ -976,25 +808,13 @@ test "after ten conflicts, claiming again doesn't put the first probe off" {
 }
 
 test "a forgotten neighbor's late reply is ignored, even after a search for it has failed" {
-  var rig = Rig.with_stale([gateway], Settings {})
+  var rig = Rig.with_stale([gateway])
   expect rig.send(ip(gateway), 1) == [:packet(mac(gateway), 1), recheck(gateway)]
   expect rig.forget(ip(gateway)) == [] and rig.send(ip(gateway), 2) == [who_has(gateway)]
   expect rig.wait_until(63s).last() == :notice(:neighbor_failed(ip(gateway)))
   expect rig.wait_until(69s) == [] and rig.hear(reply(mac(gateway), ip(gateway))) == []
   expect rig.status(gateway) is none
   expect rig.send(ip(gateway), 3) == [who_has(gateway)] and rig.host.search_count() == 1
-}
-
-// A search for ip(2) has just failed, at 23 s.
-fn Rig.with_failed_search() -> Rig {
-  var rig = Rig.at_20s(Settings {})
-  expect rig.send(ip(2), 1) == [who_has(2)]
-  expect rig.wait_until(23s).last() == :notice(:neighbor_failed(ip(2)))
-  rig
-}
-
-fn answer_to(n: Int) -> Output<Int> {
-  unicast(mac(n), request(mac(n), ip(n), ip(1)).answer(mac(1)))
 }
 
 test "once a failure has lapsed, only a request for this host gives the address a status" {
@@ -1012,7 +832,7 @@ test "until then, any message makes it stale" {
 }
 
 test "a known neighbor whose failure has lapsed is heard as a stranger, and stays known" {
-  var rig = Rig.with_failed_gateway(Settings {})
+  var rig = Rig.with_failed_gateway()
   message = each(announcement(mac(gateway), ip(gateway)), reply(mac(gateway), ip(gateway)))
   expect rig.wait(5s) == [] and rig.hear(message) == [] and rig.status(gateway) is none
   if each(true, false) {
@@ -1028,11 +848,11 @@ test "a dead owner gets packets for 3 s after a rival is heard, or else after it
   var rig = Rig.with_confirmed([gateway])
   _ = rig.wait_until(21s)
   is_announced = each(true, false)
-  if is_announced { _ = rig.hear(announcement(mac(7), ip(gateway))) }
+  if is_announced { _ = rig.hear(announcement(mac(rival), ip(gateway))) }
   while rig.now < 1m and rig.send(ip(gateway), 1).has(:packet(mac(gateway), 1)) {
     _ = rig.wait(10ms)
   }
 
   expect rig.now == if is_announced { 24s } else { 53s }
-  expect rig.hear(reply(mac(7), ip(gateway))) == [:packet(mac(7), 1)]
+  expect rig.hear(reply(mac(rival), ip(gateway))) == [:packet(mac(rival), 1)]
 }
