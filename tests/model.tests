@@ -3,10 +3,9 @@
 import random
 import ../arp { Message }
 import ../helpers { at, reply, request }
-import ../neighbors { Host, Mac, Output, SearchLimit, Settings, Status }
+import ../neighbors { Mac, SearchLimit, Settings, Status }
 import ../test/common { ip, mac }
-
-type Outputs = List<Output<Int>>
+import ./rig { Outputs, Rig }
 
 // A question is open while `tries` is above 0. `until` is when that question, a confirmation or a
 // failure runs out.
@@ -24,7 +23,7 @@ type Neighbor {
 // The neighbors are in the order that they last changed, and the packets in order of arrival.
 type Model {
   settings: Settings,
-  now: Duration = 10s,
+  now: Duration,
   neighbors: List<Neighbor> = [],
   parked: List<(Int, Int)> = [],
   searches: List<Int> = [],  // In the order that they were opened.
@@ -228,52 +227,47 @@ test "a host agrees with the plain version" (
     search_limit,
   }
 
-  var host = Host<Int>.new(mac(1), settings)
-  var model = Model { settings, allowance: count * interval }
-  host.claim_address(ip(1), at(0s), _ => {})
-  while host.next_deadline() is some(due) {
-    host.tick(due, _ => {})
-  }
+  var rig = Rig.ready(settings)
+  var model = Model { settings, now: rig.now, allowance: count * interval }
 
   // Forgetting cuts inquiries short, so half of the runs go without it.
   choices = each(10, 11)
   honesty = each(0.8, 0.5)
   for step in 0..300 {
-    var outputs = Outputs()
     n = 2 + rng.below(5)
-    match rng.below(choices) {
+    outputs = match rng.below(choices) {
       0..=4 => {
-        host.send(ip(n), step, at(model.now), (take out) => outputs.push(out))
         model.send(n, step)
+        rig.send(ip(n), step)
       }
       5..=6 => {
         claimant = if rng.chance(honesty) { n } else { 20 }
         kind = if rng.chance(0.5) { Kind.answer } else { Kind.all[rng.below(4)] }
-        host.receive(
-          message(n, claimant, kind).encode(),
-          at(model.now),
-          (take out) => outputs.push(out),
-        )
         model.hear(n, claimant, kind)
+        rig.hear(message(n, claimant, kind))
       }
-      7 => model.wait(rng.below(4) * 500ms)  // The caller is late to tick.
+      7 => {
+        model.wait(rng.below(4) * 500ms)  // The caller is late to tick.
+        rig.now = model.now
+        Outputs()
+      }
       10 => {
-        host.forget_neighbor(ip(n), (take out) => outputs.push(out))
         model.forget(n)
+        rig.forget(ip(n))
       }
       else => {
         model.wait(rng.below(3) * 500ms)
-        host.tick(at(model.now), (take out) => outputs.push(out))
         model.tick()
+        rig.now = model.now
+        rig.tick()
       }
     }
 
     expect outputs == replace(edit model.outputs, [])
-    expect host.parked_count() == model.parked.size and host.search_count() == model.searches.size
-    expect host.next_deadline()
+    expect rig.host.parked_count() == model.parked.size
+    expect rig.host.search_count() == model.searches.size
+    expect rig.host.next_deadline()
       == model.neighbors.filter(it => it.tries > 0).map(it => at(it.until)).min()
-    for other in 2..7 {
-      expect host.status(ip(other), at(model.now)) == model.status(other)
-    }
+    for other in 2..7 { expect rig.status(other) == model.status(other) }
   }
 }

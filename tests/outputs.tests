@@ -5,6 +5,7 @@ import ../arp { Message }
 import ../helpers { at }
 import ../neighbors { Host, Ip, Mac, Output, SearchLimit, Settings, Standing }
 import ../test/common { ip, mac }
+import ./rig { Outputs }
 
 type Watch {
   owed: List<(Ip, Int)> = [],            // The packets that haven't come back, oldest first.
@@ -58,7 +59,7 @@ test "a host's outputs keep the rules, whatever its caller does" (
     Host<Int>.new(mac(1), Settings { max_neighbors, max_parked, confirmed_for: 5s, search_limit })
   var watch = Watch {}, rng = random.new(seed), now = at(0s)
   for step in 0..600 {
-    var outputs = List<Output<Int>>()
+    var outputs = Outputs()
     choice = if host.standing() is :no_address and rng.chance(0.3) { 0 } else { rng.below(105) }
     match choice {
       0 => host.claim_address(ip(1 + rng.below(2)), now, out => outputs.push(out))
@@ -102,7 +103,7 @@ test "a host's outputs keep the rules, whatever its caller does" (
   // No packet waits for ever.
   for _ in 0..1000 {
     due = host.next_deadline() else break
-    var outputs = List<Output<Int>>()
+    var outputs = Outputs()
     host.tick(due, out => outputs.push(out))
     for out in outputs { watch.see(out, host.standing()) }
   }

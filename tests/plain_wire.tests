@@ -1,9 +1,10 @@
 // Compares a Wire with a plain version, which looks at every host for each frame and each deadline.
 // For the same seed they have to give the same events, in the same order.
 import random
-import ../neighbors { Host, Ip, Mac, Output, SearchLimit, Settings }
+import ../neighbors { Host, Ip, Mac, SearchLimit, Settings }
 import ../test/common { ip, mac }
 import ../wire { Conditions, Event, Payload, Wire }
+import ./rig { Outputs }
 
 type Frame { arrival: Duration, from: Size, to: Mac, payload: Payload<Int> }
 
@@ -18,12 +19,8 @@ type PlainWire {
 }
 
 // Makes a call on a host, records its outputs, and puts its frames on the wire.
-fn PlainWire.call(
-  edit self,
-  host: Size,
-  call: fn(edit Host<Int>, MonotonicTime, edit List<Output<Int>>),
-) {
-  var outputs = List<Output<Int>>()
+fn PlainWire.call(edit self, host: Size, call: fn(edit Host<Int>, MonotonicTime, edit Outputs)) {
+  var outputs = Outputs()
   call(edit @hosts[host], MonotonicTime.distant_past() + @elapsed, edit outputs)
   for out in outputs {
     if out is :packet(to, packet) { @launch(host, to, :packet(packet)) }

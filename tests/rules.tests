@@ -3,9 +3,10 @@
 import random
 import ../arp
 import ../helpers { at }
-import ../neighbors { Host, Ip, Mac, Settings }
+import ../neighbors { Ip, Mac, Settings }
 import ../test/common { ip, mac }
 import ../wire { Conditions, Event, Wire }
+import ./rig { Rig }
 
 const host_count = 5
 
@@ -114,14 +115,10 @@ test "the rules hold on a bad wire" (
 type Offset = Int where 0 <= it < 28
 
 test "damaged messages do no harm" (damages: List<(Offset, u8)>) {
-  var host = Host<Int>.new(mac(1), Settings { max_neighbors: 2 }), returned = 0
-  host.claim_address(ip(1), at(0s), _ => {})
-  while host.next_deadline() is some(due) {
-    host.tick(due, _ => {})
-  }
-
+  var rig = Rig.ready(Settings { max_neighbors: 2 }), returned = 0
+  edit host = rig.host
   for step, (offset, byte) in damages {
-    now = at(10s + step * 1s)
+    now = at(20s + step * 1s)
     var bytes = helpers.reply(mac(2), ip(2)).encode()
     bytes[offset] = byte
     host.send(ip(2), step, now, out => returned += Int(out is :packet(_, _) | :dropped(_, _, _)))

@@ -1,9 +1,10 @@
 // Watches for harm that a scan of dead addresses does to a host with a search limit.
 import random
-import ../helpers { announcement, at, reply, request }
-import ../neighbors { Host, Ip, Mac, Output, SearchLimit, Settings }
+import ../neighbors { Ip, Output, SearchLimit, Settings }
 import ../test/common { ip, mac }
 import ../wire { Wire }
+import ./rig { Outputs, who_has }
+import ./twins { Twins }
 
 const first_dead = 1000
 
@@ -15,31 +16,6 @@ fn is_about_a_dead_address(out: Output<Int>) -> Bool {
   }
 }
 
-// Two hosts that get the same calls, except that only one is scanned.
-type Twins { quiet: Host<Int>, scanned: Host<Int> }
-
-fn Twins.both(edit self, call: fn(edit Host<Int>, edit List<Output<Int>>)) {
-  var expected = List<Output<Int>>(), outputs = List<Output<Int>>()
-  call(edit @quiet, edit expected)
-  call(edit @scanned, edit outputs)
-  expect outputs.filter(out => not is_about_a_dead_address(out)) == expected
-}
-
-fn host_knowing(known: [Int], settings: Settings) -> Host<Int> {
-  var host = Host<Int>.new(mac(1), settings)
-  host.claim_address(ip(1), at(0s), _ => {})
-  while host.next_deadline() is some(due) {
-    host.tick(due, _ => {})
-  }
-
-  for n in known {
-    host.send(ip(n), 0, at(10s), _ => {})
-    host.receive(reply(mac(n), ip(n)).encode(), at(10s), _ => {})
-  }
-
-  host
-}
-
 type Small = Int where 1 <= it <= 6
 
 test "a scan changes nothing for the known neighbors" (
@@ -48,7 +24,7 @@ test "a scan changes nothing for the known neighbors" (
   count: Small,
   max_parked: Small,
 ) {
-  var rng = random.new(seed), now = at(10s)
+  var rng = random.new(seed)
   known = List.filled_by(known_count, n => n + 2)
   interval = rng.below(3) * 200ms
   search_limit = SearchLimit { count, interval }
@@ -60,47 +36,41 @@ test "a scan changes nothing for the known neighbors" (
     search_limit,
   }
 
-  var twins = Twins { quiet: host_knowing(known, settings), scanned: host_knowing(known, settings) }
-  var openings = List<MonotonicTime>()
+  var twins = Twins.new(known, settings), openings = List<Duration>()
   for step in 0..500 {
     n = rng.choice(known) else break
-    match rng.below(10) {
-      0..=3 => twins.scanned.send(ip(first_dead + rng.below(12)), step, now, out => {
-        expect is_about_a_dead_address(out)
-        if out is :arp(_, _) { openings.push(now) }
-      })
+    (expected, outputs) = match rng.below(10) {
+      0..=3 => {
+        scan = twins.disturbed.send(ip(first_dead + rng.below(12)), step)
+        for out in scan {
+          if out is :arp(_, _) { openings.push(twins.disturbed.now) }
+        }
+
+        (Outputs(), scan)
+      }
       4..=6 => {
-        status = twins.quiet.status(ip(n), now)
+        status = twins.calm.status(n)
         would_wait = status is none | some(:unresolved)
-        if would_wait and 2 * (twins.quiet.parked_count() + 1) > max_parked { continue }
-        twins.both((edit host, edit outputs) => {
-          host.send(ip(n), step, now, out => outputs.push(out))
+        if would_wait and 2 * (twins.calm.host.parked_count() + 1) > max_parked { continue }
+        (calm, scanned) = twins.send(n, step)
 
-          // Neither twin ever stops asking for a known neighbor, even one that has failed.
-          question = request(mac(1), ip(1), ip(n))
-          if status is none {
-            expect outputs.first() == :arp(Mac.broadcast(), question.encode())
-          }
-        })
+        // Neither twin ever stops asking for a known neighbor, even one that has failed.
+        if status is none {
+          expect calm.first() == who_has(n) and scanned.first() == who_has(n)
+        }
+
+        (calm, scanned)
       }
-      7 => {
-        owner = mac(20 + rng.below(3))
-        message = if rng.chance(0.8) { reply(owner, ip(n)) } else { announcement(owner, ip(n)) }
-        twins.both((edit host, edit outputs) => {
-          host.receive(message.encode(), now, out => outputs.push(out)) catch e { panic("{e}") }
-        })
-      }
-      else => {
-        now += rng.below(3) * 250ms
-        twins.both((edit host, edit outputs) => host.tick(now, out => outputs.push(out)))
-      }
+      7 => twins.hear_any_claim(edit rng, n, 3)
+      else => twins.tick_soon(edit rng)
     }
 
+    expect outputs.filter(out => not is_about_a_dead_address(out)) == expected
     for other in known {
-      expect twins.scanned.status(ip(other), now) == twins.quiet.status(ip(other), now)
+      expect twins.disturbed.status(other) == twins.calm.status(other)
     }
 
-    expect twins.quiet.search_count() == 0 and twins.scanned.search_count() <= count
+    expect twins.calm.host.search_count() == 0 and twins.disturbed.host.search_count() <= count
   }
 
   // No stretch of time has more searches than a full allowance and its refills.

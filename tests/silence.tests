@@ -1,10 +1,10 @@
 // Watches for hosts that go on talking when nobody has a packet to send.
 import random
 import ../arp { Message }
-import ../helpers { at }
-import ../neighbors { Host, Mac, Output, SearchLimit, Settings }
+import ../neighbors { Mac, SearchLimit, Settings }
 import ../test/common { ip, mac }
 import ../wire { Conditions, Event, Wire }
+import ./rig { Rig }
 
 fn plug_in_only(edit wire: Wire<Int>, plugged: [Size]) {
   for host in 0..wire.hosts.size { wire.set_plugged(host, plugged.has(host)) }
@@ -48,7 +48,7 @@ test "two halves with the same two addresses report the duplicate, and fall sile
   expect_silent_hour(edit wire)
 }
 
-test "so do four hosts that each know the next as the other address's owner" {
+test "four hosts that each take the next for the other address's owner fall silent" {
   var wire = two_halves([1, 2, 3, 4], each(1ms, 0s))
   for host in 0..4 {
     next = (host + 1) % 4
@@ -92,25 +92,19 @@ test "after its last packet, a neighbor gets at most one more recheck, whatever 
 ) {
   search_limit = each(none, some(SearchLimit { count: 2, interval: 1s }))
   settings = Settings { max_neighbors, tries, confirmed_for: 4s, failed_for: 2s, search_limit }
-  var host = Host<Int>.new(mac(1), settings), asked = Map<u32, Asked>()
-  host.claim_address(ip(1), at(0s), _ => {})
-  while host.next_deadline() is some(due) {
-    host.tick(due, _ => {})
-  }
-
-  var rng = random.new(seed), now = at(10s)
+  var rig = Rig.ready(settings), rng = random.new(seed), asked = Map<u32, Asked>()
   for _ in 0..1000 {
-    var outputs = List<Output<Int>>()
     neighbor = ip(2 + rng.below(3))
     choice = rng.below(20)
-    match choice {
+    outputs = match choice {
       0 => {
-        host.send(neighbor, 0, now, _ => {})
+        _ = rig.send(neighbor, 0)
         asked[u32(neighbor)] = Asked {}
+        continue
       }
       1..=4 => {
-        now += rng.below(4) * 500ms
-        host.tick(now, out => outputs.push(out))
+        rig.now += rng.below(4) * 500ms
+        rig.tick()
       }
       else => {
         message = Message {
@@ -120,7 +114,7 @@ test "after its last packet, a neighbor gets at most one more recheck, whatever 
           target_ip: if rng.chance(0.7) { ip(1) } else { neighbor },
         }
 
-        host.receive(message.encode(), now, out => outputs.push(out))
+        rig.hear(message)
       }
     }
 
