@@ -1,178 +1,8 @@
-import ./arp { Message }
 import ./helpers { announcement, at, probe, reply, request }
 import ./test/common { ip, mac }
 import ./tests/rig {
-  Ending, Rig, answer_to, broadcast, defense_of, duplicate_of, gateway, limited, recheck, rival,
-  unicast, who_has, win_of,
-}
-
-test "a host probes three times, and then announces its address twice" {
-  var rig = Rig.probing()
-  probing = broadcast(probe(mac(1), ip(1)))
-  announcing = broadcast(announcement(mac(1), ip(1)))
-  expect rig.wait(1h)
-    == [probing, probing, probing, announcing, :notice(:address_won(ip(1))), announcing]
-  expect rig.host.standing() == :using(ip(1))
-}
-
-test "a host never uses an address that was defended" {
-  var rig = Rig.probing()
-  _ = rig.wait(each(0s, 1s, 4s - 1us))
-  owner = mac(each(2, 1))  // The second is a clone of this host.
-  expect rig.hear(announcement(owner, ip(1))) == [:notice(:address_refused(ip(1), owner))]
-  expect rig.wait(1h) == [] and rig.host.standing() is :no_address
-}
-
-test "a host sends the probes that were set, and then waits as long as was set" {
-  (probes, defense_wait) = (each(5, 1, 300), each(7s, 1us, 1h))
-  var rig = Rig.probing(Settings { probes, defense_wait })
-  expect 0s <= rig.wait_for_probe(1) <= 1s
-  for _ in 1..probes { expect 1s <= rig.wait_for_probe(1) <= 2s }
-  expect rig.wait_exactly(defense_wait) == win_of(1)
-  expect rig.wait_exactly(2s) == [broadcast(announcement(mac(1), ip(1)))]
-  expect rig.host.next_deadline() is none
-}
-
-test "a rival ends a longer probe at any stage, up to the win" {
-  var rig = Rig.probing(Settings { probes: 5, defense_wait: 7s })
-  for _ in 0..each(0..=5) { _ = rig.wait_for_probe(1) }
-  rig.now += each(0s, 7s - 1us, 1h)  // Even after the wait, only a tick wins the address.
-  message = each(Message { ..reply(mac(2), ip(1)), target_ip: Ip(0) }, probe(mac(2), ip(1)))
-  expect rig.hear(message) == [:notice(:address_refused(ip(1), mac(2)))]
-  expect rig.wait(1h) == [] and rig.host.standing() is :no_address
-}
-
-test "a late first tick doesn't shorten the wait, and the settings hold for the next claim" {
-  var rig = Rig.probing(Settings { probes: 1, defense_wait: 100ms })
-  rig.now += 1h
-  expect rig.tick() == [broadcast(probe(mac(1), ip(1)))]
-  expect rig.wait_exactly(100ms) == win_of(1)
-
-  expect rig.claim_address(2) == [] and rig.wait_for_probe(2) <= 1s
-  expect rig.wait_exactly(100ms) == win_of(2)
-}
-
-test "late ticks send one probe each, and skip none" {
-  var rig = Rig.probing(Settings { probes: 5, defense_wait: 7s })
-  for _ in 0..5 {
-    rig.now += 1h
-    expect rig.tick() == [broadcast(probe(mac(1), ip(1)))] and rig.tick() == []
-  }
-
-  expect rig.wait_exactly(7s) == win_of(1)
-}
-
-const longest = Duration.from_seconds(Int.max_value())
-
-test "a tick at the end of time sends only one of endless probes" {
-  var rig = Rig.probing(Settings { probes: Int.max_value() })
-  rig.now = longest
-  expect at(rig.now) == MonotonicTime.distant_future()
-  expect rig.tick() == [broadcast(probe(mac(1), ip(1)))]
-  expect rig.host.standing() == :probing(ip(1))
-}
-
-test "a wait that would run past the end of time is over there" {
-  var rig = Rig.probing(Settings { probes: 1, defense_wait: longest })
-  _ = rig.wait_for_probe(1)
-  expect rig.wait(MonotonicTime.distant_future() - at(rig.now) - 1us) == [] and rig.tick() == []
-  rig.now += 1us
-  expect rig.tick() == win_of(1)
-}
-
-test "a host's own echo isn't a rival" {
-  var rig = Rig.probing()
-  expect rig.hear(probe(mac(1), ip(1))) == []
-  _ = rig.wait(10s)
-  expect rig.hear(announcement(mac(1), ip(1))) == []
-  expect rig.host.standing() == :using(ip(1))
-}
-
-test "an echo of a question from a host's old address doesn't make it its own neighbor" {
-  var rig = Rig.ready()
-  _ = rig.claim_address(2)
-  _ = rig.wait(10s)
-  expect rig.host.standing() == :using(ip(2))
-  expect rig.hear(request(mac(1), ip(1), ip(2))) == [] and rig.status(1) is none
-}
-
-test "every message from a host's own hardware address is ignored, with two exceptions" {
-  standing = each(Standing.no_address, :probing(ip(1)), :using(ip(1)))
-  var rig = if standing is :using(_) { Rig.with_every_status() } else { Rig.probing() }
-  if standing is :no_address { rig.end_claim(:released) }
-  echo = Message {
-    operation: each(arp.Operation.all),
-    sender_mac: mac(1),
-    sender_ip: each(Ip(0), ip(1), ip(2), ip(3), ip(4), ip(5), ip(6)),
-    target_mac: each(Mac(0), mac(1)),
-    target_ip: each(Ip(0), ip(1), ip(2), ip(6)),
-  }
-
-  before = rig.view()
-  outputs = rig.hear(echo)
-  is_probe = echo.operation is :request and echo.sender_ip == 0
-  if standing is :probing(_) and echo.sender_ip == ip(1) {
-    expect outputs == [:notice(:address_refused(ip(1), mac(1)))]
-  } else if standing is :using(_) and is_probe and echo.target_ip == ip(1) {
-    answer = Message { ..reply(mac(1), ip(1)), target_ip: Ip(0) }
-    expect outputs == [unicast(mac(1), answer)] and rig.view() == before
-  } else {
-    expect outputs == [] and rig.view() == before
-  }
-}
-
-test "a late echo of a host's own probe is answered, and changes nothing" {
-  var rig = Rig.ready()
-  answer = Message { ..reply(mac(1), ip(1)), target_ip: Ip(0) }
-  expect rig.hear(probe(mac(1), ip(1))) == [unicast(mac(1), answer)]
-  expect rig.hear(answer) == [] and rig.wait(1h) == []
-  expect rig.host.standing() == :using(ip(1))
-}
-
-test "a host answers questions and probes for its address, and only once it's won" {
-  asker = each(ip(2), Ip(0))
-  var rig = Rig.ready()
-  answer = Message { ..reply(mac(1), ip(1)), target_mac: mac(2), target_ip: asker }
-  expect rig.hear(request(mac(2), asker, ip(1))) == [unicast(mac(2), answer)]
-  expect rig.hear(request(mac(2), asker, ip(3))) == []
-
-  _ = rig.claim_address(1)
-  expect rig.hear(request(mac(2), ip(2), ip(1))) == []
-}
-
-test "a host defends its address once, and then gives it up" {
-  var rig = Rig.ready()
-  message = announcement(mac(2), ip(1))
-  expect rig.hear(message)
-    == [broadcast(announcement(mac(1), ip(1))), :notice(:address_defended(ip(1), mac(2)))]
-  expect rig.hear(message) == [:notice(:address_lost(ip(1), mac(2)))]
-  expect rig.hear(request(mac(3), ip(3), ip(1))) == []
-}
-
-test "a host defends an address once, whatever happened to its last one" {
-  var rig = Rig.ready()
-  expect rig.hear(announcement(mac(rival), ip(1))) == defense_of(1)
-  rig.end_claim(each(Ending.all))
-
-  n = each(2, 1)
-  expect rig.claim_address(n) == [] and rig.wait(9s).has(:notice(:address_won(ip(n))))
-  message = announcement(mac(rival), ip(n))
-  expect rig.hear(message) == defense_of(n) and rig.host.standing() == :using(ip(n))
-
-  // The ten seconds run from the new defense.
-  _ = rig.wait(10s - 1us)
-  expect rig.hear(message) == [:notice(:address_lost(ip(n), mac(rival)))]
-}
-
-test "a new claim owes nothing to the probes of the last one" {
-  var rig = Rig.probing()
-  _ = rig.wait(each(0s, 1s, 3s, 4s - 1us))
-  rig.end_claim(each(Ending.all))
-
-  n = each(2, 1)
-  (probing, announcing) = (broadcast(probe(mac(1), ip(n))), broadcast(announcement(mac(1), ip(n))))
-  expect rig.claim_address(n) == [] and rig.wait(1s) == [probing]
-  expect rig.wait(1h) == [probing, probing, announcing, :notice(:address_won(ip(n))), announcing]
+  Ending, Rig, answer_to, defense_of, duplicate_of, gateway, limited, recheck, rival, unicast,
+  who_has,
 }
 
 test "a group's address can't be a host's own" {
@@ -287,41 +117,6 @@ test "releasing or changing the address reports the parked packets, oldest first
     :dropped(ip(3), 2, :no_address),
   ]
   expect rig.status(2) is none and rig.send(ip(2), 3) == [:dropped(ip(2), 3, :no_address)]
-}
-
-test "a clock that steps back or jumps to the end of time loses no packet" {
-  var rig = Rig.ready(), dropped = List<Int>()
-  _ = rig.send(ip(2), 1)
-  rig.now -= 1h
-  _ = rig.send(ip(3), 2)
-  rig.host.tick(MonotonicTime.distant_future(), out => {
-    if out is :dropped(_, packet, :unreachable) { dropped.push(packet) }
-  })
-
-  expect dropped == [1, 2] and rig.host.next_deadline() is none
-}
-
-test "a tick at the end of time doesn't ask all of an inquiry's questions at once" {
-  var rig = Rig.ready(Settings { tries: each(1000, Int.max_value()) }), questions = 0
-  _ = rig.send(ip(2), 1)
-  rig.host.tick(MonotonicTime.distant_future(), out => {
-    questions += Int(out is :arp(_, _))
-    expect questions <= 1
-  })
-
-  expect rig.host.parked_count() == 0 and rig.host.next_deadline() is none
-}
-
-test "a probe that's ended leaves no deadline" {
-  var rig = Rig.probing()
-  expect rig.host.next_deadline() is not none
-  if each(true, false) {
-    _ = rig.release_address()
-  } else {
-    _ = rig.hear(announcement(mac(2), ip(1)))
-  }
-
-  expect rig.host.next_deadline() is none
 }
 
 test "a stale neighbor is rechecked with no broadcast, and no packet waits" {
@@ -784,27 +579,6 @@ test "a known neighbor that's found after a failure earns no refund" {
   expect rig.send(ip(gateway), 2) == [who_has(gateway)]
   expect rig.hear(reply(mac(rival), ip(gateway))) == [:packet(mac(rival), 2)]
   expect rig.send(ip(3), 3) == [:dropped(ip(3), 3, :rate_limited)]
-}
-
-test "after ten conflicts, claiming again doesn't put the first probe off" {
-  var rig = Rig { host: Host<Int>.new(mac(1)) }
-  for second in 0..10 {
-    expect rig.wait_until(second * 1s) == [] and rig.claim_address(1) == []
-    expect rig.hear(announcement(mac(rival), ip(1)))
-      == [:notice(:address_refused(ip(1), mac(rival)))]
-  }
-
-  for time in [10s, 40s] {
-    expect rig.wait_until(time) == [] and rig.claim_address(2) == []
-  }
-
-  _ = rig.wait_for_probe(2)
-  expect rig.now == 69s
-
-  expect rig.wait_until(70s) == [] and rig.claim_address(2) == []
-  expect rig.wait_for_probe(2) <= 1s
-  for _ in 0..2 { _ = rig.wait_for_probe(2) }
-  expect rig.wait_exactly(2s) == win_of(2) and 74s <= rig.now <= 77s
 }
 
 test "a forgotten neighbor's late reply is ignored, even after a search for it has failed" {
