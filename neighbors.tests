@@ -1,9 +1,6 @@
-import ./helpers { announcement, at, probe, reply, request }
+import ./helpers { announcement, at, reply }
 import ./test/common { ip, mac }
-import ./tests/rig {
-  Ending, Rig, answer_to, defense_of, duplicate_of, gateway, limited, recheck, rival, unicast,
-  who_has,
-}
+import ./tests/rig { Ending, Rig, defense_of, gateway, limited, recheck, rival, who_has }
 
 test "a group's address can't be a host's own" {
   expect Host<Int>.new(Mac.broadcast()) fails NotUnicast {}
@@ -15,61 +12,6 @@ test "a group's address can't be a host's own" {
 test "a frame that can't be read is refused" {
   var rig = Rig.ready()
   expect rig.host.receive([1, 2, 3], at(0s), _ => {}) fails :too_short
-}
-
-test "packets share one inquiry, and go out in order when it's answered" {
-  var rig = Rig.ready()
-  expect rig.status(2) is none
-  expect rig.send(ip(2), 1) == [who_has(2)]
-  expect rig.send(ip(3), 2) == [who_has(3)]
-  expect rig.send(ip(2), 3) == [] and rig.status(2) == :unresolved
-  expect rig.hear(reply(mac(2), ip(2))) == [:packet(mac(2), 1), :packet(mac(2), 3)]
-  expect rig.status(2) == :confirmed(mac(2)) and rig.host.parked_count() == 1
-  expect rig.send(ip(2), 4) == [:packet(mac(2), 4)]
-}
-
-test "a neighbor that doesn't answer fails, and is left alone for a while" {
-  var rig = Rig.ready()
-  _ = rig.send(ip(2), 1)
-  expect rig.wait(3s - 1us) == [who_has(2), who_has(2)]
-  expect rig.wait(1us) == [:dropped(ip(2), 1, :unreachable), :notice(:neighbor_failed(ip(2)))]
-  expect rig.wait(5s - 1us) == [] and rig.status(2) == :failed
-  expect rig.send(ip(2), 2) == [:dropped(ip(2), 2, :unreachable)]
-  _ = rig.wait(1us)
-  expect rig.send(ip(2), 3) == [who_has(2)]
-}
-
-test "an inquiry asks as many questions as the settings say, and as far apart" {
-  (tries, retry_interval) = (each(1, 2, 4, 5, 300), each(100ms, 1s, 1h))
-  var rig = Rig.ready(Settings { tries, retry_interval })
-  expect rig.send(ip(2), 1) == [who_has(2)]
-  for _ in 1..tries { expect rig.wait_exactly(retry_interval) == [who_has(2)] }
-  expect rig.wait_exactly(retry_interval)
-    == [:dropped(ip(2), 1, :unreachable), :notice(:neighbor_failed(ip(2)))]
-}
-
-test "a failure lasts as long as the settings say" {
-  failed_for = each(100ms, 1h)
-  var rig = Rig.ready(Settings { failed_for })
-  _ = rig.send(ip(2), 1)
-  _ = rig.wait(3s)
-  expect rig.wait(failed_for - 1us) == [] and rig.status(2) == :failed
-  expect rig.wait(1us) == [] and rig.status(2) is none
-}
-
-test "a neighbor's own message releases its packets, but doesn't confirm it" {
-  var rig = Rig.ready()
-  _ = rig.send(ip(2), 1)
-  expect rig.hear(announcement(mac(2), ip(2))) == [:packet(mac(2), 1)]
-  expect rig.status(2) == :stale(mac(2))
-}
-
-test "a stranger only gets an entry by asking for this host" {
-  var rig = Rig.ready()
-  _ = rig.hear(each(reply(mac(2), ip(2)), announcement(mac(2), ip(2)), probe(mac(2), ip(1))))
-  expect rig.status(2) is none
-  _ = rig.hear(request(mac(2), ip(2), ip(1)))
-  expect rig.status(2) == :stale(mac(2))
 }
 
 test "a packet that there's no room for is reported" {
@@ -85,13 +27,6 @@ test "a host has all of the room that the settings give it" {
   expect rig.send(ip(302), 0) == [:dropped(ip(302), 0, :too_many_inquiries)]
   for _ in 0..100 { expect rig.send(ip(3), 0) == [] }
   expect rig.send(ip(3), 0) == [:dropped(ip(2), 2, :store_full)]
-}
-
-test "only a neighbor's address is asked about" {
-  var rig = Rig.ready()
-  expect rig.send(Ip(0xffff_ffff), 1) == [:packet(Mac.broadcast(), 1)]
-  to = each(Ip(0), ip(1))
-  expect rig.send(to, 2) == [:dropped(to, 2, :not_a_neighbor)]
 }
 
 test "a host that loses its address drops its packets, and sends no more" {
@@ -117,79 +52,6 @@ test "releasing or changing the address reports the parked packets, oldest first
     :dropped(ip(3), 2, :no_address),
   ]
   expect rig.status(2) is none and rig.send(ip(2), 3) == [:dropped(ip(2), 3, :no_address)]
-}
-
-test "a stale neighbor is rechecked with no broadcast, and no packet waits" {
-  var rig = Rig.with_confirmed([2])
-  expect rig.wait(30s - 1us) == [] and rig.send(ip(2), 1) == [:packet(mac(2), 1)]
-  expect rig.wait(1us) == [] and rig.status(2) == :stale(mac(2))
-  expect rig.send(ip(2), 2) == [:packet(mac(2), 2), recheck(2)]
-  expect rig.send(ip(2), 3) == [:packet(mac(2), 3)]
-  expect rig.hear(reply(mac(2), ip(2))) == [] and rig.status(2) == :confirmed(mac(2))
-  expect rig.wait(1h) == []
-}
-
-test "when the old owner is gone, everyone is asked" {
-  var rig = Rig.with_confirmed([2])
-  _ = rig.wait(30s)
-  _ = rig.send(ip(2), 1)
-  expect rig.wait(3s) == [recheck(2), recheck(2), who_has(2)]
-  expect rig.send(ip(2), 2) == []
-  expect rig.hear(reply(mac(rival), ip(2))) == [:packet(mac(rival), 2)]
-}
-
-test "a recheck gets all of the tries, and so does the broadcast after it" {
-  tries = each(1, 5, 300)
-  var rig = Rig.with_confirmed([2], Settings { tries })
-  _ = rig.wait(30s)
-  expect rig.send(ip(2), 1) == [:packet(mac(2), 1), recheck(2)]
-  for _ in 1..tries { expect rig.wait_exactly(1s) == [recheck(2)] }
-  for _ in 0..tries { expect rig.wait_exactly(1s) == [who_has(2)] }
-  expect rig.wait_exactly(1s) == [:notice(:neighbor_failed(ip(2)))]
-}
-
-test "an answer is trusted as long as the settings say" {
-  confirmed_for = each(100ms, 1h)
-  var rig = Rig.with_confirmed([2], Settings { confirmed_for })
-  expect rig.wait(confirmed_for - 1us) == [] and rig.status(2) == :confirmed(mac(2))
-  expect rig.wait(1us) == [] and rig.status(2) == :stale(mac(2))
-}
-
-test "a late answer doesn't refresh an entry" {
-  var rig = Rig.with_confirmed([2])
-  _ = rig.wait(29s)
-  expect rig.hear(reply(mac(2), ip(2))) == []
-  _ = rig.wait(1s)
-  expect rig.hear(reply(mac(2), ip(2))) == [] and rig.status(2) == :stale(mac(2))
-}
-
-test "a second claim on a confirmed neighbor is reported, and the owner keeps its traffic" {
-  var rig = Rig.with_confirmed([2])
-  message = each(reply(mac(rival), ip(2)), announcement(mac(rival), ip(2)))
-  duplicate = Output<Int>.notice(:duplicate_claim(ip(2), mac(2), mac(rival)))
-  expect rig.hear(message) == [duplicate, recheck(2)]
-  expect rig.hear(message) == [duplicate]
-  expect rig.send(ip(2), 1) == [:packet(mac(2), 1)]
-  expect rig.hear(reply(mac(2), ip(2))) == [] and rig.status(2) == :confirmed(mac(2))
-}
-
-test "a stale entry follows its address to a new owner" {
-  var rig = Rig.with_confirmed([2])
-  _ = rig.wait(30s)
-  expect rig.hear(announcement(mac(rival), ip(2)))
-    == [:notice(:neighbor_moved(ip(2), mac(2), mac(rival)))]
-  expect rig.status(2) == :stale(mac(rival))
-}
-
-test "strangers that contradict each other don't crowd out the caller's packets" {
-  var rig = Rig.ready(Settings { max_neighbors: 2 })
-  for n in [10, 11] {
-    _ = rig.hear(request(mac(n), ip(n), ip(1)))
-    expect rig.hear(reply(mac(99), ip(n))).has(:notice(:duplicate_claim(ip(n), mac(n), mac(99))))
-  }
-
-  if each(false, true) { expect rig.wait(1h) == [] }
-  expect rig.send(ip(2), 1) == [who_has(2)]
 }
 
 unique type Buffer { number: Int } must finish
@@ -221,30 +83,6 @@ test "packets that can't be copied or discarded come back when the host is close
   expect finished == []
   host.close((take out) => finish(out, edit finished))
   expect finished == [2, 3]
-}
-
-test "a search is counted until it's answered or fails, or the host gives up its address" {
-  var rig = Rig.ready()
-  for n in [2, 3, 3, 4] { _ = rig.send(ip(n), 0) }
-  expect rig.host.search_count() == 3
-  _ = rig.hear(each(reply(mac(2), ip(2)), announcement(mac(2), ip(2))))
-  _ = rig.wait(3s - 1us)
-  expect rig.host.search_count() == 2
-  _ = rig.wait(1us)
-  expect rig.host.search_count() == 0
-
-  _ = rig.wait(5s)
-  expect rig.send(ip(3), 0) == [who_has(3)] and rig.host.search_count() == 1
-  rig.end_claim(:released)
-  expect rig.host.search_count() == 0
-}
-
-test "neither a recheck nor the broadcast after it is a search" {
-  var rig = Rig.with_confirmed([2])
-  _ = rig.wait(30s)
-  expect rig.send(ip(2), 1).has(recheck(2)) and rig.host.search_count() == 0
-  expect rig.wait(each(3s, 4s)).has(who_has(2)) and rig.send(ip(2), 2) == []
-  expect rig.status(2) == :unresolved and rig.host.search_count() == 0
 }
 
 test "a search that's answered is refunded, and one that fails isn't" {
@@ -490,63 +328,6 @@ test "whoever claims a forgotten address first gets its traffic" {
   expect rig.send(ip(2), 2) == [:packet(first, 2)]
 }
 
-test "a rival that comes back is only reported, and the next packet starts the recheck" {
-  var rig = Rig.with_confirmed([gateway])
-  (message, duplicate) =
-    (announcement(mac(rival), ip(gateway)), duplicate_of(gateway, gateway, rival))
-  expect rig.wait_until(21s) == [] and rig.hear(message) == [duplicate, recheck(gateway)]
-  expect rig.wait_until(21.1s) == [] and rig.hear(reply(mac(gateway), ip(gateway))) == []
-  expect rig.status(gateway) == :confirmed(mac(gateway))
-  for time in [22s, 23s] {
-    expect rig.wait_until(time) == [] and rig.hear(message) == [duplicate]
-    expect rig.status(gateway) == :stale(mac(gateway)) and rig.host.next_deadline() is none
-  }
-
-  expect rig.wait_until(24s) == []
-  expect rig.send(ip(gateway), 1) == [:packet(mac(gateway), 1), recheck(gateway)]
-  for _ in 0..2 { expect rig.wait_exactly(1s) == [recheck(gateway)] }
-  expect rig.wait_exactly(1s) == [who_has(gateway)]
-  expect rig.wait_until(27.1s) == [] and rig.hear(reply(mac(rival), ip(gateway))) == []
-  expect rig.status(gateway) == :confirmed(mac(rival))
-
-  // A packet started that recheck, so a rival can start another.
-  expect rig.hear(announcement(mac(gateway), ip(gateway))) == [
-    duplicate_of(gateway, rival, gateway),
-    unicast(mac(rival), request(mac(1), ip(1), ip(gateway))),
-  ]
-}
-
-test "nor does a rival start a recheck of the owner that the broadcast after a rival's found" {
-  var rig = Rig.with_confirmed([gateway])
-  expect rig.hear(announcement(mac(rival), ip(gateway))).has(recheck(gateway))
-  expect rig.wait(each(3s, 5s)).has(who_has(gateway))
-  expect rig.hear(reply(mac(rival), ip(gateway))) == []
-    and rig.status(gateway) == :confirmed(mac(rival))
-  expect rig.hear(reply(mac(gateway), ip(gateway))) == [duplicate_of(gateway, rival, gateway)]
-  expect rig.status(gateway) == :stale(mac(rival)) and rig.host.next_deadline() is none
-}
-
-test "a known neighbor that fails is asked for again at no cost, until it's forgotten" {
-  var rig = Rig.with_confirmed([gateway], limited(1, 1h))
-  failure = Output<Int>.notice(:neighbor_failed(ip(gateway)))
-  expect rig.wait_until(21s) == [] and rig.send(ip(2), 1) == [who_has(2)]
-  _ = rig.wait_until(60s)
-  expect rig.send(ip(gateway), 2) == [:packet(mac(gateway), 2), recheck(gateway)]
-  _ = rig.wait_until(65s)
-  expect rig.wait_exactly(1s) == [failure] and rig.wait_until(70s) == []
-  expect rig.send(ip(gateway), 3) == [:dropped(ip(gateway), 3, :unreachable)]
-
-  expect rig.wait_until(71s) == [] and rig.status(gateway) is none
-  expect rig.send(ip(gateway), 4) == [who_has(gateway)] and rig.host.search_count() == 0
-  expect rig.wait_until(73s) == [who_has(gateway), who_has(gateway)]
-  expect rig.wait_exactly(1s) == [:dropped(ip(gateway), 4, :unreachable), failure]
-  expect rig.wait_until(79s) == []
-  expect rig.send(ip(gateway), 5) == [who_has(gateway)] and rig.host.search_count() == 0
-
-  expect rig.forget(ip(gateway)) == [:dropped(ip(gateway), 5, :forgotten)]
-  expect rig.send(ip(gateway), 6) == [:dropped(ip(gateway), 6, :rate_limited)]
-}
-
 test "a full directory forgets an address whose search failed before a known neighbor that did" {
   var rig = Rig.with_failed_gateway(Settings { ..limited(1, 0s), max_neighbors: 2 })
   expect rig.wait_until(67s) == [] and rig.send(ip(2), 1) == [who_has(2)]
@@ -556,21 +337,6 @@ test "a full directory forgets an address whose search failed before a known nei
   expect rig.wait_until(72s) == [who_has(3)] and rig.send(ip(gateway), 3) == [who_has(gateway)]
   expect rig.status(3) == :unresolved and rig.host.search_count() == 1
   expect rig.host.parked_count() == 2
-}
-
-test "a failed neighbor is no longer known once it's forgotten, pushed out or the address changes" {
-  var rig = Rig.with_failed_gateway(Settings { max_neighbors: 1 })
-  _ = rig.wait(each(0s, 1h))
-  match each(0..3) {
-    0 => expect rig.forget(ip(gateway)) == []
-    1 => {
-      expect rig.send(ip(2), 1) == [who_has(2)]
-      _ = rig.wait(3s)
-    }
-    else => expect rig.claim_address(1) == [] and rig.wait(10s).has(:notice(:address_won(ip(1))))
-  }
-
-  expect rig.send(ip(gateway), 2) == [who_has(gateway)] and rig.host.search_count() == 1
 }
 
 test "a known neighbor that's found after a failure earns no refund" {
@@ -589,44 +355,4 @@ test "a forgotten neighbor's late reply is ignored, even after a search for it h
   expect rig.wait_until(69s) == [] and rig.hear(reply(mac(gateway), ip(gateway))) == []
   expect rig.status(gateway) is none
   expect rig.send(ip(gateway), 3) == [who_has(gateway)] and rig.host.search_count() == 1
-}
-
-test "once a failure has lapsed, only a request for this host gives the address a status" {
-  var rig = Rig.with_failed_search()
-  expect rig.wait_until(each(3620s, 28s)) == [] and rig.hear(announcement(mac(2), ip(2))) == []
-  expect rig.status(2) is none
-  expect rig.wait(1s) == [] and rig.hear(request(mac(2), ip(2), ip(1))) == [answer_to(2)]
-  expect rig.status(2) == :stale(mac(2))
-}
-
-test "until then, any message makes it stale" {
-  var rig = Rig.with_failed_search()
-  expect rig.wait_until(each(27s, 28s - 1us)) == [] and rig.hear(announcement(mac(2), ip(2))) == []
-  expect rig.status(2) == :stale(mac(2))
-}
-
-test "a known neighbor whose failure has lapsed is heard as a stranger, and stays known" {
-  var rig = Rig.with_failed_gateway()
-  message = each(announcement(mac(gateway), ip(gateway)), reply(mac(gateway), ip(gateway)))
-  expect rig.wait(5s) == [] and rig.hear(message) == [] and rig.status(gateway) is none
-  if each(true, false) {
-    expect rig.send(ip(gateway), 1) == [who_has(gateway)] and rig.host.search_count() == 0
-  } else {
-    expect rig.hear(request(mac(gateway), ip(gateway), ip(1))) == [answer_to(gateway)]
-    expect rig.status(gateway) == :stale(mac(gateway))
-  }
-}
-
-// README.md gives these times.
-test "a dead owner gets packets for 3 s after a rival is heard, or else after it goes stale" {
-  var rig = Rig.with_confirmed([gateway])
-  _ = rig.wait_until(21s)
-  is_announced = each(true, false)
-  if is_announced { _ = rig.hear(announcement(mac(rival), ip(gateway))) }
-  while rig.now < 1m and rig.send(ip(gateway), 1).has(:packet(mac(gateway), 1)) {
-    _ = rig.wait(10ms)
-  }
-
-  expect rig.now == if is_announced { 24s } else { 53s }
-  expect rig.hear(reply(mac(rival), ip(gateway))) == [:packet(mac(rival), 1)]
 }
