@@ -131,6 +131,13 @@ test "an owner defends its address against a host with the same hardware address
   expect wire.hosts[0].standing() == :using(ip(1))
 }
 
+test "hosts with one hardware address both win an address that they claim at the same moment" {
+  var wire = Wire<Int>.new()
+  for _ in 0..2 { wire.claim_address(wire.attach(mac(1)), ip(1)) }
+  expect notices(wire.run_for(1h)) == [(0, :address_won(ip(1))), (1, :address_won(ip(1)))]
+  expect wire.hosts.all(host => host.standing() == :using(ip(1)))
+}
+
 // Host 0 has been using ip(1) for a minute, and host 1 has just claimed it.
 fn contested(conditions: Conditions, seed: Int, newcomer: Settings) -> Wire<Int> {
   var wire = Wire<Int>.new(conditions, seed)

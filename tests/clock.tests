@@ -2,7 +2,7 @@
 import ../helpers { at, probe }
 import ../neighbors { Settings }
 import ../test/common { ip, mac }
-import ./rig { Rig, broadcast, win_of }
+import ./rig { Rig, broadcast, who_has, win_of }
 
 const longest = Duration.from_seconds(Int.max_value())
 
@@ -16,6 +16,18 @@ test "a clock that steps back or jumps to the end of time loses no packet" {
   })
 
   expect dropped == [1, 2] and rig.host.next_deadline() is none
+}
+
+test "a question that's asked after the clock steps back waits behind an earlier one" {
+  var rig = Rig.ready()
+  expect rig.wait_until(3600s) == [] and rig.send(ip(2), 1) == [who_has(2)]
+  rig.now = 20s
+  expect rig.send(ip(3), 2) == [who_has(3)] and rig.host.parked_count() == 2
+  expect rig.host.next_deadline() == at(3601s)
+  rig.now = 21s
+  expect rig.tick() == []
+  rig.now = 3601s
+  expect rig.tick() == [who_has(2), who_has(3)]
 }
 
 test "a tick at the end of time doesn't ask all of an inquiry's questions at once" {

@@ -29,6 +29,13 @@ test "a late echo of a host's own probe is answered, and changes nothing" {
   expect rig.host.standing() == :using(ip(1))
 }
 
+test "a host that claims its own address again is refused by an echo of its announcement" {
+  var rig = Rig.ready()
+  expect rig.claim_address(1) == []
+  expect rig.hear(announcement(mac(1), ip(1))) == [:notice(:address_refused(ip(1), mac(1)))]
+  expect rig.host.standing() is :no_address
+}
+
 test "every message from a host's own hardware address is ignored, with two exceptions" {
   standing = each(Standing.no_address, :probing(ip(1)), :using(ip(1)))
   var rig = if standing is :using(_) { Rig.with_every_status() } else { Rig.probing() }

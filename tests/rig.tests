@@ -49,6 +49,17 @@ pub fn Rig.with_stale(known: [Int], settings: Settings = Settings {}) -> Rig {
   rig
 }
 
+// It's 22 s. The gateway answered a recheck that a rival started, and the rival has just come back.
+pub fn Rig.with_disputed_gateway(settings: Settings = Settings {}) -> Rig {
+  var rig = Rig.with_confirmed([gateway], settings)
+  message = announcement(mac(rival), ip(gateway))
+  duplicate = duplicate_of(gateway, gateway, rival)
+  expect rig.wait_until(21s) == [] and rig.hear(message) == [duplicate, recheck(gateway)]
+  expect rig.wait_until(21.1s) == [] and rig.hear(reply(mac(gateway), ip(gateway))) == []
+  expect rig.wait_until(22s) == [] and rig.hear(message) == [duplicate]
+  rig
+}
+
 // It's 66 s, and the gateway, which was confirmed at 20 s, has just failed.
 pub fn Rig.with_failed_gateway(settings: Settings = Settings {}) -> Rig {
   var rig = Rig.with_stale([gateway], settings)

@@ -1,4 +1,5 @@
 // What a host does when a rival claims a neighbor's address.
+import ../arp { Message }
 import ../helpers { announcement, reply, request }
 import ../neighbors { Output, Settings }
 import ../test/common { ip, mac }
@@ -20,6 +21,16 @@ test "a stale entry follows its address to a new owner" {
   expect rig.hear(announcement(mac(rival), ip(2)))
     == [:notice(:neighbor_moved(ip(2), mac(2), mac(rival)))]
   expect rig.status(2) == :stale(mac(rival))
+}
+
+test "a rival's reply to this host leaves a stale owner in place, but one to a third host doesn't" {
+  var rig = Rig.with_stale([gateway])
+  message = reply(mac(rival), ip(gateway))
+  expect rig.hear(message) == [duplicate_of(gateway, gateway, rival)]
+  expect rig.status(gateway) == :stale(mac(gateway)) and rig.wait_until(61s) == []
+  expect rig.hear(Message { ..message, target_ip: ip(3) })
+    == [:notice(:neighbor_moved(ip(gateway), mac(gateway), mac(rival)))]
+  expect rig.status(gateway) == :stale(mac(rival))
 }
 
 test "a rival that comes back is only reported, and the next packet starts the recheck" {
@@ -48,6 +59,15 @@ test "a rival that comes back is only reported, and the next packet starts the r
   ]
 }
 
+test "an owner whose rival came back keeps its traffic, however long the next packet takes" {
+  var rig = Rig.with_disputed_gateway()
+  expect rig.wait_until(3600s) == [] and rig.hear(announcement(mac(gateway), ip(gateway))) == []
+  expect rig.wait_until(3601s) == []
+  expect rig.hear(announcement(mac(rival), ip(gateway))) == [duplicate_of(gateway, gateway, rival)]
+  expect rig.wait_until(3602s) == []
+  expect rig.send(ip(gateway), 1) == [:packet(mac(gateway), 1), recheck(gateway)]
+}
+
 test "a rival starts no recheck of an owner that the broadcast after a rival's recheck found" {
   var rig = Rig.with_confirmed([gateway])
   expect rig.hear(announcement(mac(rival), ip(gateway))).has(recheck(gateway))
@@ -56,6 +76,22 @@ test "a rival starts no recheck of an owner that the broadcast after a rival's r
     and rig.status(gateway) == :confirmed(mac(rival))
   expect rig.hear(reply(mac(gateway), ip(gateway))) == [duplicate_of(gateway, rival, gateway)]
   expect rig.status(gateway) == :stale(mac(rival)) and rig.host.next_deadline() is none
+}
+
+test "a rival can start another recheck once a packet has found a neighbor that failed its last" {
+  var rig = Rig.with_confirmed([gateway])
+  message = announcement(mac(rival), ip(gateway))
+  duplicate = duplicate_of(gateway, gateway, rival)
+  expect rig.wait_until(21s) == [] and rig.hear(message) == [duplicate, recheck(gateway)]
+  for _ in 0..2 { expect rig.wait_exactly(1s) == [recheck(gateway)] }
+  for _ in 0..3 { expect rig.wait_exactly(1s) == [who_has(gateway)] }
+  expect rig.wait_exactly(1s) == [:notice(:neighbor_failed(ip(gateway)))] and rig.now == 27s
+
+  expect rig.wait_until(32s) == [] and rig.send(ip(gateway), 1) == [who_has(gateway)]
+  expect rig.host.parked_count() == 1 and rig.host.search_count() == 0
+  expect rig.wait_until(32.1s) == []
+  expect rig.hear(reply(mac(gateway), ip(gateway))) == [:packet(mac(gateway), 1)]
+  expect rig.wait_until(33s) == [] and rig.hear(message) == [duplicate, recheck(gateway)]
 }
 
 // README.md gives these times.
