@@ -12,7 +12,7 @@ const block_size = 64
 const row_bits = 10
 
 // For one hash of an address, the hosts that may have such an address, or an entry for one.
-type Row { owners: u64 = 0, knowers: u64 = 0 }
+type Row { owners: u64 = 0, entry_holders: u64 = 0 }
 
 pub type Audience {
   unplugged: List<u64> = [],
@@ -24,7 +24,7 @@ pub type Audience {
     every host: Size {
       every ip: Ip {
         (@may_own(host, ip) or not (old self).may_own(host, ip))
-          and (@may_know(host, ip) or not (old self).may_know(host, ip))
+          and (@may_have_entry(host, ip) or not (old self).may_have_entry(host, ip))
       }
     }
   }
@@ -33,14 +33,14 @@ pub spec fn Audience.may_own(self, host: Int, address: Ip) -> Bool {
   has_bit(@row_for(host / block_size, address).owners, host % block_size)
 }
 
-pub spec fn Audience.may_know(self, host: Int, neighbor: Ip) -> Bool {
-  has_bit(@row_for(host / block_size, neighbor).knowers, host % block_size)
+pub spec fn Audience.may_have_entry(self, host: Int, neighbor: Ip) -> Bool {
+  has_bit(@row_for(host / block_size, neighbor).entry_holders, host % block_size)
 }
 
 pub spec fn Audience.may_concern(self, host: Int, message: Message) -> Bool {
   @may_own(host, message.target_ip)
     or (message.sender_ip != 0
-      and (@may_own(host, message.sender_ip) or @may_know(host, message.sender_ip)))
+      and (@may_own(host, message.sender_ip) or @may_have_entry(host, message.sender_ip)))
 }
 
 spec fn Audience.row_for(self, block: Int, address: Ip) -> Row {
@@ -111,27 +111,27 @@ pub fn Audience.note_owner(edit self, host: Size, address: Ip) {
   owners = union(owners, bit(host))
 }
 
-pub fn Audience.note_knower(edit self, host: Size, neighbor: Ip) {
-  claim @may_know(host, neighbor)
+pub fn Audience.note_entry(edit self, host: Size, neighbor: Ip) {
+  claim @may_have_entry(host, neighbor)
 
-  edit knowers = @rows[row(host / block_size, neighbor)].knowers
-  knowers = union(knowers, bit(host))
+  edit entry_holders = @rows[row(host / block_size, neighbor)].entry_holders
+  entry_holders = union(entry_holders, bit(host))
 }
 
 // Lists, in order, the hosts that aren't mere bystanders to a broadcast: the one that it's from,
 // those that are unplugged, and those that may react to its message, if it has one.
 pub fn Audience.list_exceptions(self, from: Size, message: Message?, edit list: List<Size>) {
   claim every host: Size {
-    if message is some(known) and @may_concern(host, known) { list.has(host) }
+    if message is some(heard) and @may_concern(host, heard) { list.has(host) }
   }
 
   list.clear()
   for block, unplugged in @unplugged {
     var hosts = unplugged | if from / block_size == block { bit(from) } else { 0 }
-    if message is some(known) { hosts = union(hosts, @concerned(block, known)) }
+    if message is some(heard) { hosts = union(hosts, @concerned(block, heard)) }
     while hosts != 0 {
       invariant every host: Size {
-        if host / block_size <= block and message is some(known) and @may_concern(host, known) {
+        if host / block_size <= block and message is some(heard) and @may_concern(host, heard) {
           list.has(host) or (host / block_size == block and has_bit(hosts, host % block_size))
         }
       }
@@ -151,7 +151,7 @@ inline fn Audience.concerned(self, block: Size, message: Message) -> u64 {
 
   // A probe's sender is 0.0.0.0, which is nobody's address and has no entry.
   sender = if message.sender_ip == 0 { Row {} } else { @rows[row(block, message.sender_ip)] }
-  union(union(sender.owners, sender.knowers), @rows[row(block, message.target_ip)].owners)
+  union(union(sender.owners, sender.entry_holders), @rows[row(block, message.target_ip)].owners)
 }
 
 fn bit(host: Size) -> u64 {

@@ -26,10 +26,10 @@ test "a broadcast reaches the other hosts that are plugged in" {
   expect audience.exceptions(0, none) == [0]
 }
 
-test "a message concerns the owners of its addresses, and those who know its sender" {
+test "a message concerns the owners of its addresses, and those with an entry for its sender" {
   var audience = audience_of(70)
-  audience.note_knower(3, ip(1))
-  audience.note_knower(4, ip(65))
+  audience.note_entry(3, ip(1))
+  audience.note_entry(4, ip(65))
   expect audience.exceptions(9, request(mac(9), ip(1), ip(65))) == [1, 3, 9, 65]
   expect audience.exceptions(9, probe(mac(9), ip(1))) == [1, 9]
 }

@@ -1,4 +1,7 @@
 // What a host believes about one neighbor, and how a message from that neighbor changes it.
+//
+// A neighbor is known once it has been confirmed or stale, for as long as it keeps its entry. So an
+// address can have an entry without being known, during a search for it or after that has failed.
 import ./addresses { Mac }
 
 // Why an inquiry was opened. The broadcast after a recheck has that recheck's purpose.
@@ -15,8 +18,9 @@ pub type Belief =
   | overheard(Mac)  // It came from a message that didn't answer an open question.
   | disputed(Mac)  // It had a rival after a challenge, and is kept until a packet rechecks it.
   | rechecking(Mac, Purpose)  // The old owner is being asked, and packets still go to it.
-  | silent(MonotonicTime)  // A search failed, and nobody is asked again until that time.
-  | lost(MonotonicTime)  // The same for a known neighbor's inquiry. It's still known afterward.
+  // Nobody answered, so packets are dropped until that time. Then these two differ.
+  | failed_unknown(MonotonicTime)  // It was never known, so the next packet needs a search.
+  | failed_known(MonotonicTime)  // It's still known, so no limit applies to the next inquiry.
 
 // A belief as the package's users see it.
 pub type Status = unresolved | confirmed(Mac) | stale(Mac) | failed
@@ -26,7 +30,7 @@ pub fn Belief.status(self, now: MonotonicTime) -> Status? {
     :asking(_) => :unresolved
     :answered(mac, until, _) if now < until => :confirmed(mac)
     :answered(mac, _, _) | :overheard(mac) | :disputed(mac) | :rechecking(mac, _) => :stale(mac)
-    :silent(until) | :lost(until) => if now < until { :failed } else { none }
+    :failed_unknown(until) | :failed_known(until) => if now < until { :failed } else { none }
   }
 }
 
@@ -68,7 +72,7 @@ pub fn Belief.judge(self, claimant: Mac, is_answer: Bool, now: MonotonicTime) ->
 
   match self {
     :asking(purpose) => if is_answer { :confirm(purpose) } else { :note }
-    :silent(_) | :lost(_) => :note
+    :failed_unknown(_) | :failed_known(_) => :note
     :rechecking(owner, purpose) if owner == claimant and is_answer => :confirm(purpose)
     :rechecking(owner, _) | :disputed(owner) if owner == claimant => :ignore
     :rechecking(owner, _) | :disputed(owner) => :dispute(owner)

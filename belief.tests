@@ -4,12 +4,12 @@ import ./test/common { mac }
 test "a confirmation and a failure each lapse on time" {
   expect Belief.answered(mac(2), at(9s), :search).status(at(9s - 1us)) == :confirmed(mac(2))
   expect Belief.answered(mac(2), at(9s), :search).status(at(9s)) == :stale(mac(2))
-  expect Belief.silent(at(9s)).status(at(9s - 1us)) == :failed
-  expect Belief.silent(at(9s)).status(at(9s)) is none
+  expect Belief.failed_unknown(at(9s)).status(at(9s - 1us)) == :failed
+  expect Belief.failed_unknown(at(9s)).status(at(9s)) is none
 }
 
 test "an answer that comes after the inquiry has failed is used, but not trusted" {
-  expect Belief.silent(at(9s)).judge(mac(2), true, at(0s)) is :note
+  expect Belief.failed_unknown(at(9s)).judge(mac(2), true, at(0s)) is :note
 }
 
 test "a stale owner gives way to a new host's own words, but not to a late answer" {

@@ -1,4 +1,4 @@
-// The neighbors that a host knows of, in a hash table of fixed size.
+// What a host believes about each address that it has an entry for, in a hash table of fixed size.
 import ./addresses { Ip, Mac }
 import ./belief { Belief, Purpose }
 import ./buckets { Bucket, Buckets, Lookup, empty, long_ago, no_owner }
@@ -13,7 +13,7 @@ pub data Inquiry { tries: Int, deadline: MonotonicTime }
 
 // What a bucket leaves out. `tries` is 0 unless an inquiry is open, and `until` is when that
 // inquiry's question, or a silence, runs out. `purpose` also tells `disputed` from `overheard`,
-// and `lost` from `silent`.
+// and `failed_known` from `failed_unknown`.
 type Detail { until: MonotonicTime, tries: Int, purpose: Purpose }
 
 const no_detail = Detail { until: long_ago, tries: 0, purpose: :refresh }
@@ -22,7 +22,7 @@ const no_detail = Detail { until: long_ago, tries: 0, purpose: :refresh }
 const buckets_per_entry = 3
 
 // Each id is in one of these lists, in the order that its belief was last set.
-type Group = unused | inquiring | silent | lost | overheard | answered
+type Group = unused | inquiring | failed_unknown | failed_known | overheard | answered
 
 pub type Directory {
   buckets: Buckets,
@@ -87,15 +87,15 @@ spec fn is_packed(belief: Belief, bucket: Bucket, detail: Detail) -> Bool {
     and bucket.confirmed_until == (if belief is :answered(_, until, _) { until } else { long_ago })
     and (detail.tries > 0) == belief.is_inquiring()
     and detail.purpose == purpose_in(belief)
-    and if belief is :silent(until) | :lost(until) { detail.until == until }
+    and if belief is :failed_unknown(until) | :failed_known(until) { detail.until == until }
 }
 
 spec fn purpose_in(belief: Belief) -> Purpose {
   match belief {
     :asking(purpose) | :answered(_, _, purpose) | :rechecking(_, purpose) => purpose
     :disputed(_) => :challenge
-    :silent(_) => :search
-    :overheard(_) | :lost(_) => :refresh
+    :failed_unknown(_) => :search
+    :overheard(_) | :failed_known(_) => :refresh
   }
 }
 
@@ -222,7 +222,7 @@ inline fn Directory.belief_in(self, bucket: Bucket) -> Belief {
   if tries > 0 {
     if owner == no_owner { :asking(purpose) } else { :rechecking(owner, purpose) }
   } else if owner == no_owner {
-    if purpose is :search { :silent(until) } else { :lost(until) }
+    if purpose is :search { :failed_unknown(until) } else { :failed_known(until) }
   } else {
     if purpose is :challenge { :disputed(owner) } else { :overheard(owner) }
   }
@@ -273,7 +273,7 @@ fn Directory.least_useful(self, now: MonotonicTime) -> Entry? {
     every _, entry in @entries { entry.belief.is_inquiring() }
   }
 
-  if (@oldest(:silent) else @oldest(:lost)) is some(entry) { return entry }
+  if (@oldest(:failed_unknown) else @oldest(:failed_known)) is some(entry) { return entry }
   answered = @oldest(:answered)
   if answered is some(entry) and not entry.belief.is_confirmed(now) { return entry }
   @oldest(:overheard) else answered
@@ -290,7 +290,7 @@ internal fn Directory.set(edit self, ip: Ip, belief: Belief) {
 
   place = @buckets.find(ip)
   bucket = @buckets.at(place)
-  if bucket.ip != ip { panic("only a known neighbor is changed") }
+  if bucket.ip != ip { panic("only an address that has an entry is changed") }
   @store(place, Entry { ip, id: bucket.id, belief })
 }
 
@@ -300,8 +300,8 @@ inline fn Directory.store(edit self, place: Int, entry: Entry) {
     and @buckets.is_place_for(entry.ip, place)
     and can_store(entry.belief)
   proved require @ip_by_id.get(entry.id) == entry.ip
-  proved require if @entries.get(entry.ip) is some(known) {
-    known.id == entry.id
+  proved require if @entries.get(entry.ip) is some(earlier) {
+    earlier.id == entry.id
   } else {
     @groups.list_of(entry.id) == Int(Group.unused)
   }
@@ -323,8 +323,8 @@ inline fn Directory.store(edit self, place: Int, entry: Entry) {
     :overheard(mac) => owner = mac
     :disputed(mac) => (owner, purpose) = (mac, :challenge)
     :rechecking(mac, why) => (owner, tries, purpose) = (mac, 1, why)
-    :silent(end) => (until, purpose) = (end, :search)
-    :lost(end) => until = end
+    :failed_unknown(end) => (until, purpose) = (end, :search)
+    :failed_known(end) => until = end
   }
 
   @buckets.put(place, Bucket { confirmed_until, owner, ip, id })
@@ -387,8 +387,8 @@ pub fn Directory.has_room(self) -> Bool {
   claim result == not @is_full_of_inquiries()
 
   spare = @groups.first(Int(Group.unused))
-    else @groups.first(Int(Group.silent))
-    else @groups.first(Int(Group.lost))
+    else @groups.first(Int(Group.failed_unknown))
+    else @groups.first(Int(Group.failed_known))
     else @groups.first(Int(Group.overheard))
     else @groups.first(Int(Group.answered))
   prove if spare is some(id) and @entry_of(id) is some(entry) { not entry.belief.is_inquiring() }
@@ -430,7 +430,7 @@ pub fn Directory.clear(edit self) {
   claim never panics
   claim every ip: Ip { not @entries.has(ip) }
 
-  for done, group in [Group.inquiring, :silent, :lost, :overheard, :answered] {
+  for done, group in [Group.inquiring, :failed_unknown, :failed_known, :overheard, :answered] {
     invariant @capacity() == (old self).capacity()
     invariant every _, entry in @entries { Int(group_of(entry.belief)) > done }
 
@@ -463,8 +463,8 @@ internal fn Directory.remove(edit self, ip: Ip) {
 
 table group_of(belief: Belief) -> Group {
   :asking(_) or :rechecking(_, _) => :inquiring
-  :silent(_)                      => :silent
-  :lost(_)                        => :lost
+  :failed_unknown(_)              => :failed_unknown
+  :failed_known(_)                => :failed_known
   :overheard(_) or :disputed(_)   => :overheard
   :answered(_, _, _)              => :answered
 }

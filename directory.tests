@@ -10,14 +10,14 @@ fn directory_of(beliefs: [Belief]) -> Directory {
 
 fn Directory.home(self, address: Ip) -> Int { @start_lookup(address).home }
 
-test "a full directory forgets the silent, the lost, the stale and then the confirmed" {
+test "a full directory forgets failed searches, failed neighbors, the stale and then the confirmed" {
   var directory = directory_of([
     :rechecking(mac(0), :refresh),
     :answered(mac(1), at(1s), :search),
     :answered(mac(2), at(9s), :search),
     :overheard(mac(3)),
-    :lost(at(1s)),
-    :silent(at(9s)),
+    :failed_known(at(1s)),
+    :failed_unknown(at(9s)),
     :disputed(mac(6)),
   ])
 
@@ -42,7 +42,7 @@ test "inquiries come up in the order that they were last set" {
   directory.set(ip(0), :asking(:search))
   for n in [2, 1, 0] {
     expect directory.oldest_inquiry() is some(id) and directory.entry_with_id(id).ip == ip(n)
-    directory.set(ip(n), :silent(at(0s)))
+    directory.set(ip(n), :failed_unknown(at(0s)))
   }
 
   expect directory.oldest_inquiry() is none
@@ -84,8 +84,8 @@ test "every belief reads back as it was set" {
   var beliefs: List<Belief> = [
     :overheard(mac(1)),
     :disputed(mac(1)),
-    :silent(at(9s)),
-    :lost(at(9s)),
+    :failed_unknown(at(9s)),
+    :failed_known(at(9s)),
   ]
   for purpose in Purpose.all {
     beliefs.extend([

@@ -49,8 +49,7 @@ pub unique type Host<Packet: Any + Owned> {
   // Callers ask for this after every packet, so each call that may change it works it out again.
   deadline: MonotonicTime? = none,
 }
-  // A host that isn't using an address knows no neighbors, which the quick path of `send` relies
-  // on.
+  // A host that isn't using an address has no entries, which the quick path of `send` relies on.
   claim if @ownership.standing is :using(ip) {
     @resolver.is_valid(Station { mac: @mac, ip })
   } else {
@@ -87,7 +86,7 @@ pub unique type Host<Packet: Any + Owned> {
 // All that has gone into the host and come out of it.
 internal spec fn Host.record<Packet: Any + Owned>(self) -> Ledger { @resolver.ledger }
 
-internal spec fn Host.knows<Packet: Any + Owned>(self, ip: Ip) -> Bool {
+internal spec fn Host.has_entry_for<Packet: Any + Owned>(self, ip: Ip) -> Bool {
   @resolver.directory.entries.has(ip)
 }
 
@@ -98,7 +97,7 @@ internal spec fn Host.wants<Packet: Any + Owned>(self, ip: Ip) -> Bool {
 // Whether a message names the host's own address, or comes from a neighbor that has an entry.
 internal spec fn Host.is_concerned_by<Packet: Any + Owned>(self, payload: [u8]) -> Bool {
   any ip: Ip {
-    (u32(ip) == arp.sender_ip_in(payload) and (@wants(ip) or @knows(ip)))
+    (u32(ip) == arp.sender_ip_in(payload) and (@wants(ip) or @has_entry_for(ip)))
       or (u32(ip) == arp.target_ip_in(payload) and @wants(ip))
   }
 }
@@ -220,7 +219,7 @@ pub inline fn Host.send<Packet: Any + Owned>(
   emit: fn(take Output<Packet>),
 ) {
   claim @standing() == (old self).standing()
-  claim @has_taken(to, now, old self) and @resolver.has_only_met(to, old @resolver)
+  claim @has_taken(to, now, old self) and @resolver.has_no_new_entry_except(to, old @resolver)
 
   // A send to a confirmed neighbor is one lookup, and never enters the code that parks and asks.
   claim Directory.start_lookup.calls.size == 1 and Directory.finish_lookup.calls.size <= 1
@@ -255,7 +254,8 @@ fn Host.finish_send<Packet: Any + Owned>(
   }
 
   claim Directory.finish_lookup.calls.size <= 1
-  claim @has_taken(lookup.ip, now, old self) and @resolver.has_only_met(lookup.ip, old @resolver)
+  claim @has_taken(lookup.ip, now, old self)
+    and @resolver.has_no_new_entry_except(lookup.ip, old @resolver)
 
   parcel = @resolver.ledger.accept(lookup.ip, packet)
   station = station_of(@mac, @ownership)
@@ -265,7 +265,8 @@ fn Host.finish_send<Packet: Any + Owned>(
   }
 }
 
-// Returns none for a neighbor that the host knows nothing about.
+// Returns none for an address that has no entry, or whose failure has lapsed. A known neighbor is
+// still known in the second case.
 pub fn Host.status<Packet: Any + Owned>(self, neighbor: Ip, now: MonotonicTime) -> Status? {
   claim result == @resolver.status_of(neighbor, now)
 
@@ -338,7 +339,7 @@ pub fn Host.receive<Packet: Any + Owned>(
 
   // No message confirms a neighbor or has it asked for, unless it was already confirmed or being
   // asked for. So strangers can't take up the room that the caller's packets need.
-  claim @resolver.holds_no_more_than(old @resolver, now)
+  claim @resolver.has_no_new_confirmation_or_inquiry(old @resolver, now)
 
   // No message gives a status to an address that has none, except its request for this host.
   claim every ip: Ip {
@@ -359,13 +360,13 @@ pub fn Host.receive<Packet: Any + Owned>(
   // The wire relies on these two, when it skips the hosts that a message doesn't concern.
   claim if fails or not (old self).is_concerned_by(payload) { @is_same_as(old self) }
   claim every ip: Ip {
-    (old self).knows(ip) or is_claim_on(ip, payload) or not @knows(ip)
+    (old self).has_entry_for(ip) or is_claim_on(ip, payload) or not @has_entry_for(ip)
   }
 
   message = arp.decode(payload)
   sender = message.sender_mac
   prove @is_concerned_by(payload)
-    == (@wants(message.sender_ip) or @knows(message.sender_ip) or @wants(message.target_ip))
+    == (@wants(message.sender_ip) or @has_entry_for(message.sender_ip) or @wants(message.target_ip))
 
   // Some wires echo a host's own broadcasts.
   if sender == @mac and not suggests_clone(message, @standing()) { return }
@@ -416,7 +417,7 @@ pub inline fn Host.tick<Packet: Any + Owned>(
   emit: fn(take Output<Packet>),
 ) {
   claim @standing() == (old self).standing() or @has_won_fairly(old self, now)
-  claim @resolver.has_only_met(none, old @resolver)
+  claim @resolver.has_no_new_entry_except(none, old @resolver)
   claim if @resolver.next_deadline() is some(due) { now < due }
   claim if @standing() is :no_address {
     @record().frame_count() == (old self).record().frame_count()
@@ -433,7 +434,7 @@ fn Host.catch_up<Packet: Any + Owned>(
   emit: fn(take Output<Packet>),
 ) {
   claim @standing() == (old self).standing() or @has_won_fairly(old self, now)
-  claim @resolver.has_only_met(none, old @resolver)
+  claim @resolver.has_no_new_entry_except(none, old @resolver)
   claim if @resolver.next_deadline() is some(due) { now < due }
   claim if @standing() is :no_address {
     @record().frame_count() == (old self).record().frame_count()

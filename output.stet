@@ -26,7 +26,7 @@ pub type Notice =
   | address_lost(Ip, Mac)  // A rival used it again within ten seconds, so the host gave it up.
   | neighbor_failed(Ip)  // An inquiry went unanswered.
   | neighbor_moved(Ip, Mac, Mac)  // A stale entry changed from the first owner to the second.
-  // The second claimed what the first, which is kept, is known to own.
+  // The second claimed an address that the host has as the first's. The first is kept.
   | duplicate_claim(Ip, Mac, Mac)
 
 Notice is Shown {

@@ -79,7 +79,7 @@ internal inline fn Resolver.send<Packet: Any + Owned>(
 
   claim @is_valid(station)
   claim result or @next_deadline() == (old self).next_deadline()
-  claim @has_only_met(lookup.ip, old self)
+  claim @has_no_new_entry_except(lookup.ip, old self)
   claim if lookup.ip.is_for_one_host() and lookup.ip != station.ip {
     @has_handled(parcel.ticket, now, old self)
   }
@@ -123,7 +123,7 @@ inline fn Resolver.send_to_unconfirmed<Packet: Any + Owned>(
 
   claim @is_valid(station)
   claim result or @next_deadline() == (old self).next_deadline()
-  claim @has_only_met(to, old self)
+  claim @has_no_new_entry_except(to, old self)
   claim @has_handled(parcel.ticket, now, old self)
 
   entry: Entry = found else return @search(station, to, none, parcel, now, emit)
@@ -135,9 +135,10 @@ inline fn Resolver.send_to_unconfirmed<Packet: Any + Owned>(
       @recheck(station, entry, mac, :refresh, now, emit)
       return true
     }
-    :silent(until) | :lost(until) if now < until => @ledger.drop(to, parcel, :unreachable, emit)
-    :silent(_) => return @search(station, to, entry.id, parcel, now, emit)
-    :lost(_) => {
+    :failed_unknown(until) | :failed_known(until) if now < until =>
+      @ledger.drop(to, parcel, :unreachable, emit)
+    :failed_unknown(_) => return @search(station, to, entry.id, parcel, now, emit)
+    :failed_known(_) => {
       @ask_and_park(station, Entry { ..entry, belief: :asking(:refresh) }, parcel, now, emit)
       return true
     }
@@ -163,7 +164,7 @@ inline fn Resolver.search<Packet: Any + Owned>(
 
   claim @is_valid(station)
   claim result or @next_deadline() == (old self).next_deadline()
-  claim @has_only_met(to, old self)
+  claim @has_no_new_entry_except(to, old self)
   claim @has_searched(parcel.ticket, now, old self)
 
   if @settings.search_limit is some(limit) {
@@ -267,7 +268,7 @@ fn Resolver.ask_and_park<Packet: Any + Owned>(
 
   spec at = old @ledger.lines.size
   claim @is_valid(station)
-  claim @has_only_met(none, old self)
+  claim @has_no_new_entry_except(none, old self)
   claim @has_parked_behind(parcel.ticket, at)
   claim (old @ledger.lines).is_prefix_of(@ledger.lines)
 
@@ -291,11 +292,16 @@ internal fn Resolver.hear<Packet: Any + Owned>(
   claim @is_valid(station)
   claim (old @ledger.lines).is_prefix_of(@ledger.lines)
   claim @ledger.drop_count() == (old @ledger).drop_count()
-  claim not @is_waiting_for(message.sender_ip) and @has_only_met(message.sender_ip, old self)
-  claim @holds_no_more_than(old self, now)
+  claim not @is_waiting_for(message.sender_ip)
+    and @has_no_new_entry_except(message.sender_ip, old self)
+  claim @has_no_new_confirmation_or_inquiry(old self, now)
 
   spec is_request = message.operation is :request and message.target_ip == station.ip
-  claim @has_only_noted(if is_request { some(message.sender_ip) } else { none }, now, old self)
+  claim @has_no_new_status_except(
+    if is_request { some(message.sender_ip) } else { none },
+    now,
+    old self,
+  )
 
   spec is_answer = message.operation is :reply and message.target_ip == station.ip
   claim @has_weighed(message.sender_ip, message.sender_mac, is_answer, now, old self)
@@ -366,7 +372,7 @@ internal fn Resolver.tick<Packet: Any + Owned>(
   proved require @is_valid(station)
 
   claim @is_valid(station)
-  claim @has_only_met(none, old self)
+  claim @has_no_new_entry_except(none, old self)
   claim if @next_deadline() is some(due) { now < due }
 
   // Each entry gets one turn at most, whatever the time and the settings.
@@ -376,7 +382,7 @@ internal fn Resolver.tick<Packet: Any + Owned>(
   spec var unvisited = @directory.entries
   while @directory.oldest_inquiry() is some(id) and @directory.inquiry(id).deadline <= now {
     decreases unvisited.size()
-    invariant @is_valid(station) and @has_only_met(none, old self)
+    invariant @is_valid(station) and @has_no_new_entry_except(none, old self)
     invariant @ledger.frame_count() + unvisited.size() <= most_frames
     invariant every ip: Ip {
       if @directory.deadline_for(ip) is some(due) and due <= now { unvisited.has(ip) }
@@ -494,12 +500,15 @@ fn Resolver.give_up<Packet: Any + Owned>(
 ) {
   proved require @is_valid(_station) and @has_id(entry) and not @ledger.is_awaiting(entry.ip, now)
 
-  claim @is_valid(_station) and @has_only_met(none, old self)
+  claim @is_valid(_station) and @has_no_new_entry_except(none, old self)
   claim @has_rescheduled(entry.ip, none, old self)
   claim @ledger.frame_count() == (old @ledger).frame_count()
 
   until = now + @settings.failed_for
-  @directory.set(entry.ip, if entry.belief.is_search() { :silent(until) } else { :lost(until) })
+  @directory.set(
+    entry.ip,
+    if entry.belief.is_search() { :failed_unknown(until) } else { :failed_known(until) },
+  )
   @ledger.note_silence(entry.ip, now)
   prove @has_sound_entries(_station) and @tracks_questions() and @is_in_deadline_order(none)
   while @parking.pop(entry.id) is some(parked) {

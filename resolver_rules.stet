@@ -119,13 +119,13 @@ pub spec fn Resolver.is_waiting_for<Packet: Any + Owned>(self, ip: Ip) -> Bool {
 }
 
 // Whether this is the only address that can have gained an entry.
-pub spec fn Resolver.has_only_met<Packet: Any + Owned>(
+pub spec fn Resolver.has_no_new_entry_except<Packet: Any + Owned>(
   self,
-  stranger: Ip?,
+  exception: Ip?,
   before: Resolver<Packet>,
 ) -> Bool {
   every ip: Ip {
-    stranger == ip or before.directory.entries.has(ip) or not @directory.entries.has(ip)
+    exception == ip or before.directory.entries.has(ip) or not @directory.entries.has(ip)
   }
 }
 
@@ -136,7 +136,7 @@ pub spec fn Resolver.is_same_as<Packet: Any + Owned>(self, before: Resolver<Pack
 }
 
 spec fn Resolver.has_id<Packet: Any + Owned>(self, entry: Entry) -> Bool {
-  @directory.entries.get(entry.ip) is some(known) and known.id == entry.id
+  @directory.entries.get(entry.ip) is some(stored) and stored.id == entry.id
 }
 
 pub spec fn Resolver.is_empty<Packet: Any + Owned>(self) -> Bool {
@@ -151,29 +151,37 @@ pub spec fn Resolver.is_confirmed<Packet: Any + Owned>(self, ip: Ip, now: Monoto
   @status_of(ip, now) is some(:confirmed(_))
 }
 
-// Whether an address has an entry that a stranger can't push out.
-spec fn Resolver.is_held<Packet: Any + Owned>(self, ip: Ip, now: MonotonicTime) -> Bool {
+// These are the entries that a stranger can't push out.
+spec fn Resolver.is_confirmed_or_asked_for<Packet: Any + Owned>(
+  self,
+  ip: Ip,
+  now: MonotonicTime,
+) -> Bool {
   @directory.entries.get(ip) is some(entry)
     and (entry.belief.is_inquiring() or entry.belief.is_confirmed(now))
 }
 
-pub spec fn Resolver.holds_no_more_than<Packet: Any + Owned>(
+// Whether each address that's confirmed or being asked for was one or the other before.
+pub spec fn Resolver.has_no_new_confirmation_or_inquiry<Packet: Any + Owned>(
   self,
   before: Resolver<Packet>,
   now: MonotonicTime,
 ) -> Bool {
-  every ip: Ip { before.is_held(ip, now) or not @is_held(ip, now) }
+  every ip: Ip {
+    before.is_confirmed_or_asked_for(ip, now) or not @is_confirmed_or_asked_for(ip, now)
+  }
 }
 
-// Whether this is the only address that can have gained a status.
-pub spec fn Resolver.has_only_noted<Packet: Any + Owned>(
+// Whether this is the only address that can have gained a status. One whose failure has lapsed can
+// gain a status without gaining an entry.
+pub spec fn Resolver.has_no_new_status_except<Packet: Any + Owned>(
   self,
-  stranger: Ip?,
+  exception: Ip?,
   now: MonotonicTime,
   before: Resolver<Packet>,
 ) -> Bool {
   every ip: Ip {
-    stranger == ip or before.status_of(ip, now) is not none or @status_of(ip, now) is none
+    exception == ip or before.status_of(ip, now) is not none or @status_of(ip, now) is none
   }
 }
 
@@ -195,7 +203,7 @@ pub spec fn Resolver.has_handled<Packet: Any + Owned>(
     some(:unresolved) => @ledger.has_kept(ticket, at)
     some(:failed) => lines == earlier + [Line.dropped(ticket)]
     // No limit applies to a known neighbor whose failure has lapsed.
-    none if before.directory.entries.get(ticket.to)?.belief is some(:lost(_)) =>
+    none if before.directory.entries.get(ticket.to)?.belief is some(:failed_known(_)) =>
       @has_parked_behind(ticket, at)
     none => @has_searched(ticket, now, before)
   }

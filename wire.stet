@@ -58,11 +58,11 @@ pub unique type Wire<Packet: Copy + Owned> {
   next_clone: Map<Size, Size> = Map(),
   exceptions: List<Size> = [],  // This is scratch space for a broadcast.
 }
-  // The audience knows of each host's address, and of every neighbor that it has an entry for.
+  // The audience has noted each host's address, and every neighbor that it has an entry for.
   claim every n, host in @hosts {
     every ip: Ip {
       (@medium.audience.may_own(n, ip) or not host.wants(ip))
-        and (@medium.audience.may_know(n, ip) or not host.knows(ip))
+        and (@medium.audience.may_have_entry(n, ip) or not host.has_entry_for(ip))
     }
   }
 
@@ -112,7 +112,7 @@ pub fn Wire.send(edit self, host: Size, to: Ip, take packet: Packet) {
   require host < @hosts.size
 
   now = @now()
-  @medium.audience.note_knower(host, to)
+  @medium.audience.note_entry(host, to)
   @hosts[host].send(to, packet, now, (take out) => @medium.carry(host, out, @elapsed, @conditions))
   @update_timer(host)
 }
@@ -185,8 +185,8 @@ fn Wire.broadcast(edit self, frame: Frame<Packet>) {
 
   message = if frame.payload is :arp(bytes) { some(read_message(bytes)) } else { none }
   @medium.audience.list_exceptions(frame.from, message, edit @exceptions)
-  if message is some(known) {
-    for host in @exceptions { @hosts[host].prefetch(known.sender_ip) }
+  if message is some(heard) {
+    for host in @exceptions { @hosts[host].prefetch(heard.sender_ip) }
   }
 
   @medium.events.reserve(@hosts.size + 2)
@@ -216,7 +216,7 @@ fn Wire.deliver(edit self, frame: Frame<Packet>, host: Size) {
   @medium.events.push(Event { time: @elapsed, host, action: :received(frame.payload) })
   :arp(bytes) = frame.payload else return
   now = @now()
-  @medium.audience.note_knower(host, read_message(bytes).sender_ip)
+  @medium.audience.note_entry(host, read_message(bytes).sender_ip)
   @hosts[host].receive(
     bytes,
     now,
