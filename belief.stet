@@ -2,7 +2,8 @@
 //
 // A neighbor is known once it has been confirmed or stale, for as long as it keeps its entry. So an
 // address can have an entry without being known, during a search for it or after that has failed.
-import ./addresses { Mac }
+import ./addresses { Ip, Mac }
+import ./arp { Message }
 
 // Why an inquiry was opened. The broadcast after a recheck has that recheck's purpose.
 pub type Purpose =
@@ -50,35 +51,74 @@ pub spec fn Belief.is_inquiring(self) -> Bool { self is :asking(_) | :rechecking
 
 pub fn Belief.is_search(self) -> Bool { self is :asking(:search) }
 
-// What to make of a host's claim to own the neighbor's address.
+// Every message but a probe claims that its sender owns an address. This is how that claim came.
+pub type Occasion =
+  | answer    // In a reply to this host. ARP doesn't number its questions, so it may be of any age.
+  | question  // In a request for this host.
+  | aside     // In an announcement, or in a message for a third host.
+
+// Returns none for a probe, which claims nothing.
+pub fn occasion_of(message: Message, own: Ip) -> Occasion? {
+  if message.sender_ip == 0 { return none }
+  if message.target_ip != own { return :aside }
+  if message.operation is :reply { :answer } else { :question }
+}
+
+// What to do about a claim to a neighbor's address. A Mac here is the owner that the claimant
+// rivals.
 pub type Verdict =
   | ignore
-  | confirm(Purpose)
-  | note          // Use the claimant, but as stale.
-  | replace(Mac)  // The same, in place of this old owner.
-  | dispute(Mac)  // Keep this known owner, for as long as it answers.
+  | confirm(Purpose)  // Use the claimant, as confirmed.
+  | note              // Use the claimant, but as stale.
+  | replace(Mac)      // The same, and report that the neighbor has moved.
+  | report(Mac)       // Report the rival, and change nothing.
+  | challenge(Mac)    // Report the rival, and recheck the owner.
+  | dispute(Mac)      // Report the rival, and keep the owner as `disputed`.
 
-// An answer is a reply that's addressed to this host. ARP doesn't number its questions, so one that
-// comes while no question is open may be of any age.
-pub fn Belief.judge(self, claimant: Mac, is_answer: Bool, now: MonotonicTime) -> Verdict {
+// This is the whole rule for what a claim does. The belief is none if the address has no entry.
+pub fn judge(belief: Belief?, claimant: Mac, occasion: Occasion, now: MonotonicTime) -> Verdict {
+  spec status = belief?.status(now)
+  spec is_being_asked =
+    belief is some(:asking(_)) or (belief is some(:rechecking(owner, _)) and owner == claimant)
+
   // Only an answer to an open question confirms a neighbor.
-  claim (result is :confirm(_))
-    == (is_answer and (self is :asking(_) or (self is :rechecking(owner, _) and owner == claimant)))
+  claim (result is :confirm(_)) == (occasion is :answer and is_being_asked)
 
   // No message takes a confirmed neighbor's traffic away, and no rival for it goes unnoticed.
-  claim if @status(now) is some(:confirmed(owner)) {
-    result == if claimant == owner { :ignore } else { :dispute(owner) }
+  claim if status is some(:confirmed(owner)) {
+    if claimant == owner {
+      result is :ignore
+    } else {
+      result == :challenge(owner) or result == :dispute(owner)
+    }
   }
 
-  match self {
-    :asking(purpose) => if is_answer { :confirm(purpose) } else { :note }
-    :failed_unknown(_) | :failed_known(_) => :note
-    :rechecking(owner, purpose) if owner == claimant and is_answer => :confirm(purpose)
+  // Only its request for this host gives an address a status.
+  claim if status is none {
+    result == if occasion is :question { :note } else { :ignore }
+  }
+
+  // A stranger that asks for this host is about to talk to it, and the others aren't worth noting.
+  for_stranger: Verdict = if occasion is :question { :note } else { :ignore }
+  held = belief else return for_stranger
+  match held {
+    // There's no owner. Once a failure has lapsed, the address is a stranger's again.
+    :asking(purpose) => if occasion is :answer { :confirm(purpose) } else { :note }
+    :failed_unknown(until) | :failed_known(until) => if now < until { :note } else { for_stranger }
+
+    // The claimant is the owner.
+    :rechecking(owner, purpose) if owner == claimant and occasion is :answer => :confirm(purpose)
     :rechecking(owner, _) | :disputed(owner) if owner == claimant => :ignore
-    :rechecking(owner, _) | :disputed(owner) => :dispute(owner)
-    :answered(owner, _, _) | :overheard(owner) => {
-      if owner == claimant { return :ignore }
-      if is_answer or @is_confirmed(now) { :dispute(owner) } else { :replace(owner) }
-    }
+    :answered(owner, _, _) | :overheard(owner) if owner == claimant => :ignore
+
+    // It's the rival of a confirmed owner. One challenge never leads to another, since this host's
+    // question may be a rival's claim to a second host, and they'd keep each other asking forever.
+    :answered(owner, until, :challenge) if now < until => :dispute(owner)
+    :answered(owner, until, _) if now < until => :challenge(owner)
+
+    // It's the rival of a stale owner. That starts no recheck, which is left to the next packet.
+    :rechecking(owner, _) | :disputed(owner) => :report(owner)
+    :answered(owner, _, _) | :overheard(owner) if occasion is :answer => :report(owner)
+    :answered(owner, _, _) | :overheard(owner) => :replace(owner)
   }
 }

@@ -7,7 +7,7 @@ part resolver_rules
 import ./addresses { Ip, Mac }
 import ./allowance { Allowance, SearchLimit }
 import ./arp { Message }
-import ./belief { Belief, Purpose, Status }
+import ./belief { Belief, Purpose, Status, judge, occasion_of }
 import ./buckets { Lookup }
 import ./chains { Capacity }
 import ./directory { Directory, Entry, Inquiry, can_store }
@@ -276,7 +276,7 @@ fn Resolver.ask_and_park<Packet: Any + Owned>(
   @park(entry, parcel, emit)
 }
 
-// Learns from another host's message.
+// Learns from another host's message. `judge` decides what it does, and this carries that out.
 internal fn Resolver.hear<Packet: Any + Owned>(
   edit self,
   station: Station,
@@ -314,43 +314,32 @@ internal fn Resolver.hear<Packet: Any + Owned>(
   }
 
   (ip, mac) = (message.sender_ip, message.sender_mac)
-  if ip == 0 { return }  // A probe claims nothing.
-  is_for_us = message.target_ip == station.ip
-
-  // An address with no status is a stranger's, even if it still has an entry from a failure. A
-  // stranger that asks for this host is about to talk to it, and the others aren't worth noting.
+  occasion = occasion_of(message, station.ip) else return
   found = @directory.get(ip)
-  is_stranger = found?.belief.status(now) is none
-  if is_stranger and not (is_for_us and message.operation is :request) { return }
+  verdict = judge(found?.belief, mac, occasion, now)
   entry: Entry = found else {
-    _ = @directory.add(ip, :overheard(mac), now)
+    if verdict is :note { _ = @directory.add(ip, :overheard(mac), now) }
     return
   }
 
-  match entry.belief.judge(mac, is_for_us and message.operation is :reply, now) {
+  match verdict {
     :ignore => {}
     :confirm(purpose) =>
-      @adopt(station, entry, mac, :answered(mac, now + @settings.confirmed_for, purpose), emit)
-    :note => @adopt(station, entry, mac, :overheard(mac), emit)
+      @adopt(station, entry, :answered(mac, now + @settings.confirmed_for, purpose), emit)
+    :note => @adopt(station, entry, :overheard(mac), emit)
     :replace(owner) => {
-      @adopt(station, entry, mac, :overheard(mac), emit)
+      @adopt(station, entry, :overheard(mac), emit)
       @ledger.notify(:neighbor_moved(ip, owner, mac), emit)
+    }
+    :report(owner) => @ledger.notify(:duplicate_claim(ip, owner, mac), emit)
+    :challenge(owner) => {
+      @ledger.notify(:duplicate_claim(ip, owner, mac), emit)
+      @recheck(station, entry, owner, :challenge, now, emit)
+      prove @has_upheld(ip, owner, mac, old self)
     }
     :dispute(owner) => {
       @ledger.notify(:duplicate_claim(ip, owner, mac), emit)
-
-      // A stale owner isn't rechecked until there's a packet for it.
-      if not entry.belief.is_confirmed(now) { return }
-
-      // Nor is one that a challenge confirmed. This host's question may be a rival's claim to
-      // another, so hosts could otherwise keep each other asking forever.
-      if entry.belief is :answered(_, _, :challenge) {
-        @adopt(station, entry, owner, :disputed(owner), emit)
-      } else {
-        @recheck(station, entry, owner, :challenge, now, emit)
-      }
-
-      prove @has_upheld(ip, owner, mac, old self)
+      @mark_disputed(station, entry, owner)
     }
   }
 }
@@ -491,6 +480,24 @@ fn Resolver.recheck<Packet: Any + Owned>(
   @ask(station, Entry { ..entry, belief: :rechecking(owner, purpose) }, 1, now, emit)
 }
 
+fn Resolver.mark_disputed<Packet: Any + Owned>(
+  edit self,
+  _station: Station,
+  entry: Entry,
+  owner: Mac,
+) {
+  proved require @is_valid(_station) and @directory.entries.get(entry.ip) == entry
+  proved require entry.belief.owner() == owner and not entry.belief.is_inquiring()
+
+  claim @is_valid(_station)
+  claim identical(@directory.entries, (old @directory.entries).with_entry(entry.ip, Entry {
+    ..entry,
+    belief: :disputed(owner),
+  }))
+
+  @directory.set(entry.ip, :disputed(owner))
+}
+
 fn Resolver.give_up<Packet: Any + Owned>(
   edit self,
   _station: Station,
@@ -542,18 +549,18 @@ fn Resolver.park<Packet: Any + Owned>(
   }
 }
 
-// Believes that this is the neighbor's hardware address, and sends the packets that were waiting.
+// Believes a claimant, as confirmed or as stale, and sends it the packets that were waiting.
 fn Resolver.adopt<Packet: Any + Owned>(
   edit self,
   _station: Station,
   entry: Entry,
-  mac: Mac,
   belief: Belief,
   emit: fn(take Output<Packet>),
 ) {
   proved require @is_valid(_station) and @directory.entries.get(entry.ip) == entry
-  proved require @ledger.heard.has((entry.ip, mac)) and not @ledger.questions.has(entry.ip)
-  proved require belief.owner() == mac and not belief.is_inquiring() and can_store(belief)
+  proved require belief is :answered(_, _, _) | :overheard(_) and can_store(belief)
+  proved require belief.owner() is some(claimant) and @ledger.heard.has((entry.ip, claimant))
+  proved require not @ledger.questions.has(entry.ip)
 
   claim @is_valid(_station)
   claim identical(@directory.entries, (old @directory.entries).with_entry(entry.ip, Entry {
@@ -568,11 +575,12 @@ fn Resolver.adopt<Packet: Any + Owned>(
   prove @has_sound_entries(_station) and @tracks_questions() and @is_in_deadline_order(none)
   if entry.belief is not :asking(_) { return }  // This saves reading a queue that has to be empty.
   if entry.belief.is_search() { @allowance.refund() }
+  :answered(owner, _, _) | :overheard(owner) = belief else panic("no other belief is adopted")
   while @parking.pop(entry.id) is some(parked) {
     decreases @parking.size
     invariant @owes([]) and @only_parks_for_asking(entry.ip)
 
-    @ledger.send(mac, take parked.parcel, emit)
+    @ledger.send(owner, take parked.parcel, emit)
   }
 }
 
