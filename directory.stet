@@ -11,18 +11,43 @@ pub data Entry { ip: Ip, id: u32, belief: Belief }
 // The questions that an open inquiry has asked, and when the last one runs out.
 pub data Inquiry { tries: Int, deadline: MonotonicTime }
 
-// What a bucket leaves out. `tries` is 0 unless an inquiry is open, and `until` is when that
-// inquiry's question, or a silence, runs out. `purpose` also tells `disputed` from `overheard`,
-// and `failed_known` from `failed_unknown`.
-type Detail { until: MonotonicTime, tries: Int, purpose: Purpose }
+// The part of a belief that its bucket leaves out, which is all but the owner and the end of a
+// confirmation.
+type Detail =
+  // An open inquiry, which is a recheck if the bucket has an owner. There's a case for each
+  // purpose, since a Purpose beside the Inquiry would cost every neighbor another byte.
+  | search(Inquiry)
+  | refresh(Inquiry)
+  | challenge(Inquiry)
+  | answered(Purpose)
+  | overheard
+  | disputed
+  | failed_unknown(MonotonicTime)
+  | failed_known(MonotonicTime)
 
-const no_detail = Detail { until: long_ago, tries: 0, purpose: :refresh }
+// An inquiry has this from when its belief is set until `set_inquiry` is called.
+const unscheduled = Inquiry { tries: 1, deadline: MonotonicTime.distant_future() }
+
+table new_inquiry(purpose: Purpose) -> Detail {
+  :search    => :search(unscheduled)
+  :refresh   => :refresh(unscheduled)
+  :challenge => :challenge(unscheduled)
+}
 
 // With this many, consecutive addresses hardly ever collide, and others seldom do.
 const buckets_per_entry = 3
 
-// Each id is in one of these lists, in the order that its belief was last set.
-type Group = unused | inquiring | failed_unknown | failed_known | overheard | answered
+// Each id is in one of these lists, in the order that its belief was last set. A group's position
+// is its list's number. `unused` has to come first, since Chains starts every id in list 0.
+type Group = unused | inquiring | failed_unknown | failed_known | stale | answered
+
+table group_of(belief: Belief) -> Group {
+  :asking(_) or :rechecking(_, _) => :inquiring
+  :failed_unknown(_)              => :failed_unknown
+  :failed_known(_)                => :failed_known
+  :overheard(_) or :disputed(_)   => :stale
+  :answered(_, _, _)              => :answered  // It stays here when its confirmation runs out.
+}
 
 pub type Directory {
   buckets: Buckets,
@@ -34,7 +59,8 @@ pub type Directory {
   // All of that stands for this map.
   pub readonly entries: ProofOnly<SpecMap<Ip, Entry>> = proof_only(SpecMap<Ip, Entry>()),
 }
-  claim @details.size == @ip_by_id.size == @groups.item_count and @groups.list_count() == 6
+  claim @details.size == @ip_by_id.size == @groups.item_count
+  claim @groups.list_count() == Group.all.size
   claim @buckets.size() == buckets_per_entry * @capacity() and @searches.capacity() == @capacity()
   // Each entry has an id of its own.
   claim every ip, entry in @entries {
@@ -82,24 +108,28 @@ spec fn are_enrolled(entries: SpecMap<Ip, Entry>, ip_by_id: [Ip], members: [Bool
 }
 
 spec fn is_packed(belief: Belief, bucket: Bucket, detail: Detail) -> Bool {
+  opaque
+
   can_store(belief)
     and bucket.owner == (belief.owner() else no_owner)
     and bucket.confirmed_until == (if belief is :answered(_, until, _) { until } else { long_ago })
-    and (detail.tries > 0) == belief.is_inquiring()
-    and detail.purpose == purpose_in(belief)
-    and if belief is :failed_unknown(until) | :failed_known(until) { detail.until == until }
+    and match detail {
+      :search(open) => is_asked_for(belief, :search) and open.tries > 0
+      :refresh(open) => is_asked_for(belief, :refresh) and open.tries > 0
+      :challenge(open) => is_asked_for(belief, :challenge) and open.tries > 0
+      :answered(purpose) => belief is :answered(_, _, held) and held == purpose
+      :overheard => belief is :overheard(_)
+      :disputed => belief is :disputed(_)
+      :failed_unknown(until) => belief == :failed_unknown(until)
+      :failed_known(until) => belief == :failed_known(until)
+    }
 }
 
-spec fn purpose_in(belief: Belief) -> Purpose {
-  match belief {
-    :asking(purpose) | :answered(_, _, purpose) | :rechecking(_, purpose) => purpose
-    :disputed(_) => :challenge
-    :failed_unknown(_) => :search
-    :overheard(_) | :failed_known(_) => :refresh
-  }
+spec fn is_asked_for(belief: Belief, purpose: Purpose) -> Bool {
+  belief is :asking(held) | :rechecking(_, held) and held == purpose
 }
 
-// The packing gives these two values meanings of their own.
+// A bucket uses these two values to say that there's no owner, or no confirmation.
 pub spec fn can_store(belief: Belief) -> Bool {
   belief.owner() != no_owner and if belief is :answered(_, until, _) { until > long_ago }
 }
@@ -107,8 +137,8 @@ pub spec fn can_store(belief: Belief) -> Bool {
 pub spec fn Directory.capacity(self) -> Int { @details.size }
 
 pub spec fn Directory.inquiry_of(self, id: Int) -> Inquiry {
-  detail = @details.get(id) else no_detail
-  Inquiry { tries: detail.tries, deadline: detail.until }
+  some(:search(open) | :refresh(open) | :challenge(open)) = @details.get(id) else return unscheduled
+  open
 }
 
 // This is none unless an inquiry is open for the address.
@@ -150,7 +180,7 @@ pub fn Directory.new(capacity: Capacity) -> Directory {
 
   Directory {
     buckets: Buckets.new(buckets_per_entry * capacity),
-    details: List.filled(capacity, no_detail),
+    details: List.filled(capacity, Detail.overheard),  // An unused id's detail is never read.
     ip_by_id: List.filled(capacity, empty.ip),
     groups: Chains.new(capacity, Group.all.size),
     searches: Roster.new(capacity),
@@ -216,16 +246,20 @@ inline fn Directory.entry_in(self, bucket: Bucket) -> Entry? {
 }
 
 inline fn Directory.belief_in(self, bucket: Bucket) -> Belief {
-  Detail { until, tries, purpose } = @details[bucket.id]
-  owner = bucket.owner
-  if bucket.confirmed_until > long_ago { return :answered(owner, bucket.confirmed_until, purpose) }
-  if tries > 0 {
-    if owner == no_owner { :asking(purpose) } else { :rechecking(owner, purpose) }
-  } else if owner == no_owner {
-    if purpose is :search { :failed_unknown(until) } else { :failed_known(until) }
-  } else {
-    if purpose is :challenge { :disputed(owner) } else { :overheard(owner) }
+  match @details[bucket.id] {
+    :search(_) => inquiring(bucket.owner, :search)
+    :refresh(_) => inquiring(bucket.owner, :refresh)
+    :challenge(_) => inquiring(bucket.owner, :challenge)
+    :answered(purpose) => :answered(bucket.owner, bucket.confirmed_until, purpose)
+    :overheard => :overheard(bucket.owner)
+    :disputed => :disputed(bucket.owner)
+    :failed_unknown(until) => :failed_unknown(until)
+    :failed_known(until) => :failed_known(until)
   }
+}
+
+inline fn inquiring(owner: Mac, purpose: Purpose) -> Belief {
+  if owner == no_owner { :asking(purpose) } else { :rechecking(owner, purpose) }
 }
 
 // Adds an address that isn't here, and returns its id. If need be, this forgets the least useful
@@ -276,11 +310,12 @@ fn Directory.least_useful(self, now: MonotonicTime) -> Entry? {
   if (@oldest(:failed_unknown) else @oldest(:failed_known)) is some(entry) { return entry }
   answered = @oldest(:answered)
   if answered is some(entry) and not entry.belief.is_confirmed(now) { return entry }
-  @oldest(:overheard) else answered
+  @oldest(:stale) else answered
 }
 
-// Changes the belief about an address that's here, and makes it the newest of its group.
-internal fn Directory.set(edit self, ip: Ip, belief: Belief) {
+// Changes the belief about an address that's here, and makes it the newest of its group. It's
+// inline because most callers give one case of Belief, whose packing then needs no branch.
+internal inline fn Directory.set(edit self, ip: Ip, belief: Belief) {
   proved require @entries.has(ip) and can_store(belief)
 
   spec id = (old @entries)[ip].id
@@ -312,33 +347,37 @@ inline fn Directory.store(edit self, place: Int, entry: Entry) {
 
   proof has_spare_buckets(self)
   Entry { ip, id, belief } = entry
-  var confirmed_until = long_ago
-  var owner = no_owner
-  var until = MonotonicTime.distant_future()
-  var tries = 0
-  var purpose = Purpose.refresh
-  match belief {
-    :asking(why) => (tries, purpose) = (1, why)
-    :answered(mac, end, why) => (owner, confirmed_until, purpose) = (mac, end, why)
-    :overheard(mac) => owner = mac
-    :disputed(mac) => (owner, purpose) = (mac, :challenge)
-    :rechecking(mac, why) => (owner, tries, purpose) = (mac, 1, why)
-    :failed_unknown(end) => (until, purpose) = (end, :search)
-    :failed_known(end) => until = end
+  (owner, confirmed_until, detail) = match belief {
+    :asking(purpose) => (no_owner, long_ago, new_inquiry(purpose))
+    :answered(mac, until, purpose) => (mac, until, Detail.answered(purpose))
+    :overheard(mac) => (mac, long_ago, Detail.overheard)
+    :disputed(mac) => (mac, long_ago, Detail.disputed)
+    :rechecking(mac, purpose) => (mac, long_ago, new_inquiry(purpose))
+    :failed_unknown(until) => (no_owner, long_ago, Detail.failed_unknown(until))
+    :failed_known(until) => (no_owner, long_ago, Detail.failed_known(until))
   }
 
-  @buckets.put(place, Bucket { confirmed_until, owner, ip, id })
-  @details[id] = Detail { until, tries, purpose }
+  bucket = Bucket { confirmed_until, owner, ip, id }
+  prove is_packed(belief, bucket, detail)
+  @buckets.put(place, bucket)
+  @details[id] = detail
+  prove are_packed(@entries.with_entry(ip, entry), @buckets.contents, @details)
   @groups.move_to_back(id, Int(group_of(belief)))
   @searches.set(id, belief.is_search())
   @entries = proof_only(@entries.with_entry(ip, entry))
+  prove are_grouped(@entries, @ip_by_id, @groups)
+  prove are_enrolled(@entries, @ip_by_id, @searches.members())
 }
 
 // These two are for an entry whose belief is `asking` or `rechecking`.
-pub fn Directory.inquiry(self, id: u32) -> Inquiry {
+internal fn Directory.inquiry(self, id: u32) -> Inquiry {
+  proved require @entry_of(id) is some(entry) and entry.belief.is_inquiring()
+
+  claim never panics
   claim result == @inquiry_of(id)
 
-  Inquiry { tries: @details[id].tries, deadline: @details[id].until }
+  :search(open) | :refresh(open) | :challenge(open) = @details[id] else panic("no inquiry is open")
+  open
 }
 
 internal fn Directory.set_inquiry(edit self, id: u32, inquiry: Inquiry) {
@@ -352,8 +391,10 @@ internal fn Directory.set_inquiry(edit self, id: u32, inquiry: Inquiry) {
       and (other == id or @inquiry_of(other) == (old self).inquiry_of(other))
   }
 
-  edit detail = @details[id]
-  (detail.tries, detail.until) = (inquiry.tries, inquiry.deadline)
+  match edit @details[id] {
+    :search(open) | :refresh(open) | :challenge(open) => open = inquiry
+    else => panic("no inquiry is open")
+  }
 }
 
 // Returns the id of the open inquiry that was set longest ago.
@@ -386,13 +427,18 @@ pub fn Directory.has_room(self) -> Bool {
   claim never panics
   claim result == not @is_full_of_inquiries()
 
-  spare = @groups.first(Int(Group.unused))
-    else @groups.first(Int(Group.failed_unknown))
-    else @groups.first(Int(Group.failed_known))
-    else @groups.first(Int(Group.overheard))
-    else @groups.first(Int(Group.answered))
-  prove if spare is some(id) and @entry_of(id) is some(entry) { not entry.belief.is_inquiring() }
-  spare is not none
+  for done, group in Group.all {
+    invariant every id in 0..@capacity() {
+      @groups.list_of(id) >= done or @groups.list_of(id) == Int(Group.inquiring)
+    }
+
+    if group is not :inquiring and @groups.first(Int(group)) is some(spare) {
+      prove if @entry_of(spare) is some(entry) { not entry.belief.is_inquiring() }
+      return true
+    }
+  }
+
+  false
 }
 
 pub spec fn Directory.is_full_of_inquiries(self) -> Bool {
@@ -430,14 +476,16 @@ pub fn Directory.clear(edit self) {
   claim never panics
   claim every ip: Ip { not @entries.has(ip) }
 
-  for done, group in [Group.inquiring, :failed_unknown, :failed_known, :overheard, :answered] {
+  // Any order would do. The invariants only say that the groups before this one are empty.
+  for done, group in Group.all {
     invariant @capacity() == (old self).capacity()
-    invariant every _, entry in @entries { Int(group_of(entry.belief)) > done }
+    invariant every _, entry in @entries { Int(group_of(entry.belief)) >= done }
 
+    if group is :unused { continue }
     while @oldest(group) is some(entry) {
       decreases @entries.size()
       invariant @capacity() == (old self).capacity()
-      invariant every _, other in @entries { Int(group_of(other.belief)) > done }
+      invariant every _, other in @entries { Int(group_of(other.belief)) >= done }
 
       @remove(entry.ip)
     }
@@ -452,19 +500,12 @@ internal fn Directory.remove(edit self, ip: Ip) {
   claim identical(@entries, (old @entries).without(ip)) and @has_renewed(freed, old self)
   claim @entry_of(freed) is none
   claim every other in 0..@capacity() {
-    @groups.list_of(other) == if other == freed { 0 } else { (old @groups).list_of(other) }
+    @groups.list_of(other)
+      == if other == freed { Int(Group.unused) } else { (old @groups).list_of(other) }
   }
 
   id = @buckets.remove(ip)
   @groups.move_to_back(id, Int(Group.unused))
   @searches.set(id, false)
   @entries = proof_only(@entries.without(ip))
-}
-
-table group_of(belief: Belief) -> Group {
-  :asking(_) or :rechecking(_, _) => :inquiring
-  :failed_unknown(_)              => :failed_unknown
-  :failed_known(_)                => :failed_known
-  :overheard(_) or :disputed(_)   => :overheard
-  :answered(_, _, _)              => :answered
 }
