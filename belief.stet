@@ -88,8 +88,10 @@ pub fn judge(belief: Belief?, claimant: Mac, occasion: Occasion, now: MonotonicT
   claim if status is some(:confirmed(owner)) {
     if claimant == owner {
       result is :ignore
+    } else if belief is some(:answered(_, _, :challenge)) {
+      result == :dispute(owner)
     } else {
-      result == :challenge(owner) or result == :dispute(owner)
+      result == :challenge(owner)
     }
   }
 

@@ -315,17 +315,18 @@ internal fn Resolver.hear<Packet: Any + Owned>(
 
   (ip, mac) = (message.sender_ip, message.sender_mac)
   occasion = occasion_of(message, station.ip) else return
-  found = @directory.get(ip)
-  verdict = judge(found?.belief, mac, occasion, now)
-  entry: Entry = found else {
-    if verdict is :note { _ = @directory.add(ip, :overheard(mac), now) }
+  prove (occasion is :answer) == is_answer and (occasion is :question) == is_request
+  entry = @directory.get(ip) else {
+    if judge(none, mac, occasion, now) is :note { _ = @directory.add(ip, :overheard(mac), now) }
     return
   }
 
-  match verdict {
+  match judge(entry.belief, mac, occasion, now) {
     :ignore => {}
-    :confirm(purpose) =>
+    :confirm(purpose) => {
       @adopt(station, entry, :answered(mac, now + @settings.confirmed_for, purpose), emit)
+      prove @has_weighed(ip, mac, true, now, old self)
+    }
     :note => @adopt(station, entry, :overheard(mac), emit)
     :replace(owner) => {
       @adopt(station, entry, :overheard(mac), emit)
@@ -340,6 +341,7 @@ internal fn Resolver.hear<Packet: Any + Owned>(
     :dispute(owner) => {
       @ledger.notify(:duplicate_claim(ip, owner, mac), emit)
       @mark_disputed(station, entry, owner)
+      prove @has_upheld(ip, owner, mac, old self)
     }
   }
 }
@@ -549,8 +551,9 @@ fn Resolver.park<Packet: Any + Owned>(
   }
 }
 
-// Believes a claimant, as confirmed or as stale, and sends it the packets that were waiting.
-fn Resolver.adopt<Packet: Any + Owned>(
+// Believes a claimant, as confirmed or as stale, and sends it the packets that were waiting. It's
+// inline so that each caller's case of Belief reaches `Directory.set`.
+inline fn Resolver.adopt<Packet: Any + Owned>(
   edit self,
   _station: Station,
   entry: Entry,
