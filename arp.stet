@@ -43,6 +43,16 @@ pub fn Message.request(sender_mac: Mac, sender_ip: Ip, target_ip: Ip) -> Message
   Message { operation: :request, sender_mac, sender_ip, target_ip }
 }
 
+// Asks whether anyone has an address that the sender wants, without claiming it (RFC 5227).
+pub fn Message.probe(sender: Mac, address: Ip) -> Message {
+  Message.request(sender, Ip(0), address)
+}
+
+// Tells everyone that the sender is using an address (RFC 5227).
+pub fn Message.announcement(sender: Mac, address: Ip) -> Message {
+  Message.request(sender, address, address)
+}
+
 pub fn Message.is_probe_for(self, address: Ip) -> Bool {
   @operation is :request and @sender_ip == 0 and @target_ip == address
 }

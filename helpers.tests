@@ -5,6 +5,7 @@ import ./test/common { ip, mac }
 
 pub fn at(elapsed: Duration) -> MonotonicTime { MonotonicTime.distant_past() + 24h + elapsed }
 
+// These are written apart from the package's own, since tests expect them of it.
 pub fn request(sender_mac: Mac, sender_ip: Ip, target_ip: Ip) -> Message {
   Message { operation: :request, sender_mac, sender_ip, target_ip }
 }

@@ -378,7 +378,7 @@ pub fn Host.receive<Packet: Any + Owned>(
     some(:abandon_probe(address)) =>
       @resolver.ledger.notify(:address_refused(address, sender), emit)
     some(:defend(address)) => {
-      @resolver.ledger.broadcast(Message.request(@mac, address, address), emit)
+      @resolver.ledger.broadcast(Message.announcement(@mac, address), emit)
       @resolver.ledger.notify(:address_defended(address, sender), emit)
     }
     some(:give_up(address)) => {
@@ -445,14 +445,13 @@ fn Host.catch_up<Packet: Any + Owned>(
   duty = @ownership.tick(now)
   @resolver.ledger.note_standing(@ownership.standing)
   match duty {
-    some(:probe(address)) =>
-      @resolver.ledger.probe(Message.request(@mac, Ip(0), address), now, emit)
+    some(:probe(address)) => @resolver.ledger.probe(Message.probe(@mac, address), now, emit)
     some(:start_using(address)) => {
-      @resolver.ledger.broadcast(Message.request(@mac, address, address), emit)
+      @resolver.ledger.broadcast(Message.announcement(@mac, address), emit)
       @resolver.ledger.notify(:address_won(address), emit)
     }
     some(:announce(address)) =>
-      @resolver.ledger.broadcast(Message.request(@mac, address, address), emit)
+      @resolver.ledger.broadcast(Message.announcement(@mac, address), emit)
     none => {}
   }
 
