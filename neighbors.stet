@@ -233,82 +233,33 @@ pub fn Host.receive<Packet: Any + Owned>(
   now: MonotonicTime,
   emit: fn(take Output<Packet>),
 ) fails BadMessage {
+  spec before = old self
   claim fails == not arp.is_readable(payload)
-  claim @standing() == (old self).standing() or @standing() is :no_address
+  claim fails == (sender_in(payload) is none)
+  claim @standing() == before.standing() or @standing() is :no_address
+  claim @has_only_heard(payload, before)
 
-  // Any word from a host that it has the address ends the probe.
-  claim if (old self).standing() is :probing(address) and is_claim_on(address, payload) {
-    @standing() is :no_address
+  // A defense ends the host's probe, and a request for its address is answered.
+  claim if before.is_refused_by(payload) { @standing() is :no_address }
+  claim if before.owes_answer_to(payload) { @has_answered(payload, before) }
+
+  // A neighbor gets the packets that were waiting for it. It displaces no confirmed owner, and is
+  // only confirmed by an answer.
+  spec is_answer = before.is_answered_by(payload)
+  claim if before.neighbor_in(payload) is some(Station { mac, ip }) {
+    @has_sent_all_for(ip, before)
+      and @resolver.has_upheld(ip, mac, now, before.resolver)
+      and @resolver.has_weighed(ip, mac, is_answer, now, before.resolver)
   }
 
-  // Any word from a neighbor sends all the packets that were waiting for it.
-  claim if (old self).is_from_another(payload) {
-    @record().drop_count() == (old self).record().drop_count()
-      and every ticket in @record().owed { u32(ticket.to) != arp.sender_ip_in(payload) }
-  }
-
-  // A request for the host's address is answered. A probe gets that defense whoever it's from.
-  claim if (old self).standing() is :using(own)
-      and is_request_for(own, payload)
-      and ((old self).is_from_another(payload) or is_claim_on(Ip(0), payload)) {
-    @standing() == :using(own)
-      and @record().lines.get((old self).record().lines.size) is some(:arp(to, answer))
-      and u64(to) == arp.sender_mac_in(payload)
-      and answer.operation is :reply
-      and (answer.sender_mac, answer.sender_ip) == (@mac, own)
-      and u32(answer.target_ip) == arp.sender_ip_in(payload)
-  }
-
-  // A rival for a confirmed neighbor's address is reported, and doesn't get its traffic.
-  claim every ip: Ip {
-    every rival: Mac {
-      if (old self).is_from_another(payload)
-          and is_claim_on(ip, payload)
-          and arp.sender_mac_in(payload) == u64(rival)
-          and (old @resolver).status_of(ip, now) is some(:confirmed(owner)) {
-        @resolver.has_upheld(ip, owner, rival, old @resolver)
-      }
-    }
-  }
-
-  // An answer to an open question confirms its sender for `confirmed_for`, and no other message
-  // starts or lengthens that. No rival displaces an owner that's being rechecked.
-  claim every ip: Ip {
-    every mac: Mac {
-      if (old self).is_from_another(payload)
-          and (old self).standing() is :using(own)
-          and is_claim_on(ip, payload)
-          and arp.sender_mac_in(payload) == u64(mac) {
-        @resolver.has_weighed(ip, mac, is_reply_to(own, payload), now, old @resolver)
-      }
-    }
-  }
-
-  // No message confirms a neighbor or has it asked for, unless it was already confirmed or being
-  // asked for. So strangers can't take up the room that the caller's packets need.
-  claim @resolver.has_no_new_confirmation_or_inquiry(old @resolver, now)
-
-  // No message gives a status to an address that has none, except its request for this host.
-  claim every ip: Ip {
-    if (old @resolver).status_of(ip, now) is none and @resolver.status_of(ip, now) is not none {
-      is_claim_on(ip, payload) and @standing() is :using(own) and is_request_for(own, payload)
-    }
-  }
-
-  // Only what the payload really says counts as a claim to an address.
-  claim every ip: Ip {
-    every mac: Mac {
-      if @resolver.ledger.heard.has((ip, mac)) and not (old @resolver.ledger.heard).has((ip, mac)) {
-        is_claim_on(ip, payload) and arp.sender_mac_in(payload) == u64(mac)
-      }
-    }
-  }
+  // Strangers can't take up the room that the caller's packets need, and only one that asks for
+  // this host gets a status.
+  claim @resolver.has_no_new_confirmation_or_inquiry(before.resolver, now)
+  claim @resolver.has_no_new_status_except(@asker_in(payload), now, before.resolver)
 
   // The wire relies on these two, when it skips the hosts that a message doesn't concern.
-  claim if fails or not (old self).is_concerned_by(payload) { @is_same_as(old self) }
-  claim every ip: Ip {
-    (old self).has_entry_for(ip) or is_claim_on(ip, payload) or not @has_entry_for(ip)
-  }
+  claim if fails or not before.is_concerned_by(payload) { @is_same_as(before) }
+  claim @resolver.has_no_new_entry_except(sender_in(payload)?.ip, before.resolver)
 
   message = arp.decode(payload)
   sender = message.sender_mac

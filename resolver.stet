@@ -31,7 +31,7 @@ pub data Settings {
   search_limit: SearchLimit? = none,
 }
 
-// The host's own addresses.
+// A host's two addresses. In this module they're always its own.
 pub data Station { mac: Mac, ip: Ip }
 
 pub type Resolver<Packet: Any + Owned> {
@@ -305,9 +305,7 @@ internal fn Resolver.hear<Packet: Any + Owned>(
 
   spec is_answer = message.operation is :reply and message.target_ip == station.ip
   claim @has_weighed(message.sender_ip, message.sender_mac, is_answer, now, old self)
-  claim if (old self).status_of(message.sender_ip, now) is some(:confirmed(owner)) {
-    @has_upheld(message.sender_ip, owner, message.sender_mac, old self)
-  }
+  claim @has_upheld(message.sender_ip, message.sender_mac, now, old self)
 
   claim if message.target_ip != station.ip and not (old @directory.entries).has(message.sender_ip) {
     identical(self, old self)
@@ -336,12 +334,12 @@ internal fn Resolver.hear<Packet: Any + Owned>(
     :challenge(owner) => {
       @ledger.notify(:duplicate_claim(ip, owner, mac), emit)
       @recheck(station, entry, owner, :challenge, now, emit)
-      prove @has_upheld(ip, owner, mac, old self)
+      prove @has_upheld(ip, mac, now, old self)
     }
     :dispute(owner) => {
       @ledger.notify(:duplicate_claim(ip, owner, mac), emit)
       @mark_disputed(station, entry, owner)
-      prove @has_upheld(ip, owner, mac, old self)
+      prove @has_upheld(ip, mac, now, old self)
     }
   }
 }

@@ -247,16 +247,17 @@ spec fn Resolver.is_crowded<Packet: Any + Owned>(self) -> Bool {
     and (@directory.search_count() >= limit.count or @directory.is_full_of_inquiries())
 }
 
-// Whether an address is still its owner's after a claim to it, and any rival has just been
-// reported. The last line is the question that then rechecks the owner, unless a challenge is what
-// had confirmed it.
+// Whether an address that was confirmed is still its owner's after a claim to it, and any rival has
+// just been reported. The last line is the question that then rechecks the owner, unless a
+// challenge is what had confirmed it.
 pub spec fn Resolver.has_upheld<Packet: Any + Owned>(
   self,
   ip: Ip,
-  owner: Mac,
   claimant: Mac,
+  now: MonotonicTime,
   before: Resolver<Packet>,
 ) -> Bool {
+  some(:confirmed(owner)) = before.status_of(ip, now) else return true
   was_challenged = before.directory.entries.get(ip)?.belief is some(:answered(_, _, :challenge))
   @directory.entries.get(ip) is some(entry)
     and entry.belief.owner() == owner
@@ -265,7 +266,9 @@ pub spec fn Resolver.has_upheld<Packet: Any + Owned>(
         == Line.notice(:duplicate_claim(ip, owner, claimant)))
 }
 
-// Whether a claim to an address has been given just the trust that it's due.
+// Whether a claim to an address has been given just the trust that it's due. An answer to an open
+// question confirms its sender for `confirmed_for`, and no other message starts or lengthens that.
+// No rival displaces an owner that's being rechecked.
 pub spec fn Resolver.has_weighed<Packet: Any + Owned>(
   self,
   ip: Ip,
