@@ -27,6 +27,8 @@ None.
 12. No message gives a status to an address that has none, except its request for my host.
 
 ## Other rules
+README.md explains the terms, under "How it works".
+
 Packets:
 - Packets for different neighbors may overtake each other, so a dead neighbor holds up no other.
 - A packet that's sent while the host has no address, or is probing, is dropped and not parked.
@@ -38,8 +40,7 @@ What a message does to a neighbor:
 - A message whose sender has a zero or group hardware address, or a group's network address, is
   refused.
 - A stranger that asks for this host gets a stale entry, unless that would push out a confirmed
-  neighbor or an open inquiry. It then counts as known, so requests from made-up addresses can push out
-  a stale or failed neighbor, whatever the `search_limit`.
+  neighbor or an open inquiry.
 - Once a failure has lapsed, a message from that address is treated as any stranger's, even if it's
   still known. So its announcement doesn't bring it back, and the next packet asks for it.
 - A message from a neighbor that's unresolved or failed makes it stale, unless it answers an open
@@ -49,8 +50,8 @@ What a message does to a neighbor:
 - But if the confirmation came from a recheck that a rival started, or from the broadcast after one, a
   rival is only reported. The neighbor becomes stale, and keeps its owner against all rivals until its
   next packet starts the recheck. A full directory can still forget it, as it can any stale neighbor.
-- Any other stale neighbor follows a rival at once, with `neighbor_moved`, even if its owner is alive.
-  A request, an announcement or a reply to a third host is enough.
+- Any other stale neighbor follows a rival at once, with `neighbor_moved`. A request or a reply to a
+  third host does that, just as an announcement does.
 
 When there's no room:
 - When the store is full, the packet that has waited longest is dropped. But if the new packet's
@@ -73,8 +74,7 @@ The host's own address:
 - Giving up or changing the address forgets every neighbor.
 - Whatever the settings, the first probe usually comes within 1 s, and the two announcements 2 s apart.
 - A rival ends the probe at any stage, up to the win. Another host's probe for the same address counts.
-- A host defends its address once, and gives it up at a second conflict within ten seconds. A defense
-  under an earlier claim doesn't count.
+- Two conflicts within ten seconds only cost a host its address if both come under the same claim.
 - A frame that the wire repeats counts as two conflicts, so both rivals can give the address up.
 - After ten conflicts with no address won, a claim's first probe comes a minute after the latest, or
   after the usual delay, whichever is later. Claiming again doesn't restart that minute, though each

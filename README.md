@@ -1,9 +1,15 @@
 # neighbors
-A Stet package that finds which hardware address owns a network address, parks packets while it
-asks, and detects stale answers and duplicate claims. It speaks ARP for IPv4 on Ethernet (RFC 826),
-and probes for conflicts before it uses an address of its own (RFC 5227). It doesn't do IPv6.
+Before a host can send a packet on an Ethernet, it has to learn which hardware address owns the network
+address that the packet is for. This Stet package does that job. It asks the wire, parks your packets
+until the answer comes, notices when an answer has grown old, and reports an address that two hosts
+claim. It also checks that an address is free before your host starts to use it.
 
-Add it to your project with `stet add PATH_TO_THIS_FOLDER net/neighbors`.
+It speaks ARP for IPv4 (RFC 826 and RFC 5227), and doesn't do IPv6. You can run it on the simulated wire
+that comes with it, or connect it to a wire of your own. Read "Before you rely on it" first if you don't
+trust every host on that wire.
+
+Add it to your project with `stet add PATH_TO_THIS_FOLDER net/neighbors`. Each example below that has a
+`main` is a whole program, which you can save in that project and start with `stet run FILE`.
 
 ## Two hosts on a simulated wire
 ```stet
@@ -24,15 +30,65 @@ fn main() {
   }
 }
 ```
-This prints `10.003s: hello`. A wire's `Conditions` make it lose, delay and repeat frames.
-demo/main.stet is a longer story, with a conflict, a stale entry and a dead address.
+This prints `10.003s: hello`. A wire's `Conditions` make it lose, delay and repeat frames. For a longer
+story, with a conflict and a dead address, run `stet run demo/main.stet` in this folder.
+
+## How it works
+A host first claims an address of its own. It broadcasts a few *probes*, which ask whether anyone has
+that address, and an owner would answer with a *defense*. If none comes, the host has won the address,
+and broadcasts an *announcement* that it's using it.
+
+The other hosts on the wire are its *neighbors*. When you send a packet to one whose hardware address the
+host doesn't have, it *parks* the packet in a small store and opens an *inquiry*. An inquiry is a few
+questions for that address, which are repeated until one is answered or the last runs out. The hardware
+address that the host takes to have a network address is that address's *owner*.
+
+The host remembers each neighbor as an *entry* in a *directory* of fixed size. A neighbor has one of
+these statuses, or none.
+
+| Status | What it means | What happens to a packet for it |
+|-|-|-|
+| *unresolved* | The host is asking everyone who the owner is. | It's parked. |
+| *confirmed* | The owner has recently answered a question. | It goes out at once. |
+| *stale* | That answer has grown old or been contradicted, or the owner was only overheard. | It goes out at once, and the owner is rechecked. |
+| *failed* | Nobody answered. After a while the failure *lapses*, and leaves no status. | It's dropped. |
+
+A *recheck* is an inquiry that asks only the old owner, so it disturbs nobody else. If the owner doesn't
+answer, everyone is asked. A *rival* is a host that claims an address which already has another owner.
+A rival for a confirmed neighbor is reported as a `duplicate_claim`, and the owner keeps its traffic
+unless it fails a recheck. Whatever a host hears, it starts at most one more recheck of a neighbor after
+its last packet for it, so an idle wire falls silent.
+
+A neighbor is *known* once it has been confirmed or stale. It stays known until it's forgotten, it's
+pushed out of a full directory, or the host gives up its address. That's so even if it fails, and has
+no status once the failure lapses. A *search* is an inquiry that a packet opens for an address that
+isn't known. A *stranger* is a host whose address has no status.
+
+NOTES.md has the finer rules.
+
+## Before you rely on it
+ARP has no authentication, so any host on the wire can lie. A lie is only reported if it contradicts what
+your host already believes.
+- **Strangers can push out a stale gateway, whatever the `search_limit`.** A stranger that asks for your
+  host gets a stale entry, and so counts as known. Enough requests from made-up addresses fill the
+  directory, and push out the stale and failed neighbors, though not the confirmed ones. The gateway's
+  next packet then needs a search, which the limit may refuse. See "Surviving a scan".
+- **One frame can take a stale neighbor's traffic.** A liar only has to announce the address between
+  the end of a confirmation and your next packet, even if the owner is alive and busy. Your host reports
+  `neighbor_moved`, and sends to the liar from then on.
+- **Two frames can take your host's own address.** The host defends it against the first. If a second
+  comes within ten seconds, it gives the address up and reports `address_lost`.
+
+A slow or lossy wire has its own risk, which is described under "Probing on a slow or lossy wire".
 
 ## One host on a wire of your own
 A `Host` does no input or output and reads no clock. Each call takes the time, and a closure that
-gets whatever has to be sent or reported.
+gets whatever has to be sent or reported. In this example, a reply that's written by hand stands in for
+the wire.
 ```stet
 import net/neighbors { Host, Ip, Mac, Output }
 
+// A real program puts the first two kinds of output on its wire.
 fn handle(take output: Output<Text>) {
   match take output {
     :packet(to, packet) => Console.print("send {packet} to {to}")
@@ -42,33 +98,53 @@ fn handle(take output: Output<Text>) {
   }
 }
 
+const reply: [u8; 28] = [
+  0, 1, 8, 0, 6, 4, 0, 2,         // This is an ARP reply,
+  2, 0, 0, 0, 0, 2, 10, 0, 0, 2,  // from 02:00:00:00:00:02, which has 10.0.0.2,
+  2, 0, 0, 0, 0, 1, 10, 0, 0, 1,  // to 02:00:00:00:00:01, which has 10.0.0.1.
+]
+
 fn main() {
   var host = Host<Text>.new(Mac(0x0200_0000_0001)), now = Clock.monotonic()
   host.claim_address(Ip.of_bytes(10, 0, 0, 1), now, handle)
-  var has_sent = false
+
+  // A real program keeps this loop going. It waits for the deadline or for a frame, and passes each
+  // ARP frame to `receive` before it ticks.
   while host.next_deadline() is some(deadline) {
-    // A real program waits here for a frame or the deadline. It passes each ARP frame to
-    // host.receive(payload, now, handle), and catches the failure for one that can't be read.
     now = deadline
     host.tick(now, handle)
-
-    if host.standing() is :using(_) and not has_sent {
-      host.send(Ip.of_bytes(10, 0, 0, 2), "hello", now, handle)
-      has_sent = true
-    }
   }
 
+  host.send(Ip.of_bytes(10, 0, 0, 2), "hello", now, handle)
+  Console.print("{host.parked_count()} packet is parked")
+  host.receive(reply, now + 1ms, handle) catch e { Console.print("ignored a frame: {e}") }
   host.close(handle)
 }
+```
+It prints the lines below. The broadcasts are three probes, two announcements and the question for
+10.0.0.2. The reply then releases the packet.
+```text
+send 28 bytes of ARP to ff:ff:ff:ff:ff:ff
+send 28 bytes of ARP to ff:ff:ff:ff:ff:ff
+send 28 bytes of ARP to ff:ff:ff:ff:ff:ff
+send 28 bytes of ARP to ff:ff:ff:ff:ff:ff
+now using 10.0.0.1
+send 28 bytes of ARP to ff:ff:ff:ff:ff:ff
+send 28 bytes of ARP to ff:ff:ff:ff:ff:ff
+1 packet is parked
+send hello to 02:00:00:00:00:02
 ```
 
 | Call | What it does |
 |-|-|
 | `claim_address` | Probes for an address, until the notice `address_won` or `address_refused`. |
 | `send` | Sends a packet or parks it. It comes back once, as `:packet` or `:dropped`. |
-| `receive` | Handles an ARP frame's payload. |
+| `receive` | Handles an ARP frame's payload. It fails, and changes nothing, if that can't be read. |
+| `next_deadline` | Says when `tick` next has work to do. Any other call may bring that forward. |
 | `tick` | Does what `next_deadline` said was due. **Pass every frame that has arrived to `receive` first,** or a defense may come too late. |
-| `status` | Says whether a neighbor is unresolved, confirmed, stale or failed. |
+| `standing` | Says whether the host has an address, or is probing for one. |
+| `status` | Says whether a neighbor is unresolved, confirmed, stale or failed, or has no status. |
+| `parked_count` | Says how many packets are parked, for all neighbors together. |
 | `search_count` | Says how many searches are open, with or without a `search_limit`. |
 | `forget_neighbor` | Leaves one neighbor with no status, and reports its parked packets as dropped. See "Following a failover". |
 | `release_address`, `close` | Give up the address, or end the host, and report the parked packets as dropped. A host that's discarded without `close` reports nothing. |
@@ -86,11 +162,6 @@ for each packet that can be parked.
 | `probes` | 3 | The probes that are broadcast for an address, 1 to 2 s apart. At least 1 |
 | `defense_wait` | 2s | How long the host waits after the last probe, before it uses the address. More than zero |
 | `search_limit` | none | A `count` (at least 1) and an `interval` (zero or more). See "Surviving a scan" |
-
-A stale neighbor still gets its packets at once, while only it is asked. If it doesn't answer,
-everyone is. ARP has no authentication, so a host that lies is reported only if it contradicts what's
-known. Whatever a host hears, it starts at most one more recheck of a neighbor after its last packet for
-it, so an idle wire falls silent. NOTES.md has the finer rules.
 
 ## Following a failover
 When a confirmed neighbor's address moves, a host keeps sending to the old owner until a recheck fails.
@@ -136,7 +207,7 @@ This prints `after`. Without the call, that packet goes to the dead primary.
 
 **Once a neighbor is forgotten, whoever claims its address first gets the traffic, even a liar.** So
 does the old owner, if it's alive, or its reply was still on the way. Anyone can cause a
-`duplicate_claim`, so forgetting at each of those gives up the protection that a known owner has.
+`duplicate_claim`, so forgetting at each of those gives up the protection that a confirmed owner has.
 - The call frees the neighbor's entry and ends its questions, whatever its status. It puts nothing on
   the wire and gives no notice. Any packets that were parked for it come back oldest first, dropped as
   `forgotten`.
@@ -147,17 +218,15 @@ does the old owner, if it's alive, or its reply was still on the way. Anyone can
   Nor does it while the host has no address, or is probing.
 
 ## Surviving a scan
-By default, packets for dead addresses can fill the directory and the store, and cut off live
-neighbors. A router should set a search limit. This is a good start:
+A *scan* is a stream of packets for dead addresses. By default, one can fill the directory and the store,
+and cut off live neighbors. A router should set a search limit. This is a good start:
 ```stet
 import net/neighbors { SearchLimit, Settings }
 
 const router = Settings { search_limit: SearchLimit { count: 64, interval: 10ms } }
 ```
-A neighbor is *known* once it has been confirmed or stale. It stays known until it's forgotten, it's
-pushed out of a full directory, or the host gives up its address. That's so even if it fails, and has
-no status once the failure lapses. Its inquiries are never limited, counted or refunded, so a gateway
-is found again after an outage. A *search* is an inquiry that a packet opens for any other address.
+The limit only applies to searches. A known neighbor's inquiries are never limited, counted or refunded,
+so a gateway is found again after an outage.
 - A search costs one from an allowance of `count`, which refills by one per `interval`, or at once if
   that's zero. A packet that it can't pay for is dropped as `rate_limited`. A search that hears from
   its address is refunded.
@@ -168,8 +237,9 @@ is found again after an outage. A *search* is an inquiry that a packet opens for
 
 So a scan changes nothing for the known neighbors, failed ones included, if **`max_neighbors` is at least
 their number plus `count`,** and their packets fill at most half of `max_parked`, counting the one that's
-being handed over. The settings above protect 192 neighbors and 32 parked packets. Call `forget_neighbor`
-for one that's gone for good, or each sweep of a scan will ask for it outside the limit.
+being handed over. The settings above protect 192 neighbors and 32 parked packets. Strangers that have
+asked for the host count among those neighbors, and you can't limit how many do. Call `forget_neighbor`
+for a neighbor that's gone for good, or each sweep of a scan will ask for it outside the limit.
 
 **A host can't tell a new live neighbor from a dead address.** So a longer interval means fewer
 broadcasts, but more lost first packets during a scan, and a burst of over `count` new neighbors loses
@@ -246,9 +316,10 @@ took 8 s, where it takes 5 ms with ordinary ones. Regular addresses can also col
 neighbors in each of 1,024 subnets that were 2^17 apart, a confirmed send took over 200 ns.
 
 ## What's proved
-These hold for a `Host` after any calls, with any settings, any bytes and any times.
+`stet prove` checks that these hold for a `Host` after any calls, with any settings, any bytes and any
+times.
 
-Packets:
+These are about packets:
 - **Each packet comes back exactly once,** as sent or as dropped. Between calls, the only ones that
   haven't are the parked ones, and `close` leaves none.
 - **The packets for one address come back in the order that they were handed over.**
@@ -274,7 +345,7 @@ Packets:
   every entry is an open inquiry. Which inquiries count as searches is only tested. A host keeps the
   limit that it was made with, or the lack of one.
 
-The host's own address:
+These are about the host's own address:
 - **A defended address is never used.** Once a probing host has received a readable message from a
   sender with that address, it has no address, and puts nothing on the wire, until `claim_address` is
   called again.
@@ -285,8 +356,8 @@ The host's own address:
   or is a probe for the one that it wants.
 - A host answers every probe for the address that it's using, and no probe takes that address away.
 
-Other hosts' messages, while this one has an address. A message counts if it's readable, and doesn't
-give this host's hardware or network address as its sender's.
+These are about other hosts' messages, while this one has an address. A message counts if it's readable,
+and doesn't give this host's hardware or network address as its sender's.
 - A request for the host's address is answered.
 - A message sends all the packets that were waiting for its sender.
 - An answer to an open question confirms its sender for `confirmed_for`. No other message starts or
@@ -297,7 +368,7 @@ give this host's hardware or network address as its sender's.
   for.
 - No message gives a status to an address that has none, except its request for this host.
 
-Other calls:
+These are about the other calls:
 - `forget_neighbor` leaves its address with no status, and puts out nothing but dropped packets. It
   leaves alone every other neighbor's status, the time that each other open question runs out, and
   the host's own probe.
@@ -333,27 +404,28 @@ speak.
 - A defense that's lost, or isn't passed to `receive` in time, can't stop a probe.
 
 ## What's only tested
-- How many questions an inquiry asks, and that it ends. So it's only tested that a parked packet comes
-  back in good time.
-- That a neighbor gets at most one more recheck after its last packet, whatever is heard, and that a
-  wire then falls silent. tests/silence.tests draws what a host hears, and how a wire is split.
-- Which entry is forgotten and which packet is pushed out when there's no room, the reason that's
-  given for a drop, most notices, and the address that `group_mac` works out. tests/model.tests
-  compares the outputs for neighbors with a plain version's.
-- The search limit: what the allowance can pay for, its refunds, which search gives way, and that no
-  more than `count` are open. The plain version covers those too, with a limit and without. In
-  tests/scan.tests, a scanned host has to treat its known neighbors just as an unscanned twin does,
-  and go on asking for those that have failed.
-- The rest of forgetting: that the old owner gets no packet unless it claims the address again, that
-  the allowance is left alone, and that other neighbors keep their packets and their later questions.
-  The plain version covers it. In tests/forgetting.tests, a host that forgets one neighbor has to treat
-  the others just as a twin that doesn't.
-- How far apart the probes are, the minute's wait after ten conflicts, that a host with no rival does
-  win its address and announce it, and what it does about a rival after that.
-- That a host ignores its own echoes, and that the default probe keeps its exact times.
-- The rest of the wire: that it gives each host its settings and delivers what it's passed, its unicast
-  frames, losses and timers, and that it doesn't panic. tests/plain_wire.tests compares it with a wire
-  that calls every host.
+These aren't proved. `stet test --scripts` runs their tests.
+- An inquiry asks as many questions as the settings say, and ends. So it's only tested that a parked
+  packet comes back in good time.
+- A neighbor gets at most one more recheck after its last packet, whatever is heard, and a wire then
+  falls silent. tests/silence.tests draws what a host hears, and how a wire is split.
+- When there's no room, the right entry is forgotten and the right packet is pushed out. Each drop has
+  the right reason, the notices are the right ones, and `group_mac` works out the right address.
+  tests/model.tests compares the outputs for neighbors with those of a plain, slow version.
+- Under a search limit, a host opens only the searches that its allowance can pay for, gets its refunds,
+  replaces the oldest search, and has no more than `count` open. The plain version covers those too, with
+  a limit and without. In tests/scan.tests, a scanned host has to treat its known neighbors just as an
+  unscanned twin does, and go on asking for those that have failed.
+- Once a neighbor is forgotten, its old owner gets no packet unless it claims the address again. The
+  allowance is left alone, and other neighbors keep their packets and their later questions. The plain
+  version covers that. In tests/forgetting.tests, a host that forgets one neighbor has to treat the
+  others just as a twin that doesn't.
+- The probes are the right time apart, and wait a minute after ten conflicts. A host with no rival does
+  win its address and announce it. After that it defends the address once, and then gives it up.
+- A host ignores its own echoes, and the default probe keeps its exact times.
+- A wire gives each host its settings, delivers what it's passed, and doesn't panic. Its unicast frames,
+  losses and timers are only tested too. tests/plain_wire.tests compares it with a wire that calls every
+  host.
 
-tests/rules.tests watches five competing hosts on a bad wire, and tests/outputs.tests one host whose
-caller changes its address and steps its clock back.
+tests/rules.tests watches five competing hosts on a bad wire, and tests/outputs.tests watches one host
+whose caller changes its address and steps its clock back.
