@@ -83,6 +83,14 @@ pub fn judge(belief: Belief?, claimant: Mac, occasion: Occasion, now: MonotonicT
 
   // Only an answer to an open question confirms a neighbor.
   claim (result is :confirm(_)) == (occasion is :answer and is_being_asked)
+  claim if result is :confirm(purpose) {
+    belief is some(:asking(held) | :rechecking(_, held)) and held == purpose
+  }
+
+  // An owner that's being rechecked or is disputed is kept, whoever claims its address.
+  claim if belief is some(:rechecking(_, _) | :disputed(_)) {
+    result is :ignore | :confirm(_) | :report(_)
+  }
 
   // No message takes a confirmed neighbor's traffic away, and no rival for it goes unnoticed.
   claim if status is some(:confirmed(owner)) {

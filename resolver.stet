@@ -319,12 +319,11 @@ internal fn Resolver.hear<Packet: Any + Owned>(
     return
   }
 
-  match judge(entry.belief, mac, occasion, now) {
+  verdict = judge(entry.belief, mac, occasion, now)
+  match verdict {
     :ignore => {}
-    :confirm(purpose) => {
+    :confirm(purpose) =>
       @adopt(station, entry, :answered(mac, now + @settings.confirmed_for, purpose), emit)
-      prove @has_weighed(ip, mac, true, now, old self)
-    }
     :note => @adopt(station, entry, :overheard(mac), emit)
     :replace(owner) => {
       @adopt(station, entry, :overheard(mac), emit)
@@ -342,6 +341,9 @@ internal fn Resolver.hear<Packet: Any + Owned>(
       prove @has_upheld(ip, mac, now, old self)
     }
   }
+
+  // Without this step, the search for a proof sometimes runs out.
+  prove @has_weighed(ip, mac, is_answer, now, old self) by { cases verdict }
 }
 
 // Every question waits equally long, so the oldest is always the next to come due.
