@@ -13,25 +13,36 @@ pub data Inquiry { tries: Int, deadline: MonotonicTime }
 
 // The part of a belief that its bucket leaves out, which is all but the owner and the end of a
 // confirmation.
-type Detail =
-  // An open inquiry, which is a recheck if the bucket has an owner. There's a case for each
-  // purpose, since a Purpose beside the Inquiry would cost every neighbor another byte.
-  | search(Inquiry)
-  | refresh(Inquiry)
-  | challenge(Inquiry)
-  | answered(Purpose)
-  | overheard
-  | disputed
-  | failed_unknown(MonotonicTime)
-  | failed_known(MonotonicTime)
+type Detail {
+  origin: Origin,
+  tries: Int = 0,                   // The questions that an open inquiry has asked, or else 0.
+  until: MonotonicTime = long_ago,  // When the last of those runs out, or a failure lapses.
+}
 
-// An inquiry has this from when its belief is set until `set_inquiry` is called.
-const unscheduled = Inquiry { tries: 1, deadline: MonotonicTime.distant_future() }
+// What led to a belief. It's one of the first three if an inquiry is open or has been answered.
+// Those are spelled out, since a case that held a Purpose would cost every neighbor another byte.
+table Origin     | purpose: Purpose? {
+  search         | :search
+  refresh        | :refresh
+  challenge      | :challenge
+  overheard      | none
+  disputed       | none
+  failed_unknown | none
+  failed_known   | none
+}
 
-table new_inquiry(purpose: Purpose) -> Detail {
-  :search    => :search(unscheduled)
-  :refresh   => :refresh(unscheduled)
-  :challenge => :challenge(unscheduled)
+table origin_for(purpose: Purpose) -> Origin {
+  :search    => :search
+  :refresh   => :refresh
+  :challenge => :challenge
+}
+
+// An unused id has this, which is never read.
+const no_detail = Detail { origin: :overheard }
+
+// It has no deadline until `set_inquiry` is called.
+fn Detail.new_inquiry(purpose: Purpose) -> Detail {
+  Detail { origin: origin_for(purpose), tries: 1, until: MonotonicTime.distant_future() }
 }
 
 // With this many, consecutive addresses hardly ever collide, and others seldom do.
@@ -113,20 +124,15 @@ spec fn is_packed(belief: Belief, bucket: Bucket, detail: Detail) -> Bool {
   can_store(belief)
     and bucket.owner == (belief.owner() else no_owner)
     and bucket.confirmed_until == (if belief is :answered(_, until, _) { until } else { long_ago })
-    and match detail {
-      :search(open) => is_asked_for(belief, :search) and open.tries > 0
-      :refresh(open) => is_asked_for(belief, :refresh) and open.tries > 0
-      :challenge(open) => is_asked_for(belief, :challenge) and open.tries > 0
-      :answered(purpose) => belief is :answered(_, _, held) and held == purpose
-      :overheard => belief is :overheard(_)
-      :disputed => belief is :disputed(_)
-      :failed_unknown(until) => belief == :failed_unknown(until)
-      :failed_known(until) => belief == :failed_known(until)
+    and (detail.tries > 0) == belief.is_inquiring()
+    and match belief {
+      :asking(purpose) | :answered(_, _, purpose) | :rechecking(_, purpose) =>
+        detail.origin.purpose == purpose
+      :overheard(_) => detail.origin is :overheard
+      :disputed(_) => detail.origin is :disputed
+      :failed_unknown(until) => detail.origin is :failed_unknown and detail.until == until
+      :failed_known(until) => detail.origin is :failed_known and detail.until == until
     }
-}
-
-spec fn is_asked_for(belief: Belief, purpose: Purpose) -> Bool {
-  belief is :asking(held) | :rechecking(_, held) and held == purpose
 }
 
 // A bucket uses these two values to say that there's no owner, or no confirmation.
@@ -137,8 +143,8 @@ pub spec fn can_store(belief: Belief) -> Bool {
 pub spec fn Directory.capacity(self) -> Int { @details.size }
 
 pub spec fn Directory.inquiry_of(self, id: Int) -> Inquiry {
-  some(:search(open) | :refresh(open) | :challenge(open)) = @details.get(id) else return unscheduled
-  open
+  detail = @details.get(id) else no_detail
+  Inquiry { tries: detail.tries, deadline: detail.until }
 }
 
 // This is none unless an inquiry is open for the address.
@@ -180,7 +186,7 @@ pub fn Directory.new(capacity: Capacity) -> Directory {
 
   Directory {
     buckets: Buckets.new(buckets_per_entry * capacity),
-    details: List.filled(capacity, Detail.overheard),  // An unused id's detail is never read.
+    details: List.filled(capacity, no_detail),
     ip_by_id: List.filled(capacity, empty.ip),
     groups: Chains.new(capacity, Group.all.size),
     searches: Roster.new(capacity),
@@ -246,20 +252,18 @@ inline fn Directory.entry_in(self, bucket: Bucket) -> Entry? {
 }
 
 inline fn Directory.belief_in(self, bucket: Bucket) -> Belief {
-  match @details[bucket.id] {
-    :search(_) => inquiring(bucket.owner, :search)
-    :refresh(_) => inquiring(bucket.owner, :refresh)
-    :challenge(_) => inquiring(bucket.owner, :challenge)
-    :answered(purpose) => :answered(bucket.owner, bucket.confirmed_until, purpose)
-    :overheard => :overheard(bucket.owner)
-    :disputed => :disputed(bucket.owner)
-    :failed_unknown(until) => :failed_unknown(until)
-    :failed_known(until) => :failed_known(until)
-  }
-}
+  Detail { origin, until, .. } = @details[bucket.id]
+  Bucket { owner, confirmed_until, .. } = bucket
 
-inline fn inquiring(owner: Mac, purpose: Purpose) -> Belief {
-  if owner == no_owner { :asking(purpose) } else { :rechecking(owner, purpose) }
+  // A match on the origin would be a jump table, which made a mixed load 7% slower.
+  if origin.purpose is some(purpose) {
+    if confirmed_until > long_ago { return :answered(owner, confirmed_until, purpose) }
+    if owner == no_owner { :asking(purpose) } else { :rechecking(owner, purpose) }
+  } else if owner == no_owner {
+    if origin is :failed_unknown { :failed_unknown(until) } else { :failed_known(until) }
+  } else {
+    if origin is :disputed { :disputed(owner) } else { :overheard(owner) }
+  }
 }
 
 // Adds an address that isn't here, and returns its id. If need be, this forgets the least useful
@@ -313,9 +317,8 @@ fn Directory.least_useful(self, now: MonotonicTime) -> Entry? {
   @oldest(:stale) else answered
 }
 
-// Changes the belief about an address that's here, and makes it the newest of its group. It's
-// inline because most callers give one case of Belief, whose packing then needs no branch.
-internal inline fn Directory.set(edit self, ip: Ip, belief: Belief) {
+// Changes the belief about an address that's here, and makes it the newest of its group.
+internal fn Directory.set(edit self, ip: Ip, belief: Belief) {
   proved require @entries.has(ip) and can_store(belief)
 
   spec id = (old @entries)[ip].id
@@ -348,13 +351,13 @@ inline fn Directory.store(edit self, place: Int, entry: Entry) {
   proof has_spare_buckets(self)
   Entry { ip, id, belief } = entry
   (owner, confirmed_until, detail) = match belief {
-    :asking(purpose) => (no_owner, long_ago, new_inquiry(purpose))
-    :answered(mac, until, purpose) => (mac, until, Detail.answered(purpose))
-    :overheard(mac) => (mac, long_ago, Detail.overheard)
-    :disputed(mac) => (mac, long_ago, Detail.disputed)
-    :rechecking(mac, purpose) => (mac, long_ago, new_inquiry(purpose))
-    :failed_unknown(until) => (no_owner, long_ago, Detail.failed_unknown(until))
-    :failed_known(until) => (no_owner, long_ago, Detail.failed_known(until))
+    :asking(purpose) => (no_owner, long_ago, Detail.new_inquiry(purpose))
+    :answered(mac, until, purpose) => (mac, until, Detail { origin: origin_for(purpose) })
+    :overheard(mac) => (mac, long_ago, Detail { origin: :overheard })
+    :disputed(mac) => (mac, long_ago, Detail { origin: :disputed })
+    :rechecking(mac, purpose) => (mac, long_ago, Detail.new_inquiry(purpose))
+    :failed_unknown(until) => (no_owner, long_ago, Detail { origin: :failed_unknown, until })
+    :failed_known(until) => (no_owner, long_ago, Detail { origin: :failed_known, until })
   }
 
   bucket = Bucket { confirmed_until, owner, ip, id }
@@ -370,14 +373,10 @@ inline fn Directory.store(edit self, place: Int, entry: Entry) {
 }
 
 // These two are for an entry whose belief is `asking` or `rechecking`.
-internal fn Directory.inquiry(self, id: u32) -> Inquiry {
-  proved require @entry_of(id) is some(entry) and entry.belief.is_inquiring()
-
-  claim never panics
+pub fn Directory.inquiry(self, id: u32) -> Inquiry {
   claim result == @inquiry_of(id)
 
-  :search(open) | :refresh(open) | :challenge(open) = @details[id] else panic("no inquiry is open")
-  open
+  Inquiry { tries: @details[id].tries, deadline: @details[id].until }
 }
 
 internal fn Directory.set_inquiry(edit self, id: u32, inquiry: Inquiry) {
@@ -391,10 +390,8 @@ internal fn Directory.set_inquiry(edit self, id: u32, inquiry: Inquiry) {
       and (other == id or @inquiry_of(other) == (old self).inquiry_of(other))
   }
 
-  match edit @details[id] {
-    :search(open) | :refresh(open) | :challenge(open) => open = inquiry
-    else => panic("no inquiry is open")
-  }
+  edit detail = @details[id]
+  (detail.tries, detail.until) = (inquiry.tries, inquiry.deadline)
 }
 
 // Returns the id of the open inquiry that was set longest ago.

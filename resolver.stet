@@ -551,9 +551,8 @@ fn Resolver.park<Packet: Any + Owned>(
   }
 }
 
-// Believes a claimant, as confirmed or as stale, and sends it the packets that were waiting. It's
-// inline so that each caller's case of Belief reaches `Directory.set`.
-inline fn Resolver.adopt<Packet: Any + Owned>(
+// Believes a claimant, as confirmed or as stale, and sends it the packets that were waiting.
+fn Resolver.adopt<Packet: Any + Owned>(
   edit self,
   _station: Station,
   entry: Entry,
